@@ -1,0 +1,61 @@
+// The catalog says which drives a pool has, and where each file's blocks are.
+import bytes { Bytes }
+import ./block
+import ./layout { Group, Layout }
+
+// Consecutive blocks on one drive.
+pub data Extent { drive: Size, first_row: Size, rows: Size }
+
+// `stamp` is a random number that the file's seals are made from (see block.stet).
+pub data File { name: Text, size: Size, stamp: u64, extents: List<Extent> }
+
+// The files are sorted by name.
+pub data Catalog { layout: Layout, files: List<File> = [] }
+
+pub Catalog is Bytes { is_saved = true }
+
+// Returns a member's blocks in a group.
+pub fn band(group: Group, drive: Size) -> Extent {
+  Extent { drive, first_row: group.first_row, rows: group.rows() }
+}
+
+pub fn Extent.end_row(self) -> Int { @first_row + @rows }
+
+// Returns how many of these blocks are in the group.
+pub fn Extent.rows_in(self, group: Group) -> Int {
+  max(min(@end_row(), group.end_row) - max(@first_row, group.first_row), 0)
+}
+
+pub fn File.blocks(self) -> Size { block.count_for(@size) }
+
+// Returns the index of the first file whose name isn't before this one.
+fn Catalog.position(self, name: Str) -> Size { @files.partition_point(file => file.name < name) }
+
+pub fn Catalog.find(self, name: Str) -> Size? {
+  at = @position(name)
+  if @files.get(at) is some(file) and file.name == name { at } else { none }
+}
+
+// Whether the blocks are inside their drive, and clear of its parity.
+fn is_in_data_bands(extent: Extent, layout: Layout, groups: [Group]) -> Bool {
+  drive = layout.drives.get(extent.drive) else return false
+  drive.first_row <= extent.first_row < extent.end_row() <= drive.end_row()
+    and not groups.any(group => group.parity_drive() == extent.drive and extent.rows_in(group) > 0)
+}
+
+// Whether each file has a name of its own, and just the blocks that it needs, all in data bands and
+// none shared. This doesn't use the allocator's code, since it's the check on that.
+pub fn Catalog.is_sound(self) -> Bool {
+  groups = @layout.groups()
+  for at, file in @files {
+    if at > 0 and @files[at - 1].name >= file.name { return false }
+    if not file.extents.all(extent => is_in_data_bands(extent, @layout, groups)) { return false }
+    if file.extents.sum(extent => extent.rows) != file.blocks() { return false }
+  }
+
+  var used = @files.flat_map(file => file.extents)
+  used.sort_by(extent => (extent.drive, extent.first_row))
+  every at in 1..used.size {
+    used[at - 1].drive != used[at].drive or used[at - 1].end_row() <= used[at].first_row
+  }
+}

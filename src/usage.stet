@@ -1,0 +1,59 @@
+// An index from places on the drives to the files that are there.
+import ./block
+import ./catalog { Extent, File }
+import ./stripe { Owner }
+
+// Part of a file. `file` is its index, and `first_block` counts from the file's start.
+pub data Piece { extent: Extent, file: Size, stamp: u64, first_block: Size }
+
+// Each drive's pieces, from the bottom up.
+pub type Usage { pieces: List<List<Piece>> }
+
+// Returns the owner of the piece's block at `offset`.
+pub fn Piece.owner(self, offset: Size) -> Owner {
+  Owner { file: @file, key: block.key(@stamp, @first_block + offset) }
+}
+
+pub fn Usage.of(files: [File], drive_count: Size) -> Usage {
+  var pieces = List.filled(drive_count, List<Piece>())
+  for index, file in files {
+    var first_block: Size = 0
+    for extent in file.extents {
+      pieces[extent.drive].push(Piece { extent, file: index, stamp: file.stamp, first_block })
+      first_block += extent.rows
+    }
+  }
+
+  for edit on_drive in pieces { on_drive.sort_by_int(piece => piece.extent.first_row) }
+
+  Usage { pieces }
+}
+
+// Returns the pieces that are in `area`, cut to fit it.
+pub fn Usage.pieces_in(self, area: Extent) -> List<Piece> {
+  pieces = @pieces[area.drive]
+  start = pieces.partition_point(piece => piece.extent.end_row() <= area.first_row)
+  end = pieces.partition_point(piece => piece.extent.first_row < area.end_row())
+  pieces[start..end].map(piece => {
+    first_row = max(piece.extent.first_row, area.first_row)
+    rows = min(piece.extent.end_row(), area.end_row()) - first_row
+    Piece {
+      ..piece,
+      extent: Extent { drive: area.drive, first_row, rows },
+      first_block: piece.first_block + (first_row - piece.extent.first_row),
+    }
+  })
+}
+
+// Returns the parts of `area` that no file uses.
+pub fn Usage.gaps_in(self, area: Extent) -> List<Extent> {
+  var gaps = List<Extent>(), row = area.first_row
+  for piece in @pieces_in(area) {
+    gaps.push(Extent { drive: area.drive, first_row: row, rows: piece.extent.first_row - row })
+    row = piece.extent.end_row()
+  }
+
+  gaps.push(Extent { drive: area.drive, first_row: row, rows: area.end_row() - row })
+  gaps.retain(gap => gap.rows > 0)
+  gaps
+}
