@@ -1,0 +1,74 @@
+// A simulated drive, which is a folder with these files:
+// - `blocks`: its rows, in order. The file grows as it's written, and reads as zeros past its end.
+// - `catalog`: a `Snapshot`.
+//
+// Every write to a drive is in this module, and requires that it fits the room set aside for it.
+import bytes { Bytes }
+import io
+import ./drive { Drive }
+import ./record
+
+// What one drive knew of the pool when it last took part in a change.
+pub data Snapshot {
+  pool_id: u64,
+  generation: Size,   // how many changes the pool had been through
+  label: Text,        // which drive this is
+  blocks_size: Size,  // how long its `blocks` file was
+  is_whole: Bool,     // false if its blocks can't be relied on until it's rebuilt
+  catalog: List<u8>,  // left encoded, since only one drive's has to be decoded
+}
+
+Snapshot is Bytes { is_saved = true }
+
+// More than a framed Snapshot adds to its catalog and its label.
+const snapshot_overhead = 128
+
+// `blocks` is none if the drive is missing.
+pub type Device { pub readonly drive: Drive, folder: Path, blocks: io.File? }
+
+pub fn has_room_for_catalog(drive: Drive, size: Size) -> Bool {
+  size + drive.label().size + snapshot_overhead <= drive.catalog_room()
+}
+
+pub fn has_snapshot(folder: Path) -> Bool { io.exists("{folder}/catalog") }
+
+// Returns none if it's damaged.
+pub fn load_snapshot(folder: Path) -> Snapshot? {
+  framed = io.read("{folder}/catalog")
+  bytes.try_decode<Snapshot>(try record.unframe(framed))
+}
+
+// Returns a device that counts as missing until it's opened.
+pub fn Device.new(root: Path, take drive: Drive) -> Device {
+  Device { folder: "{root}/{drive.location}/{drive.name}", drive, blocks: none }
+}
+
+pub fn Device.open(edit self, to_write: Bool) {
+  path: Path = "{@folder}/blocks"
+  if not io.exists(path) { return }
+  @blocks = if to_write { io.open_to_write(path, create: false) } else { io.open(path) }
+}
+
+pub fn Device.is_missing(self) -> Bool { @blocks is none }
+pub fn Device.is_taken(self) -> Bool { has_snapshot(@folder) }
+
+// Makes the drive blank.
+pub fn Device.format(edit self) {
+  io.make_folders(@folder)
+  io.save("{@folder}/blocks", [])
+  @open(to_write: true)
+}
+
+pub fn Device.blocks_size(self) -> Size {
+  if @blocks is some(file) { file.size() } else { 0 }
+}
+
+pub fn Device.save_snapshot(self, snapshot: Snapshot) {
+  @save_record("catalog", record.frame(bytes.encode(snapshot)), @drive.catalog_room())
+}
+
+fn Device.save_record(self, name: Str, framed: [u8], room: Size) {
+  require framed.size <= room
+
+  io.save("{@folder}/{name}", framed)
+}

@@ -1,0 +1,14 @@
+// What the commands share in talking to the user.
+import io
+import printf
+
+// A reason to stop that isn't a failing disk.
+pub data Refusal { message: Text }
+
+pub fn Refusal.new(take message: Text) -> Refusal { Refusal { message } }
+
+pub fn warn(message: Str) {
+  io.print_error("parity: {printf.replace_control_chars(message)}")
+}
+
+pub fn size_text(bytes: Int) -> Text { printf.format_size(bytes, :decimal) }

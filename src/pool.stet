@@ -1,0 +1,183 @@
+// A pool is a folder of simulated drives. It keeps nothing of its own: every drive has the whole
+// catalog, so any that survives is enough to say what there was.
+import bytes
+import io
+import xxh
+import ./catalog { Catalog }
+import ./device { Device, Snapshot }
+import ./drive { Drive, is_name }
+import ./layout { Layout }
+import ./messages { Refusal, warn }
+
+// A stale drive missed a change, or may have lost blocks. It's still read, since seals show which
+// of its blocks are good, but nothing is called safe on the strength of it.
+pub type DriveState = ready | stale | missing
+
+pub type Access = reading | writing
+
+pub type Pool {
+  root: Path,
+  id: u64,
+  generation: Size,
+  pub readonly catalog: Catalog,
+  pub readonly devices: List<Device> = [],
+  pub readonly states: List<DriveState> = [],
+}
+
+// The snapshots in a pool's folder. Only the newest keeps its catalog, which may be large.
+type Survey {
+  newest: Snapshot? = none,
+  by_folder: Map<Text, Sighting> = Map(),
+  has_drives: Bool = false,
+}
+
+data Sighting { snapshot: Snapshot, catalog_hash: u64 }
+
+pub fn random_id() -> u64 { Random.bytes(8).load_le64(0) }
+
+// A command that only reads does without a drive that fails. One that writes mustn't act on a
+// guess.
+fn tolerate(access: Access, failure: io.Error) {
+  if access is :writing { fail failure }
+  warn(failure.unquoted())
+}
+
+fn names_in(folder: Path) -> List<Text> {
+  names = io.list_names(folder) catch io.Error { reason: :missing | :not_folder, .. } { return [] }
+  names.filter(name => is_name(name))
+}
+
+fn Survey.of(root: Path, access: Access) -> Survey {
+  var survey = Survey {}
+  for location in names_in(root) {
+    names = names_in("{root}/{location}") catch failure {
+      tolerate(access, failure)
+      continue
+    }
+
+    for name in names {
+      survey.visit("{root}/{location}/{name}", "{location}/{name}") catch failure {
+        tolerate(access, failure)
+      }
+    }
+  }
+
+  survey
+}
+
+fn Survey.visit(edit self, folder: Path, label: Str) {
+  if not device.has_snapshot(folder) { return }
+  @has_drives = true
+
+  snapshot = device.load_snapshot(folder) else return
+  catalog_hash = xxh.xxh64(snapshot.catalog)
+  @by_folder[label] = Sighting { snapshot: Snapshot { ..snapshot, catalog: [] }, catalog_hash }
+
+  // A drive under another name, such as studio-old/a, has been set aside.
+  if snapshot.label == label and snapshot.generation > (@newest?.generation else 0) {
+    @newest = snapshot
+  }
+}
+
+// Fails if the drives disagree in a way that a rebuild could only settle by destroying something.
+fn Survey.check_agreement(self, newest: Snapshot, layout: Layout) {
+  newest_hash = xxh.xxh64(newest.catalog)
+  for folder, Sighting { snapshot, catalog_hash } in @by_folder {
+    if snapshot.label != folder {
+      if layout.find(folder) is none { continue }
+      fail Refusal("{folder} holds the drive {snapshot.label}: move it back, or out of the pool")
+    }
+
+    has_forked = snapshot.generation == newest.generation and catalog_hash != newest_hash
+    if snapshot.pool_id != newest.pool_id or has_forked {
+      fail Refusal("{newest.label} and {folder} have different histories: move one out of the pool")
+    }
+  }
+}
+
+// Opens the pool, which the caller has locked. A folder with no drives in it is an empty pool.
+pub fn Pool.open(root: Path, access: Access) -> Pool {
+  survey = Survey.of(root, access)
+  newest = survey.newest else {
+    if survey.has_drives { fail Refusal("no drive in the pool has a usable catalog") }
+    return Pool { root, id: random_id(), generation: 0, catalog: Catalog { layout: Layout.new() } }
+  }
+
+  catalog = bytes.try_decode<Catalog>(newest.catalog)
+    else fail Refusal("the catalog on {newest.label} can't be read")
+  if not catalog.is_sound() {
+    fail Refusal("the catalog on {newest.label} contradicts itself")
+  }
+
+  survey.check_agreement(newest, catalog.layout)
+
+  var pool = Pool { root, id: newest.pool_id, generation: newest.generation, catalog }
+  for drive in pool.catalog.layout.drives {
+    var opened = Device(root, drive)
+    opened.open(to_write: access is :writing) catch failure { tolerate(access, failure) }
+    pool.states.push(survey.state_of(opened, newest.generation))
+    pool.devices.push(opened)
+  }
+
+  pool
+}
+
+fn Survey.state_of(self, opened: Device, generation: Size) -> DriveState {
+  if opened.is_missing() { return :missing }
+  snapshot = @by_folder.get(opened.drive.label())?.snapshot else return :stale
+  is_current = snapshot.generation == generation and snapshot.is_whole
+  if is_current and opened.blocks_size() >= snapshot.blocks_size { :ready } else { :stale }
+}
+
+// A change needs every drive, or the ones that missed it would have the wrong parity.
+pub fn Pool.check_all_ready(self) {
+  index = @states.find_where(state => state is not :ready) else return
+  fail Refusal("{@devices[index].drive.label()} is {@states[index].name}: rebuild the pool first")
+}
+
+// Sets up a blank drive. It's part of the pool once a catalog that names it is committed.
+pub fn Pool.attach(edit self, drive: Drive) {
+  var added = Device(@root, drive)
+  if added.is_taken() {
+    fail Refusal("the folder {drive.label()} already holds a drive")
+  }
+
+  added.format()
+  @devices.push(added)
+  @states.push(:ready)
+}
+
+// Returns the catalog's bytes, or fails if some drive has no room for them.
+pub fn encode_to_fit(catalog: Catalog) -> List<u8> {
+  encoded = bytes.encode(catalog)
+  for drive in catalog.layout.drives {
+    if not device.has_room_for_catalog(drive, encoded.size) {
+      fail Refusal("{drive.label()} is too small to hold a catalog of {catalog.files.size} files")
+    }
+  }
+
+  encoded
+}
+
+// Makes `next` the pool's catalog. The blocks that it names have to be durable already. If this is
+// cut short, the drives that it didn't reach are stale.
+pub fn Pool.commit(edit self, take next: Catalog) {
+  require next.is_sound(), next.layout.drives.size == @devices.size
+
+  encoded = encode_to_fit(next)
+  @generation += 1
+  for target in @devices { @save_snapshot(target, encoded, is_whole: true) }
+  @catalog = next
+  @states.fill(:ready)
+}
+
+fn Pool.save_snapshot(self, target: Device, catalog: [u8], is_whole: Bool) {
+  target.save_snapshot(Snapshot {
+    pool_id: @id,
+    generation: @generation,
+    label: target.drive.label(),
+    blocks_size: target.blocks_size(),
+    is_whole,
+    catalog,
+  })
+}
