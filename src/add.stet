@@ -6,7 +6,7 @@ import ./pool { Pool }
 
 pub data NewDrive { location: Name, name: Name, capacity: Capacity }
 
-pub fn run(edit pool: Pool, new: NewDrive) {
+pub fn run(edit pool: Pool, new: NewDrive) -> Bool {
   label = "{new.location}/{new.name}"
   if pool.catalog.layout.find(label) is not none { fail Refusal("the pool already has {label}") }
 
@@ -15,4 +15,5 @@ pub fn run(edit pool: Pool, new: NewDrive) {
   pool.attach(layout.drives[layout.drives.size - 1])
   pool.commit(Catalog { ..pool.catalog, layout })
   Console.print("Added {label}.")
+  true
 }

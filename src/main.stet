@@ -7,7 +7,8 @@ import settings
 import ./add { NewDrive }
 import ./drive { Capacity, Name }
 import ./messages { Refusal, warn }
-import ./pool { Pool }
+import ./pool { Access, Pool }
+import ./report
 
 // Lays parity over drives of any sizes, so that a whole location can be lost.
 data Arguments {
@@ -17,6 +18,7 @@ data Arguments {
 
 type Command =
   | add(drive: Text, capacity: Text)  // add a drive, as in: add home/red 4TB
+  | status                            // show the drives, the groups and how much space is protected
 
 Arguments is cli.Cli { pool as "POOL", command as "COMMAND" }
 
@@ -35,18 +37,24 @@ fn parse_drive(label: Str, capacity: Str) -> NewDrive {
   }
 }
 
+// Runs `work` on the pool, with no other run changing it meanwhile.
+fn with_pool<E>(root: Path, access: Access, work: fn(edit Pool) -> Bool fails E) -> Bool {
+  if access is :adding { io.make_folders(root) }
+  _lock = io.lock("{root}/", shared: not access.writes)
+  var pool = Pool.open(root, access)
+  if pool.devices.is_empty() and access is not :adding { fail Refusal("the pool has no drives") }
+  if access.needs_every_drive { pool.check_all_ready() }
+  work(edit pool)
+}
+
 // Returns whether all is well.
 fn run(root: Path, command: Command) -> Bool {
   match command {
     :add(label, capacity) => {
       new = parse_drive(label, capacity)
-      io.make_folders(root)
-      _lock = io.lock("{root}/")
-      var pool = Pool.open(root, :writing)
-      pool.check_all_ready()
-      add.run(edit pool, new)
-      true
+      with_pool(root, :adding, (edit pool) => add.run(edit pool, new))
     }
+    :status => with_pool(root, :reading, (edit pool) => report.status(pool))
   }
 }
 

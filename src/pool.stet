@@ -13,7 +13,10 @@ import ./messages { Refusal, warn }
 // of its blocks are good, but nothing is called safe on the strength of it.
 pub type DriveState = ready | stale | missing
 
-pub type Access = reading | writing
+pub table Access | writes: Bool | needs_every_drive: Bool {
+  reading        | false        | false
+  adding         | true         | true
+}
 
 pub type Pool {
   root: Path,
@@ -38,7 +41,7 @@ pub fn random_id() -> u64 { Random.bytes(8).load_le64(0) }
 // A command that only reads does without a drive that fails. One that writes mustn't act on a
 // guess.
 fn tolerate(access: Access, failure: io.Error) {
-  if access is :writing { fail failure }
+  if access.writes { fail failure }
   warn(failure.unquoted())
 }
 
@@ -114,7 +117,7 @@ pub fn Pool.open(root: Path, access: Access) -> Pool {
   var pool = Pool { root, id: newest.pool_id, generation: newest.generation, catalog }
   for drive in pool.catalog.layout.drives {
     var opened = Device(root, drive)
-    opened.open(to_write: access is :writing) catch failure { tolerate(access, failure) }
+    opened.open(to_write: access.writes) catch failure { tolerate(access, failure) }
     pool.states.push(survey.state_of(opened, newest.generation))
     pool.devices.push(opened)
   }
@@ -127,6 +130,15 @@ fn Survey.state_of(self, opened: Device, generation: Size) -> DriveState {
   snapshot = @by_folder.get(opened.drive.label())?.snapshot else return :stale
   is_current = snapshot.generation == generation and snapshot.is_whole
   if is_current and opened.blocks_size() >= snapshot.blocks_size { :ready } else { :stale }
+}
+
+pub fn Pool.ready_drives(self) -> List<Size> {
+  var ready = List<Size>()
+  for index, state in @states {
+    if state is :ready { ready.push(index) }
+  }
+
+  ready
 }
 
 // A change needs every drive, or the ones that missed it would have the wrong parity.

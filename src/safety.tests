@@ -1,0 +1,9 @@
+import ./samples { extent, file_at, three_drives }
+
+test "a file is as safe as its least safe block" {
+  groups = three_drives([]).layout.groups()
+  expect of_file(file_at("a", [extent(0, 0, 38)]), groups, [0, 1, 2]) == :protected
+  expect of_file(file_at("a", [extent(0, 0, 39)]), groups, [0, 1, 2]) == :unprotected
+  expect of_file(file_at("a", [extent(0, 13, 5)]), groups, [0, 1]) == :at_risk
+  expect of_file(file_at("a", [extent(0, 14, 5)]), groups, [0, 1]) == :protected
+}
