@@ -36,6 +36,29 @@ pub fn Catalog.find(self, name: Str) -> Size? {
   if @files.get(at) is some(file) and file.name == name { at } else { none }
 }
 
+// Returns the indexes of the files below a folder, as a start and an end.
+fn Catalog.range_below(self, folder: Str) -> (Size, Size) {
+  (@position("{folder}/"), @position("{folder}0"))  // In ASCII, 0 comes just after the slash.
+}
+
+// Returns a name that couldn't be restored, because other files need a folder there.
+pub fn Catalog.file_that_is_a_folder(self) -> Str? {
+  for file in @files {
+    (start, end) = @range_below(file.name)
+    if start < end { return file.name }
+  }
+
+  none
+}
+
+// Returns this catalog with these files, in place of any that have their names.
+pub fn Catalog.with_files(self, new: [File]) -> Catalog {
+  names = Set.of(new.map(file => file.name))
+  var files = @files.filter(file => not names.has(file.name)) + new
+  files.sort_by(file => file.name[..])
+  Catalog { layout: @layout, files }
+}
+
 // Whether the blocks are inside their drive, and clear of its parity.
 fn is_in_data_bands(extent: Extent, layout: Layout, groups: [Group]) -> Bool {
   drive = layout.drives.get(extent.drive) else return false

@@ -5,6 +5,7 @@
 // Every write to a drive is in this module, and requires that it fits the room set aside for it.
 import bytes { Bytes }
 import io
+import ./block
 import ./drive { Drive }
 import ./record
 
@@ -61,6 +62,25 @@ pub fn Device.format(edit self) {
 
 pub fn Device.blocks_size(self) -> Size {
   if @blocks is some(file) { file.size() } else { 0 }
+}
+
+fn Device.offset_of(self, row: Int) -> Int { (row - @drive.first_row) * block.size }
+
+// Reads whole blocks. A missing drive reads as zeros, which fail their seals.
+pub fn Device.read(self, row: Int, edit into: [u8]) {
+  size = if @blocks is some(file) { file.read_at(@offset_of(row), edit into) } else { 0 }
+  into[size..].fill(0)
+}
+
+pub fn Device.write(self, row: Int, contents: [u8]) {
+  require 0 <= @offset_of(row), @offset_of(row) + contents.size <= @drive.rows() * block.size
+
+  file = @blocks else panic("a missing drive is formatted before it's written")
+  file.write_at(@offset_of(row), contents)
+}
+
+pub fn Device.sync(self) {
+  if @blocks is some(file) { file.sync() }
 }
 
 pub fn Device.save_snapshot(self, snapshot: Snapshot) {

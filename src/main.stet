@@ -8,6 +8,7 @@ import ./add { NewDrive }
 import ./drive { Capacity, Name }
 import ./messages { Refusal, warn }
 import ./pool { Access, Pool }
+import ./put
 import ./report
 
 // Lays parity over drives of any sizes, so that a whole location can be lost.
@@ -19,6 +20,10 @@ data Arguments {
 type Command =
   | add(drive: Text, capacity: Text)  // add a drive, as in: add home/red 4TB
   | status                            // show the drives, the groups and how much space is protected
+  | put(paths: Paths)                 // store files and folders
+  | list                              // list the files, and how safe each is
+
+type Paths = List<cli.File> where it.size > 0
 
 Arguments is cli.Cli { pool as "POOL", command as "COMMAND" }
 
@@ -55,10 +60,13 @@ fn run(root: Path, command: Command) -> Bool {
       with_pool(root, :adding, (edit pool) => add.run(edit pool, new))
     }
     :status => with_pool(root, :reading, (edit pool) => report.status(pool))
+    :put(paths) =>
+      with_pool(root, :changing, (edit pool) => put.run(edit pool, paths.map(file => file.path())))
+    :list => with_pool(root, :reading, (edit pool) => report.list(pool))
   }
 }
 
-fn main() -> u8 {
+pub fn main() -> u8 {
   arguments = cli.read<Arguments>("parity") catch e { return cli.report(e) }
   is_well = run(arguments.pool.path(), arguments.command) catch failure {
     match failure {

@@ -1,7 +1,7 @@
 import server/scenarios
-import ./scene { add_three_drives, files_in, flip_bit, lose, ok, parity, refused, set_files }
-
-fn with_tool(scene: fn()) { scenarios.run(main, autostart: false, scene) }
+import ./scene {
+  add_three_drives, files_in, flip_bit, lose, ok, parity, refused, set_files, with_tool,
+}
 
 test "a bad drive or capacity is a usage error" with scenarios {
   with_tool(() => {

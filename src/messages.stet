@@ -1,6 +1,7 @@
 // What the commands share in talking to the user.
 import io
 import printf
+import ./catalog { File }
 
 // A reason to stop that isn't a failing disk.
 pub data Refusal { message: Text }
@@ -12,3 +13,7 @@ pub fn warn(message: Str) {
 }
 
 pub fn size_text(bytes: Int) -> Text { printf.format_size(bytes, :decimal) }
+
+pub fn files_text(files: [File]) -> Text {
+  "{files.size.with_noun("file", "files")} ({size_text(files.sum(file => file.size))})"
+}

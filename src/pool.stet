@@ -15,6 +15,7 @@ pub type DriveState = ready | stale | missing
 
 pub table Access | writes: Bool | needs_every_drive: Bool {
   reading        | false        | false
+  changing       | true         | true
   adding         | true         | true
 }
 
@@ -145,6 +146,17 @@ pub fn Pool.ready_drives(self) -> List<Size> {
 pub fn Pool.check_all_ready(self) {
   index = @states.find_where(state => state is not :ready) else return
   fail Refusal("{@devices[index].drive.label()} is {@states[index].name}: rebuild the pool first")
+}
+
+// Keeps the user's files and the drives' own from being mixed up.
+pub fn Pool.check_apart(self, path: Path) {
+  if io.is_within(path, @root) or io.is_within(@root, path) {
+    fail Refusal("{path} overlaps the pool's own folder")
+  }
+}
+
+pub fn Pool.sync(self) {
+  for each in @devices { each.sync() }
 }
 
 // Sets up a blank drive. It's part of the pool once a catalog that names it is committed.

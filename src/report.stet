@@ -80,3 +80,15 @@ pub fn status(pool: Pool) -> Bool {
   Console.print("At risk:     {total_text(spaces, :at_risk)}, until the pool is rebuilt")
   false
 }
+
+pub fn list(pool: Pool) -> Bool {
+  groups = pool.catalog.layout.groups()
+  ready = pool.ready_drives()
+  var rows = List<List<Text>>()
+  for file in pool.catalog.files {
+    rows.push([safety.of_file(file, groups, ready).text, size_text(file.size), file.name])
+  }
+
+  print_table(rows, [:left, :right])
+  true
+}

@@ -1,5 +1,8 @@
 // Helpers for tests that run the real main on a simulated machine.
+import random
+import xxh
 import server/scenarios { CommandResult, main_host, run_command }
+import ./main
 
 pub fn parity(command: Str) -> CommandResult { run_command("pool {command}") }
 
@@ -45,3 +48,18 @@ pub fn flip_bit(path: Str, at: Int) {
   contents[at] ^= 1
   scenarios.write_file(path, contents)
 }
+
+pub fn photo(seed: u64, size: Size) -> List<u8> {
+  var rng = random.new(seed)
+  List.filled_by(size, _ => u8(rng.below(256)))
+}
+
+// Makes a folder with 0.raw, 1.raw and so on, of these sizes.
+pub fn shoot(folder: Str, sizes: [Size]) {
+  for index, size in sizes {
+    path = "{folder}/{index}.raw"
+    scenarios.write_file(path, photo(xxh.xxh64(path), size))
+  }
+}
+
+pub fn with_tool(scene: fn()) { scenarios.run(main.main, autostart: false, scene) }

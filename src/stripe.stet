@@ -29,7 +29,11 @@ pub fn Stripe.reshape(edit self, width: Size, rows: Size) {
   }
 }
 
-pub fn Column.block(self, row: Int) -> [u8] { @bytes[row * block.size..(row + 1) * block.size] }
+pub fn Column.blocks(self, start: Int, end: Int) -> [u8] {
+  @bytes[start * block.size..end * block.size]
+}
+
+pub fn Column.block(self, row: Int) -> [u8] { @blocks(row, row + 1) }
 
 fn Column.set(edit self, row: Int, contents: [u8]) {
   @bytes[row * block.size..(row + 1) * block.size].copy_from(contents)

@@ -14,16 +14,29 @@ pub fn Piece.owner(self, offset: Size) -> Owner {
   Owner { file: @file, key: block.key(@stamp, @first_block + offset) }
 }
 
-pub fn Usage.of(files: [File], drive_count: Size) -> Usage {
-  var pieces = List.filled(drive_count, List<Piece>())
-  for index, file in files {
-    var first_block: Size = 0
-    for extent in file.extents {
-      pieces[extent.drive].push(Piece { extent, file: index, stamp: file.stamp, first_block })
-      first_block += extent.rows
-    }
+pub fn pieces_of_file(index: Size, file: File) -> List<Piece> {
+  var pieces = List<Piece>(), first_block: Size = 0
+  for extent in file.extents {
+    pieces.push(Piece { extent, file: index, stamp: file.stamp, first_block })
+    first_block += extent.rows
   }
 
+  pieces
+}
+
+pub fn pieces_of(files: [File]) -> List<Piece> {
+  var pieces = List<Piece>()
+  for index, file in files { pieces.append(pieces_of_file(index, file)) }
+  pieces
+}
+
+pub fn Usage.of(files: [File], drive_count: Size) -> Usage {
+  Usage.of_pieces(pieces_of(files), drive_count)
+}
+
+pub fn Usage.of_pieces(all: [Piece], drive_count: Size) -> Usage {
+  var pieces = List.filled(drive_count, List<Piece>())
+  for piece in all { pieces[piece.extent.drive].push(piece) }
   for edit on_drive in pieces { on_drive.sort_by_int(piece => piece.extent.first_row) }
 
   Usage { pieces }

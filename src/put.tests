@@ -1,0 +1,69 @@
+import file_details
+import server/scenarios { CommandResult, main_host }
+import ./scene { add_three_drives, files_in, ok, parity, refused, shoot, with_tool }
+
+test "a folder is stored under its own name" with scenarios {
+  with_tool(() => {
+    add_three_drives()
+    shoot("shoots/ann", [90_000, 0, 4088])
+    expect ok("put shoots/ann/") == "Stored 3 files (94.1 kB).\n"
+    expect ok("list") == """
+      protected  90.0 kB  ann/0.raw
+      protected      0 B  ann/1.raw
+      protected   4.1 kB  ann/2.raw
+
+      """
+  })
+}
+
+test "the protected space fills to its last byte, and no further" with scenarios {
+  with_tool(() => {
+    add_three_drives()
+    before = files_in("pool")
+    shoot("ann", [52 * 4088 + 1])
+    expect parity("put ann")
+      == refused("the files need 216.7 kB, but 212.6 kB of protected space is free")
+    expect files_in("pool") == before
+
+    shoot("ann", [52 * 4088])
+    _ = ok("put ann")
+    expect ok("status").contains("Protected:   212.6 kB (212.6 kB used, 0 B free)")
+  })
+}
+
+test "the catalog counts against a drive's capacity" with scenarios {
+  with_tool(() => {
+    add_three_drives()
+    folder = "x".repeat(200)
+    shoot(folder, List.filled(40, 0))
+    expect parity("put {folder}") == refused("home/a is too small to hold a catalog of 40 files")
+  })
+}
+
+test "names that couldn't be restored together are refused" with scenarios {
+  with_tool(() => {
+    add_three_drives()
+    shoot("2025/ann", [1])
+    shoot("2026/ann", [2])
+    scenarios.write_file("ann", "")
+    expect parity("put 2025/ann 2026/ann") == refused("two files would be called ann/0.raw")
+    expect parity("put 2025/ann ann") == refused("ann would be both a file and a folder")
+    expect parity("put .") == refused(". overlaps the pool's own folder")
+  })
+}
+
+test "a link is reported, and the rest is stored" with scenarios {
+  with_tool(() => {
+    add_three_drives()
+    shoot("ann", [5])
+    main_host().run_function(() => file_details.make_symlink("0.raw", "ann/best") catch _ {
+      panic("the link couldn't be made")
+    })
+
+    expect parity("put ann") == CommandResult {
+      exit_code: 1,
+      stdout: "Stored 1 file (5 B).\n",
+      stderr: "parity: ann/best was skipped: it isn't a regular file\n",
+    }
+  })
+}

@@ -1,0 +1,48 @@
+// The user's files, as `put` finds and reads them.
+import io
+import ./messages { Refusal, warn }
+
+// `name` is what it's called in the pool.
+pub data Source { name: Text, path: Path, stat: io.Stat }
+
+// The files are sorted by name. Links, pipes and the like are reported, and counted as skipped.
+pub data Found { files: List<Source>, skipped: Int }
+
+// A file or a folder is stored under the last name in its real path.
+pub fn find(tops: [Path]) -> Found {
+  var entries = List<Source>()
+  for top in tops {
+    stat = io.stat(top) else fail io.error(top, :missing)
+    real_path = io.real_path(top)
+    name = real_path.cut_last('/').1 else panic("a real path starts with a slash")
+    entries.push(Source { name, path: top, stat })
+    if stat.kind is not :folder { continue }
+
+    for entry in io.walk(top, _ => true) {
+      entries.push(Source { name: "{name}/{entry.name}", path: entry.path, stat: entry.stat })
+    }
+  }
+
+  var files = List<Source>(), skipped = 0
+  entries.sort_by(entry => entry.name[..])
+  for entry in take entries {
+    if entry.stat.kind is :file {
+      if files.last()?.name == entry.name { fail Refusal("two files would be called {entry.name}") }
+      files.push(entry)
+    } else if entry.stat.kind is not :folder {
+      warn("{entry.name} was skipped: it isn't a regular file")
+      skipped += 1
+    }
+  }
+
+  Found { files, skipped }
+}
+
+// Fills `into` from offset `at`, with zeros past the file's end. Fails if the file has changed
+// since it was found, so that a half-written export is never stored.
+pub fn Source.read(self, at: Size, edit into: [u8]) {
+  file = io.open(@path)
+  size = file.read_at(at, edit into)
+  into[size..].fill(0)
+  if file.stat() != @stat or size != min(into.size, @stat.size - at) { fail file.error(:changed) }
+}

@@ -1,0 +1,73 @@
+// Streaming passes go through a pool a window at a time, so their memory doesn't grow with it.
+import ./catalog { Extent }
+import ./device { Device }
+import ./layout { Group, Layout }
+import ./stripe { Stripe }
+import ./usage { Usage }
+
+// A window is some consecutive rows of a group, so it's described as one.
+pub type Window = Group
+
+const max_rows = 1024  // 4 MiB of each drive
+
+// Returns the start and end of each run of rows that has any of these extents.
+fn row_runs(extents: [Extent]) -> List<(Int, Int)> {
+  var runs = List<(Int, Int)>()
+  for extent in extents.sorted_by(extent => extent.first_row) {
+    if runs.last() is some((_, end)) and extent.first_row <= end {
+      runs[runs.size - 1].1 = max(end, extent.end_row())
+    } else {
+      runs.push((extent.first_row, extent.end_row()))
+    }
+  }
+
+  runs
+}
+
+// Visits each row that has any of these extents, once, from the bottom up.
+pub fn for_each<E>(layout: Layout, extents: [Extent], visit: fn(Window) fails E) {
+  runs = row_runs(extents)
+  for group in layout.groups() {
+    step = max_rows
+    for (run_start, run_end) in runs {
+      end = min(run_end, group.end_row)
+      var row = max(run_start, group.first_row)
+      while row < end {
+        visit(Group { ..group, first_row: row, end_row: min(row + step, end) })
+        row += step
+      }
+    }
+  }
+}
+
+// Gives the stripe the window's shape and owners. Returns whether any block in it is in use.
+pub fn describe(edit stripe: Stripe, window: Window, usage: Usage) -> Bool {
+  stripe.reshape(window.members.size, window.rows())
+  var is_used = false
+  for column, drive in window.members {
+    for piece in usage.pieces_in(catalog.band(window, drive)) {
+      is_used = true
+      start = piece.extent.first_row - window.first_row
+      for offset in 0..piece.extent.rows {
+        stripe.columns[column].owners[start + offset] = piece.owner(offset)
+      }
+    }
+  }
+
+  is_used
+}
+
+pub fn load(edit stripe: Stripe, window: Window, devices: [Device]) {
+  for column, drive in window.members {
+    devices[drive].read(window.first_row, edit stripe.columns[column].bytes)
+  }
+}
+
+// Writes the blocks that have changed, but doesn't sync them.
+pub fn write_back(stripe: Stripe, window: Window, devices: [Device]) {
+  for index, column in stripe.columns {
+    for (start, end) in column.changed_runs() {
+      devices[window.members[index]].write(window.first_row + start, column.blocks(start, end))
+    }
+  }
+}
