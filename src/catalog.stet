@@ -41,6 +41,11 @@ fn Catalog.range_below(self, folder: Str) -> (Size, Size) {
   (@position("{folder}/"), @position("{folder}0"))  // In ASCII, 0 comes just after the slash.
 }
 
+// The same, for a name that may be a file's or a folder's.
+pub fn Catalog.range_of(self, name: Str) -> (Size, Size) {
+  if @find(name) is some(index) { (index, index + 1) } else { @range_below(name) }
+}
+
 // Returns a name that couldn't be restored, because other files need a folder there.
 pub fn Catalog.file_that_is_a_folder(self) -> Str? {
   for file in @files {

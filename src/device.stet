@@ -7,6 +7,7 @@ import bytes { Bytes }
 import io
 import ./block
 import ./drive { Drive }
+import ./messages { warn }
 import ./record
 
 // What one drive knew of the pool when it last took part in a change.
@@ -25,7 +26,12 @@ Snapshot is Bytes { is_saved = true }
 const snapshot_overhead = 128
 
 // `blocks` is none if the drive is missing.
-pub type Device { pub readonly drive: Drive, folder: Path, blocks: io.File? }
+pub type Device {
+  pub readonly drive: Drive,
+  folder: Path,
+  blocks: io.File?,
+  is_writable: Bool = false,
+}
 
 pub fn has_room_for_catalog(drive: Drive, size: Size) -> Bool {
   size + drive.label().size + snapshot_overhead <= drive.catalog_room()
@@ -47,6 +53,7 @@ pub fn Device.new(root: Path, take drive: Drive) -> Device {
 pub fn Device.open(edit self, to_write: Bool) {
   path: Path = "{@folder}/blocks"
   if not io.exists(path) { return }
+  @is_writable = to_write
   @blocks = if to_write { io.open_to_write(path, create: false) } else { io.open(path) }
 }
 
@@ -66,9 +73,18 @@ pub fn Device.blocks_size(self) -> Size {
 
 fn Device.offset_of(self, row: Int) -> Int { (row - @drive.first_row) * block.size }
 
-// Reads whole blocks. A missing drive reads as zeros, which fail their seals.
+// Reads whole blocks. A missing drive reads as zeros, which fail their seals. So does a failing
+// one, but only if it's open just to read, since parity mustn't be made from what it didn't say.
 pub fn Device.read(self, row: Int, edit into: [u8]) {
-  size = if @blocks is some(file) { file.read_at(@offset_of(row), edit into) } else { 0 }
+  var size = 0
+  if @blocks is some(file) {
+    size = file.read_at(@offset_of(row), edit into) catch failure {
+      if @is_writable { fail failure }
+      warn(failure.unquoted())
+      0
+    }
+  }
+
   into[size..].fill(0)
 }
 

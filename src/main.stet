@@ -6,6 +6,7 @@ import io
 import settings
 import ./add { NewDrive }
 import ./drive { Capacity, Name }
+import ./get
 import ./messages { Refusal, warn }
 import ./pool { Access, Pool }
 import ./put
@@ -22,10 +23,16 @@ type Command =
   | status                            // show the drives, the groups and how much space is protected
   | put(paths: Paths)                 // store files and folders
   | list                              // list the files, and how safe each is
+  | get(names: List<Text>, Get)       // restore files and folders, or everything if none is named
+
+data Get {
+  to: cli.File,  // the folder to restore them into
+}
 
 type Paths = List<cli.File> where it.size > 0
 
 Arguments is cli.Cli { pool as "POOL", command as "COMMAND" }
+Get is cli.Cli { to as "--to FOLDER" }
 
 table BadArgument | message: LogLine {
   drive           | "DRIVE has to be LOCATION/NAME, written with a to z, digits, - and _"
@@ -63,6 +70,8 @@ fn run(root: Path, command: Command) -> Bool {
     :put(paths) =>
       with_pool(root, :changing, (edit pool) => put.run(edit pool, paths.map(file => file.path())))
     :list => with_pool(root, :reading, (edit pool) => report.list(pool))
+    :get(names, options) =>
+      with_pool(root, :reading, (edit pool) => get.run(pool, names, options.to.path()))
   }
 }
 

@@ -155,6 +155,10 @@ pub fn Pool.check_apart(self, path: Path) {
   }
 }
 
+pub fn Pool.check_outside(self, path: Path) {
+  if io.is_within(path, @root) { fail Refusal("{path} is inside the pool's own folder") }
+}
+
 pub fn Pool.sync(self) {
   for each in @devices { each.sync() }
 }

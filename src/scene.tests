@@ -63,3 +63,23 @@ pub fn shoot(folder: Str, sizes: [Size]) {
 }
 
 pub fn with_tool(scene: fn()) { scenarios.run(main.main, autostart: false, scene) }
+
+// Expects the pool to give back just what each of these folders holds.
+pub fn expect_restores(folders: [Str]) {
+  for folder in folders {
+    set_files("out", Map())
+    _ = ok("get {folder} --to out")
+    is_same = files_in("out/{folder}") == files_in(folder)
+    expect is_same
+  }
+}
+
+// Expects that whichever location is lost. It leaves the pool as it was.
+pub fn expect_survives_any_loss(folders: [Str]) {
+  for location in ["home", "studio", "aunt", "bank"] {
+    drives = files_in("pool/{location}")
+    lose(location)
+    expect_restores(folders)
+    set_files("pool/{location}", drives)
+  }
+}

@@ -14,6 +14,20 @@ pub fn Piece.owner(self, offset: Size) -> Owner {
   Owner { file: @file, key: block.key(@stamp, @first_block + offset) }
 }
 
+// Returns the part of the piece that's in these rows, which have to overlap it.
+pub fn Piece.cut_to(self, start: Int, end: Int) -> Piece {
+  first_row = max(@extent.first_row, start)
+  Piece {
+    ..self,
+    extent: Extent {
+      drive: @extent.drive,
+      first_row,
+      rows: min(@extent.end_row(), end) - first_row,
+    },
+    first_block: @first_block + (first_row - @extent.first_row),
+  }
+}
+
 pub fn pieces_of_file(index: Size, file: File) -> List<Piece> {
   var pieces = List<Piece>(), first_block: Size = 0
   for extent in file.extents {
@@ -47,15 +61,7 @@ pub fn Usage.pieces_in(self, area: Extent) -> List<Piece> {
   pieces = @pieces[area.drive]
   start = pieces.partition_point(piece => piece.extent.end_row() <= area.first_row)
   end = pieces.partition_point(piece => piece.extent.first_row < area.end_row())
-  pieces[start..end].map(piece => {
-    first_row = max(piece.extent.first_row, area.first_row)
-    rows = min(piece.extent.end_row(), area.end_row()) - first_row
-    Piece {
-      ..piece,
-      extent: Extent { drive: area.drive, first_row, rows },
-      first_block: piece.first_block + (first_row - piece.extent.first_row),
-    }
-  })
+  pieces[start..end].map(piece => piece.cut_to(area.first_row, area.end_row()))
 }
 
 // Returns the parts of `area` that no file uses.

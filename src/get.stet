@@ -1,0 +1,62 @@
+// The `get` command. It works with drives missing, and carries on past a file that it can't
+// restore.
+import io
+import ./catalog { Catalog, File }
+import ./messages { Refusal, files_text, warn }
+import ./pool { Pool }
+import ./reading { Reader, Unrecoverable }
+
+// Returns the indexes of the files that have these names, or are in these folders.
+pub fn select(catalog: Catalog, names: [Text]) -> Set<Size> {
+  var chosen = Set<Size>()
+  for name in names {
+    (start, end) = catalog.range_of(name.trim_suffix("/"))
+    if start == end { fail Refusal("the pool has nothing called {name}") }
+    for index in start..end { chosen.add(index) }
+  }
+
+  chosen
+}
+
+// Returns whether the folder now has the file. It never replaces one that's there.
+fn restore(pool: Pool, edit reader: Reader, index: Size, folder: io.Folder) -> Bool {
+  name = pool.catalog.files[index].name
+  if folder.stat(name) is some(stat) {
+    is_same = stat.kind is :file and reader.matches(pool, index, folder.open(name))
+    if not is_same { warn("{name} wasn't restored: something else has its name") }
+    return is_same
+  }
+
+  if name.cut_last('/') is (parent, some(_)) { folder.make_folders(parent, durable: false) }
+  folder.save_with(
+    name,
+    durable: false,
+    add => reader.each_chunk(pool, index, add),
+  ) catch Unrecoverable(_) {
+    warn("{name} can't be recovered")
+    return false
+  }
+
+  true
+}
+
+// With no names, it restores everything. Returns whether it restored all that was asked for.
+pub fn run(pool: Pool, names: [Text], to: Path) -> Bool {
+  files = pool.catalog.files
+  wanted = if names.is_empty() {
+    List.filled_by(files.size, index => Size(index))
+  } else {
+    select(pool.catalog, names).keys()
+  }
+
+  pool.check_outside(to)
+  folder = io.Folder.open_or_create(to)
+  var reader = Reader(pool), restored = List<File>()
+  for index in wanted {
+    if restore(pool, edit reader, index, folder) { restored.push(files[index]) }
+  }
+
+  folder.sync_tree()
+  Console.print("Restored {files_text(restored)}.")
+  restored.size == wanted.size
+}

@@ -1,0 +1,78 @@
+import server/scenarios { CommandResult, main_host }
+import ./scene {
+  add_three_drives, expect_restores, expect_survives_any_loss, files_in, flip_bit, lose, ok, parity,
+  refused, shoot, with_tool,
+}
+
+// Ann's files are on home/a and aunt/c, and Bob's are on home/a.
+fn two_weddings() {
+  add_three_drives()
+  shoot("bob", [20_000, 0])
+  shoot("ann", [150_000, 1, 4088, 4089])
+  for folder in ["bob", "ann"] { _ = ok("put {folder}") }
+}
+
+test "every wedding comes back without any one location" with scenarios {
+  with_tool(() => {
+    two_weddings()
+    expect ok("get --to all") == "Restored 6 files (178.2 kB).\n"
+    expect_survives_any_loss(["ann", "bob"])
+  })
+}
+
+test "a flipped bit is read around" with scenarios {
+  with_tool(() => {
+    two_weddings()
+    flip_bit("pool/{each("home/a", "studio/b", "aunt/c")}/blocks", each(0, 4095))
+    expect_restores(["ann", "bob"])
+  })
+}
+
+test "so is a drive that can't be opened" with scenarios {
+  with_tool(() => {
+    two_weddings()
+    main_host().edit_disk(disk => disk.denied = ["pool/home/a/blocks", "pool/home/a/catalog"])
+    outcome = parity("get ann --to out")
+    expect outcome.exit_code == 0 and outcome.stderr.contains("access is denied")
+    expect files_in("out/ann") == files_in("ann")
+  })
+}
+
+test "a file that can't be recovered is left out, and the rest are restored" with scenarios {
+  with_tool(() => {
+    two_weddings()
+    lose("studio")
+    flip_bit("pool/home/a/blocks", 3 * 4096)
+    expect parity("get --to out") == CommandResult {
+      exit_code: 1,
+      stdout: "Restored 5 files (158.2 kB).\n",
+      stderr: "parity: bob/0.raw can't be recovered\n",
+    }
+
+    expect files_in("out/bob").keys() == ["1.raw"]
+  })
+}
+
+test "a restore can be repeated, and never overwrites an edit" with scenarios {
+  with_tool(() => {
+    two_weddings()
+    expect ok("get bob/ bob/0.raw --to out") == "Restored 2 files (20.0 kB).\n"
+    flip_bit("out/bob/0.raw", 19_999)
+    edited = files_in("out")
+    expect parity("get bob --to out") == CommandResult {
+      exit_code: 1,
+      stdout: "Restored 1 file (0 B).\n",
+      stderr: "parity: bob/0.raw wasn't restored: something else has its name\n",
+    }
+
+    expect files_in("out") == edited
+  })
+}
+
+test "names have to be whole, and the folder has to be outside the pool" with scenarios {
+  with_tool(() => {
+    two_weddings()
+    expect parity("get an --to out") == refused("the pool has nothing called an")
+    expect parity("get --to pool/home/a") == refused("pool/home/a is inside the pool's own folder")
+  })
+}
