@@ -47,6 +47,9 @@ fn is_in(file: File, group: Group) -> Bool {
     }
   }
 
+  // An empty file is only in the catalog. That's as safe as the bottom group, which has a drive
+  // from every location.
+  if file.extents.is_empty() { return group.first_row == 0 }
   file.extents.any(extent => extent.rows_in(group) > 0)
 }
 

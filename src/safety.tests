@@ -7,3 +7,11 @@ test "a file is as safe as its least safe block" {
   expect of_file(file_at("a", [extent(0, 13, 5)]), groups, [0, 1]) == :at_risk
   expect of_file(file_at("a", [extent(0, 14, 5)]), groups, [0, 1]) == :protected
 }
+
+test "even an empty file needs a second location" {
+  var layout = Layout.new()
+  layout.add("home", "a", 100_000)
+  expect of_file(file_at("a", []), layout.groups(), [0]) == :unprotected
+  layout.add("studio", "b", 100_000)
+  expect of_file(file_at("a", []), layout.groups(), [0, 1]) == :protected
+}
