@@ -6,8 +6,13 @@ import ./layout { Group, Layout }
 // Consecutive blocks on one drive.
 pub data Extent { drive: Size, first_row: Size, rows: Size }
 
-// `stamp` is a random number that the file's seals are made from (see block.stet).
-pub data File { name: Text, size: Size, stamp: u64, extents: List<Extent> }
+pub data File {
+  name: Text,
+  size: Size,
+  stamp: u64,  // a random number, which its seals are made from (see block.stet)
+  extents: List<Extent>,
+  is_damaged: Bool = false,  // the last rebuild couldn't recover it
+}
 
 // The files are sorted by name.
 pub data Catalog { layout: Layout, files: List<File> = [] }

@@ -19,3 +19,9 @@ test "names are in order, and sizes match" {
   expect not three_drives([file_at(each("a", "b"), []), file_at("a", [])]).is_sound()
   expect not three_drives([File { ..file_at("a", []), size: 1 }]).is_sound()
 }
+
+test "marking a file as damaged can't make the catalog too large for a drive" {
+  file = file_at("a", [])
+  expect bytes.encode(three_drives([File { ..file, is_damaged: true }])).size
+    == bytes.encode(three_drives([file])).size
+}

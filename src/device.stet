@@ -60,10 +60,19 @@ pub fn Device.open(edit self, to_write: Bool) {
 pub fn Device.is_missing(self) -> Bool { @blocks is none }
 pub fn Device.is_taken(self) -> Bool { has_snapshot(@folder) }
 
+pub fn Device.make_folder(self) { io.make_folders(@folder) }
+
 // Makes the drive blank.
 pub fn Device.format(edit self) {
-  io.make_folders(@folder)
   io.save("{@folder}/blocks", [])
+  @open(to_write: true)
+}
+
+// Copies the blocks to a new drive, which is made at `spare` and then takes this one's place. After
+// that, whatever reads back is really on the disk.
+pub fn Device.replace_with_copy(edit self, spare: Path) {
+  io.copy_file("{@folder}/blocks", spare)
+  io.rename(spare, "{@folder}/blocks")
   @open(to_write: true)
 }
 

@@ -1,15 +1,7 @@
 import server/scenarios { CommandResult, main_host }
 import ./scene {
-  add_three_drives, expect_restores, expect_survives_any_loss, files_in, flip_bit, lose, ok, parity,
-  refused, shoot, with_tool,
-}
-
-// Ann's files are on home/a and aunt/c, and Bob's are on home/a.
-fn two_weddings() {
-  add_three_drives()
-  shoot("bob", [20_000, 0])
-  shoot("ann", [150_000, 1, 4088, 4089])
-  for folder in ["bob", "ann"] { _ = ok("put {folder}") }
+  expect_restores, expect_survives_any_loss, files_in, flip_bit, lose, ok, parity, refused,
+  two_weddings, with_tool,
 }
 
 test "every wedding comes back without any one location" with scenarios {

@@ -10,6 +10,7 @@ import ./get
 import ./messages { Refusal, warn }
 import ./pool { Access, Pool }
 import ./put
+import ./rebuild
 import ./report
 
 // Lays parity over drives of any sizes, so that a whole location can be lost.
@@ -24,6 +25,8 @@ type Command =
   | put(paths: Paths)                 // store files and folders
   | list                              // list the files, and how safe each is
   | get(names: List<Text>, Get)       // restore files and folders, or everything if none is named
+  | check                             // read everything, and say what's damaged or lost
+  | rebuild                           // replace missing drives, and mend damaged blocks
 
 data Get {
   to: cli.File,  // the folder to restore them into
@@ -72,6 +75,8 @@ fn run(root: Path, command: Command) -> Bool {
     :list => with_pool(root, :reading, (edit pool) => report.list(pool))
     :get(names, options) =>
       with_pool(root, :reading, (edit pool) => get.run(pool, names, options.to.path()))
+    :check => with_pool(root, :reading, (edit pool) => rebuild.check(pool))
+    :rebuild => with_pool(root, :rebuilding, (edit pool) => rebuild.run(edit pool))
   }
 }
 

@@ -8,6 +8,8 @@ pub data Refusal { message: Text }
 
 pub fn Refusal.new(take message: Text) -> Refusal { Refusal { message } }
 
+pub fn say(line: Str) { Console.print(printf.replace_control_chars(line)) }
+
 pub fn warn(message: Str) {
   io.print_error("parity: {printf.replace_control_chars(message)}")
 }

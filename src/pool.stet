@@ -9,12 +9,17 @@ import ./drive { Drive, is_name }
 import ./layout { Layout }
 import ./messages { Refusal, warn }
 
-// A stale drive missed a change, or may have lost blocks. It's still read, since seals show which
-// of its blocks are good, but nothing is called safe on the strength of it.
-pub type DriveState = ready | stale | missing
+// A drive that isn't ready is still read, since seals show which of its blocks are good, but
+// nothing is called safe on the strength of it.
+pub type DriveState =
+  | ready
+  | stale       // It missed a change, or one of its files is damaged.
+  | unreliable  // It failed to sync, or its rebuild didn't finish.
+  | missing
 
 pub table Access | writes: Bool | needs_every_drive: Bool {
   reading        | false        | false
+  rebuilding     | true         | false
   changing       | true         | true
   adding         | true         | true
 }
@@ -129,7 +134,8 @@ pub fn Pool.open(root: Path, access: Access) -> Pool {
 fn Survey.state_of(self, opened: Device, generation: Size) -> DriveState {
   if opened.is_missing() { return :missing }
   snapshot = @by_folder.get(opened.drive.label())?.snapshot else return :stale
-  is_current = snapshot.generation == generation and snapshot.is_whole
+  if not snapshot.is_whole { return :unreliable }
+  is_current = snapshot.generation == generation
   if is_current and opened.blocks_size() >= snapshot.blocks_size { :ready } else { :stale }
 }
 
@@ -159,8 +165,34 @@ pub fn Pool.check_outside(self, path: Path) {
   if io.is_within(path, @root) { fail Refusal("{path} is inside the pool's own folder") }
 }
 
+// After a failed sync, a drive may read back blocks that it never saved. So it's marked, if it will
+// still take a mark.
 pub fn Pool.sync(self) {
-  for each in @devices { each.sync() }
+  for index, each in @devices {
+    each.sync() catch failure {
+      if index < @catalog.layout.drives.size {
+        @mark_unreliable(each) catch second { warn(second.unquoted()) }
+      }
+
+      fail failure
+    }
+  }
+}
+
+fn Pool.mark_unreliable(self, target: Device) {
+  @save_snapshot(target, bytes.encode(@catalog), is_whole: false)
+}
+
+// Gets the drives that aren't ready set for a rebuild. They're marked first, so that one that's
+// half rebuilt never passes for ready.
+pub fn Pool.replace_drives(edit self) {
+  for index, state in @states {
+    if state is :ready { continue }
+    @devices[index].make_folder()
+    @mark_unreliable(@devices[index])
+    if state is :missing { @devices[index].format() }
+    if state is :unreliable { @devices[index].replace_with_copy("{@root}/.replacement") }
+  }
 }
 
 // Sets up a blank drive. It's part of the pool once a catalog that names it is committed.
@@ -170,6 +202,7 @@ pub fn Pool.attach(edit self, drive: Drive) {
     fail Refusal("the folder {drive.label()} already holds a drive")
   }
 
+  added.make_folder()
   added.format()
   @devices.push(added)
   @states.push(:ready)
@@ -193,7 +226,7 @@ pub fn Pool.commit(edit self, take next: Catalog) {
   require next.is_sound(), next.layout.drives.size == @devices.size
 
   encoded = encode_to_fit(next)
-  @generation += 1
+  if next != @catalog { @generation += 1 }
   for target in @devices { @save_snapshot(target, encoded, is_whole: true) }
   @catalog = next
   @states.fill(:ready)

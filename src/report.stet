@@ -3,7 +3,7 @@ import unicode
 import ./block
 import ./catalog { band }
 import ./layout { Group, Layout }
-import ./messages { size_text }
+import ./messages { files_text, size_text }
 import ./pool { Pool }
 import ./safety { Safety }
 import ./usage { Usage }
@@ -62,7 +62,7 @@ fn total_text(spaces: [GroupSpace], wanted: Safety) -> Text {
   "{room_text(used + free)} ({room_text(used)} used, {room_text(free)} free)"
 }
 
-// Returns whether every drive is ready.
+// Returns whether every drive is ready, and no file is known to be damaged.
 pub fn status(pool: Pool) -> Bool {
   layout = pool.catalog.layout
   usage = Usage.of(pool.catalog.files, layout.drives.size)
@@ -75,10 +75,15 @@ pub fn status(pool: Pool) -> Bool {
   Console.print("")
   Console.print("Protected:   {total_text(spaces, :protected)}")
   Console.print("Unprotected: {total_text(spaces, :unprotected)}")
-  if ready.size == layout.drives.size { return true }
 
-  Console.print("At risk:     {total_text(spaces, :at_risk)}, until the pool is rebuilt")
-  false
+  is_ready = ready.size == layout.drives.size
+  if not is_ready {
+    Console.print("At risk:     {total_text(spaces, :at_risk)}, until the pool is rebuilt")
+  }
+
+  damaged = pool.catalog.files.filter(file => file.is_damaged)
+  if not damaged.is_empty() { Console.print("Damaged:     {files_text(damaged)}") }
+  is_ready and damaged.is_empty()
 }
 
 pub fn list(pool: Pool) -> Bool {

@@ -2,10 +2,12 @@
 import ./catalog { File }
 import ./layout { Group, Layout }
 
+// From best to worst.
 pub table Safety | text: Str {
   protected      | "protected"
   at_risk        | "at risk"  // It has parity, but a drive in its group has to be rebuilt.
   unprotected    | "unprotected"
+  damaged        | "damaged"
 }
 
 // `ready` has the drives that are present and up to date.
@@ -19,9 +21,12 @@ pub fn of_group(group: Group, ready: [Size]) -> Safety {
 
 // A file is as safe as the least safe group that it has a block in.
 pub fn of_file(file: File, groups: [Group], ready: [Size]) -> Safety {
-  claim (result is :protected) == every group in groups {
-    if is_in(file, group) { of_group(group, ready) is :protected }
-  }
+  claim (result is :protected)
+    == (not file.is_damaged and every group in groups {
+      if is_in(file, group) { of_group(group, ready) is :protected }
+    })
+
+  if file.is_damaged { return :damaged }
 
   var worst = Safety.protected
   for at, group in groups {
@@ -30,11 +35,8 @@ pub fn of_file(file: File, groups: [Group], ready: [Size]) -> Safety {
     }
 
     if not is_in(file, group) { continue }
-    match of_group(group, ready) {
-      :protected => {}
-      :at_risk => worst = :at_risk
-      :unprotected => return :unprotected
-    }
+    safety = of_group(group, ready)
+    if Int(safety) > Int(worst) { worst = safety }
   }
 
   worst

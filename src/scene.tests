@@ -83,3 +83,11 @@ pub fn expect_survives_any_loss(folders: [Str]) {
     set_files("pool/{location}", drives)
   }
 }
+
+// Ann's files are on home/a and aunt/c, and Bob's are on home/a.
+pub fn two_weddings() {
+  add_three_drives()
+  shoot("bob", [20_000, 0])
+  shoot("ann", [150_000, 1, 4088, 4089])
+  for folder in ["bob", "ann"] { _ = ok("put {folder}") }
+}

@@ -1,0 +1,75 @@
+// The `check` and `rebuild` commands, which are one streaming pass over every row that's in use.
+import ./catalog { Extent }
+import ./messages { files_text, say }
+import ./pool { Pool }
+import ./stripe { Stripe }
+import ./usage { Usage }
+import ./windows
+
+// `wrong_blocks` has a count for each drive, and `lost` has the files that can't be recovered.
+pub data Findings { wrong_blocks: List<Int>, lost: Set<Size> }
+
+// Checks the seals and the parity of each row that has any of these extents.
+pub fn scan(pool: Pool, extents: [Extent], repairs: Bool) -> Findings {
+  claim if not repairs { windows.write_back never called }
+
+  usage = Usage.of(pool.catalog.files, pool.devices.size)
+  var findings = Findings { wrong_blocks: List.filled(pool.devices.size, 0), lost: Set() }
+  var stripe = Stripe.new()
+  windows.for_each(pool.catalog.layout, extents, window => {
+    _ = windows.describe(edit stripe, window, usage)
+    windows.load(edit stripe, window, pool.devices)
+    findings.lost.add_all(stripe.recover())
+    stripe.balance()
+    for column, drive in window.members {
+      findings.wrong_blocks[drive] += stripe.columns[column].is_changed.count(changed => changed)
+    }
+
+    if repairs { windows.write_back(stripe, window, pool.devices) }
+  })
+
+  if repairs { pool.sync() }
+  findings
+}
+
+fn scan_all(pool: Pool, repairs: Bool) -> Findings {
+  scan(pool, pool.catalog.files.flat_map(file => file.extents), repairs)
+}
+
+fn print_findings(pool: Pool, findings: Findings, verb: Str) {
+  for index, count in findings.wrong_blocks {
+    label = pool.devices[index].drive.label()
+    if pool.states[index] is not :ready { say("{label} is {pool.states[index].name}.") }
+    if count > 0 { say("{label}: {count.with_noun("block", "blocks")} {verb}.") }
+  }
+
+  var whole = List<catalog.File>()
+  for index, file in pool.catalog.files {
+    if findings.lost.has(index) { say("Lost: {file.name}") } else { whole.push(file) }
+  }
+
+  say("{files_text(whole)} can be restored, and {findings.lost.size} can't.")
+}
+
+// Returns whether nothing is wrong.
+pub fn check(pool: Pool) -> Bool {
+  findings = scan_all(pool, repairs: false)
+  print_findings(pool, findings, "to rebuild")
+  pool.states.all(state => state is :ready)
+    and findings.wrong_blocks.sum() == 0
+    and findings.lost.is_empty()
+}
+
+// Returns whether every file is whole. Those that aren't stay in the catalog, marked as damaged, in
+// case a lost drive turns up.
+pub fn run(edit pool: Pool) -> Bool {
+  pool.replace_drives()
+  findings = scan_all(pool, repairs: true)
+
+  var next = pool.catalog
+  for index, edit file in next.files { file.is_damaged = findings.lost.has(index) }
+  pool.commit(next)
+
+  print_findings(pool, findings, "rebuilt")
+  findings.lost.is_empty()
+}

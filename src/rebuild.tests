@@ -1,0 +1,92 @@
+import server/scenarios { CommandResult }
+import ./scene {
+  expect_survives_any_loss, files_in, flip_bit, lose, ok, parity, set_files, shoot, two_weddings,
+  with_tool,
+}
+
+const all_whole = "6 files (178.2 kB) can be restored, and 0 can't.\n"
+
+test "check reports a loss and changes nothing, and rebuild mends it" with scenarios {
+  with_tool(() => {
+    two_weddings()
+    lose("aunt")
+    before = files_in("pool")
+    expect parity("check") == CommandResult {
+      exit_code: 1,
+      stdout: "aunt/c is missing.\naunt/c: 8 blocks to rebuild.\n{all_whole}",
+    }
+
+    expect files_in("pool") == before
+    expect ok("rebuild") == "aunt/c: 8 blocks rebuilt.\n{all_whole}"
+    expect ok("check") == all_whole
+  })
+}
+
+// What a drive reads as. Blank blocks at its end needn't be in its file.
+fn blocks_of(drive: Str) -> List<u8> {
+  var blocks = scenarios.read_file_bytes("pool/{drive}/blocks") else panic("{drive} is missing")
+  blocks.grow_to(300_000, 0)
+  blocks
+}
+
+test "every location can be lost in turn" with scenarios {
+  with_tool(() => {
+    two_weddings()
+    for drive in ["home/a", "studio/b", "aunt/c"] {
+      before = blocks_of(drive)
+      lose(drive)
+      _ = ok("rebuild")
+      expect blocks_of(drive) == before
+    }
+  })
+}
+
+test "a flipped bit is mended, in data or in parity" with scenarios {
+  with_tool(() => {
+    two_weddings()
+    drive = each("home/a", "studio/b")
+    flip_bit("pool/{drive}/blocks", 5000)
+    expect parity("check").exit_code == 1
+    expect ok("rebuild") == "{drive}: 1 block rebuilt.\n{all_whole}"
+    expect_survives_any_loss(["ann", "bob"])
+  })
+}
+
+type Mishap = old_copy | cut_short | bad_catalog
+
+test "a stale drive is noticed, and brought up to date" with scenarios {
+  with_tool(() => {
+    two_weddings()
+    earlier = files_in("pool/home")
+    shoot("cat", [9000])
+    _ = ok("put cat")
+    match each(Mishap.all) {
+      :old_copy => set_files("pool/home", earlier)
+      :cut_short => scenarios.write_file("pool/home/a/blocks", "x")
+      :bad_catalog => flip_bit("pool/home/a/catalog", 99)
+    }
+
+    expect not ok("list").contains("protected")
+    _ = ok("rebuild")
+    expect_survives_any_loss(["ann", "bob", "cat"])
+  })
+}
+
+test "after two locations are lost, files are damaged until one turns up" with scenarios {
+  with_tool(() => {
+    two_weddings()
+    found = each("home", "aunt")
+    drives = files_in("pool/{found}")
+    for location in ["home", "aunt"] { lose(location) }
+
+    outcome = parity("rebuild")
+    expect outcome.exit_code == 1 and outcome.stdout.contains("Lost: bob/0.raw")
+    expect ok("list").count("damaged") == 5
+    expect parity("status").stdout.ends_with("Damaged:     5 files (178.2 kB)\n")
+
+    set_files("pool/{found}", drives)
+    expect ok("rebuild").ends_with(all_whole)
+    expect ok("list").count("protected") == 6
+    expect_survives_any_loss(["ann", "bob"])
+  })
+}
