@@ -1,12 +1,14 @@
 // A simulated drive, which is a folder with these files:
 // - `blocks`: its rows, in order. The file grows as it's written, and reads as zeros past its end.
 // - `catalog`: a `Snapshot`.
+// - `journal`: a `Journal`, while its parity is being changed.
 //
 // Every write to a drive is in this module, and requires that it fits the room set aside for it.
 import bytes { Bytes }
 import io
 import ./block
 import ./drive { Drive }
+import ./journal { Journal }
 import ./messages { warn }
 import ./record
 
@@ -31,6 +33,7 @@ pub type Device {
   folder: Path,
   blocks: io.File?,
   is_writable: Bool = false,
+  pub readonly journal: Journal? = none,  // left by an earlier run that was cut short
 }
 
 pub fn has_room_for_catalog(drive: Drive, size: Size) -> Bool {
@@ -45,6 +48,14 @@ pub fn load_snapshot(folder: Path) -> Snapshot? {
   bytes.try_decode<Snapshot>(try record.unframe(framed))
 }
 
+// A damaged journal counts as none. A rebuild still mends the parity that it was for.
+fn load_journal(folder: Path) -> Journal? {
+  framed = io.read("{folder}/journal") catch io.Error { reason: :missing, .. } { return none }
+  journal = record.unframe(framed).map(body => bytes.try_decode<Journal>(body)) else none
+  if journal is none { warn("{folder}/journal is damaged: rebuild the pool") }
+  journal
+}
+
 // Returns a device that counts as missing until it's opened.
 pub fn Device.new(root: Path, take drive: Drive) -> Device {
   Device { folder: "{root}/{drive.location}/{drive.name}", drive, blocks: none }
@@ -55,6 +66,10 @@ pub fn Device.open(edit self, to_write: Bool) {
   if not io.exists(path) { return }
   @is_writable = to_write
   @blocks = if to_write { io.open_to_write(path, create: false) } else { io.open(path) }
+  @journal = load_journal(@folder)
+
+  // A run that was cut short may have left a snapshot that a power cut could still take back.
+  io.sync(@folder)
 }
 
 pub fn Device.is_missing(self) -> Bool { @blocks is none }
@@ -111,6 +126,12 @@ pub fn Device.sync(self) {
 pub fn Device.save_snapshot(self, snapshot: Snapshot) {
   @save_record("catalog", record.frame(bytes.encode(snapshot)), @drive.catalog_room())
 }
+
+pub fn Device.save_journal(self, journal: Journal) {
+  @save_record("journal", record.frame(bytes.encode(journal)), @drive.journal_room())
+}
+
+pub fn Device.remove_journal(self) { io.remove("{@folder}/journal") }
 
 fn Device.save_record(self, name: Str, framed: [u8], room: Size) {
   require framed.size <= room

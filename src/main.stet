@@ -12,6 +12,7 @@ import ./pool { Access, Pool }
 import ./put
 import ./rebuild
 import ./report
+import ./writing
 
 // Lays parity over drives of any sizes, so that a whole location can be lost.
 data Arguments {
@@ -58,7 +59,11 @@ fn with_pool<E>(root: Path, access: Access, work: fn(edit Pool) -> Bool fails E)
   _lock = io.lock("{root}/", shared: not access.writes)
   var pool = Pool.open(root, access)
   if pool.devices.is_empty() and access is not :adding { fail Refusal("the pool has no drives") }
-  if access.needs_every_drive { pool.check_all_ready() }
+  if access.needs_every_drive {
+    pool.check_all_ready()
+    writing.roll_back(pool)
+  }
+
   work(edit pool)
 }
 

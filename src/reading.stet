@@ -47,8 +47,7 @@ pub fn Reader.read_piece(edit self, pool: Pool, piece: Piece, edit payload: [u8]
 fn Reader.recover(edit self, pool: Pool, piece: Piece) {
   windows.for_each(pool.catalog.layout, [piece.extent], window => {
     _ = windows.describe(edit @stripe, window, @usage)
-    windows.load(edit @stripe, window, pool.devices)
-    _ = @stripe.recover()
+    _ = windows.load(edit @stripe, window, pool.devices)
 
     column = window.members.find(piece.extent.drive) else panic("a drive is in its rows' groups")
     recovered = @stripe.columns[column].bytes

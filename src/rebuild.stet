@@ -5,6 +5,7 @@ import ./pool { Pool }
 import ./stripe { Stripe }
 import ./usage { Usage }
 import ./windows
+import ./writing
 
 // `wrong_blocks` has a count for each drive, and `lost` has the files that can't be recovered.
 pub data Findings { wrong_blocks: List<Int>, lost: Set<Size> }
@@ -18,8 +19,7 @@ pub fn scan(pool: Pool, extents: [Extent], repairs: Bool) -> Findings {
   var stripe = Stripe.new()
   windows.for_each(pool.catalog.layout, extents, window => {
     _ = windows.describe(edit stripe, window, usage)
-    windows.load(edit stripe, window, pool.devices)
-    findings.lost.add_all(stripe.recover())
+    findings.lost.add_all(windows.load(edit stripe, window, pool.devices))
     stripe.balance()
     for column, drive in window.members {
       findings.wrong_blocks[drive] += stripe.columns[column].is_changed.count(changed => changed)
@@ -28,7 +28,7 @@ pub fn scan(pool: Pool, extents: [Extent], repairs: Bool) -> Findings {
     if repairs { windows.write_back(stripe, window, pool.devices) }
   })
 
-  if repairs { pool.sync() }
+  if repairs { writing.finish(pool) }
   findings
 }
 

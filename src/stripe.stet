@@ -3,6 +3,7 @@
 // In a row that's in use, the XOR of all the blocks is zero. That counts free blocks too, whatever
 // they hold, so removing a file changes no parity.
 import ./block
+import ./journal { Journal }
 import ./layout { parity_column }
 
 // The file that a block belongs to, by its index in the catalog, and the key of the block's seal.
@@ -94,6 +95,25 @@ pub fn Stripe.recover(edit self) -> Set<Size> {
   }
 
   lost
+}
+
+// Replaces the bad blocks that the journal can supply. `first_row` is where the stripe starts.
+pub fn Stripe.recover_from(edit self, journal: Journal, first_row: Int) {
+  var candidate = [u8(0); block.size]
+  for row in 0..@rows {
+    sum = journal.sum_of(first_row + row) else continue
+    bad = @columns.find_where(column => column.is_bad(row)) else continue
+    candidate.copy_from(sum)
+    for index, column in @columns {
+      if index != bad and column.owners[row] is not none {
+        block.xor_into(edit candidate, column.block(row))
+      }
+    }
+
+    if @columns[bad].owners[row] is some(owner) and block.is_sealed(candidate, owner.key) {
+      @columns[bad].set(row, candidate)
+    }
+  }
 }
 
 // Makes each row that's in use XOR to zero again, after `recover`. If a row has a block that's

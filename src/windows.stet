@@ -8,8 +8,6 @@ import ./usage { Usage }
 // A window is some consecutive rows of a group, so it's described as one.
 pub type Window = Group
 
-const max_rows = 1024  // 4 MiB of each drive
-
 // Returns the start and end of each run of rows that has any of these extents.
 fn row_runs(extents: [Extent]) -> List<(Int, Int)> {
   var runs = List<(Int, Int)>()
@@ -28,7 +26,8 @@ fn row_runs(extents: [Extent]) -> List<(Int, Int)> {
 pub fn for_each<E>(layout: Layout, extents: [Extent], visit: fn(Window) fails E) {
   runs = row_runs(extents)
   for group in layout.groups() {
-    step = max_rows
+    // A window's parity has to fit in the journal, so it's at most 4 MiB of each drive.
+    step = layout.drives[group.parity_drive() else group.members[0]].journal_rows()
     for (run_start, run_end) in runs {
       end = min(run_end, group.end_row)
       var row = max(run_start, group.first_row)
@@ -57,10 +56,18 @@ pub fn describe(edit stripe: Stripe, window: Window, usage: Usage) -> Bool {
   is_used
 }
 
-pub fn load(edit stripe: Stripe, window: Window, devices: [Device]) {
+// Reads a stripe that has been described, and mends it in memory. Returns the files that have a
+// block that can't be mended.
+pub fn load(edit stripe: Stripe, window: Window, devices: [Device]) -> Set<Size> {
   for column, drive in window.members {
     devices[drive].read(window.first_row, edit stripe.columns[column].bytes)
   }
+
+  if window.parity_drive() is some(drive) and devices[drive].journal is some(journal) {
+    stripe.recover_from(journal, window.first_row)
+  }
+
+  stripe.recover()
 }
 
 // Writes the blocks that have changed, but doesn't sync them.

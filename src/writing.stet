@@ -1,44 +1,108 @@
 // The pass that writes new blocks and their parity.
 import ./block
-import ./catalog { band }
+import ./catalog { Extent, band }
+import ./device { Device }
+import ./journal { Journal }
+import ./layout { parity_column }
 import ./pool { Pool }
-import ./stripe { Stripe }
+import ./stripe { Column, Stripe }
 import ./usage { Piece, Usage }
-import ./windows
+import ./windows { Window }
+
+// Writes a window's free blocks and its parity, after `add` has filled the ones that it wants.
+fn rewrite<E>(
+  pool: Pool,
+  stored: Usage,
+  window: Window,
+  edit stripe: Stripe,
+  add: fn(edit Stripe) fails E,
+) {
+  // Parity that a stored file relies on is never overwritten until the journal has been saved.
+  claim before windows.write_back(_, _, _) {
+    last windows.describe returned false
+      or not window.has_parity()
+      or Device.save_journal returned _
+  }
+
+  is_shared = windows.describe(edit stripe, window, stored)
+
+  // Loading mends damage, which would otherwise become part of the new parity. A block that can't
+  // be mended goes on failing its seal, and `check` reports it.
+  if is_shared { _ = windows.load(edit stripe, window, pool.devices) }
+  stripe.clear_free()
+  if is_shared and window.parity_drive() is some(drive) {
+    stripe.set_parity()
+    sums = stripe.columns[parity_column].bytes
+    pool.devices[drive].save_journal(Journal { first_row: window.first_row, sums })
+  }
+
+  add(edit stripe)
+  stripe.set_parity()
+  windows.write_back(stripe, window, pool.devices)
+
+  // The next window's journal will replace this one's.
+  if is_shared { pool.sync() }
+}
+
+// Makes what was written durable, after which no journal is needed.
+pub fn finish(pool: Pool) {
+  claim before Device.remove_journal(_) { Pool.sync returned _ }
+
+  pool.sync()
+  for each in pool.devices { each.remove_journal() }
+}
 
 // Writes these pieces, which have to be in free space, and makes them durable. `fill` is given a
 // part of one of them, and supplies its bytes.
 pub fn write_pieces<E>(pool: Pool, pieces: [Piece], fill: fn(Piece, edit [u8]) fails E) {
   incoming = Usage.of_pieces(pieces, pool.devices.size)
   stored = Usage.of(pool.catalog.files, pool.devices.size)
-  var stripe = Stripe.new(), payload = List<u8>()
+  var buffer = Stripe.new(), payload = List<u8>()
 
   windows.for_each(pool.catalog.layout, pieces.map(piece => piece.extent), window => {
-    if windows.describe(edit stripe, window, stored) {
-      // Damage has to be mended now, or it would become part of the new parity. What can't be
-      // mended still fails its seal afterward.
-      windows.load(edit stripe, window, pool.devices)
-      _ = stripe.recover()
-    }
-
-    stripe.clear_free()
-    for column, drive in window.members {
-      for piece in incoming.pieces_in(band(window, drive)) {
-        size = piece.extent.rows * block.payload_size
-        payload.grow_to(size, 0)
-        fill(piece, edit payload[..size])
-
-        start = piece.extent.first_row - window.first_row
-        for offset in 0..piece.extent.rows {
-          contents = payload[offset * block.payload_size..][..block.payload_size]
-          stripe.columns[column].store(start + offset, contents, piece.owner(offset))
+    rewrite(pool, stored, window, edit buffer, (edit stripe) => {
+      for column, drive in window.members {
+        for piece in incoming.pieces_in(band(window, drive)) {
+          size = piece.extent.rows * block.payload_size
+          payload.grow_to(size, 0)
+          fill(piece, edit payload[..size])
+          store(
+            edit stripe.columns[column],
+            piece.extent.first_row - window.first_row,
+            piece,
+            payload,
+          )
         }
       }
-    }
-
-    stripe.set_parity()
-    windows.write_back(stripe, window, pool.devices)
+    })
   })
 
-  pool.sync()
+  finish(pool)
+}
+
+fn store(edit column: Column, start: Int, piece: Piece, payload: [u8]) {
+  for offset in 0..piece.extent.rows {
+    contents = payload[offset * block.payload_size..][..block.payload_size]
+    column.store(start + offset, contents, piece.owner(offset))
+  }
+}
+
+// Undoes a write that was cut short. This has to come before any other change, since a journal only
+// works while its rows hold the same files.
+pub fn roll_back(pool: Pool) {
+  var unfinished = List<Extent>()
+  for drive, each in pool.devices {
+    journal = each.journal else continue
+    unfinished.push(Extent { drive, first_row: journal.first_row, rows: journal.rows() })
+  }
+
+  if unfinished.is_empty() { return }
+
+  stored = Usage.of(pool.catalog.files, pool.devices.size)
+  var buffer = Stripe.new()
+  windows.for_each(pool.catalog.layout, unfinished, window => {
+    rewrite(pool, stored, window, edit buffer, (edit _stripe) => {})
+  })
+
+  finish(pool)
 }

@@ -1,0 +1,50 @@
+import server/scenarios
+import ./scene {
+  add_three_drives, expect_survives_any_loss, flip_bit, lose, ok, parity, shoot, with_tool,
+}
+
+// Ann has all of the protected rows of home/a, so Bob will go beside her on aunt/c.
+fn ann_stored_and_bob_shot() {
+  add_three_drives()
+  shoot("ann", [38 * 4088])
+  shoot("bob", [3 * 4088])
+  _ = ok("put ann")
+}
+
+test "whatever stops a put, the files that were there can still lose a location" with scenarios {
+  set_time_limit(120s)
+  with_tool(() => {
+    ann_stored_and_bob_shot()
+    outcome = simulate(() => parity("put bob"))
+    scenarios.power_loss()
+    expect_survives_any_loss(["ann"])
+    if outcome.exit_code == 0 { expect_survives_any_loss(["bob"]) }
+
+    lose("home")
+    _ = ok("rebuild")
+    expect_survives_any_loss(["ann"])
+  })
+}
+
+test "a put that was stopped can be done again" with scenarios {
+  set_time_limit(120s)
+  with_tool(() => {
+    ann_stored_and_bob_shot()
+    _ = simulate(() => parity("put bob"))
+    if parity("status").exit_code != 0 { _ = ok("rebuild") }
+    if not ok("list").contains("bob") { _ = ok("put bob") }
+
+    scenarios.power_loss()
+    _ = ok("check")
+    expect_survives_any_loss(["ann", "bob"])
+  })
+}
+
+test "a put mends the damage beside it, and doesn't build on it" with scenarios {
+  with_tool(() => {
+    ann_stored_and_bob_shot()
+    flip_bit("pool/home/a/blocks", 7)
+    _ = ok("put bob")
+    _ = ok("check")
+  })
+}
