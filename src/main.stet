@@ -11,6 +11,7 @@ import ./messages { Refusal, warn }
 import ./pool { Access, Pool }
 import ./put
 import ./rebuild
+import ./remove
 import ./report
 import ./writing
 
@@ -23,9 +24,10 @@ data Arguments {
 type Command =
   | add(drive: Text, capacity: Text)  // add a drive, as in: add home/red 4TB
   | status                            // show the drives, the groups and how much space is protected
-  | put(paths: Paths)                 // store files and folders
+  | put(paths: Paths, put.Options)    // store files and folders
   | list                              // list the files, and how safe each is
   | get(names: List<Text>, Get)       // restore files and folders, or everything if none is named
+  | remove(names: Names)              // remove files and folders from the pool
   | check                             // read everything, and say what's damaged or lost
   | rebuild                           // replace missing drives, and mend damaged blocks
 
@@ -33,6 +35,7 @@ data Get {
   to: cli.File,  // the folder to restore them into
 }
 
+type Names = List<Text> where it.size > 0
 type Paths = List<cli.File> where it.size > 0
 
 Arguments is cli.Cli { pool as "POOL", command as "COMMAND" }
@@ -75,11 +78,15 @@ fn run(root: Path, command: Command) -> Bool {
       with_pool(root, :adding, (edit pool) => add.run(edit pool, new))
     }
     :status => with_pool(root, :reading, (edit pool) => report.status(pool))
-    :put(paths) =>
-      with_pool(root, :changing, (edit pool) => put.run(edit pool, paths.map(file => file.path())))
+    :put(paths, options) => with_pool(
+      root,
+      :changing,
+      (edit pool) => put.run(edit pool, paths.map(file => file.path()), options),
+    )
     :list => with_pool(root, :reading, (edit pool) => report.list(pool))
     :get(names, options) =>
       with_pool(root, :reading, (edit pool) => get.run(pool, names, options.to.path()))
+    :remove(names) => with_pool(root, :changing, (edit pool) => remove.run(edit pool, names))
     :check => with_pool(root, :reading, (edit pool) => rebuild.check(pool))
     :rebuild => with_pool(root, :rebuilding, (edit pool) => rebuild.run(edit pool))
   }

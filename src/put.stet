@@ -1,13 +1,22 @@
 // The `put` command, which stores all of its files or none of them.
+import cli
+import io
 import ./block
 import ./catalog { Catalog, File }
 import ./messages { Refusal, files_text }
 import ./pool { Pool, encode_to_fit, random_id }
+import ./reading { Reader }
 import ./report { room_text }
 import ./sources { Source }
 import ./space { FreeSpace }
 import ./usage
 import ./writing
+
+pub data Options {
+  replace: Bool,  // replace stored files that have changed
+}
+
+pub Options is cli.Cli
 
 // Gives each file its extents.
 fn place(edit files: [File], take free: FreeSpace) {
@@ -43,16 +52,35 @@ fn store(edit pool: Pool, incoming: [Source]) -> List<File> {
   files
 }
 
-// Returns whether nothing was skipped.
-pub fn run(edit pool: Pool, tops: [Path]) -> Bool {
-  for top in tops { pool.check_apart(top) }
-  found = sources.find(tops)
-  for source in found.files {
-    if pool.catalog.find(source.name) is not none {
-      fail Refusal("the pool already has {source.name}")
+// Returns the files that the pool doesn't already have, byte for byte.
+fn new_or_changed(pool: Pool, found: [Source], options: Options) -> List<Source> {
+  var reader = Reader(pool), incoming = List<Source>()
+  for source in found {
+    if pool.catalog.find(source.name) is some(index) {
+      is_damaged = pool.catalog.files[index].is_damaged
+      if not is_damaged and reader.matches(pool, index, io.open(source.path)) { continue }
+      if not options.replace {
+        fail Refusal("the pool has a different {source.name}: to replace it, pass --replace")
+      }
     }
+
+    incoming.push(source)
   }
 
-  Console.print("Stored {files_text(store(edit pool, found.files))}.")
+  incoming
+}
+
+// Returns whether nothing was skipped.
+pub fn run(edit pool: Pool, tops: [Path], options: Options) -> Bool {
+  for top in tops { pool.check_apart(top) }
+  found = sources.find(tops)
+  incoming = new_or_changed(pool, found.files, options)
+
+  Console.print("Stored {files_text(store(edit pool, incoming))}.")
+  unchanged = found.files.size - incoming.size
+  if unchanged > 0 {
+    Console.print("{unchanged.with_noun("file was", "files were")} there already.")
+  }
+
   found.skipped == 0
 }

@@ -1,6 +1,9 @@
 import file_details
 import server/scenarios { CommandResult, main_host }
-import ./scene { add_three_drives, files_in, ok, parity, refused, shoot, with_tool }
+import ./scene {
+  add_three_drives, expect_survives_any_loss, files_in, flip_bit, ok, parity, refused, shoot,
+  with_tool,
+}
 
 test "a folder is stored under its own name" with scenarios {
   with_tool(() => {
@@ -65,5 +68,21 @@ test "a link is reported, and the rest is stored" with scenarios {
       stdout: "Stored 1 file (5 B).\n",
       stderr: "parity: ann/best was skipped: it isn't a regular file\n",
     }
+  })
+}
+
+test "a folder can be put again, but a changed file is replaced only on request" with scenarios {
+  with_tool(() => {
+    add_three_drives()
+    shoot("ann", [9000])
+    _ = ok("put ann")
+    shoot("ann", [9000, 500])
+    expect ok("put ann") == "Stored 1 file (500 B).\n1 file was there already.\n"
+
+    flip_bit("ann/0.raw", 8999)
+    expect parity("put ann")
+      == refused("the pool has a different ann/0.raw: to replace it, pass --replace")
+    expect ok("put ann --replace") == "Stored 1 file (9.0 kB).\n1 file was there already.\n"
+    expect_survives_any_loss(["ann"])
   })
 }
