@@ -91,3 +91,9 @@ pub fn two_weddings() {
   shoot("ann", [150_000, 1, 4088, 4089])
   for folder in ["bob", "ann"] { _ = ok("put {folder}") }
 }
+
+pub fn fail_disk_after(changes: Int) {
+  main_host().edit_disk(disk => disk.failing_changes = [changes])
+}
+
+pub fn mend_disk() { main_host().edit_disk(disk => disk.failing_changes = []) }

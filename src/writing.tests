@@ -1,6 +1,7 @@
 import server/scenarios
 import ./scene {
-  add_three_drives, expect_survives_any_loss, flip_bit, lose, ok, parity, shoot, with_tool,
+  add_three_drives, expect_survives_any_loss, fail_disk_after, flip_bit, lose, mend_disk, ok,
+  parity, shoot, with_tool,
 }
 
 // Ann has all of the protected rows of home/a, so Bob will go beside her on aunt/c.
@@ -16,6 +17,7 @@ test "whatever stops a put, the files that were there can still lose a location"
   with_tool(() => {
     ann_stored_and_bob_shot()
     outcome = simulate(() => parity("put bob"))
+    expect_survives_any_loss(["ann"])
     scenarios.power_loss()
     expect_survives_any_loss(["ann"])
     if outcome.exit_code == 0 { expect_survives_any_loss(["bob"]) }
@@ -37,6 +39,26 @@ test "a put that was stopped can be done again" with scenarios {
     scenarios.power_loss()
     _ = ok("check")
     expect_survives_any_loss(["ann", "bob"])
+  })
+}
+
+// A simulation only samples its faults. This stops the put at every one of its changes to the disk.
+test "a half-written row is read through the journal, and undone by the next change"
+    with scenarios {
+  with_tool(() => {
+    ann_stored_and_bob_shot()
+    changes = each(0..=64)
+    fail_disk_after(changes)
+    outcome = parity("put bob")
+    mend_disk()
+    if changes == 64 { expect outcome.exit_code == 0 }
+    expect_survives_any_loss(["ann"])
+
+    if parity("status").exit_code != 0 { _ = ok("rebuild") }
+    shoot("cat", [1])
+    _ = ok("put cat")
+    _ = ok("check")
+    expect_survives_any_loss(["ann", "cat"])
   })
 }
 
