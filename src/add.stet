@@ -1,19 +1,103 @@
-// The `add` command.
+// The `plan` and `add` commands.
 import ./catalog { Catalog }
-import ./drive { Capacity, Name }
-import ./messages { Refusal }
-import ./pool { Pool }
+import ./layout { Layout }
+import ./messages { Refusal, warn }
+import ./plan { NewDrive, Origin, Plan }
+import ./pool { Pool, encode_to_fit }
+import ./rebuild
+import ./report { group_cells, print_table, room_text }
 
-pub data NewDrive { location: Name, name: Name, capacity: Capacity }
+fn origin_text(origin: Origin) -> Text {
+  match origin {
+    :kept(was) => "from group {was + 1}, unchanged"
+    :widened(was) => "from group {was + 1}, with a blank data band"
+    :given_parity(was) => "from group {was + 1}, now with parity"
+    :new => "new"
+  }
+}
 
-pub fn run(edit pool: Pool, new: NewDrive) -> Bool {
+fn space_text(layout: Layout, has_parity: Bool) -> Text {
+  groups = layout.groups().filter(group => group.has_parity() == has_parity)
+  room_text(groups.sum(group => group.rows() * group.data_drives().size))
+}
+
+// How many blocks to copy, by the file, the drive that they come from and the one that they go to.
+type Transfers = Map<(Size, Size, Size), Int>
+
+fn print_transfers(catalog: Catalog, transfers: Transfers) {
+  if transfers.is_empty() {
+    Console.print("Nothing has to be copied.")
+    return
+  }
+
+  drives = catalog.layout.drives
+  var rows: List<List<Text>> = [["Copy", "From", "To", "File"]]
+  for (file, from, to), blocks in transfers {
+    rows.push([
+      room_text(blocks),
+      drives[from].label(),
+      drives[to].label(),
+      catalog.files[file].name,
+    ])
+  }
+
+  print_table(rows, [:right])
+  Console.print("{room_text(transfers.values().sum())} has to be copied.")
+}
+
+fn print_plan(current: Layout, plan: Plan) {
+  layout = plan.catalog.layout
+  var rows: List<List<Text>> = [["Group", "Band", "Data", "Parity", "Origin"]]
+  for index, group in layout.groups() {
+    rows.push(group_cells(layout, index, group) + [origin_text(plan.origins[index])])
+  }
+
+  print_table(rows, [:left, :right])
+  Console.print("")
+  Console.print("With parity: {space_text(layout, true)}, was {space_text(current, true)}")
+  Console.print("Unprotected: {space_text(layout, false)}, was {space_text(current, false)}")
+  Console.print("")
+
+  var transfers: Transfers = Map()
+  for piece in plan.mirrored {
+    transfers.get_or_insert(
+      (piece.file, piece.extent.drive, current.drives.size),
+      0,
+    ) += piece.extent.rows
+  }
+
+  print_transfers(plan.catalog, transfers)
+}
+
+// Makes the plan and prints it.
+pub fn show_plan(current: Catalog, new: NewDrive) -> Plan {
+  claim never uses files
+
   label = "{new.location}/{new.name}"
-  if pool.catalog.layout.find(label) is not none { fail Refusal("the pool already has {label}") }
+  if current.layout.find(label) is not none { fail Refusal("the pool already has {label}") }
 
-  var layout = pool.catalog.layout
-  layout.add(new.location, new.name, new.capacity)
-  pool.attach(layout.drives[layout.drives.size - 1])
-  pool.commit(Catalog { ..pool.catalog, layout })
-  Console.print("Added {label}.")
-  true
+  plan = Plan.to_add(current, new)
+  _ = encode_to_fit(plan.catalog)
+  print_plan(current.layout, plan)
+  plan
+}
+
+// Returns whether all that it had to copy was whole.
+pub fn run(edit pool: Pool, new: NewDrive) -> Bool {
+  plan = show_plan(pool.catalog, new)
+  drive = plan.catalog.layout.drives[pool.devices.size]
+  pool.attach(drive)
+
+  // The new drive's parity is filled in just as a lost drive's would be.
+  var next = plan.catalog
+  lost =
+    rebuild.scan(pool, next.layout, plan.mirrored.map(piece => piece.extent), repairs: true).lost
+  for index in lost {
+    next.files[index].is_damaged = true
+    warn("{next.files[index].name} is damaged")
+  }
+
+  pool.commit(next)
+  Console.print("Added {drive.label()}.")
+  lost.is_empty()
 }

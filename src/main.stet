@@ -4,10 +4,11 @@
 import cli
 import io
 import settings
-import ./add { NewDrive }
+import ./add
 import ./drive { Capacity, Name }
 import ./get
 import ./messages { Refusal, warn }
+import ./plan { NewDrive }
 import ./pool { Access, Pool }
 import ./put
 import ./rebuild
@@ -23,13 +24,14 @@ data Arguments {
 
 type Command =
   | add(drive: Text, capacity: Text)  // add a drive, as in: add home/red 4TB
-  | status                            // show the drives, the groups and how much space is protected
-  | put(paths: Paths, put.Options)    // store files and folders
-  | list                              // list the files, and how safe each is
-  | get(names: List<Text>, Get)       // restore files and folders, or everything if none is named
-  | remove(names: Names)              // remove files and folders from the pool
-  | check                             // read everything, and say what's damaged or lost
-  | rebuild                           // replace missing drives, and mend damaged blocks
+  | plan(drive: Text, capacity: Text)  // show what adding a drive would change, and copy
+  | status  // show the drives, the groups and how much space is protected
+  | put(paths: Paths, put.Options)  // store files and folders
+  | list  // list the files, and how safe each is
+  | get(names: List<Text>, Get)  // restore files and folders, or everything if none is named
+  | remove(names: Names)  // remove files and folders from the pool
+  | check  // read everything, and say what's damaged or lost
+  | rebuild  // replace missing drives, and mend damaged blocks
 
 data Get {
   to: cli.File,  // the folder to restore them into
@@ -76,6 +78,13 @@ fn run(root: Path, command: Command) -> Bool {
     :add(label, capacity) => {
       new = parse_drive(label, capacity)
       with_pool(root, :adding, (edit pool) => add.run(edit pool, new))
+    }
+    :plan(label, capacity) => {
+      new = parse_drive(label, capacity)
+      with_pool(root, :reading, (edit pool) => {
+        _ = add.show_plan(pool.catalog, new)
+        true
+      })
     }
     :status => with_pool(root, :reading, (edit pool) => report.status(pool))
     :put(paths, options) => with_pool(

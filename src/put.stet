@@ -3,39 +3,59 @@ import cli
 import io
 import ./block
 import ./catalog { Catalog, File }
-import ./messages { Refusal, files_text }
+import ./messages { Refusal, files_text, say }
 import ./pool { Pool, encode_to_fit, random_id }
 import ./reading { Reader }
 import ./report { room_text }
+import ./safety
 import ./sources { Source }
 import ./space { FreeSpace }
 import ./usage
 import ./writing
 
 pub data Options {
-  replace: Bool,  // replace stored files that have changed
+  replace: Bool,            // replace stored files that have changed
+  allow_unprotected: Bool,  // put what doesn't fit in space that has no parity
 }
 
 pub Options is cli.Cli
 
-// Gives each file its extents.
-fn place(edit files: [File], take free: FreeSpace) {
-  needed = files.sum(file => file.blocks())
-  if needed > free.protected.blocks {
-    fail Refusal(
-      "the files need {room_text(needed)}, but {room_text(free.protected.blocks)} of protected space is free"
-    )
-  }
+fn check_room(needed: Int, free: FreeSpace, options: Options) {
+  usable = free.protected.blocks
+    + if options.allow_unprotected { free.unprotected.blocks } else { 0 }
+  if needed <= usable { return }
 
-  for edit file in files { file.extents = free.protected.allocate(file.blocks()) }
+  kind = if options.allow_unprotected { "space" } else { "protected space" }
+  fail Refusal("the files need {room_text(needed)}, but {room_text(usable)} of {kind} is free")
 }
 
-fn store(edit pool: Pool, incoming: [Source]) -> List<File> {
+// Gives each file its extents, in protected space if it fits there.
+fn place(edit files: [File], take free: FreeSpace) {
+  var left_over = List<Size>()
+  for index, edit file in files {
+    if file.blocks() <= free.protected.blocks {
+      file.extents = free.protected.allocate(file.blocks())
+    } else {
+      left_over.push(index)
+    }
+  }
+
+  // Protected blocks do these no good, so they get them only when there's nothing else.
+  for index in left_over {
+    edit file = files[index]
+    bare = min(file.blocks(), free.unprotected.blocks)
+    file.extents = free.unprotected.allocate(bare) + free.protected.allocate(file.blocks() - bare)
+  }
+}
+
+fn store(edit pool: Pool, incoming: [Source], options: Options) -> List<File> {
   var files = incoming.map(source => {
     File { name: source.name, size: source.stat.size, stamp: random_id(), extents: [] }
   })
 
-  place(edit files, FreeSpace.of(pool.catalog))
+  free = FreeSpace.of(pool.catalog)
+  check_room(files.sum(file => file.blocks()), free, options)
+  place(edit files, free)
 
   next = pool.catalog.with_files(files)
   if next.file_that_is_a_folder() is some(name) {
@@ -70,13 +90,23 @@ fn new_or_changed(pool: Pool, found: [Source], options: Options) -> List<Source>
   incoming
 }
 
+fn report_unprotected(pool: Pool, stored: [File]) {
+  groups = pool.catalog.layout.groups()
+  ready = pool.ready_drives()
+  for file in stored {
+    if safety.of_file(file, groups, ready) is not :protected { say("Unprotected: {file.name}") }
+  }
+}
+
 // Returns whether nothing was skipped.
 pub fn run(edit pool: Pool, tops: [Path], options: Options) -> Bool {
   for top in tops { pool.check_apart(top) }
   found = sources.find(tops)
   incoming = new_or_changed(pool, found.files, options)
 
-  Console.print("Stored {files_text(store(edit pool, incoming))}.")
+  stored = store(edit pool, incoming, options)
+  Console.print("Stored {files_text(stored)}.")
+  report_unprotected(pool, stored)
   unchanged = found.files.size - incoming.size
   if unchanged > 0 {
     Console.print("{unchanged.with_noun("file was", "files were")} there already.")

@@ -1,8 +1,8 @@
 import file_details
 import server/scenarios { CommandResult, main_host }
 import ./scene {
-  add_three_drives, expect_survives_any_loss, files_in, flip_bit, ok, parity, refused, shoot,
-  with_tool,
+  add_three_drives, expect_restores, expect_survives_any_loss, files_in, flip_bit, ok, parity,
+  refused, shoot, with_tool,
 }
 
 test "a folder is stored under its own name" with scenarios {
@@ -84,5 +84,20 @@ test "a folder can be put again, but a changed file is replaced only on request"
       == refused("the pool has a different ann/0.raw: to replace it, pass --replace")
     expect ok("put ann --replace") == "Stored 1 file (9.0 kB).\n1 file was there already.\n"
     expect_survives_any_loss(["ann"])
+  })
+}
+
+test "unprotected space is used only on request, and only for what doesn't fit" with scenarios {
+  with_tool(() => {
+    add_three_drives()
+    shoot("ann", [40 * 4088, 27 * 4088, 10 * 4088])
+    expect parity("put ann").exit_code == 1
+    expect ok("put ann --allow-unprotected")
+      == "Stored 3 files (314.8 kB).\nUnprotected: ann/1.raw\n"
+    expect_restores(["ann"])
+
+    shoot("bob", [1])
+    expect parity("put bob --allow-unprotected")
+      == refused("the files need 4.1 kB, but 0 B of space is free")
   })
 }

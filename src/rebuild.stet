@@ -1,5 +1,6 @@
 // The `check` and `rebuild` commands, which are one streaming pass over every row that's in use.
 import ./catalog { Extent }
+import ./layout { Layout }
 import ./messages { files_text, say }
 import ./pool { Pool }
 import ./stripe { Stripe }
@@ -10,14 +11,15 @@ import ./writing
 // `wrong_blocks` has a count for each drive, and `lost` has the files that can't be recovered.
 pub data Findings { wrong_blocks: List<Int>, lost: Set<Size> }
 
-// Checks the seals and the parity of each row that has any of these extents.
-pub fn scan(pool: Pool, extents: [Extent], repairs: Bool) -> Findings {
+// Checks the seals and the parity of each row that has any of these extents. `layout` is the
+// pool's, or has a drive that is being added too.
+pub fn scan(pool: Pool, layout: Layout, extents: [Extent], repairs: Bool) -> Findings {
   claim if not repairs { windows.write_back never called }
 
   usage = Usage.of(pool.catalog.files, pool.devices.size)
   var findings = Findings { wrong_blocks: List.filled(pool.devices.size, 0), lost: Set() }
   var stripe = Stripe.new()
-  windows.for_each(pool.catalog.layout, extents, window => {
+  windows.for_each(layout, extents, window => {
     _ = windows.describe(edit stripe, window, usage)
     findings.lost.add_all(windows.load(edit stripe, window, pool.devices))
     stripe.balance()
@@ -33,7 +35,7 @@ pub fn scan(pool: Pool, extents: [Extent], repairs: Bool) -> Findings {
 }
 
 fn scan_all(pool: Pool, repairs: Bool) -> Findings {
-  scan(pool, pool.catalog.files.flat_map(file => file.extents), repairs)
+  scan(pool, pool.catalog.layout, pool.catalog.files.flat_map(file => file.extents), repairs)
 }
 
 fn print_findings(pool: Pool, findings: Findings, verb: Str) {

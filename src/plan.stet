@@ -1,0 +1,41 @@
+// Works out what adding a drive would change, without touching any drive.
+import ./catalog { Catalog, band }
+import ./drive { Capacity, Name }
+import ./layout { Group }
+import ./usage { Piece, Usage }
+
+pub data NewDrive { location: Name, name: Name, capacity: Capacity }
+
+// Where a group of the new layout comes from. A number is the index of a group in the old one.
+pub type Origin = kept(Size) | widened(Size) | given_parity(Size) | new
+
+pub data Plan {
+  catalog: Catalog,       // with the new drive, and every file where it was
+  origins: List<Origin>,  // one for each group
+  mirrored: List<Piece>,  // to copy to the new drive, since the parity of one band is a copy of it
+}
+
+fn origin_of(group: Group, old_groups: [Group]) -> Origin {
+  index = old_groups.find_where(was => group.first_row < was.end_row) else return :new
+  was = old_groups[index]
+  if group.members == was.members { return :kept(index) }
+  if was.has_parity() { :widened(index) } else { :given_parity(index) }
+}
+
+pub fn Plan.to_add(current: Catalog, new: NewDrive) -> Plan {
+  var catalog = current
+  catalog.layout.add(new.location, new.name, new.capacity)
+
+  usage = Usage.of(current.files, current.layout.drives.size)
+  old_groups = current.layout.groups()
+  var origins = List<Origin>(), mirrored = List<Piece>()
+  for group in catalog.layout.groups() {
+    origin = origin_of(group, old_groups)
+    origins.push(origin)
+    if origin is :given_parity(_) {
+      mirrored.append(usage.pieces_in(band(group, group.members[0])))
+    }
+  }
+
+  Plan { catalog, origins, mirrored }
+}
