@@ -4,6 +4,7 @@ import ./layout { Layout }
 import ./messages { Refusal, warn }
 import ./plan { NewDrive, Origin, Plan }
 import ./pool { Pool, encode_to_fit }
+import ./protect
 import ./rebuild
 import ./report { group_cells, print_table, room_text }
 
@@ -66,6 +67,13 @@ fn print_plan(current: Layout, plan: Plan) {
     ) += piece.extent.rows
   }
 
+  for step in plan.moves.flat_map(move => move.steps) {
+    transfers.get_or_insert(
+      (step.from.file, step.from.extent.drive, step.to.drive),
+      0,
+    ) += step.to.rows
+  }
+
   print_transfers(plan.catalog, transfers)
 }
 
@@ -92,12 +100,13 @@ pub fn run(edit pool: Pool, new: NewDrive) -> Bool {
   var next = plan.catalog
   lost =
     rebuild.scan(pool, next.layout, plan.mirrored.map(piece => piece.extent), repairs: true).lost
-  for index in lost {
-    next.files[index].is_damaged = true
-    warn("{next.files[index].name} is damaged")
-  }
-
+  for index in lost { next.files[index].is_damaged = true }
   pool.commit(next)
   Console.print("Added {drive.label()}.")
+
+  // The moves are a change of their own, since they make old groups' parity depend on the new
+  // drive.
+  protect.carry_out(edit pool, plan.moves.filter(move => not lost.has(move.file)))
+  _ = report.name_unsafe_files(pool, pool.catalog.files)
   lost.is_empty()
 }

@@ -1,15 +1,7 @@
 import server/scenarios
 import ./scene {
-  add_three_drives, expect_survives_any_loss, files_in, flip_bit, ok, parity, shoot, two_weddings,
-  with_tool,
-}
-
-// Ann fills the protected space, so Bob is unprotected, from row 38 of home/a.
-fn overfull() {
-  add_three_drives()
-  shoot("ann", [52 * 4088])
-  shoot("bob", [10 * 4088, 10 * 4088])
-  _ = ok("put ann bob --allow-unprotected")
+  add_three_drives, expect_survives_any_loss, files_in, flip_bit, ok, overfull, parity, shoot,
+  two_weddings, with_tool,
 }
 
 test "a drive joins full groups without any block being written" with scenarios {
@@ -60,7 +52,23 @@ test "a file that rotted while it was unprotected doesn't become protected" with
     overfull()
     flip_bit("pool/home/a/blocks", 38 * 4096)
     outcome = parity("add studio/d 200kB")
-    expect (outcome.exit_code, outcome.stderr) == (1, "parity: bob/0.raw is damaged\n")
+    expect outcome.exit_code == 1
+      and outcome.stdout.ends_with("Added studio/d.\nbob/0.raw is damaged.\n")
     expect ok("list").lines()[1].starts_with("damaged")
+  })
+}
+
+test "a drive too small to reach the unprotected rows makes room for their files" with scenarios {
+  with_tool(() => {
+    overfull()
+    expect ok("add bank/d 100kB").ends_with("""
+      40.9 kB  home/a  bank/d  bob/0.raw
+      40.9 kB has to be copied.
+      Added bank/d.
+      bob/1.raw is unprotected.
+
+      """)
+    expect ok("add bank/e 100kB").ends_with("Added bank/e.\n")
+    expect_survives_any_loss(["ann", "bob"])
   })
 }

@@ -10,6 +10,7 @@ import ./get
 import ./messages { Refusal, warn }
 import ./plan { NewDrive }
 import ./pool { Access, Pool }
+import ./protect
 import ./put
 import ./rebuild
 import ./remove
@@ -30,6 +31,7 @@ type Command =
   | list  // list the files, and how safe each is
   | get(names: List<Text>, Get)  // restore files and folders, or everything if none is named
   | remove(names: Names)  // remove files and folders from the pool
+  | protect  // move unprotected files into free protected space
   | check  // read everything, and say what's damaged or lost
   | rebuild  // replace missing drives, and mend damaged blocks
 
@@ -96,6 +98,7 @@ fn run(root: Path, command: Command) -> Bool {
     :get(names, options) =>
       with_pool(root, :reading, (edit pool) => get.run(pool, names, options.to.path()))
     :remove(names) => with_pool(root, :changing, (edit pool) => remove.run(edit pool, names))
+    :protect => with_pool(root, :changing, (edit pool) => protect.run(edit pool))
     :check => with_pool(root, :reading, (edit pool) => rebuild.check(pool))
     :rebuild => with_pool(root, :rebuilding, (edit pool) => rebuild.run(edit pool))
   }

@@ -2,6 +2,7 @@
 import ./catalog { Catalog, band }
 import ./drive { Capacity, Name }
 import ./layout { Group }
+import ./moves { Move }
 import ./usage { Piece, Usage }
 
 pub data NewDrive { location: Name, name: Name, capacity: Capacity }
@@ -13,6 +14,7 @@ pub data Plan {
   catalog: Catalog,       // with the new drive, and every file where it was
   origins: List<Origin>,  // one for each group
   mirrored: List<Piece>,  // to copy to the new drive, since the parity of one band is a copy of it
+  moves: List<Move>,      // for the files that are still unprotected after that
 }
 
 fn origin_of(group: Group, old_groups: [Group]) -> Origin {
@@ -37,5 +39,5 @@ pub fn Plan.to_add(current: Catalog, new: NewDrive) -> Plan {
     }
   }
 
-  Plan { catalog, origins, mirrored }
+  Plan { moves: moves.to_protect(catalog), catalog, origins, mirrored }
 }

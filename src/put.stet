@@ -90,14 +90,6 @@ fn new_or_changed(pool: Pool, found: [Source], options: Options) -> List<Source>
   incoming
 }
 
-fn report_unprotected(pool: Pool, stored: [File]) {
-  groups = pool.catalog.layout.groups()
-  ready = pool.ready_drives()
-  for file in stored {
-    if safety.of_file(file, groups, ready) is not :protected { say("Unprotected: {file.name}") }
-  }
-}
-
 // Returns whether nothing was skipped.
 pub fn run(edit pool: Pool, tops: [Path], options: Options) -> Bool {
   for top in tops { pool.check_apart(top) }
@@ -106,7 +98,7 @@ pub fn run(edit pool: Pool, tops: [Path], options: Options) -> Bool {
 
   stored = store(edit pool, incoming, options)
   Console.print("Stored {files_text(stored)}.")
-  report_unprotected(pool, stored)
+  _ = report.name_unsafe_files(pool, stored)
   unchanged = found.files.size - incoming.size
   if unchanged > 0 {
     Console.print("{unchanged.with_noun("file was", "files were")} there already.")

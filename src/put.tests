@@ -93,7 +93,7 @@ test "unprotected space is used only on request, and only for what doesn't fit" 
     shoot("ann", [40 * 4088, 27 * 4088, 10 * 4088])
     expect parity("put ann").exit_code == 1
     expect ok("put ann --allow-unprotected")
-      == "Stored 3 files (314.8 kB).\nUnprotected: ann/1.raw\n"
+      == "Stored 3 files (314.8 kB).\nann/1.raw is unprotected.\n"
     expect_restores(["ann"])
 
     shoot("bob", [1])

@@ -46,7 +46,7 @@ pub fn Reader.read_piece(edit self, pool: Pool, piece: Piece, edit payload: [u8]
 // Puts the best that can be had of the piece's blocks in `blocks`.
 fn Reader.recover(edit self, pool: Pool, piece: Piece) {
   windows.for_each(pool.catalog.layout, [piece.extent], window => {
-    _ = windows.describe(edit @stripe, window, @usage)
+    windows.describe(edit @stripe, window, @usage)
     _ = windows.load(edit @stripe, window, pool.devices)
 
     column = window.members.find(piece.extent.drive) else panic("a drive is in its rows' groups")

@@ -20,7 +20,7 @@ pub fn scan(pool: Pool, layout: Layout, extents: [Extent], repairs: Bool) -> Fin
   var findings = Findings { wrong_blocks: List.filled(pool.devices.size, 0), lost: Set() }
   var stripe = Stripe.new()
   windows.for_each(layout, extents, window => {
-    _ = windows.describe(edit stripe, window, usage)
+    windows.describe(edit stripe, window, usage)
     findings.lost.add_all(windows.load(edit stripe, window, pool.devices))
     stripe.balance()
     for column, drive in window.members {

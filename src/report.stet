@@ -1,9 +1,9 @@
 // The commands that describe a pool from its catalog, without reading any blocks.
 import unicode
 import ./block
-import ./catalog { band }
+import ./catalog { File, band }
 import ./layout { Group, Layout }
-import ./messages { files_text, size_text }
+import ./messages { files_text, say, size_text }
 import ./pool { Pool }
 import ./safety { Safety }
 import ./usage { Usage }
@@ -96,4 +96,19 @@ pub fn list(pool: Pool) -> Bool {
 
   print_table(rows, [:left, :right])
   true
+}
+
+// Prints a line for each of these files that isn't protected, and returns how many there are.
+pub fn name_unsafe_files(pool: Pool, files: [File]) -> Int {
+  groups = pool.catalog.layout.groups()
+  ready = pool.ready_drives()
+  var count = 0
+  for file in files {
+    found = safety.of_file(file, groups, ready)
+    if found is :protected { continue }
+    say("{file.name} is {found.text}.")
+    count += 1
+  }
+
+  count
 }

@@ -97,3 +97,11 @@ pub fn fail_disk_after(changes: Int) {
 }
 
 pub fn mend_disk() { main_host().edit_disk(disk => disk.failing_changes = []) }
+
+// Ann fills the protected space, so Bob is unprotected, from row 38 of home/a.
+pub fn overfull() {
+  add_three_drives()
+  shoot("ann", [52 * 4088])
+  shoot("bob", [10 * 4088, 10 * 4088])
+  _ = ok("put ann bob --allow-unprotected")
+}

@@ -39,21 +39,17 @@ pub fn for_each<E>(layout: Layout, extents: [Extent], visit: fn(Window) fails E)
   }
 }
 
-// Gives the stripe the window's shape and owners. Returns whether any block in it is in use.
-pub fn describe(edit stripe: Stripe, window: Window, usage: Usage) -> Bool {
+// Gives the stripe the window's shape and owners.
+pub fn describe(edit stripe: Stripe, window: Window, usage: Usage) {
   stripe.reshape(window.members.size, window.rows())
-  var is_used = false
   for column, drive in window.members {
     for piece in usage.pieces_in(catalog.band(window, drive)) {
-      is_used = true
       start = piece.extent.first_row - window.first_row
       for offset in 0..piece.extent.rows {
         stripe.columns[column].owners[start + offset] = piece.owner(offset)
       }
     }
   }
-
-  is_used
 }
 
 // Reads a stripe that has been described, and mends it in memory. Returns the files that have a

@@ -9,6 +9,10 @@ import ./stripe { Column, Stripe }
 import ./usage { Piece, Usage }
 import ./windows { Window }
 
+fn has_stored_blocks(window: Window, stored: Usage) -> Bool {
+  window.members.any(drive => not stored.pieces_in(band(window, drive)).is_empty())
+}
+
 // Writes a window's free blocks and its parity, after `add` has filled the ones that it wants.
 fn rewrite<E>(
   pool: Pool,
@@ -19,12 +23,11 @@ fn rewrite<E>(
 ) {
   // Parity that a stored file relies on is never overwritten until the journal has been saved.
   claim before windows.write_back(_, _, _) {
-    last windows.describe returned false
-      or not window.has_parity()
-      or Device.save_journal returned _
+    has_stored_blocks returned false or not window.has_parity() or Device.save_journal returned _
   }
 
-  is_shared = windows.describe(edit stripe, window, stored)
+  windows.describe(edit stripe, window, stored)
+  is_shared = has_stored_blocks(window, stored)
 
   // Loading mends damage, which would otherwise become part of the new parity. A block that can't
   // be mended goes on failing its seal, and `check` reports it.

@@ -1,0 +1,37 @@
+// The `protect` command, whose moves are also the last part of `add`.
+import ./messages { Refusal, files_text }
+import ./moves { Move }
+import ./pool { Pool, encode_to_fit }
+import ./reading { Reader, Unrecoverable }
+import ./report
+import ./usage { Piece }
+import ./writing
+
+// The moves have to be in the order of their files. The old blocks are in use until the commit.
+pub fn carry_out(edit pool: Pool, planned: [Move]) {
+  if planned.is_empty() { return }
+
+  var next = pool.catalog
+  for move in planned { next.files[move.file].extents = move.extents }
+  _ = encode_to_fit(next)
+
+  targets = planned.flat_map(move => move.steps.map(step => Piece { ..step.from, extent: step.to }))
+  var reader = Reader(pool)
+  writing.write_pieces(pool, targets, (part, edit payload) => {
+    move = planned[planned.partition_point(each => each.file < part.file)]
+    reader.read_piece(pool, move.source_of(part), edit payload) catch Unrecoverable(_) {
+      name = next.files[part.file].name
+      fail Refusal("{name} is damaged, so nothing was moved: run rebuild, and then protect")
+    }
+  })
+
+  pool.commit(next)
+}
+
+// Returns whether every file is now protected.
+pub fn run(edit pool: Pool) -> Bool {
+  planned = moves.to_protect(pool.catalog)
+  carry_out(edit pool, planned)
+  Console.print("Protected {files_text(planned.map(move => pool.catalog.files[move.file]))}.")
+  report.name_unsafe_files(pool, pool.catalog.files) == 0
+}
