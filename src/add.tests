@@ -72,3 +72,19 @@ test "a drive too small to reach the unprotected rows makes room for their files
     expect_survives_any_loss(["ann", "bob"])
   })
 }
+
+test "whatever stops an add, what's listed as protected is, and it can be finished" with scenarios {
+  set_time_limit(120s)
+  with_tool(() => {
+    overfull()
+    _ = simulate(() => parity("add bank/d 220kB"))  // It mirrors 5 rows, and moves the rest.
+    is_all_protected = ok("list").lines().all(line => line.starts_with("protected"))
+    expect_survives_any_loss(if is_all_protected { ["ann", "bob"][..] } else { ["ann"][..] })
+
+    if parity("status").exit_code != 0 { _ = ok("rebuild") }
+    _ = ok(if ok("status").contains("bank/d") { "protect" } else { "add bank/d 220kB" })
+    scenarios.power_loss()
+    _ = ok("check")
+    expect_survives_any_loss(["ann", "bob"])
+  })
+}

@@ -1,6 +1,6 @@
 import server/scenarios
 import ./scene {
-  add_three_drives, files_in, flip_bit, lose, ok, parity, refused, set_files, with_tool,
+  add_three_drives, files_in, flip_bit, lose, ok, parity, refused, set_files, shoot, with_tool,
 }
 
 test "a bad drive or capacity is a usage error" with scenarios {
@@ -98,5 +98,28 @@ test "only add makes a pool" with scenarios {
     expect parity("status") == refused("pool/: no such file or folder")
     scenarios.write_file("pool/notes", "")
     expect parity("status") == refused("the pool has no drives")
+  })
+}
+
+table Concurrent | arguments: Str {
+  add            | "pool add bank/d 100kB"
+  put            | "pool put cat"
+  remove         | "pool remove bob"
+  rebuild        | "pool rebuild"
+  check          | "pool check"
+}
+
+test "two commands at once act as if one ran after the other" (
+  first: Concurrent,
+  second: Concurrent,
+) with scenarios {
+  set_time_limit(120s)
+  with_tool(() => {
+    add_three_drives()
+    for folder in ["bob", "cat"] { shoot(folder, [5000]) }
+    _ = ok("put bob")
+    scenarios.check_concurrent(first.arguments, second.arguments, reads: [
+      "pool status", "pool check",
+    ])
   })
 }

@@ -90,3 +90,16 @@ test "after two locations are lost, files are damaged until one turns up" with s
     expect_survives_any_loss(["ann", "bob"])
   })
 }
+
+test "a rebuild that was stopped never passes for finished, and can be done again" with scenarios {
+  set_time_limit(120s)
+  with_tool(() => {
+    two_weddings()
+    lose("aunt")
+    _ = simulate(() => parity("rebuild"))
+    if parity("status").exit_code != 0 { _ = ok("rebuild") }
+
+    scenarios.power_loss()
+    expect ok("check") == all_whole
+  })
+}

@@ -45,6 +45,7 @@ test "a put that was stopped can be done again" with scenarios {
 // A simulation only samples its faults. This stops the put at every one of its changes to the disk.
 test "a half-written row is read through the journal, and undone by the next change"
     with scenarios {
+  set_time_limit(120s)
   with_tool(() => {
     ann_stored_and_bob_shot()
     changes = each(0..=64)
