@@ -34,6 +34,7 @@ pub type Device {
   blocks: io.File?,
   is_writable: Bool = false,
   pub readonly journal: Journal? = none,  // left by an earlier run that was cut short
+  pub readonly has_damaged_journal: Bool = false,
 }
 
 pub fn has_room_for_catalog(drive: Drive, size: Size) -> Bool {
@@ -48,14 +49,6 @@ pub fn load_snapshot(folder: Path) -> Snapshot? {
   bytes.try_decode<Snapshot>(try record.unframe(framed))
 }
 
-// A damaged journal counts as none. A rebuild still mends the parity that it was for.
-fn load_journal(folder: Path) -> Journal? {
-  framed = io.read("{folder}/journal") catch io.Error { reason: :missing, .. } { return none }
-  journal = record.unframe(framed).map(body => bytes.try_decode<Journal>(body)) else none
-  if journal is none { warn("{folder}/journal is damaged: rebuild the pool") }
-  journal
-}
-
 // Returns a device that counts as missing until it's opened.
 pub fn Device.new(root: Path, take drive: Drive) -> Device {
   Device { folder: "{root}/{drive.location}/{drive.name}", drive, blocks: none }
@@ -66,10 +59,16 @@ pub fn Device.open(edit self, to_write: Bool) {
   if not io.exists(path) { return }
   @is_writable = to_write
   @blocks = if to_write { io.open_to_write(path, create: false) } else { io.open(path) }
-  @journal = load_journal(@folder)
+  @load_journal()
 
   // A run that was cut short may have left a snapshot that a power cut could still take back.
   io.sync(@folder)
+}
+
+fn Device.load_journal(edit self) {
+  framed = io.read("{@folder}/journal") catch io.Error { reason: :missing, .. } { return }
+  if record.unframe(framed) is some(body) { @journal = bytes.try_decode<Journal>(body) }
+  @has_damaged_journal = @journal is none
 }
 
 pub fn Device.is_missing(self) -> Bool { @blocks is none }

@@ -135,7 +135,7 @@ fn Survey.state_of(self, opened: Device, generation: Size) -> DriveState {
   if opened.is_missing() { return :missing }
   snapshot = @by_folder.get(opened.drive.label())?.snapshot else return :stale
   if not snapshot.is_whole { return :unreliable }
-  is_current = snapshot.generation == generation
+  is_current = snapshot.generation == generation and not opened.has_damaged_journal
   if is_current and opened.blocks_size() >= snapshot.blocks_size { :ready } else { :stale }
 }
 

@@ -52,7 +52,7 @@ test "a flipped bit is mended, in data or in parity" with scenarios {
   })
 }
 
-type Mishap = old_copy | cut_short | bad_catalog
+type Mishap = old_copy | cut_short | bad_catalog | bad_journal
 
 test "a stale drive is noticed, and brought up to date" with scenarios {
   with_tool(() => {
@@ -64,6 +64,7 @@ test "a stale drive is noticed, and brought up to date" with scenarios {
       :old_copy => set_files("pool/home", earlier)
       :cut_short => scenarios.write_file("pool/home/a/blocks", "x")
       :bad_catalog => flip_bit("pool/home/a/catalog", 99)
+      :bad_journal => scenarios.write_file("pool/studio/b/journal", "x")
     }
 
     expect not ok("list").contains("protected")
