@@ -12,3 +12,17 @@
 4. Space and files that can't survive the loss of a location are reported, and never counted as safe.
 5. Adding a drive keeps the groups that I have, and copies only what its plan lists.
 6. I'm never handed a damaged photo as if it were whole.
+
+## Other rules
+- Names of locations and drives use a to z, digits, - and _, so that one place can't be spelled as two.
+- A capacity is from 100 kB to 1 PB. Units are decimal, as on a drive's box, unless written as GiB and the like.
+- A drive sets aside two 64ths of itself for the catalog and two 128ths for the journal, up to about 2 GiB in all. Drives of under 1 MB give more. So the smallest drive limits the number of files, at about 50 bytes and a name each.
+- `add`, `put`, `remove` and `protect` need every drive to be ready. Otherwise `rebuild` has to come first, as it does after a crash while the catalog was being saved.
+- `status` and `list` read no blocks. Only `check` and `rebuild` look for rot.
+- Commands that only read do without a drive that gives errors. The others stop, so remove its folder to have `rebuild` replace it.
+- A file that `rebuild` can't recover is listed as damaged. If a lost drive is put back before anything more is stored, another `rebuild` can still recover it.
+- A drive whose folder has been renamed is ignored. One in another drive's folder, or from another pool, stops every command until it's moved.
+- `put` stores all of its files or none, under the last name in each argument's real path. It passes over files that the pool already has, and replaces changed ones only with `--replace`, which needs room for both versions.
+- Only names and contents are stored: no times, permissions or empty folders. A link or a pipe inside a folder is reported and skipped, with exit code 1.
+- `get` leaves alone a file that's already there. If that differs from the pool's, it says so, restores the rest and exits with 1.
+- If `add` is stopped after the drive has joined, `protect` finishes its copying.
