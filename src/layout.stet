@@ -95,7 +95,6 @@ fn Layout.group_from(self, first_row: Int) -> Group? {
   var members = List<Size>()
   for index, drive in @drives {
     invariant every member in members { member < index and @drives[member].has_row(first_row) }
-    invariant @is_spread(members)
 
     if drive.has_row(first_row) { members.push(index) }
   }

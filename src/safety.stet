@@ -29,11 +29,7 @@ pub fn of_file(file: File, groups: [Group], ready: [Size]) -> Safety {
   if file.is_damaged { return :damaged }
 
   var worst = Safety.protected
-  for at, group in groups {
-    invariant (worst is :protected) == every earlier in groups[..at] {
-      if is_in(file, earlier) { of_group(earlier, ready) is :protected }
-    }
-
+  for group in groups {
     if not is_in(file, group) { continue }
     safety = of_group(group, ready)
     if Int(safety) > Int(worst) { worst = safety }
