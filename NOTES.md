@@ -21,6 +21,7 @@
 - `status` and `list` read no blocks. Only `check` and `rebuild` look for rot.
 - Commands that only read do without a drive that gives errors. The others stop, so remove its folder to have `rebuild` replace it.
 - A file that `rebuild` can't recover is listed as damaged. If a lost drive is put back before anything more is stored, another `rebuild` can still recover it.
+- A drive that turns up after `rebuild` has replaced it is stale if it's put back, even if no file has changed, so `rebuild` has to be run again.
 - A drive whose folder has been renamed is ignored. One in another drive's folder, or from another pool, stops every command until it's moved.
 - `put` stores all of its files or none, under the last name in each argument's real path. It passes over files that the pool already has, and replaces changed ones only with `--replace`, which needs room for both versions.
 - Only names and contents are stored: no times, permissions or empty folders. A link or a pipe inside a folder is reported and skipped, with exit code 1.

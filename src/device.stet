@@ -20,9 +20,13 @@ pub data Snapshot {
   blocks_size: Size,  // how long its `blocks` file was
   is_whole: Bool,     // false if its blocks can't be relied on until it's rebuilt
   catalog: List<u8>,  // left encoded, since only one drive's has to be decoded
+  epoch: u64 = 0,     // grows whenever a rebuild replaces a drive
 }
 
 Snapshot is Bytes { is_saved = true }
+
+// Drives with one version agree on both the catalog and the parity. A later version is greater.
+pub fn Snapshot.version(self) -> (Size, u64) { (@generation, @epoch) }
 
 // More than a framed Snapshot adds to its catalog and its label.
 const snapshot_overhead = 128

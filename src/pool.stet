@@ -28,6 +28,7 @@ pub type Pool {
   root: Path,
   id: u64,
   generation: Size,
+  epoch: u64 = 0,
   pub readonly catalog: Catalog,
   pub readonly devices: List<Device> = [],
   pub readonly states: List<DriveState> = [],
@@ -83,9 +84,8 @@ fn Survey.visit(edit self, folder: Path, label: Str) {
   @by_folder[label] = Sighting { snapshot: Snapshot { ..snapshot, catalog: [] }, catalog_hash }
 
   // A drive under another name, such as studio-old/a, has been set aside.
-  if snapshot.label == label and snapshot.generation > (@newest?.generation else 0) {
-    @newest = snapshot
-  }
+  if snapshot.label != label { return }
+  if snapshot.version() > (@newest?.version() else (0, 0)) { @newest = snapshot }
 }
 
 // Fails if the drives disagree in a way that a rebuild could only settle by destroying something.
@@ -120,22 +120,29 @@ pub fn Pool.open(root: Path, access: Access) -> Pool {
 
   survey.check_agreement(newest, catalog.layout)
 
-  var pool = Pool { root, id: newest.pool_id, generation: newest.generation, catalog }
+  var pool = Pool {
+    root,
+    id: newest.pool_id,
+    generation: newest.generation,
+    epoch: newest.epoch,
+    catalog,
+  }
+
   for drive in pool.catalog.layout.drives {
     var opened = Device(root, drive)
     opened.open(to_write: access.writes) catch failure { tolerate(access, failure) }
-    pool.states.push(survey.state_of(opened, newest.generation))
+    pool.states.push(survey.state_of(opened, newest))
     pool.devices.push(opened)
   }
 
   pool
 }
 
-fn Survey.state_of(self, opened: Device, generation: Size) -> DriveState {
+fn Survey.state_of(self, opened: Device, newest: Snapshot) -> DriveState {
   if opened.is_missing() { return :missing }
   snapshot = @by_folder.get(opened.drive.label())?.snapshot else return :stale
   if not snapshot.is_whole { return :unreliable }
-  is_current = snapshot.generation == generation and not opened.has_damaged_journal
+  is_current = snapshot.version() == newest.version() and not opened.has_damaged_journal
   if is_current and opened.blocks_size() >= snapshot.blocks_size { :ready } else { :stale }
 }
 
@@ -186,10 +193,15 @@ fn Pool.mark_unreliable(self, target: Device) {
 // Gets the drives that aren't ready set for a rebuild. They're marked first, so that one that's
 // half rebuilt never passes for ready.
 pub fn Pool.replace_drives(edit self) {
+  if @states.all(state => state is :ready) { return }
+
+  // The rebuild may change parity, so a replaced drive mustn't pass for ready if it turns up. The
+  // step is random, since that drive may have the epoch of an earlier rebuild that was cut short.
+  @epoch += 1 + (random_id() >> 32)
+  encoded = bytes.encode(@catalog)
   for index, state in @states {
-    if state is :ready { continue }
     @devices[index].make_folder()
-    @mark_unreliable(@devices[index])
+    @save_snapshot(@devices[index], encoded, is_whole: state is :ready)
     if state is :missing { @devices[index].format() }
     if state is :unreliable { @devices[index].replace_with_copy("{@root}/.replacement") }
   }
@@ -240,5 +252,6 @@ fn Pool.save_snapshot(self, target: Device, catalog: [u8], is_whole: Bool) {
     blocks_size: target.blocks_size(),
     is_whole,
     catalog,
+    epoch: @epoch,
   })
 }

@@ -1,7 +1,7 @@
 import server/scenarios { CommandResult }
 import ./scene {
-  expect_survives_any_loss, files_in, flip_bit, lose, ok, parity, set_files, shoot, two_weddings,
-  with_tool,
+  expect_survives_any_loss, files_in, flip_bit, lose, ok, parity, refused, set_files, shoot,
+  two_weddings, with_tool,
 }
 
 const all_whole = "6 files (178.2 kB) can be restored, and 0 can't.\n"
@@ -70,6 +70,25 @@ test "a stale drive is noticed, and brought up to date" with scenarios {
     expect not ok("list").contains("protected")
     _ = ok("rebuild")
     expect_survives_any_loss(["ann", "bob", "cat"])
+  })
+}
+
+test "a drive that turns up after it was replaced is stale, though no file changed" with scenarios {
+  with_tool(() => {
+    two_weddings()
+    (drive, removed, kept) = each(("aunt/c", "ann", "bob"), ("home/a", "bob", "ann"))
+    _ = ok("remove {removed}")
+
+    // The replacement is blank where the removed files were, so the parity no longer fits this one.
+    original = files_in("pool/{drive}")
+    lose(drive)
+    _ = ok("rebuild")
+    set_files("pool/{drive}", original)
+
+    expect not ok("list").contains("protected")
+    expect parity("remove {kept}") == refused("{drive} is stale: rebuild the pool first")
+    _ = ok("rebuild")
+    expect_survives_any_loss([kept])
   })
 }
 
