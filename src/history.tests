@@ -2,9 +2,7 @@
 // checks the rules in NOTES.md.
 import random { Rng }
 import server/scenarios
-import ./scene { files_in, lose, ok, parity, photo, set_files, with_tool }
-
-const locations: List<Text> = ["home", "studio", "aunt", "bank"]
+import ./scene { files_in, locations, lose, ok, parity, photo, set_files, with_tool }
 
 data Model { capacities: Map<Text, Int> = Map(), files: Map<Text, List<u8>> = Map() }
 

@@ -74,13 +74,23 @@ pub fn expect_restores(folders: [Str]) {
   }
 }
 
-// Expects that whichever location is lost. It leaves the pool as it was.
+// Runs `trial`, and then puts the disk back. What wasn't synced before still isn't, so a later
+// power cut can lose it.
+pub fn what_if(trial: fn()) {
+  saved = main_host().edit_disk(disk => disk.at_snapshot())
+  trial()
+  main_host().edit_disk(disk => { disk = copy saved })
+}
+
+pub const locations: List<Text> = ["home", "studio", "aunt", "bank"]
+
+// Expects these folders back whichever location is lost. It leaves the pool as it was.
 pub fn expect_survives_any_loss(folders: [Str]) {
-  for location in ["home", "studio", "aunt", "bank"] {
-    drives = files_in("pool/{location}")
-    lose(location)
-    expect_restores(folders)
-    set_files("pool/{location}", drives)
+  for location in locations {
+    what_if(() => {
+      lose(location)
+      expect_restores(folders)
+    })
   }
 }
 
