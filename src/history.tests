@@ -2,17 +2,9 @@
 // checks the rules in NOTES.md.
 import random { Rng }
 import server/scenarios
-import ./scene { files_in, locations, lose, ok, parity, photo, set_files, with_tool }
+import ./scene { files_in, listed_as, locations, lose, ok, parity, photo, set_files, with_tool }
 
 data Model { capacities: Map<Text, Int> = Map(), files: Map<Text, List<u8>> = Map() }
-
-// Returns the names that `list` shows in this state.
-fn listed_as(state: Str) -> List<Text> {
-  listing = ok("list")
-  listing.lines()
-    .filter(line => line.starts_with(state))
-    .map(line => "{line.words().last() else ""}")
-}
 
 fn Model.add_drive(edit self, edit rng: Rng) {
   label = "{locations[rng.below(4)]}/d{@capacities.size}"

@@ -74,6 +74,21 @@ pub fn expect_restores(folders: [Str]) {
   }
 }
 
+// Returns the names that `list` shows in this state.
+pub fn listed_as(state: Str) -> List<Text> {
+  listing = ok("list")
+  listing.lines()
+    .filter(line => line.starts_with(state))
+    .map(line => "{line.words().last() else ""}")
+}
+
+// Returns all that `get` can restore.
+pub fn restored() -> Map<Text, List<u8>> {
+  set_files("out", Map())
+  _ = parity("get --to out")
+  files_in("out")
+}
+
 // Runs `trial`, and then puts the disk back. What wasn't synced before still isn't, so a later
 // power cut can lose it.
 pub fn what_if(trial: fn()) {
@@ -107,6 +122,35 @@ pub fn fail_disk_after(changes: Int) {
 }
 
 pub fn mend_disk() { main_host().edit_disk(disk => disk.failing_changes = []) }
+
+// A power cut's seed says which writes that weren't synced are lost or torn. With 0, all are lost.
+pub type Stop = failing_call | kill | power_cut(seed: Int)
+
+// Runs a command that's stopped after this many of its changes to the disk, or for `failing_call`,
+// its calls of any kind. Returns its exit code, or none if it finished before it got that far.
+pub fn parity_stopped(command: Str, stop: Stop, after: Int) -> Int? {
+  main_host().edit_disk(disk => match stop {
+    :failing_call => disk.failing_calls = [after]
+    :kill => disk.snapshot_at = after
+    :power_cut(_) => disk.power_loss_after = after
+  })
+
+  exit_code = parity(command).exit_code
+  was_stopped = main_host().edit_disk(disk => {
+    was_reached = match stop {
+      :failing_call => disk.failing_calls.is_empty()
+      :kill => disk.has_snapshot()
+      :power_cut(_) => disk.power_loss_after == 0
+    }
+
+    disk = disk.at_snapshot()
+    if stop is :power_cut(seed) { disk.restart(seed) }
+    (disk.failing_calls, disk.snapshot_at, disk.power_loss_after) = ([], -1, -1)
+    was_reached
+  })
+
+  if not was_stopped { none } else if stop is :kill { 137 } else { exit_code }
+}
 
 // Ann fills the protected space, so Bob is unprotected, from row 38 of home/a.
 pub fn overfull() {

@@ -1,0 +1,223 @@
+// Stops each command that changes a pool at every one of its steps, in each way. `simulate` only
+// has time for a sample of these, and a rule such as the journal's matters at just a few of them.
+import server/scenarios
+import ./scene {
+  Stop, files_in, listed_as, locations, lose, ok, parity, parity_stopped, restored, shoot, what_if,
+  with_tool,
+}
+
+type Files = Map<Text, List<u8>>
+
+// A command, and the files that the pool should have before and after it.
+data Job {
+  command: Text,
+  before: Files,
+  after: Files,
+  safe: List<Text>,  // the files that can lose a location at every step
+}
+
+fn shot(folders: [Str]) -> Files {
+  var files: Files = Map()
+  for folder in folders {
+    for name, contents in files_in(folder) { files["{folder}/{name}"] = contents }
+  }
+
+  files
+}
+
+// The pool has just these files, and none needs any one location.
+fn expect_protected(files: Files) {
+  expect listed_as("protected") == files.keys().sorted()
+  for location in locations {
+    what_if(() => {
+      lose(location)
+      is_same = restored() == files
+      expect is_same
+    })
+  }
+}
+
+// The command happened wholly or not at all, and nothing that's owed depends on one location.
+fn Job.expect_no_harm(self, exit_code: Int) {
+  now = restored()
+  is_whole = now == @after or (now == @before and exit_code != 0)
+  expect is_whole
+
+  protected = listed_as("protected")
+  for location in locations {
+    what_if(() => {
+      lose(location)
+      left = restored()
+      expect protected.filter(name => left.get(name) != now.get(name)) == []
+
+      // If the new catalog had only reached that location, the old one is in force again.
+      owed = @safe + left.keys()
+      expect owed.filter(name => {
+        left.get(name) != @before.get(name) and left.get(name) != @after.get(name)
+      }) == []
+    })
+  }
+}
+
+// `finish` does what the user would then do to get the job done, after any rebuild.
+fn Job.stop_at_every_step(self, finish: fn()) {
+  way = each(0..4)
+  var step = 0
+  loop {
+    stop = [Stop.failing_call, :kill, :power_cut(0), :power_cut(step + 1)][way]
+    var was_stopped = false
+    what_if(() => {
+      exit_code = parity_stopped(@command, stop, after: step) else return
+      was_stopped = true
+      @expect_no_harm(exit_code)
+
+      if parity("status").exit_code != 0 { _ = ok("rebuild") }
+      finish()
+      scenarios.power_loss()
+      _ = ok("check")
+      expect_protected(@after)
+    })
+
+    if not was_stopped { break }
+    step += 1
+  }
+
+  expect step > 10  // Even saving the catalog takes more steps than this.
+}
+
+// Rows 0 to 13 are protected, on home/a and aunt/c, and home/a has 12 more that aren't.
+fn add_small_drives() {
+  for drive in ["home/a 150kB", "studio/b 100kB", "aunt/c 100kB"] { _ = ok("add {drive}") }
+}
+
+fn put_new(folder: Str, sizes: [Size]) {
+  shoot(folder, sizes)
+  _ = ok("put {folder} --allow-unprotected")
+}
+
+// Ann fills the protected rows of home/a, so what comes next goes beside her, on aunt/c.
+fn store_ann() {
+  add_small_drives()
+  put_new("ann", [14 * 4088])
+}
+
+test "a put can be stopped at any step" with scenarios {
+  set_time_limit(300s)
+  run_as_written()
+  with_tool(() => {
+    store_ann()
+    put_new("bob", [1])
+    before = shot(["ann", "bob"])
+
+    shoot("bob", [2 * 4088, 1])  // One replaces a file, and together they take two windows.
+    job = Job {
+      command: "put bob --replace",
+      before,
+      after: shot(["ann", "bob"]),
+      safe: before.keys(),
+    }
+
+    job.stop_at_every_step(() => { _ = ok(job.command) })
+  })
+}
+
+test "an add can be stopped at any step" with scenarios {
+  set_time_limit(300s)
+  run_as_written()
+  with_tool(() => {
+    store_ann()
+    put_new("bob", [14 * 4088])
+    put_new("cat", [3 * 4088, 1])
+
+    // It mirrors two of Cat's rows, and the other two are moved.
+    files = shot(["ann", "bob", "cat"])
+    job = Job {
+      command: "add bank/d 110kB",
+      before: files,
+      after: files,
+      safe: ["ann/0.raw", "bob/0.raw"],
+    }
+
+    job.stop_at_every_step(() => {
+      _ = ok(if ok("status").contains("bank/d") { "protect" } else { job.command })
+    })
+  })
+}
+
+test "a protect can be stopped at any step" with scenarios {
+  set_time_limit(300s)
+  run_as_written()
+  with_tool(() => {
+    store_ann()
+    put_new("bob", [14 * 4088])
+    put_new("cat", [2 * 4088, 1])
+    _ = ok("remove bob")
+
+    files = shot(["ann", "cat"])
+    job = Job { command: "protect", before: files, after: files, safe: ["ann/0.raw"] }
+    job.stop_at_every_step(() => { _ = ok("protect") })
+  })
+}
+
+// Leaves a put cut short where Ann depends on the journal: new blocks are beside hers, and the
+// parity doesn't have them, or the other way around.
+fn tear_a_put() {
+  shoot("torn", [2 * 4088])
+  for step in 0..100 {
+    var is_torn = false
+    what_if(() => {
+      _ = parity_stopped("put torn", :kill, after: step)
+      lose("home")
+      scenarios.remove_file("pool/studio/b/journal")
+      is_torn = not restored().has("ann/0.raw")
+    })
+
+    if is_torn {
+      _ = parity_stopped("put torn", :kill, after: step)
+      return
+    }
+  }
+
+  panic("no step of a put needs the journal")
+}
+
+test "a remove can be stopped at any step, even as it undoes an earlier put" with scenarios {
+  set_time_limit(300s)
+  run_as_written()
+  with_tool(() => {
+    store_ann()
+    put_new("bob", [1, 1])
+    tear_a_put()
+
+    job = Job {
+      command: "remove bob",
+      before: shot(["ann", "bob"]),
+      after: shot(["ann"]),
+      safe: ["ann/0.raw"],
+    }
+
+    job.stop_at_every_step(() => if ok("list").contains("bob") { _ = ok(job.command) })
+  })
+}
+
+test "a rebuild can be stopped at any step, even when it needs the journal" with scenarios {
+  set_time_limit(300s)
+  run_as_written()
+  with_tool(() => {
+    store_ann()
+    tear_a_put()
+    is_home_lost = each(true, false)
+    if is_home_lost { lose("home") }
+
+    // A pool that has lost one location can't spare another.
+    files = shot(["ann"])
+    job = Job {
+      command: "rebuild",
+      before: files,
+      after: files,
+      safe: if is_home_lost { [] } else { files.keys() },
+    }
+
+    job.stop_at_every_step(() => { _ = ok("rebuild") })
+  })
+}
