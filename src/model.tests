@@ -1,0 +1,121 @@
+// A plain model of a pool, a block at a time, written from README.md and NOTES.md. It works out for
+// itself what fits and what's protected. All that it takes from the program is where each file was
+// put, which the rules leave open.
+import printf
+import server/scenarios { main_host }
+import ./catalog { Catalog }
+import ./pool { Pool }
+import ./scene { files_in, listed_as, locations, lose, parity, restored, what_if }
+
+const payload = 4088
+
+pub data Place { drive: Size, row: Int }
+pub data Drive { location: Text, label: Text, capacity: Int, first_row: Int, rows: Int }
+pub data File { contents: List<u8>, places: List<Place> }
+pub data Model { drives: List<Drive> = [], files: Map<Text, File> = Map() }
+
+pub fn blocks_for(contents: [u8]) -> Int { (contents.size + payload - 1) / payload }
+pub fn room_text(blocks: Int) -> Text { printf.format_size(blocks * payload, :decimal) }
+
+pub fn saved_catalog() -> Catalog {
+  main_host().run_function(() => Pool.open("pool", :reading).catalog catch _ {
+    panic("the pool can't be opened")
+  })
+}
+
+// Returns where the program keeps each block of each file.
+pub fn saved_places() -> Map<Text, List<Place>> {
+  Map.of(saved_catalog().files, file => {
+    places = file.extents.flat_map(extent => {
+      List.filled_by(extent.rows, at => Place { drive: extent.drive, row: extent.first_row + at })
+    })
+
+    (file.name, places)
+  })
+}
+
+// What the drive reads as, among the files of a pool. Blank blocks at its end needn't be stored.
+pub fn Drive.blocks_in(self, pool_files: Map<Text, List<u8>>) -> List<u8> {
+  var blocks = copy pool_files.get("{@label}/blocks") else []
+  blocks.grow_to(@rows * 4096, 0)
+  blocks
+}
+
+fn Model.height_of(self, location: Str) -> Int {
+  @drives.filter(drive => drive.location == location).sum(drive => drive.rows)
+}
+
+// The drive has to be under 500 kB. It then sets aside 40 KiB for records.
+pub fn Model.add_drive(edit self, location: Str, label: Str, capacity: Int) {
+  rows = (capacity - (40 << 10)) / 4096
+  @drives.push(Drive { location, label, capacity, first_row: @height_of(location), rows })
+}
+
+pub fn Model.has_parity(self, row: Int) -> Bool {
+  locations.count(location => @height_of(location) > row) >= 2
+}
+
+pub fn Model.bare_blocks(self, file: File) -> Int {
+  file.places.count(place => not @has_parity(place.row))
+}
+
+// An empty file needs only a catalog at a second location.
+pub fn Model.is_protected(self, file: File) -> Bool { @has_parity(0) and @bare_blocks(file) == 0 }
+
+// In blocks.
+pub data Space { total: Int, used: Int }
+
+pub fn Space.free(self) -> Int { @total - @used }
+
+fn Space.text(self) -> Text {
+  "{room_text(@total)} ({room_text(@used)} used, {room_text(@free())} free)"
+}
+
+// Returns the protected space, and the unprotected.
+pub fn Model.spaces(self) -> (Space, Space) {
+  heights = locations.map(location => @height_of(location)).sorted().reversed()
+  bare = @files.values().sum(file => @bare_blocks(file))
+  stored = @files.values().sum(file => file.places.size)
+  (
+    Space { total: heights.sum() - heights[0], used: stored - bare },
+    Space { total: heights[0] - heights[1], used: bare },
+  )
+}
+
+pub fn Model.names_where(self, is_wanted: fn(File) -> Bool) -> List<Text> {
+  @files.keys().filter(name => is_wanted(@files[name])).sorted()
+}
+
+// Whatever is restored is right. Returns the names.
+pub fn Model.restorable(self) -> List<Text> {
+  files = restored()
+  expect files.keys().filter(name => @files.get(name)?.contents != files[name]) == []
+  files.keys().sorted()
+}
+
+pub fn Model.expect_survives_any_loss(self) {
+  for location in locations {
+    what_if(() => {
+      lose(location)
+      left = @restorable()
+      expect @names_where(file => @is_protected(file)).filter(name => not left.has(name)) == []
+    })
+  }
+}
+
+// Expects the pool, with every drive ready, to be as the model says.
+pub fn Model.expect_agrees(self) {
+  expect saved_places() == Map.of(@files.keys(), name => (name, @files[name].places))
+  expect listed_as("protected") == @names_where(file => @is_protected(file))
+  expect listed_as("unprotected") == @names_where(file => not @is_protected(file))
+  expect @restorable() == @files.keys().sorted()
+
+  (protected, bare) = @spaces()
+  status = parity("status")
+  expect status.exit_code == 0
+  expect status.stdout.contains("\nProtected:   {protected.text()}\nUnprotected: {bare.text()}\n")
+
+  for drive in @drives {
+    expect files_in("pool/{drive.label}").values().sum(contents => contents.size) <= drive.capacity
+  }
+}
