@@ -232,12 +232,14 @@ pub fn encode_to_fit(catalog: Catalog) -> List<u8> {
   encoded
 }
 
-// Makes `next` the pool's catalog. The blocks that it names have to be durable already. If this is
-// cut short, the drives that it didn't reach are stale.
+// Makes `next` the pool's catalog. If this is cut short, the drives that it didn't reach are stale.
 pub fn Pool.commit(edit self, take next: Catalog) {
   require next.is_sound(), next.layout.drives.size == @devices.size
 
   encoded = encode_to_fit(next)
+
+  // Even a change that wrote no blocks records their length, which a killed run may have added to.
+  @sync()
   if next != @catalog { @generation += 1 }
   for target in @devices { @save_snapshot(target, encoded, is_whole: true) }
   @catalog = next

@@ -1,5 +1,8 @@
 import server/scenarios
-import ./scene { expect_survives_any_loss, ok, parity, refused, shoot, two_weddings, with_tool }
+import ./scene {
+  add_three_drives, expect_survives_any_loss, ok, parity, parity_stopped, refused, shoot,
+  two_weddings, with_tool,
+}
 
 test "a removed wedding's space is used again, and its neighbors stay protected" with scenarios {
   with_tool(() => {
@@ -11,5 +14,18 @@ test "a removed wedding's space is used again, and its neighbors stay protected"
     shoot("cat", [47 * 4088])
     _ = ok("put cat")
     expect_survives_any_loss(["bob", "cat"])
+  })
+}
+
+test "a remove doesn't count on blocks that a killed put never synced" with scenarios {
+  with_tool(() => {
+    add_three_drives()
+    for folder in ["ann", "bob"] { shoot(folder, [9000]) }
+    _ = ok("put ann")
+    expect parity_stopped("put bob", :kill, after: 5) is not none
+    _ = ok("remove ann")
+
+    scenarios.power_loss()
+    _ = ok("status")
   })
 }
