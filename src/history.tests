@@ -1,11 +1,54 @@
 // Runs random histories through the real program, beside the model in model.tests, and checks the
 // rules in NOTES.md after each step.
 import random { Rng }
-import server/scenarios
-import ./model { File, Model, Place, blocks_for, room_text, saved_places }
-import ./scene { files_in, listed_as, locations, lose, ok, parity, photo, refused, with_tool }
+import server/scenarios { CommandResult }
+import ./model { File, Model, Place, blocks_for, room_text, saved_catalog, saved_places }
+import ./scene {
+  Stop, files_in, listed_as, locations, lose, ok, parity, parity_stopped, photo, refused, set_files,
+  with_tool,
+}
 
-data History { rng: Rng, model: Model = Model {} }
+// `may_be_torn` is true from a stopped command until its half-written rows have been undone.
+data History { rng: Rng, model: Model = Model {}, may_be_torn: Bool = false }
+
+fn History.run_stopped(edit self, command: Str) {
+  stop = [Stop.failing_call, :kill, :power_cut(0), :power_cut(@rng.below(1000))][@rng.below(4)]
+  steps = if stop is :failing_call { 300 } else { 80 }
+  _ = parity_stopped(command, stop, after: @rng.below(steps))
+  @may_be_torn = true
+  @model.expect_within_capacity()
+}
+
+// Only a rebuild that's needed is run, so that the next step may meet a half-written row.
+fn rebuild_if_asked() {
+  if parity("status").stdout.contains("At risk:") { expect parity("rebuild").stderr == "" }
+}
+
+// How a command that changes the pool went.
+type Ending = finished(CommandResult) | stopped_after_change | stopped_before_change
+
+// Runs a command, and sometimes stops it. It puts or removes the files with these names.
+fn History.run(edit self, command: Str, names: [Text] = []) -> Ending {
+  if @model.drives.is_empty() or @rng.below(3) > 0 {
+    @may_be_torn = false
+    return :finished(parity(command))
+  }
+
+  before = saved_catalog()
+  @run_stopped(command)
+  @model.expect_survives_any_loss(in_doubt: names)
+  rebuild_if_asked()
+  if saved_catalog() == before { :stopped_before_change } else { :stopped_after_change }
+}
+
+// Expects a command that finished to have done so quietly, and returns whether it took effect.
+fn Ending.took_effect(self, is_well: Bool = true) -> Bool {
+  if self is :finished(outcome) {
+    expect (outcome.exit_code, outcome.stderr) == (if is_well { 0 } else { 1 }, "")
+  }
+
+  self is not :stopped_before_change
+}
 
 // Expects each file's unprotected blocks to have moved just if that protected it, and no others to
 // have moved at all.
@@ -13,7 +56,7 @@ fn History.expect_moves(edit self) {
   now = saved_places()
   for name in @model.files.keys().sorted() {
     was = @model.files[name]
-    if @model.bare_blocks(was) > @model.spaces().0.free() { continue }
+    if was.is_damaged() or @model.bare_blocks(was) > @model.spaces().0.free() { continue }
 
     for block, place in was.places {
       expect if @model.has_parity(place.row) {
@@ -74,23 +117,31 @@ fn History.add_drive(edit self) {
   label = "{location}/d{@model.drives.size}"
   capacity = 100_000 + @rng.below(150_000)
   before = copy @model
-  disk_before = files_in("pool")
+  var disk_before = files_in("pool")
+  _ = disk_before.swap_remove("{label}/blocks")  // An add that was stopped may have left these.
+  was_torn = @may_be_torn
 
   plan = if before.drives.is_empty() { "" } else { ok("plan {label} {capacity}") }
-  expect ok("add {label} {capacity}").starts_with(plan)
+  ending = @run("add {label} {capacity}")
+  if ending is :stopped_before_change { return }
+  if ending is :stopped_after_change { expect parity("protect").stderr == "" }
+  if ending is :finished(outcome) { expect outcome.stdout.starts_with(plan) }
+
   @model.add_drive(location, label, capacity)
   @expect_moves()
-
   copied = transfers(before, @model)
   expect_lists(plan, @model, copied)
-  expect_writes_only(copied, @model, disk_before)
+  if not was_torn { expect_writes_only(copied, @model, disk_before) }
+
+  copied_damage = copied.any(transfer => before.files[transfer.file].ruined.has(transfer.from))
+  _ = ending.took_effect(is_well: not copied_damage)
 }
 
 fn History.protect(edit self) {
-  outcome = parity("protect")
+  ending = @run("protect")
+  if ending is :stopped_before_change { return }
   @expect_moves()
-  is_done = @model.files.all((_, file) => @model.is_protected(file))
-  expect (outcome.exit_code, outcome.stderr) == (if is_done { 0 } else { 1 }, "")
+  _ = ending.took_effect(is_well: @model.files.all((_, file) => @model.is_protected(file)))
 }
 
 // Writes a photo or two for `put`. Their sizes are near the ends of blocks, and of the free space.
@@ -119,7 +170,11 @@ fn History.put(edit self) {
   command = "put {names.join(" ")} --replace{if may_be_bare { " --allow-unprotected" } else { "" }}"
 
   (protected, bare) = @model.spaces()
-  changed = names.filter(name => @model.files.get(name)?.contents != photos[name])
+  changed = names.filter(name => {
+    stored = @model.files.get(name) else return true
+    stored.is_damaged() or stored.contents != photos[name]
+  })
+
   needed = changed.sum(name => blocks_for(photos[name]))
   room = protected.free() + if may_be_bare { bare.free() } else { 0 }
   if needed > room {
@@ -129,7 +184,7 @@ fn History.put(edit self) {
     return
   }
 
-  _ = ok(command)
+  if not @run(command, names).took_effect() { return }
 
   // A file is protected if there's still room for it.
   places = saved_places()
@@ -144,30 +199,79 @@ fn History.put(edit self) {
 }
 
 fn History.remove(edit self, name: Str) {
-  _ = ok("remove {name}")
-  _ = @model.files.swap_remove(name)
+  if @run("remove {name}", [name]).took_effect() { _ = @model.files.swap_remove(name) }
 }
 
-fn History.lose_and_rebuild(edit self, location: Str) {
-  if @model.drives.all(drive => drive.location == location) { return }
+// Rebuilds, sometimes after a try that's stopped.
+fn History.rebuild(edit self) {
+  if @rng.below(3) == 0 {
+    @run_stopped("rebuild")
+    @model.expect_restores_all_it_can()
+  }
 
-  lost = @model.names_where(file => file.places.any(place => {
-    @model.drives[place.drive].location == location and not @model.has_parity(place.row)
-  }))
+  exit_code = if @model.has_damage() { 1 } else { 0 }
+  outcome = parity("rebuild")
+  expect (outcome.exit_code, outcome.stderr) == (exit_code, "")
+  @may_be_torn = false
 
-  lose(location)
-  expect @model.restorable() == @model.files.keys().filter(name => not lost.has(name)).sorted()
-  expect parity("rebuild").exit_code == if lost.is_empty() { 0 } else { 1 }
-  expect listed_as("damaged") == lost
-  for name in lost { @remove(name) }
+  found = parity("check")
+  expect found.exit_code == exit_code and not found.stdout.contains("to rebuild")
+}
+
+// Loses a location or a drive. Sometimes it turns up again after the rebuild.
+fn History.lose(edit self, folder: Str) {
+  is_gone = @model.drives.map(drive => drive.location == folder or drive.label == folder)
+  if is_gone.all(gone => gone) or not is_gone.has(true) { return }
+
+  before = copy @model
+  originals = files_in("pool/{folder}")
+  lose(folder)
+  @model.destroy(place => is_gone[place.drive])
+  @model.expect_restores_all_it_can()
+
+  // Nothing that shares a row with a missing drive is called protected.
+  expect listed_as("protected") == before.names_where(file => {
+    rows: List<Int> = if file.places.is_empty() { [0] } else { file.places.map(place => place.row) }
+    before.is_protected(file)
+      and not rows.any(row => before.drives_at(row).any(drive => is_gone[drive]))
+  })
+
+  @rebuild()
+  if @rng.below(3) > 0 { return }
+
+  set_files("pool/{folder}", originals)
+  @model = before
+  expect parity("status").stdout.contains("At risk:")
+  @rebuild()
+}
+
+// Flips a bit in a row that's in use: in a file's block, in a free one or in the parity.
+fn History.rot(edit self) {
+  places =
+    @model.files.values().flat_map(file => file.places.filter(place => not file.ruined.has(place)))
+  row = @rng.choice(places)?.row else return
+  index = @rng.choice(@model.drives_at(row)) else panic("a block is on a drive")
+  drive = @model.drives[index]
+
+  var blocks = drive.blocks_in(files_in("pool"))
+  blocks[(row - drive.first_row) * 4096 + @rng.below(4096)] ^= u8(1 << @rng.below(8))
+  scenarios.write_file("pool/{drive.label}/blocks", blocks)
+
+  @model.destroy(place => place == Place { drive: index, row })
+  @model.expect_restores_all_it_can()
+  expect parity("check").exit_code == 1
+  @rebuild()
 }
 
 fn History.take_step(edit self) {
-  match @rng.below(10) {
+  match @rng.below(15) {
     0 | 1 => @add_drive()
-    2 => if @rng.choice(@model.files.keys()) is some(name) { @remove(name) }
-    3 => @protect()
-    4 => @lose_and_rebuild(locations[@rng.below(4)])
+    2 | 3 => if @rng.choice(@model.files.keys()) is some(name) { @remove(name) }
+    4 => @protect()
+    5 => @lose(locations[@rng.below(4)])
+    6 => @lose("{@model.drives[@rng.below(@model.drives.size)].label}")
+    7 => @rot()
+    8 => scenarios.power_loss()
     else => @put()
   }
 }
@@ -176,15 +280,18 @@ fn play(seed: u64) {
   with_tool(() => {
     var history = History { rng: random.new(seed) }
     history.add_drive()
-    for _ in 0..25 {
+    for _ in 0..40 {
       history.take_step()
       history.model.expect_agrees()
     }
 
-    _ = ok("check")
+    if not history.may_be_torn {
+      expect parity("check").exit_code == if history.model.has_damage() { 1 } else { 0 }
+    }
+
     history.model.expect_survives_any_loss()
     for location in locations {
-      history.lose_and_rebuild(location)
+      history.lose(location)
       history.model.expect_agrees()
     }
   })
@@ -192,5 +299,12 @@ fn play(seed: u64) {
 
 test "any history keeps the rules" with scenarios {
   set_time_limit(120s)
-  play(u64(each(0..30)))
+  play(u64(each(0..40)))
+}
+
+// `stet test --for` gives this one new seeds.
+test "so does a generated one" (seed: u64) with scenarios {
+  set_time_limit(300s)
+  run_as_written()
+  play(seed)
 }

@@ -11,11 +11,16 @@ const payload = 4088
 
 pub data Place { drive: Size, row: Int }
 pub data Drive { location: Text, label: Text, capacity: Int, first_row: Int, rows: Int }
-pub data File { contents: List<u8>, places: List<Place> }
+
+// `ruined` are the places whose blocks are gone for good.
+pub data File { contents: List<u8>, places: List<Place>, ruined: List<Place> = [] }
+
 pub data Model { drives: List<Drive> = [], files: Map<Text, File> = Map() }
 
 pub fn blocks_for(contents: [u8]) -> Int { (contents.size + payload - 1) / payload }
 pub fn room_text(blocks: Int) -> Text { printf.format_size(blocks * payload, :decimal) }
+
+pub fn File.is_damaged(self) -> Bool { not @ruined.is_empty() }
 
 pub fn saved_catalog() -> Catalog {
   main_host().run_function(() => Pool.open("pool", :reading).catalog catch _ {
@@ -51,6 +56,12 @@ pub fn Model.add_drive(edit self, location: Str, label: Str, capacity: Int) {
   @drives.push(Drive { location, label, capacity, first_row: @height_of(location), rows })
 }
 
+pub fn Model.drives_at(self, row: Int) -> List<Size> {
+  List
+    .filled_by(@drives.size, index => Size(index))
+    .filter(index => 0 <= row - @drives[index].first_row < @drives[index].rows)
+}
+
 pub fn Model.has_parity(self, row: Int) -> Bool {
   locations.count(location => @height_of(location) > row) >= 2
 }
@@ -60,7 +71,19 @@ pub fn Model.bare_blocks(self, file: File) -> Int {
 }
 
 // An empty file needs only a catalog at a second location.
-pub fn Model.is_protected(self, file: File) -> Bool { @has_parity(0) and @bare_blocks(file) == 0 }
+pub fn Model.is_protected(self, file: File) -> Bool {
+  @has_parity(0) and @bare_blocks(file) == 0 and not file.is_damaged()
+}
+
+// Destroys these blocks, of which no two are in one row. Those that have parity come back.
+pub fn Model.destroy(edit self, is_hit: fn(Place) -> Bool) {
+  for name in @files.keys() {
+    bare = @files[name].places.filter(place => is_hit(place) and not @has_parity(place.row))
+    @files[name].ruined.append(bare)
+  }
+}
+
+pub fn Model.has_damage(self) -> Bool { @files.any((_, file) => file.is_damaged()) }
 
 // In blocks.
 pub data Space { total: Int, used: Int }
@@ -87,18 +110,25 @@ pub fn Model.names_where(self, is_wanted: fn(File) -> Bool) -> List<Text> {
 }
 
 // Whatever is restored is right. Returns the names.
-pub fn Model.restorable(self) -> List<Text> {
+fn Model.restorable(self) -> List<Text> {
   files = restored()
   expect files.keys().filter(name => @files.get(name)?.contents != files[name]) == []
   files.keys().sorted()
 }
 
-pub fn Model.expect_survives_any_loss(self) {
+pub fn Model.expect_restores_all_it_can(self) {
+  expect @restorable() == @names_where(file => not file.is_damaged())
+}
+
+// Expects the protected files back without any one location. A command that was stopped may or may
+// not have taken effect on those that are `in_doubt`.
+pub fn Model.expect_survives_any_loss(self, in_doubt: [Text] = []) {
+  owed = @names_where(file => @is_protected(file)).filter(name => not in_doubt.has(name))
   for location in locations {
     what_if(() => {
       lose(location)
-      left = @restorable()
-      expect @names_where(file => @is_protected(file)).filter(name => not left.has(name)) == []
+      left = restored()
+      expect owed.filter(name => left.get(name) != @files[name].contents) == []
     })
   }
 }
@@ -107,14 +137,19 @@ pub fn Model.expect_survives_any_loss(self) {
 pub fn Model.expect_agrees(self) {
   expect saved_places() == Map.of(@files.keys(), name => (name, @files[name].places))
   expect listed_as("protected") == @names_where(file => @is_protected(file))
-  expect listed_as("unprotected") == @names_where(file => not @is_protected(file))
-  expect @restorable() == @files.keys().sorted()
+  expect listed_as("unprotected")
+    == @names_where(file => not @is_protected(file) and not file.is_damaged())
+  expect listed_as("damaged") == @names_where(file => file.is_damaged())
+  @expect_restores_all_it_can()
 
   (protected, bare) = @spaces()
   status = parity("status")
-  expect status.exit_code == 0
+  expect status.exit_code == if @has_damage() { 1 } else { 0 }
   expect status.stdout.contains("\nProtected:   {protected.text()}\nUnprotected: {bare.text()}\n")
+  @expect_within_capacity()
+}
 
+pub fn Model.expect_within_capacity(self) {
   for drive in @drives {
     expect files_in("pool/{drive.label}").values().sum(contents => contents.size) <= drive.capacity
   }
