@@ -28,6 +28,14 @@ pub type Layout { pub readonly drives: List<Drive> = [] }
       }
     }
   }
+  // A stack has no gaps: each drive is at the bottom, or on an earlier one.
+  // allow(slow-guard): a pool has tens of drives.
+  claim every later in 0..@drives.size {
+    @drives[later].first_row == 0 or any earlier in 0..later {
+      @drives[earlier].location == @drives[later].location
+        and @drives[earlier].end_row() == @drives[later].first_row
+    }
+  }
 
 pub Layout is Bytes
 
@@ -62,6 +70,10 @@ pub fn Layout.add(edit self, location: Name, name: Name, capacity: Capacity) {
       if @drives[below].location == location { @drives[below].end_row() <= top }
     }
 
+    invariant top == 0 or any below in 0..at {
+      @drives[below].location == location and @drives[below].end_row() == top
+    }
+
     if drive.location == location { top = max(top, drive.end_row()) }
   }
 
@@ -86,32 +98,139 @@ pub spec fn Layout.holds(self, group: Group) -> Bool {
   }
 }
 
+// The drives that have a block in this row, oldest first.
+pub spec fn Layout.drives_at(self, row: Int) -> [Int] {
+  range_list(0, @drives.size).filter(index => @drives[index].has_row(row))
+}
+
+// The group has a row, and its members are just the drives that have each of its rows.
+pub spec fn Layout.is_group(self, group: Group) -> Bool {
+  0 <= group.first_row < group.end_row
+    and group.members.size > 0
+    and every row in group.first_row..group.end_row { group.members == @drives_at(row) }
+}
+
+// Each group begins where the one before it ends, and the first at row 0.
+pub spec fn are_stacked(groups: [Group]) -> Bool {
+  every at in 0..groups.size { groups[at].first_row == top_of(groups[..at]) }
+}
+
+pub spec fn top_of(groups: [Group]) -> Int {
+  if groups.size == 0 { 0 } else { groups[groups.size - 1].end_row }
+}
+
+// A drive above a row is on a stack that passes through that row.
+proof fn Layout.stack_reaches_down(self, index: Int, row: Int) {
+  require 0 <= index < @drives.size, 0 <= row < @drives[index].end_row()
+  decreases index
+  claim any below in 0..index + 1 {
+    @drives[below].location == @drives[index].location and @drives[below].has_row(row)
+  }
+
+  if row < @drives[index].first_row {
+    prove every earlier in 0..index {
+      if @drives[earlier].end_row() == @drives[index].first_row {
+        any below in 0..earlier + 1 {
+          @drives[below].location == @drives[earlier].location and @drives[below].has_row(row)
+        }
+      }
+    } by {
+      @stack_reaches_down(earlier, row)
+    }
+  }
+}
+
 // Returns the group that starts at this row, or none if that's above every drive.
 fn Layout.group_from(self, first_row: Int) -> Group? {
+  proved require first_row >= 0
   claim if result is some(group) {
-    group.first_row == first_row < group.end_row and @is_spread(group.members) and @holds(group)
+    group.first_row == first_row
+      and @is_spread(group.members)
+      and @holds(group)
+      and @is_group(group)
+  }
+
+  claim if result is none {
+    every index in 0..@drives.size { @drives[index].end_row() <= first_row }
   }
 
   var members = List<Size>()
   for index, drive in @drives {
     invariant every member in members { member < index and @drives[member].has_row(first_row) }
+    invariant members == range_list(0, index).filter(earlier => @drives[earlier].has_row(first_row))
+    invariant every earlier in 0..index {
+      if @drives[earlier].has_row(first_row) { members.has(earlier) }
+    }
 
     if drive.has_row(first_row) { members.push(index) }
   }
 
+  // A drive that begins higher up is on top of a member.
+  prove every index in 0..@drives.size {
+    if @drives[index].first_row > first_row {
+      any member in members { @drives[member].end_row() <= @drives[index].first_row }
+    }
+  } by {
+    @stack_reaches_down(index, first_row)
+  }
+
   end_row = try members.map(member => @drives[member].end_row()).min()
+  prove every row in first_row..end_row { @drives_at(row) == @drives_at(first_row) } by {
+    prove every index in 0..@drives.size {
+      @drives[index].has_row(row) == @drives[index].has_row(first_row)
+    }
+
+    filter_same(
+      range_list(0, @drives.size),
+      index => @drives[index].has_row(row),
+      index => @drives[index].has_row(first_row),
+    )
+  }
+
   Group { first_row, end_row, members }
 }
 
 // Returns the groups, from the bottom up.
 pub fn Layout.groups(self) -> List<Group> {
-  claim every group in result { @is_spread(group.members) and @holds(group) }
+  claim every group in result {
+    @is_spread(group.members) and @holds(group) and @is_group(group)
+  }
+
+  // No row of any drive is left out, or is in two groups.
+  claim are_stacked(result)
+  claim every drive in @drives { drive.end_row() <= top_of(result) }
+  claim every row in 0..top_of(result) {
+    any group in result { group.first_row <= row < group.end_row }
+  }
 
   var groups = List<Group>(), row = 0
   while @group_from(row) is some(group) {
+    invariant row >= 0 and row == top_of(groups) and are_stacked(groups)
+    invariant every below in 0..row {
+      any each in groups { each.first_row <= below < each.end_row }
+    }
+
     row = group.end_row
     groups.push(group)
   }
 
   groups
+}
+
+// A new drive only joins the end of a row's members. So every block keeps its role: one that held a
+// file still does, and so does one that held parity.
+pub proof fn new_drive_keeps_groups(before: Layout, after: Layout, was: Group, now: Group) {
+  require after.drives.size == before.drives.size + 1
+  require after.drives[..before.drives.size] == before.drives
+  require before.is_group(was), after.is_group(now)
+  require now.first_row < was.end_row, was.first_row < now.end_row
+  claim now.members == was.members or now.members == was.members + [before.drives.size]
+
+  row = max(was.first_row, now.first_row)
+  prove was.members == before.drives_at(row) and now.members == after.drives_at(row)
+  filter_same(
+    range_list(0, before.drives.size),
+    index => before.drives[index].has_row(row),
+    index => after.drives[index].has_row(row),
+  )
 }

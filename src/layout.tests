@@ -62,3 +62,10 @@ test "a new drive changes no block's role" (
     }
   }
 }
+
+test "a saved layout is refused if a stack has a gap or an overlap" {
+  below = Drive { location: "home", name: "a", capacity: 100_000, first_row: 0 }
+  first_row = each(13, 14, 15)
+  saved = bytes.encode(Layout { drives: [below, Drive { ..below, name: "b", first_row }] })
+  expect (bytes.try_decode<Layout>(saved) is not none) == (first_row == 14)
+}
