@@ -47,6 +47,7 @@ pub data Group { first_row: Int, end_row: Int, members: List<Size> }
 pub const parity_column = 1
 
 pub fn Group.rows(self) -> Int { @end_row - @first_row }
+pub fn Group.has_row(self, row: Int) -> Bool { @first_row <= row < @end_row }
 pub fn Group.parity_drive(self) -> Size? { @members.get(parity_column) }
 pub fn Group.has_parity(self) -> Bool { @members.size > parity_column }
 
@@ -117,6 +118,13 @@ pub spec fn are_stacked(groups: [Group]) -> Bool {
 
 pub spec fn top_of(groups: [Group]) -> Int {
   if groups.size == 0 { 0 } else { groups[groups.size - 1].end_row }
+}
+
+// No row of any drive is left out of these groups, or is in two of them.
+pub spec fn Layout.is_cut_into(self, groups: [Group]) -> Bool {
+  are_stacked(groups)
+    and (every group in groups { @is_group(group) })
+    and every drive in @drives { drive.end_row() <= top_of(groups) }
 }
 
 // A drive above a row is on a stack that passes through that row.
@@ -192,23 +200,12 @@ fn Layout.group_from(self, first_row: Int) -> Group? {
 
 // Returns the groups, from the bottom up.
 pub fn Layout.groups(self) -> List<Group> {
-  claim every group in result {
-    @is_spread(group.members) and @holds(group) and @is_group(group)
-  }
-
-  // No row of any drive is left out, or is in two groups.
-  claim are_stacked(result)
-  claim every drive in @drives { drive.end_row() <= top_of(result) }
-  claim every row in 0..top_of(result) {
-    any group in result { group.first_row <= row < group.end_row }
-  }
+  claim every group in result { @is_spread(group.members) and @holds(group) }
+  claim @is_cut_into(result)
 
   var groups = List<Group>(), row = 0
   while @group_from(row) is some(group) {
     invariant row >= 0 and row == top_of(groups) and are_stacked(groups)
-    invariant every below in 0..row {
-      any each in groups { each.first_row <= below < each.end_row }
-    }
 
     row = group.end_row
     groups.push(group)

@@ -86,12 +86,22 @@ pub fn status(pool: Pool) -> Bool {
   is_ready and damaged.is_empty()
 }
 
-pub fn list(pool: Pool) -> Bool {
+fn safety_of(files: [File], pool: Pool) -> List<Safety> {
+  claim result.size == files.size and every at, file in files {
+    (result[at] is :protected)
+      == safety.is_protected(pool.catalog.layout, file, pool.ready_drives())
+  }
+
   groups = pool.catalog.layout.groups()
   ready = pool.ready_drives()
+  files.map(file => safety.of_file(file, groups, ready))
+}
+
+pub fn list(pool: Pool) -> Bool {
   var rows = List<List<Text>>()
-  for file in pool.catalog.files {
-    rows.push([safety.of_file(file, groups, ready).text, size_text(file.size), file.name])
+  for at, found in safety_of(pool.catalog.files, pool) {
+    file = pool.catalog.files[at]
+    rows.push([found.text, size_text(file.size), file.name])
   }
 
   print_table(rows, [:left, :right])
@@ -100,13 +110,10 @@ pub fn list(pool: Pool) -> Bool {
 
 // Prints a line for each of these files that isn't protected, and returns how many there are.
 pub fn name_unsafe_files(pool: Pool, files: [File]) -> Int {
-  groups = pool.catalog.layout.groups()
-  ready = pool.ready_drives()
   var count = 0
-  for file in files {
-    found = safety.of_file(file, groups, ready)
+  for at, found in safety_of(files, pool) {
     if found is :protected { continue }
-    say("{file.name} is {found.text}.")
+    say("{files[at].name} is {found.text}.")
     count += 1
   }
 

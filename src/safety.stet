@@ -1,6 +1,7 @@
 // Decides what may be called safe.
 import ./catalog { File }
-import ./layout { Group, Layout }
+import ./drive { Name }
+import ./layout { Group, Layout, are_stacked, top_of }
 
 // From best to worst.
 pub table Safety | text: Str {
@@ -10,45 +11,96 @@ pub table Safety | text: Str {
   damaged        | "damaged"
 }
 
-// `ready` has the drives that are present and up to date.
+// The rule, a row at a time. `ready` has the drives that are present and up to date.
+pub spec fn of_row(layout: Layout, row: Int, ready: [Size]) -> Safety {
+  drives = layout.drives_at(row)
+  if drives.size < 2 { return :unprotected }
+  if every drive in drives { ready.has(drive) } { :protected } else { :at_risk }
+}
+
+// An empty file is only in the catalog. That's as safe as the bottom row, which has a drive from
+// every location.
+pub spec fn is_protected(layout: Layout, file: File, ready: [Size]) -> Bool {
+  not file.is_damaged
+    and (file.extents.size > 0 or of_row(layout, 0, ready) is :protected)
+    and every extent in file.extents {
+      every row in extent.first_row..extent.first_row + extent.rows {
+        of_row(layout, row, ready) is :protected
+      }
+    }
+}
+
 pub fn of_group(group: Group, ready: [Size]) -> Safety {
   claim (result is :protected)
     == (group.members.size >= 2 and every member in group.members { ready.has(member) })
+  claim (result is :unprotected) == (group.members.size < 2) and result is not :damaged
 
   if not group.has_parity() { return :unprotected }
   if group.members.all(member => ready.has(member)) { :protected } else { :at_risk }
 }
 
-// A file is as safe as the least safe group that it has a block in.
-pub fn of_file(file: File, groups: [Group], ready: [Size]) -> Safety {
-  claim (result is :protected)
-    == (not file.is_damaged and every group in groups {
-      if is_in(file, group) { of_group(group, ready) is :protected }
-    })
-
-  if file.is_damaged { return :damaged }
-
-  var worst = Safety.protected
-  for group in groups {
-    if not is_in(file, group) { continue }
-    safety = of_group(group, ready)
-    if Int(safety) > Int(worst) { worst = safety }
-  }
-
-  worst
+fn worse(a: Safety, b: Safety) -> Safety {
+  if Int(a) > Int(b) { a } else { b }
 }
 
-fn is_in(file: File, group: Group) -> Bool {
-  claim every extent in file.extents {
-    every row in extent.first_row..extent.first_row + extent.rows {
-      if group.first_row <= row < group.end_row { result }
+// Some rows are as safe as the least safe of their groups. One that's in no group is unprotected.
+fn of_rows(start: Int, end: Int, groups: [Group], ready: [Size]) -> Safety {
+  claim if result is :protected {
+    every row in start..end {
+      any group in groups { group.has_row(row) and of_group(group, ready) is :protected }
     }
   }
 
-  // An empty file is only in the catalog. That's as safe as the bottom group, which has a drive
-  // from every location.
-  if file.extents.is_empty() { return group.first_row == 0 }
-  file.extents.any(extent => extent.rows_in(group) > 0)
+  claim if result is not :protected
+      and are_stacked(groups)
+      and 0 <= start
+      and end <= top_of(groups) {
+    any row in start..end {
+      any group in groups {
+        group.has_row(row) and of_group(group, ready) is not :protected
+      }
+    }
+  }
+
+  var worst = Safety.protected, row = start
+  for at, group in groups {
+    invariant row >= start
+    invariant if are_stacked(groups) and 0 <= start { row >= min(end, top_of(groups[..at])) }
+    invariant if worst is :protected {
+      every done in start..row {
+        any each in groups { each.has_row(done) and of_group(each, ready) is :protected }
+      }
+    } else {
+      any done in start..end {
+        any each in groups {
+          each.has_row(done) and of_group(each, ready) is not :protected
+        }
+      }
+    }
+
+    if row >= end or not group.has_row(row) { continue }
+    worst = worse(worst, of_group(group, ready))
+    row = group.end_row
+  }
+
+  if row < end { :unprotected } else { worst }
+}
+
+// `groups` are the layout's. They're passed in since they take a while to work out.
+pub fn of_file(file: File, groups: [Group], ready: [Size]) -> Safety {
+  claim every layout: Layout {
+    if layout.is_cut_into(groups) { (result is :protected) == is_protected(layout, file, ready) }
+  }
+
+  if file.is_damaged { return :damaged }
+  if file.extents.is_empty() { return of_rows(0, 1, groups, ready) }
+
+  var worst = Safety.protected
+  for extent in file.extents {
+    worst = worse(worst, of_rows(extent.first_row, extent.end_row(), groups, ready))
+  }
+
+  worst
 }
 
 // The harm to rule out: when a member's location is lost, a group that was called protected still
@@ -67,5 +119,38 @@ pub proof fn protected_outlives_a_location(
       ready.has(member)
         and layout.drives[member].location != layout.drives[group.members[lost]].location
     }
+  }
+}
+
+// The same for a file. Whichever location is lost, each row that it's in loses at most one block,
+// and keeps at least one. All of that row's drives are ready.
+pub proof fn protected_file_outlives(location: Name, layout: Layout, file: File, ready: [Size]) {
+  require of_file(file, layout.groups(), ready) is :protected
+  claim every extent in file.extents {
+    every row in extent.first_row..extent.first_row + extent.rows {
+      can_spare(location, layout, row, ready)
+    }
+  } by {
+    rows_spare(location, layout, ready)
+  }
+}
+
+pub spec fn can_spare(location: Name, layout: Layout, row: Int, ready: [Size]) -> Bool {
+  drives = layout.drives
+  (any kept in 0..drives.size {
+    drives[kept].has_row(row) and drives[kept].location != location
+  })
+    and every index, drive in drives {
+      if drive.has_row(row) {
+        ready.has(index) and every other in 0..index {
+          not (drives[other].has_row(row) and drives[other].location == drive.location)
+        }
+      }
+    }
+}
+
+proof fn rows_spare(location: Name, layout: Layout, ready: [Size]) {
+  claim every row: Int {
+    if of_row(layout, row, ready) is :protected { can_spare(location, layout, row, ready) }
   }
 }

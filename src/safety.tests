@@ -15,3 +15,11 @@ test "even an empty file needs a second location" {
   layout.add("studio", "b", 100_000)
   expect of_file(file_at("a", []), layout.groups(), [0, 1]) == :protected
 }
+
+test "a block that's in no group isn't protected" {
+  groups = three_drives([]).layout.groups()
+  file = file_at("a", [extent(0, 10, 5)])
+  (start, end) = each((0, 1), (1, 3), (0, 0))
+  expect of_file(file, groups[start..end], [0, 1, 2]) == :unprotected
+  expect of_file(file_at("a", []), [], [0, 1, 2]) == :unprotected
+}
