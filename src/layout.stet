@@ -52,7 +52,11 @@ pub fn Group.parity_drive(self) -> Size? { @members.get(parity_column) }
 pub fn Group.has_parity(self) -> Bool { @members.size > parity_column }
 
 pub fn Group.data_drives(self) -> List<Size> {
-  @members.filter(member => member != @parity_drive())
+  claim if @has_parity() { result == @members.without(parity_column) } else { result == @members }
+
+  var drives = @members
+  if @has_parity() { _ = drives.remove(parity_column) }
+  drives
 }
 
 pub fn Layout.new() -> Layout { Layout {} }
@@ -99,6 +103,16 @@ pub spec fn Layout.holds(self, group: Group) -> Bool {
   }
 }
 
+// The number of rows in the tallest stack.
+pub spec fn Layout.height(self) -> Int {
+  claim every drive in @drives { drive.end_row() <= result }
+  claim result == 0 or any drive in @drives { drive.end_row() == result }
+
+  var top = 0
+  for drive in @drives { top = max(top, drive.end_row()) }
+  top
+}
+
 // The drives that have a block in this row, oldest first.
 pub spec fn Layout.drives_at(self, row: Int) -> [Int] {
   range_list(0, @drives.size).filter(index => @drives[index].has_row(row))
@@ -124,7 +138,7 @@ pub spec fn top_of(groups: [Group]) -> Int {
 pub spec fn Layout.is_cut_into(self, groups: [Group]) -> Bool {
   are_stacked(groups)
     and (every group in groups { @is_group(group) })
-    and every drive in @drives { drive.end_row() <= top_of(groups) }
+    and top_of(groups) == @height()
 }
 
 // A drive above a row is on a stack that passes through that row.
@@ -205,7 +219,8 @@ pub fn Layout.groups(self) -> List<Group> {
 
   var groups = List<Group>(), row = 0
   while @group_from(row) is some(group) {
-    invariant row >= 0 and row == top_of(groups) and are_stacked(groups)
+    invariant 0 <= row <= @height() and row == top_of(groups) and are_stacked(groups)
+    decreases @height() - row
 
     row = group.end_row
     groups.push(group)

@@ -33,6 +33,7 @@ pub type Pool {
   pub readonly devices: List<Device> = [],
   pub readonly states: List<DriveState> = [],
 }
+  claim @states.size == @devices.size
 
 // The snapshots in a pool's folder. Only the newest keeps its catalog, which may be large.
 type Survey {
@@ -76,6 +77,14 @@ fn Survey.of(root: Path, access: Access) -> Survey {
 }
 
 fn Survey.visit(edit self, folder: Path, label: Str) {
+  // The newest snapshot never gives way to an older one, and none from its own folder is newer.
+  claim if old @newest is some(was) { @newest is some(now) and now.version() >= was.version() }
+  claim every device.load_snapshot(_) returned found {
+    if found is some(snapshot) and snapshot.label == label and snapshot.generation > 0 {
+      @newest is some(now) and now.version() >= snapshot.version()
+    }
+  }
+
   if not device.has_snapshot(folder) { return }
   @has_drives = true
 
@@ -139,6 +148,19 @@ pub fn Pool.open(root: Path, access: Access) -> Pool {
 }
 
 fn Survey.state_of(self, opened: Device, newest: Snapshot) -> DriveState {
+  // A drive is ready just if it's there, and says that it's whole and has had the latest change,
+  // and nothing that it should hold is damaged or cut short.
+  claim if succeeds {
+    (result is :ready)
+      == (not opened.is_missing()
+        and not opened.has_damaged_journal
+        and @by_folder.get(opened.drive.label()) is some(Sighting { snapshot: own, .. })
+        and own.is_whole
+        and own.generation == newest.generation
+        and own.epoch == newest.epoch
+        and any Device.blocks_size(_) returned size { size >= own.blocks_size })
+  }
+
   if opened.is_missing() { return :missing }
   snapshot = @by_folder.get(opened.drive.label())?.snapshot else return :stale
   if not snapshot.is_whole { return :unreliable }
@@ -147,6 +169,9 @@ fn Survey.state_of(self, opened: Device, newest: Snapshot) -> DriveState {
 }
 
 pub fn Pool.ready_drives(self) -> List<Size> {
+  claim every index: Size { result.has(index) == (@states.get(index) is some(:ready)) }
+  claim (result.size == @states.size) == every state in @states { state is :ready }
+
   var ready = List<Size>()
   for index, state in @states {
     if state is :ready { ready.push(index) }
@@ -157,6 +182,8 @@ pub fn Pool.ready_drives(self) -> List<Size> {
 
 // A change needs every drive, or the ones that missed it would have the wrong parity.
 pub fn Pool.check_all_ready(self) {
+  claim succeeds == every state in @states { state is :ready }
+
   index = @states.find_where(state => state is not :ready) else return
   fail Refusal("{@devices[index].drive.label()} is {@states[index].name}: rebuild the pool first")
 }

@@ -2,7 +2,7 @@
 import unicode
 import ./block
 import ./catalog { File, band }
-import ./layout { Group, Layout }
+import ./layout { Group, Layout, top_of }
 import ./messages { files_text, say, size_text }
 import ./pool { Pool }
 import ./safety { Safety }
@@ -35,6 +35,81 @@ fn GroupSpace.of(group: Group, usage: Usage, ready: [Size]) -> GroupSpace {
   }
 }
 
+// How many blocks below `top` can hold files and are as safe as `wanted`. A row with several drives
+// gives one of them to parity.
+spec fn room_below(top: Int, wanted: Safety, layout: Layout, ready: [Size]) -> Int {
+  range_list(0, top).sum(row => room_in(row, wanted, layout, ready))
+}
+
+spec fn room_in(row: Int, wanted: Safety, layout: Layout, ready: [Size]) -> Int {
+  width = layout.drives_at(row).size
+  if safety.of_row(layout, row, ready) != wanted {
+    0
+  } else if width > 1 {
+    width - 1
+  } else {
+    width
+  }
+}
+
+spec fn room_of(spaces: [GroupSpace], wanted: Safety) -> Int {
+  spaces.sum(space => if space.safety == wanted { space.used + space.free } else { 0 })
+}
+
+// Returns the space in each group.
+fn spaces_of(layout: Layout, usage: Usage, ready: [Size]) -> List<GroupSpace> {
+  // Each block is counted once, and as just as safe as its row.
+  claim every wanted: Safety {
+    room_of(result, wanted) == room_below(layout.height(), wanted, layout, ready)
+  }
+
+  groups = layout.groups()
+  var spaces = List<GroupSpace>()
+  for at, group in groups {
+    invariant every wanted: Safety {
+      room_of(spaces, wanted) == room_below(top_of(groups[..at]), wanted, layout, ready)
+    }
+
+    space = GroupSpace.of(group, usage, ready)
+    prove every wanted: Safety {
+      room_below(group.end_row, wanted, layout, ready)
+        == room_below(group.first_row, wanted, layout, ready) + room_of([space], wanted)
+    } by {
+      group_adds_room(group, wanted, layout, ready)
+    }
+
+    spaces.push(space)
+  }
+
+  spaces
+}
+
+proof fn group_adds_room(group: Group, wanted: Safety, layout: Layout, ready: [Size]) {
+  require layout.is_group(group)
+  claim room_below(group.end_row, wanted, layout, ready)
+      - room_below(group.first_row, wanted, layout, ready)
+    == if safety.of_group(group, ready) == wanted {
+      max(group.members.size - 1, 1) * (group.end_row - group.first_row)
+    } else {
+      0
+    }
+
+  each_row = if safety.of_group(group, ready) == wanted {
+    max(group.members.size - 1, 1)
+  } else {
+    0
+  }
+
+  prove every row in group.first_row..group.end_row {
+    room_in(row, wanted, layout, ready) == each_row
+  }
+
+  prove every top in group.first_row..group.end_row + 1 {
+    room_below(top, wanted, layout, ready)
+      == room_below(group.first_row, wanted, layout, ready) + each_row * (top - group.first_row)
+  }
+}
+
 fn print_drives(pool: Pool) {
   var rows: List<List<Text>> = [["Drive", "Capacity", "State"]]
   for index, drive in pool.catalog.layout.drives {
@@ -55,10 +130,16 @@ fn print_groups(layout: Layout, spaces: [GroupSpace]) {
   print_table(rows, [:left, :right, :left, :left, :right, :right])
 }
 
-fn total_text(spaces: [GroupSpace], wanted: Safety) -> Text {
+// Returns the blocks that are used, and those that are free.
+fn total_of(spaces: [GroupSpace], wanted: Safety) -> (Int, Int) {
+  claim result.0 + result.1 == room_of(spaces, wanted)
+
   chosen = spaces.filter(space => space.safety == wanted)
-  used = chosen.sum(space => space.used)
-  free = chosen.sum(space => space.free)
+  (chosen.sum(space => space.used), chosen.sum(space => space.free))
+}
+
+fn total_text(spaces: [GroupSpace], wanted: Safety) -> Text {
+  (used, free) = total_of(spaces, wanted)
   "{room_text(used + free)} ({room_text(used)} used, {room_text(free)} free)"
 }
 
@@ -67,7 +148,7 @@ pub fn status(pool: Pool) -> Bool {
   layout = pool.catalog.layout
   usage = Usage.of(pool.catalog.files, layout.drives.size)
   ready = pool.ready_drives()
-  spaces = layout.groups().map(group => GroupSpace.of(group, usage, ready))
+  spaces = spaces_of(layout, usage, ready)
 
   print_drives(pool)
   Console.print("")

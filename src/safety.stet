@@ -18,15 +18,17 @@ pub spec fn of_row(layout: Layout, row: Int, ready: [Size]) -> Safety {
   if every drive in drives { ready.has(drive) } { :protected } else { :at_risk }
 }
 
+pub spec fn are_protected(layout: Layout, start: Int, end: Int, ready: [Size]) -> Bool {
+  every row in start..end { of_row(layout, row, ready) is :protected }
+}
+
 // An empty file is only in the catalog. That's as safe as the bottom row, which has a drive from
 // every location.
 pub spec fn is_protected(layout: Layout, file: File, ready: [Size]) -> Bool {
   not file.is_damaged
-    and (file.extents.size > 0 or of_row(layout, 0, ready) is :protected)
+    and (file.extents.size > 0 or are_protected(layout, 0, 1, ready))
     and every extent in file.extents {
-      every row in extent.first_row..extent.first_row + extent.rows {
-        of_row(layout, row, ready) is :protected
-      }
+      are_protected(layout, extent.first_row, extent.first_row + extent.rows, ready)
     }
 }
 
@@ -44,46 +46,55 @@ fn worse(a: Safety, b: Safety) -> Safety {
 }
 
 // Some rows are as safe as the least safe of their groups. One that's in no group is unprotected.
-fn of_rows(start: Int, end: Int, groups: [Group], ready: [Size]) -> Safety {
-  claim if result is :protected {
-    every row in start..end {
-      any group in groups { group.has_row(row) and of_group(group, ready) is :protected }
+fn of_rows(start: Size, end: Int, groups: [Group], ready: [Size]) -> Safety {
+  claim every layout: Layout {
+    if layout.is_cut_into(groups) {
+      (result is :protected) == are_protected(layout, start, end, ready)
     }
+  } by {
+    rows_are_as_safe_as_groups(layout, groups, ready)
   }
 
-  claim if result is not :protected
-      and are_stacked(groups)
-      and 0 <= start
-      and end <= top_of(groups) {
-    any row in start..end {
-      any group in groups {
-        group.has_row(row) and of_group(group, ready) is not :protected
-      }
-    }
-  }
-
-  var worst = Safety.protected, row = start
+  var worst = Safety.protected, row: Int = start
   for at, group in groups {
     invariant row >= start
-    invariant if are_stacked(groups) and 0 <= start { row >= min(end, top_of(groups[..at])) }
-    invariant if worst is :protected {
-      every done in start..row {
-        any each in groups { each.has_row(done) and of_group(each, ready) is :protected }
-      }
-    } else {
-      any done in start..end {
-        any each in groups {
-          each.has_row(done) and of_group(each, ready) is not :protected
-        }
+    invariant if are_stacked(groups) { row >= min(end, top_of(groups[..at])) }
+    invariant row == start or any each in groups { each.end_row == row }
+    invariant every layout: Layout {
+      if layout.is_cut_into(groups) {
+        (worst is :protected) == are_protected(layout, start, min(row, end), ready)
       }
     }
 
     if row >= end or not group.has_row(row) { continue }
+    prove every layout: Layout {
+      if layout.is_cut_into(groups) {
+        are_protected(layout, start, min(group.end_row, end), ready)
+          == (are_protected(layout, start, row, ready) and of_group(group, ready) is :protected)
+      }
+    } by {
+      rows_are_as_safe_as_groups(layout, groups, ready)
+      prove of_row(layout, row, ready) == of_group(group, ready)
+    }
+
     worst = worse(worst, of_group(group, ready))
     row = group.end_row
   }
 
+  prove every layout: Layout {
+    if layout.is_cut_into(groups) and row < end { of_row(layout, row, ready) is :unprotected }
+  }
+
   if row < end { :unprotected } else { worst }
+}
+
+proof fn rows_are_as_safe_as_groups(layout: Layout, groups: [Group], ready: [Size]) {
+  require layout.is_cut_into(groups)
+  claim every group in groups {
+    every row in group.first_row..group.end_row {
+      of_row(layout, row, ready) == of_group(group, ready)
+    }
+  }
 }
 
 // `groups` are the layout's. They're passed in since they take a while to work out.
@@ -96,7 +107,15 @@ pub fn of_file(file: File, groups: [Group], ready: [Size]) -> Safety {
   if file.extents.is_empty() { return of_rows(0, 1, groups, ready) }
 
   var worst = Safety.protected
-  for extent in file.extents {
+  for at, extent in file.extents {
+    invariant every layout: Layout {
+      if layout.is_cut_into(groups) {
+        (worst is :protected) == every done in file.extents[..at] {
+          are_protected(layout, done.first_row, done.first_row + done.rows, ready)
+        }
+      }
+    }
+
     worst = worse(worst, of_rows(extent.first_row, extent.end_row(), groups, ready))
   }
 
