@@ -5,6 +5,7 @@
 import ./block
 import ./journal { Journal }
 import ./layout { parity_column }
+import ./xor { byte_of, is_balanced, is_xor_of_others, only_the_xor_balances, xor_at }
 
 // The file that a block belongs to, by its index in the catalog, and the key of the block's seal.
 pub data Owner { file: Size, key: u64 }
@@ -14,6 +15,27 @@ pub data Column { bytes: List<u8>, owners: List<Owner?>, is_changed: List<Bool> 
 
 // The columns are in the order of the group's members. Rows count from 0 in each stripe.
 pub type Stripe { pub readonly rows: Size = 0, pub columns: List<Column> = [] }
+
+pub spec fn Column.block_at(self, row: Int) -> [u8] {
+  start = row * block.size
+  if 0 <= start <= @bytes.size - block.size { @bytes[start..start + block.size] } else { [] }
+}
+
+// A row's blocks, in the order of the columns.
+pub spec fn Stripe.blocks_at(self, row: Int) -> [[u8]] {
+  @columns.map(column => column.block_at(row))
+}
+
+pub spec fn Stripe.has_owners_of(self, other: Stripe) -> Bool {
+  @rows == other.rows
+    and @columns.size == other.columns.size
+    and every index in 0..@columns.size { @columns[index].owners == other.columns[index].owners }
+}
+
+pub spec fn Stripe.differs_only_in(self, row: Int, other: Stripe) -> Bool {
+  @has_owners_of(other)
+    and every each in 0..@rows { each == row or @blocks_at(each) == other.blocks_at(each) }
+}
 
 pub fn Stripe.new() -> Stripe { Stripe {} }
 
@@ -34,11 +56,28 @@ pub fn Column.blocks(self, start: Int, end: Int) -> [u8] {
   @bytes[start * block.size..end * block.size]
 }
 
-pub fn Column.block(self, row: Int) -> [u8] { @blocks(row, row + 1) }
+pub fn Column.block(self, row: Int) -> [u8] {
+  claim result == @block_at(row) and result.size == block.size
+
+  @blocks(row, row + 1)
+}
 
 fn Column.set(edit self, row: Int, contents: [u8]) {
+  claim @owners == old @owners and @block_at(row) == contents
+  claim every other: Int {
+    other == row or @block_at(other) == (old self).block_at(other)
+  }
+
   @bytes[row * block.size..(row + 1) * block.size].copy_from(contents)
   @is_changed[row] = true
+}
+
+fn Stripe.set(edit self, index: Int, row: Int, contents: [u8]) {
+  claim @differs_only_in(row, old self)
+  claim 0 <= index < @columns.size
+    and @blocks_at(row) == (old self).blocks_at(row).with_item_at(index, contents)
+
+  @columns[index].set(row, contents)
 }
 
 // Fills a free block with part of a file. This leaves the parity to `set_parity`.
@@ -66,8 +105,18 @@ pub fn Column.changed_runs(self) -> List<(Int, Int)> {
 
 // Sets `sum` to the XOR of all but one of a row's blocks, which is what that one should be.
 fn Stripe.xor_others(self, left_out: Int, row: Int, edit sum: [u8]) {
+  require 0 <= left_out < @columns.size, sum.size == block.size
+  claim is_xor_of_others(sum, @blocks_at(row), left_out)
+
+  spec others = @blocks_at(row).with_item_at(left_out, [])
   sum.fill(0)
   for index, column in @columns {
+    invariant every at in 0..block.size { sum[at] == xor_at(others[..index], at) }
+
+    prove every at in 0..block.size {
+      xor_at(others[..index + 1], at) == xor_at(others[..index], at) ^ byte_of(others[index], at)
+    }
+
     if index != left_out { block.xor_into(edit sum, column.block(row)) }
   }
 }
@@ -145,12 +194,35 @@ pub fn Stripe.clear_free(edit self) {
   }
 }
 
+// The row XORs to zero, and got there by a change to just this column.
+pub spec fn Stripe.is_balanced_by(self, index: Int, row: Int, was: Stripe) -> Bool {
+  is_balanced(@blocks_at(row))
+    and @columns.size == was.columns.size
+    and every other in 0..@columns.size {
+      other == index or @blocks_at(row)[other] == was.blocks_at(row)[other]
+    }
+}
+
 pub fn Stripe.set_parity(edit self) {
+  claim @has_owners_of(old self)
+  claim every row in 0..@rows {
+    if @columns.size > parity_column {
+      @is_balanced_by(parity_column, row, old self)
+    } else {
+      @blocks_at(row) == (old self).blocks_at(row)
+    }
+  }
+
   if @columns.size <= parity_column { return }
 
   var sum = [u8(0); block.size]
   for row in 0..@rows {
+    invariant @has_owners_of(old self)
+    invariant every done in 0..row { @is_balanced_by(parity_column, done, old self) }
+    invariant every later in row..@rows { @blocks_at(later) == (old self).blocks_at(later) }
+
     @xor_others(parity_column, row, edit sum)
-    @columns[parity_column].set(row, sum)
+    proof only_the_xor_balances(sum, @blocks_at(row), parity_column, sum)
+    @set(parity_column, row, sum)
   }
 }
