@@ -2,6 +2,8 @@
 //
 // In a row that's in use, the XOR of all the blocks is zero. That counts free blocks too, whatever
 // they hold, so removing a file changes no parity.
+part stripe_terms
+
 import ./block
 import ./journal { Journal }
 import ./layout { parity_column }
@@ -15,27 +17,6 @@ pub data Column { bytes: List<u8>, owners: List<Owner?>, is_changed: List<Bool> 
 
 // The columns are in the order of the group's members. Rows count from 0 in each stripe.
 pub type Stripe { pub readonly rows: Size = 0, pub columns: List<Column> = [] }
-
-pub spec fn Column.block_at(self, row: Int) -> [u8] {
-  start = row * block.size
-  if 0 <= start <= @bytes.size - block.size { @bytes[start..start + block.size] } else { [] }
-}
-
-// A row's blocks, in the order of the columns.
-pub spec fn Stripe.blocks_at(self, row: Int) -> [[u8]] {
-  @columns.map(column => column.block_at(row))
-}
-
-pub spec fn Stripe.has_owners_of(self, other: Stripe) -> Bool {
-  @rows == other.rows
-    and @columns.size == other.columns.size
-    and every index in 0..@columns.size { @columns[index].owners == other.columns[index].owners }
-}
-
-pub spec fn Stripe.differs_only_in(self, row: Int, other: Stripe) -> Bool {
-  @has_owners_of(other)
-    and every each in 0..@rows { each == row or @blocks_at(each) == other.blocks_at(each) }
-}
 
 pub fn Stripe.new() -> Stripe { Stripe {} }
 
@@ -122,28 +103,84 @@ fn Stripe.xor_others(self, left_out: Int, row: Int, edit sum: [u8]) {
 }
 
 fn Column.is_bad(self, row: Int) -> Bool {
+  claim 0 <= row < @owners.size and result == not suits(@block_at(row), @owners[row])
+
   @owners[row] is some(owner) and not block.is_sealed(@block(row), owner.key)
 }
 
 // Replaces each block that fails its seal with one worked out from the rest of its row. Returns the
 // files that have a block for which that didn't work.
 pub fn Stripe.recover(edit self) -> Set<Size> {
-  var lost = Set<Size>(), candidate = [u8(0); block.size]
-  for index in 0..@columns.size {
-    for row in 0..@rows {
-      owner = @columns[index].owners[row] else continue
-      if not @columns[index].is_bad(row) { continue }
+  claim @has_owners_of(old self)
+  claim every row in 0..@rows {
+    @has_recovered(row, old self)
+      and @keeps_good_blocks(row, old self)
+      and @is_reported(row, result)
+  }
 
-      @xor_others(index, row, edit candidate)
-      if block.is_sealed(candidate, owner.key) {
-        @columns[index].set(row, candidate)
-      } else {
-        lost.add(owner.file)
-      }
-    }
+  var lost = Set<Size>(), candidate = [u8(0); block.size]
+  for row in 0..@rows {
+    invariant @has_owners_of(old self)
+    invariant every later in row..@rows { @blocks_at(later) == (old self).blocks_at(later) }
+    invariant every done in 0..row { @has_recovered(done, old self) }
+    invariant every done in 0..row { @keeps_good_blocks(done, old self) }
+    invariant every done in 0..row { @is_reported(done, lost) }
+
+    @recover_row(row, edit candidate, edit lost)
   }
 
   lost
+}
+
+fn Stripe.recover_row(edit self, row: Int, edit candidate: [u8], edit lost: Set<Size>) {
+  claim @differs_only_in(row, old self)
+  claim @has_recovered(row, old self)
+  claim @keeps_good_blocks(row, old self)
+  claim @is_reported(row, lost)
+  claim every file in old lost { lost.has(file) }
+
+  for index in 0..@columns.size {
+    invariant @differs_only_in(row, old self) and @keeps_good_blocks(row, old self)
+    invariant every file in old lost { lost.has(file) }
+    invariant every done in 0..index {
+      @is_good(done, row) or @owner_of(done, row) is some(known) and lost.has(known.file)
+    }
+
+    invariant every later in index..@columns.size {
+      @blocks_at(row)[later] == (old self).blocks_at(row)[later]
+    }
+
+    invariant every gone in 0..index {
+      every contents: List<u8> {
+        whole = (old self).blocks_at(row).with_item_at(gone, contents)
+        if (old self).lacks_only(gone, row)
+            and suits(contents, @owner_of(gone, row))
+            and is_balanced(whole) {
+          @blocks_at(row) == whole
+        }
+      }
+    }
+
+    owner = @columns[index].owners[row] else continue
+    if not @columns[index].is_bad(row) { continue }
+
+    prove if (old self).lacks_only(index, row) { @blocks_at(row) == (old self).blocks_at(row) }
+    @xor_others(index, row, edit candidate)
+    prove every contents: List<u8> {
+      if contents.size == block.size
+          and is_balanced(@blocks_at(row).with_item_at(index, contents)) {
+        contents == candidate
+      }
+    } by {
+      only_the_xor_balances(candidate, @blocks_at(row), index, contents)
+    }
+
+    if block.is_sealed(candidate, owner.key) {
+      @set(index, row, candidate)
+    } else {
+      lost.add(owner.file)
+    }
+  }
 }
 
 // Replaces the bad blocks that the journal can supply. `first_row` is where the stripe starts.
@@ -192,15 +229,6 @@ pub fn Stripe.clear_free(edit self) {
       if column.owners[row] is none { column.set(row, blank) }
     }
   }
-}
-
-// The row XORs to zero, and got there by a change to just this column.
-pub spec fn Stripe.is_balanced_by(self, index: Int, row: Int, was: Stripe) -> Bool {
-  is_balanced(@blocks_at(row))
-    and @columns.size == was.columns.size
-    and every other in 0..@columns.size {
-      other == index or @blocks_at(row)[other] == was.blocks_at(row)[other]
-    }
 }
 
 pub fn Stripe.set_parity(edit self) {
