@@ -5,6 +5,7 @@ import cli
 import io
 import settings
 import ./add
+import ./device { Device }
 import ./drive { Capacity, Name }
 import ./get
 import ./messages { Refusal, warn }
@@ -15,7 +16,24 @@ import ./put
 import ./rebuild
 import ./remove
 import ./report
+import ./windows
 import ./writing
+
+// Blocks and records are written only by the functions that check that they fit. Blocks also have
+// to go through the one that requires their rows to XOR to zero.
+claim never uses io.File.write_at except [Device.write]
+claim never uses io.save except [Device.save_record, Device.format]
+claim never uses Device.write except [windows.write_back]
+
+// Only a rebuild changes a pool while a drive isn't ready, or a write is still to be undone.
+claim before writing.write_pieces(_, _, _) {
+  Pool.check_all_ready returned _ and writing.roll_back returned _
+}
+
+claim before Pool.commit(_, _) {
+  (Pool.check_all_ready returned _ and writing.roll_back returned _)
+    or rebuild.scan(repairs: true) returned _
+}
 
 // Lays parity over drives of any sizes, so that a whole location can be lost.
 data Arguments {

@@ -206,18 +206,39 @@ pub fn Stripe.recover_from(edit self, journal: Journal, first_row: Int) {
 // still bad, that one is changed and the parity is kept, since the row can yet be recovered if a
 // lost drive turns up.
 pub fn Stripe.balance(edit self) {
+  claim @has_owners_of(old self) and @is_fit_to_write()
+  claim every row in 0..@rows { @keeps_good_data(row, old self) }
+
   if @columns.size <= parity_column { return }
 
   var sum = [u8(0); block.size]
   for row in 0..@rows {
-    if @columns.all(column => column.owners[row] is none) { continue }
-    @xor_others(parity_column, row, edit sum)
-    if sum[..] == @columns[parity_column].block(row) { continue }
+    invariant @has_owners_of(old self)
+    invariant every later in row..@rows { @blocks_at(later) == (old self).blocks_at(later) }
+    invariant every done in 0..row { @is_free(done) or is_balanced(@blocks_at(done)) }
+    invariant every done in 0..row { @keeps_good_data(done, old self) }
 
-    index = @columns.find_where(column => column.is_bad(row)) else parity_column
-    @xor_others(index, row, edit sum)
-    @columns[index].set(row, sum)
+    @balance_row(row, edit sum)
   }
+}
+
+fn Stripe.balance_row(edit self, row: Int, edit sum: [u8]) {
+  claim @differs_only_in(row, old self)
+  claim @is_free(row) or is_balanced(@blocks_at(row))
+  claim @keeps_good_data(row, old self)
+
+  if @columns.all(column => column.owners[row] is none) { return }
+  @xor_others(parity_column, row, edit sum)
+  proof only_the_xor_balances(sum, @blocks_at(row), parity_column, sum)
+  if sum == @columns[parity_column].block(row) {
+    prove @blocks_at(row).with_item_at(parity_column, sum) == @blocks_at(row)
+    return
+  }
+
+  index = @columns.find_where(column => column.is_bad(row)) else parity_column
+  @xor_others(index, row, edit sum)
+  proof only_the_xor_balances(sum, @blocks_at(row), index, sum)
+  @set(index, row, sum)
 }
 
 // Blanks the free blocks, so that new parity depends only on blocks that were checked or written.

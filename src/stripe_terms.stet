@@ -76,3 +76,22 @@ pub spec fn Stripe.is_balanced_by(self, index: Int, row: Int, was: Stripe) -> Bo
       other == index or @blocks_at(row)[other] == was.blocks_at(row)[other]
     }
 }
+
+// The same, but for the parity.
+pub spec fn Stripe.keeps_good_data(self, row: Int, was: Stripe) -> Bool {
+  @columns.size == was.columns.size and every index in 0..@columns.size {
+    if index != parity_column and was.is_good(index, row) {
+      @blocks_at(row)[index] == was.blocks_at(row)[index]
+    }
+  }
+}
+
+pub spec fn Stripe.is_free(self, row: Int) -> Bool {
+  every index in 0..@columns.size { @owner_of(index, row) is none }
+}
+
+// If it has parity, each row that holds part of a file XORs to zero.
+pub spec fn Stripe.is_fit_to_write(self) -> Bool {
+  @columns.size <= parity_column
+    or every row in 0..@rows { @is_free(row) or is_balanced(@blocks_at(row)) }
+}

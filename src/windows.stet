@@ -68,6 +68,8 @@ pub fn load(edit stripe: Stripe, window: Window, devices: [Device]) -> Set<Size>
 
 // Writes the blocks that have changed, but doesn't sync them.
 pub fn write_back(stripe: Stripe, window: Window, devices: [Device]) {
+  proved require stripe.is_fit_to_write()
+
   for index, column in stripe.columns {
     for (start, end) in column.changed_runs() {
       devices[window.members[index]].write(window.first_row + start, column.blocks(start, end))
