@@ -15,6 +15,6 @@ pub Journal is Bytes { is_saved = true }
 pub fn Journal.rows(self) -> Size { @sums.size / block.size }
 
 pub fn Journal.sum_of(self, row: Int) -> [u8]? {
-  start = (row - @first_row) * block.size
-  @sums.slice(start, start + block.size)
+  if row < @first_row or row - @first_row >= @rows() { return none }
+  @sums[(row - @first_row) * block.size..][..block.size]
 }

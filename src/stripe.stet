@@ -7,7 +7,9 @@ part stripe_terms
 import ./block
 import ./journal { Journal }
 import ./layout { parity_column }
-import ./xor { byte_of, is_balanced, is_xor_of_others, only_the_xor_balances, xor_at }
+import ./xor {
+  byte_of, is_balanced, is_xor_of_others, only_the_xor_balances, same_bytes_same_xor, xor_at,
+}
 
 // The file that a block belongs to, by its index in the catalog, and the key of the block's seal.
 pub data Owner { file: Size, key: u64 }
@@ -185,20 +187,61 @@ fn Stripe.recover_row(edit self, row: Int, edit candidate: [u8], edit lost: Set<
 
 // Replaces the bad blocks that the journal can supply. `first_row` is where the stripe starts.
 pub fn Stripe.recover_from(edit self, journal: Journal, first_row: Int) {
+  claim @has_owners_of(old self)
+  claim every row in 0..@rows { @keeps_good_blocks(row, old self) }
+  claim every row in 0..@rows {
+    if journal.sum_of(first_row + row) is some(sum) { @has_recovered_from(sum, row, old self) }
+  }
+
   var candidate = [u8(0); block.size]
   for row in 0..@rows {
-    sum = journal.sum_of(first_row + row) else continue
-    bad = @columns.find_where(column => column.is_bad(row)) else continue
-    candidate.copy_from(sum)
-    for index, column in @columns {
-      if index != bad and column.owners[row] is not none {
-        block.xor_into(edit candidate, column.block(row))
-      }
+    invariant @has_owners_of(old self)
+    invariant every later in row..@rows { @blocks_at(later) == (old self).blocks_at(later) }
+    invariant every done in 0..row { @keeps_good_blocks(done, old self) }
+    invariant every done in 0..row {
+      if journal.sum_of(first_row + done) is some(its) { @has_recovered_from(its, done, old self) }
     }
 
-    if @columns[bad].owners[row] is some(owner) and block.is_sealed(candidate, owner.key) {
-      @columns[bad].set(row, candidate)
+    sum = journal.sum_of(first_row + row) else continue
+    prove @journaled(row, sum) == (old self).journaled(row, sum)
+    @recover_row_from(sum, row, edit candidate)
+  }
+}
+
+fn Stripe.recover_row_from(edit self, sum: [u8], row: Int, edit candidate: [u8]) {
+  require candidate.size == block.size
+  claim @differs_only_in(row, old self)
+  claim @keeps_good_blocks(row, old self)
+  claim @has_recovered_from(sum, row, old self)
+
+  bad = @columns.find_where(column => column.is_bad(row)) else return
+  spec others = @journaled(row, sum).with_item_at(bad, [])
+  candidate.fill(0)
+  for index, column in @columns {
+    invariant every at in 0..block.size { candidate[at] == xor_at(others[..index], at) }
+
+    prove every at in 0..block.size {
+      xor_at(others[..index + 1], at) == xor_at(others[..index], at) ^ byte_of(others[index], at)
     }
+
+    if index == bad { continue }
+    if index == parity_column {
+      block.xor_into(edit candidate, sum)
+    } else if column.owners[row] is not none {
+      block.xor_into(edit candidate, column.block(row))
+    }
+  }
+
+  prove every lost: List<u8> {
+    if lost.size == block.size and is_balanced(@journaled(row, sum).with_item_at(bad, lost)) {
+      lost == candidate
+    }
+  } by {
+    only_the_xor_balances(candidate, @journaled(row, sum), bad, lost)
+  }
+
+  if @columns[bad].owners[row] is some(owner) and block.is_sealed(candidate, owner.key) {
+    @set(bad, row, candidate)
   }
 }
 
@@ -243,13 +286,62 @@ fn Stripe.balance_row(edit self, row: Int, edit sum: [u8]) {
 
 // Blanks the free blocks, so that new parity depends only on blocks that were checked or written.
 pub fn Stripe.clear_free(edit self) {
+  claim @has_owners_of(old self)
+  claim every index in 0..@columns.size {
+    index == parity_column or @columns[index].is_cleared((old @columns)[index], @rows)
+  }
+
+  for index in 0..@columns.size {
+    invariant @has_owners_of(old self)
+    invariant every later in index..@columns.size { @columns[later] == (old @columns)[later] }
+    invariant every done in 0..index {
+      done == parity_column or @columns[done].is_cleared((old @columns)[done], @rows)
+    }
+
+    if index != parity_column { @columns[index].clear_free(@rows) }
+  }
+}
+
+fn Column.clear_free(edit self, rows: Size) {
+  claim @owners == old @owners and @is_cleared(old self, rows)
+
   blank = [u8(0); block.size]
-  for index, edit column in @columns {
-    if index == parity_column { continue }
-    for row in 0..column.owners.size {
-      if column.owners[row] is none { column.set(row, blank) }
+  for row in 0..rows {
+    invariant @owners == old @owners and @is_cleared(old self, row)
+    invariant every later in row..rows { @block_at(later) == (old self).block_at(later) }
+
+    if @owners[row] is none { @set(row, blank) }
+  }
+}
+
+// Blanks the free blocks, and returns the journal that protects the others while new ones are
+// written. `first_row` is where the stripe starts.
+pub fn Stripe.start_journal(edit self, first_row: Size) -> Journal {
+  require @columns.size > parity_column
+  claim every row in 0..@rows {
+    result.sum_of(first_row + row) is some(sum) and is_balanced((old self).journaled(row, sum))
+  }
+
+  @clear_free()
+  spec cleared = self
+  @set_parity()
+  prove every row in 0..@rows {
+    is_balanced((old self).journaled(row, @columns[parity_column].block_at(row)))
+  } by {
+    seen = (old self).journaled(row, @columns[parity_column].block_at(row))
+    prove every at in 0..block.size { xor_at(seen, at) == xor_at(@blocks_at(row), at) } by {
+      prove every index in 0..seen.size {
+        byte_of(seen[index], at) == byte_of(@blocks_at(row)[index], at)
+      } by {
+        prove index == parity_column
+          or @blocks_at(row)[index] == cleared.columns[index].block_at(row)
+      }
+
+      same_bytes_same_xor(seen, @blocks_at(row), at)
     }
   }
+
+  Journal { first_row, sums: @columns[parity_column].bytes }
 }
 
 pub fn Stripe.set_parity(edit self) {

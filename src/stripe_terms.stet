@@ -71,6 +71,8 @@ pub spec fn Stripe.is_reported(self, row: Int, lost: Set<Size>) -> Bool {
 // The row XORs to zero, and got there by a change to just this column.
 pub spec fn Stripe.is_balanced_by(self, index: Int, row: Int, was: Stripe) -> Bool {
   is_balanced(@blocks_at(row))
+    and @columns.get(index) is some(column)
+    and column.block_at(row).size == block.size
     and @columns.size == was.columns.size
     and every other in 0..@columns.size {
       other == index or @blocks_at(row)[other] == was.blocks_at(row)[other]
@@ -94,4 +96,43 @@ pub spec fn Stripe.is_free(self, row: Int) -> Bool {
 pub spec fn Stripe.is_fit_to_write(self) -> Bool {
   @columns.size <= parity_column
     or every row in 0..@rows { @is_free(row) or is_balanced(@blocks_at(row)) }
+}
+
+// A row as the journal has it: its sum stands for the parity, and free blocks count for nothing.
+pub spec fn Stripe.journaled(self, row: Int, sum: [u8]) -> [[u8]] {
+  range_list(0, @columns.size).map(index => {
+    if index == parity_column {
+      sum
+    } else if @owner_of(index, row) is none {
+      []
+    } else {
+      @blocks_at(row)[index]
+    }
+  })
+}
+
+// As `has_recovered`, where it's the journaled row that had XORed to zero.
+pub spec fn Stripe.has_recovered_from(self, sum: [u8], row: Int, was: Stripe) -> Bool {
+  every gone in 0..was.columns.size {
+    every lost: List<u8> {
+      if was.columns.size > parity_column
+          and gone != parity_column
+          and was.lacks_only(gone, row)
+          and suits(lost, was.owner_of(gone, row))
+          and is_balanced(was.journaled(row, sum).with_item_at(gone, lost)) {
+        @blocks_at(row) == was.blocks_at(row).with_item_at(gone, lost)
+      }
+    }
+  }
+}
+
+// In these rows, the free blocks are blank, and the others are as they were.
+pub spec fn Column.is_cleared(self, was: Column, rows: Int) -> Bool {
+  every row in 0..rows {
+    if (was.owners.get(row) else none) is none {
+      every byte in @block_at(row) { byte == 0 }
+    } else {
+      @block_at(row) == was.block_at(row)
+    }
+  }
 }

@@ -2,8 +2,6 @@
 import ./block
 import ./catalog { Extent, band }
 import ./device { Device }
-import ./journal { Journal }
-import ./layout { parity_column }
 import ./pool { Pool }
 import ./stripe { Column, Stripe }
 import ./usage { Piece, Usage }
@@ -32,11 +30,10 @@ fn rewrite<E>(
   // Loading mends damage, which would otherwise become part of the new parity. A block that can't
   // be mended goes on failing its seal, and `check` reports it.
   if is_shared { _ = windows.load(edit stripe, window, pool.devices) }
-  stripe.clear_free()
   if is_shared and window.parity_drive() is some(drive) {
-    stripe.set_parity()
-    sums = stripe.columns[parity_column].bytes
-    pool.devices[drive].save_journal(Journal { first_row: window.first_row, sums })
+    pool.devices[drive].save_journal(stripe.start_journal(window.first_row))
+  } else {
+    stripe.clear_free()
   }
 
   add(edit stripe)

@@ -34,6 +34,15 @@ pub proof fn only_the_xor_balances(sum: [u8], blocks: [[u8]], index: Int, other:
   }
 }
 
+pub proof fn same_bytes_same_xor(a: [[u8]], b: [[u8]], at: Int) {
+  require a.size == b.size,
+    every index in 0..a.size { byte_of(a[index], at) == byte_of(b[index], at) }
+  decreases a.size
+  claim xor_at(a, at) == xor_at(b, at)
+
+  if a.size > 0 { same_bytes_same_xor(a[..a.size - 1], b[..a.size - 1], at) }
+}
+
 // One block can be XORed in last.
 proof fn xor_splits(blocks: [[u8]], index: Int, one: [u8], at: Int) {
   require 0 <= index < blocks.size
