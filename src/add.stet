@@ -7,6 +7,7 @@ import ./pool { Pool, encode_to_fit }
 import ./protect
 import ./rebuild
 import ./report { group_cells, print_table, room_text }
+import ./windows
 
 fn origin_text(origin: Origin) -> Text {
   match origin {
@@ -92,6 +93,19 @@ pub fn show_plan(current: Catalog, new: NewDrive) -> Plan {
 
 // Returns whether all that it had to copy was whole.
 pub fn run(edit pool: Pool, new: NewDrive) -> Bool {
+  // No protected file moves, even if this fails.
+  claim pool.catalog.keeps_protected_files_of(old pool.catalog)
+
+  // It writes blocks only to carry out the plan that it has shown.
+  claim never uses windows.write_back except [rebuild.scan, protect.carry_out]
+  claim before rebuild.scan(_, _, extents, _) {
+    last show_plan returned shown and extents == shown.mirrored.map(piece => piece.extent)
+  }
+
+  claim before protect.carry_out(_, planned) {
+    last show_plan returned shown and every move in planned { shown.moves.has(move) }
+  }
+
   plan = show_plan(pool.catalog, new)
   drive = plan.catalog.layout.drives[pool.devices.size]
   pool.attach(drive)

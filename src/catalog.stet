@@ -33,6 +33,21 @@ pub fn Extent.rows_in(self, group: Group) -> Int {
 
 pub fn File.blocks(self) -> Size { block.count_for(@size) }
 
+// Some block of the file is in a row that has no parity.
+pub spec fn File.has_bare_block(self, layout: Layout) -> Bool {
+  any extent in @extents {
+    any row in extent.first_row..extent.first_row + extent.rows { layout.is_bare(row) }
+  }
+}
+
+// It has the same files, and each one that had parity for all of its blocks is where it was.
+pub spec fn Catalog.keeps_protected_files_of(self, before: Catalog) -> Bool {
+  @files.size == before.files.size and every index, file in before.files {
+    @files[index].name == file.name
+      and (@files[index].extents == file.extents or file.has_bare_block(before.layout))
+  }
+}
+
 // Returns the index of the first file whose name isn't before this one.
 fn Catalog.position(self, name: Str) -> Size { @files.partition_point(file => file.name < name) }
 

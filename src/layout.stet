@@ -229,11 +229,30 @@ pub fn Layout.groups(self) -> List<Group> {
   groups
 }
 
+// The drives that were there keep their rows and their order.
+pub spec fn Layout.adds_one_to(self, before: Layout) -> Bool {
+  @drives.size == before.drives.size + 1 and @drives[..before.drives.size] == before.drives
+}
+
+pub proof fn new_drive_bares_no_row(before: Layout, after: Layout) {
+  require after.adds_one_to(before)
+  claim every row: Int {
+    if after.is_bare(row) { before.is_bare(row) }
+  }
+
+  prove every row: Int { before.drives_at(row).size <= after.drives_at(row).size } by {
+    filter_same(
+      range_list(0, before.drives.size),
+      index => before.drives[index].has_row(row),
+      index => after.drives[index].has_row(row),
+    )
+  }
+}
+
 // A new drive only joins the end of a row's members. So every block keeps its role: one that held a
 // file still does, and so does one that held parity.
 pub proof fn new_drive_keeps_groups(before: Layout, after: Layout, was: Group, now: Group) {
-  require after.drives.size == before.drives.size + 1
-  require after.drives[..before.drives.size] == before.drives
+  require after.adds_one_to(before)
   require before.is_group(was), after.is_group(now)
   require now.first_row < was.end_row, was.first_row < now.end_row
   claim now.members == was.members or now.members == was.members + [before.drives.size]
@@ -245,4 +264,31 @@ pub proof fn new_drive_keeps_groups(before: Layout, after: Layout, was: Group, n
     index => before.drives[index].has_row(row),
     index => after.drives[index].has_row(row),
   )
+}
+
+// Only one location, if any, reaches this row.
+pub spec fn Layout.is_bare(self, row: Int) -> Bool { @drives_at(row).size < 2 }
+
+// So the bare rows are all at the top.
+pub proof fn Layout.is_bare_above(self, bare_row: Int) {
+  require bare_row >= 0, @is_bare(bare_row)
+  claim every row: Int {
+    if row >= bare_row { @is_bare(row) }
+  }
+
+  prove every row: Int {
+    if row >= bare_row { @is_bare(row) }
+  } by {
+    if not @is_bare(row) {
+      (first, second) = (@drives_at(row)[0], @drives_at(row)[1])
+      prove @drives[first].location != @drives[second].location
+      @stack_reaches_down(first, bare_row)
+      @stack_reaches_down(second, bare_row)
+      prove every index in 0..@drives.size {
+        if @drives[index].has_row(bare_row) {
+          @drives_at(bare_row).has(index) and @drives_at(bare_row)[0] == index
+        }
+      }
+    }
+  }
 }

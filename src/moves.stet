@@ -11,6 +11,9 @@ pub data Move { file: Size, steps: List<Step>, extents: List<Extent> }
 
 // Moves the parts of a file that are in `bare_row` or above, and leaves the rest where they are.
 fn move_file(index: Size, file: File, bare_row: Int, edit free: FreeList) -> Move {
+  claim result.file == index
+  claim every step in result.steps { step.from.extent.first_row >= bare_row }
+
   var move = Move { file: index, steps: [], extents: [] }
   for piece in pieces_of_file(index, file) {
     if piece.extent.first_row < bare_row { move.extents.push(piece.cut_to(0, bare_row).extent) }
@@ -29,14 +32,33 @@ fn move_file(index: Size, file: File, bare_row: Int, edit free: FreeList) -> Mov
 
 // Takes the files in order, and moves each one that would then be wholly protected.
 pub fn to_protect(catalog: Catalog) -> List<Move> {
+  // Only an unprotected file is moved, and only its blocks that have no parity are copied.
+  claim every move in result {
+    move.file < catalog.files.size and catalog.files[move.file].has_bare_block(catalog.layout)
+  }
+
+  claim every move in result {
+    every step in move.steps {
+      every row: Int {
+        if row >= step.from.extent.first_row { catalog.layout.is_bare(row) }
+      }
+    }
+  }
+
   // Only one location reaches these rows, so they're all at the top.
-  bare_groups = catalog.layout.groups().filter(group => not group.has_parity())
-  bare_row = bare_groups.first()?.first_row else return []
+  groups = catalog.layout.groups()
+  bare_row = groups.first_where(group => not group.has_parity())?.first_row else return []
+  proof catalog.layout.is_bare_above(bare_row)
 
   var free = FreeSpace.of(catalog).protected, moves = List<Move>()
   for index, file in catalog.files {
-    bare = file.extents.sum(extent => bare_groups.sum(group => extent.rows_in(group)))
+    bare = file.extents.sum(extent => max(extent.end_row() - max(extent.first_row, bare_row), 0))
     if 0 < bare <= free.blocks and not file.is_damaged {
+      prove any extent in file.extents { extent.rows > 0 and extent.end_row() > bare_row }
+      prove every extent in file.extents {
+        if extent.end_row() > bare_row { catalog.layout.is_bare(extent.end_row() - 1) }
+      }
+
       moves.push(move_file(index, file, bare_row, edit free))
     }
   }

@@ -1,7 +1,7 @@
 // Works out what adding a drive would change, without touching any drive.
 import ./catalog { Catalog, band }
 import ./drive { Capacity, Name }
-import ./layout { Group }
+import ./layout { Group, new_drive_bares_no_row }
 import ./moves { Move }
 import ./usage { Piece, Usage }
 
@@ -25,8 +25,14 @@ fn origin_of(group: Group, old_groups: [Group]) -> Origin {
 }
 
 pub fn Plan.to_add(current: Catalog, new: NewDrive) -> Plan {
+  claim result.catalog.layout.adds_one_to(current.layout) and result.catalog.files == current.files
+  claim every move in result.moves {
+    move.file < current.files.size and current.files[move.file].has_bare_block(current.layout)
+  }
+
   var catalog = current
   catalog.layout.add(new.location, new.name, new.capacity)
+  proof new_drive_bares_no_row(current.layout, catalog.layout)
 
   usage = Usage.of(current.files, current.layout.drives.size)
   old_groups = current.layout.groups()

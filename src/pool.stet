@@ -263,6 +263,8 @@ pub fn encode_to_fit(catalog: Catalog) -> List<u8> {
 pub fn Pool.commit(edit self, take next: Catalog) {
   require next.is_sound(), next.layout.drives.size == @devices.size
 
+  claim @catalog == if succeeds { next } else { old @catalog }
+
   // No drive is said to be whole until they've all been synced.
   claim before Device.save_snapshot(_, snapshot) { not snapshot.is_whole or Pool.sync returned _ }
 

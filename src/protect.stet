@@ -9,6 +9,22 @@ import ./writing
 
 // The moves have to be in the order of their files. The old blocks are in use until the commit.
 pub fn carry_out(edit pool: Pool, planned: [Move]) {
+  // It writes just where the moves say, and changes nothing about any other file.
+  claim before writing.write_pieces(_, pieces, _) {
+    every piece in pieces {
+      any move in planned {
+        any step in move.steps { piece.extent == step.to }
+      }
+    }
+  }
+
+  claim pool.catalog.layout == old pool.catalog.layout
+  claim pool.catalog.files.size == old pool.catalog.files.size
+  claim every index, file in old pool.catalog.files {
+    pool.catalog.files[index].name == file.name
+      and (pool.catalog.files[index] == file or any move in planned { move.file == index })
+  }
+
   if planned.is_empty() { return }
 
   var next = pool.catalog
@@ -30,6 +46,8 @@ pub fn carry_out(edit pool: Pool, planned: [Move]) {
 
 // Returns whether every file is now protected.
 pub fn run(edit pool: Pool) -> Bool {
+  claim pool.catalog.keeps_protected_files_of(old pool.catalog)
+
   planned = moves.to_protect(pool.catalog)
   carry_out(edit pool, planned)
   Console.print("Protected {files_text(planned.map(move => pool.catalog.files[move.file]))}.")
