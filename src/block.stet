@@ -22,6 +22,7 @@ fn checksum(block: [u8], key: u64) -> u64 { xxh.xxh64(block[..payload_size], key
 
 pub fn seal(edit block: [u8], key: u64) {
   require block.size == size
+  claim is_sealed(block, key) and block[..payload_size] == (old block)[..payload_size]
 
   block.store_le64(payload_size, checksum(block, key))
 }

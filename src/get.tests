@@ -1,7 +1,7 @@
 import server/scenarios { CommandResult, main_host }
 import ./scene {
-  expect_restores, expect_survives_any_loss, files_in, flip_bit, lose, ok, parity, refused,
-  two_weddings, with_tool,
+  expect_restores, expect_survives_any_loss, files_in, flip_bit, lose, ok, parity, parity_stopped,
+  refused, two_weddings, with_tool,
 }
 
 test "every wedding comes back without any one location" with scenarios {
@@ -66,5 +66,20 @@ test "names have to be whole, and the folder has to be outside the pool" with sc
     two_weddings()
     expect parity("get an --to out") == refused("the pool has nothing called an")
     expect parity("get --to pool/home/a") == refused("pool/home/a is inside the pool's own folder")
+  })
+}
+
+test "after a power cut in a get, the next one passes no torn file as restored" with scenarios {
+  run_as_written()
+  with_tool(() => {
+    two_weddings()
+    _ = parity_stopped("get bob --to out", :power_cut(each(0..4)), after: each(0..16))
+    outcome = parity("get bob --to out")
+    for name, contents in files_in("bob") {
+      is_whole = files_in("out/bob").get(name) == contents
+      expect is_whole != outcome.stderr.contains("bob/{name} wasn't restored")
+    }
+
+    expect (outcome.exit_code == 0) == outcome.stderr.is_empty()
   })
 }

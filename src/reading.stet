@@ -18,9 +18,25 @@ pub fn Reader.new(pool: Pool) -> Reader {
   Reader { usage: Usage.of(pool.catalog.files, pool.devices.size) }
 }
 
+spec fn has_unsealed(rows: Int, piece: Piece, blocks: [u8], payload: [u8]) -> Bool {
+  rows * block.size <= blocks.size
+    and rows * block.payload_size <= payload.size
+    and every offset in 0..rows {
+      sealed = blocks[offset * block.size..][..block.size]
+      block.is_sealed(sealed, piece.stamp +% u64.wrap(piece.first_block + offset))
+        and payload[offset * block.payload_size..][..block.payload_size]
+          == sealed[..block.payload_size]
+    }
+}
+
 // Copies the piece's bytes out of its blocks. Returns false if any of them fails its seal.
 fn unseal(piece: Piece, blocks: [u8], edit payload: [u8]) -> Bool {
+  // Each block has passed the seal of its own position in its own file, and is what was copied.
+  claim if result { has_unsealed(piece.extent.rows, piece, blocks, payload) }
+
   for offset in 0..piece.extent.rows {
+    invariant has_unsealed(offset, piece, blocks, payload)
+
     sealed = blocks[offset * block.size..][..block.size]
     if not block.is_sealed(sealed, piece.owner(offset).key) { return false }
     edit target = payload[offset * block.payload_size..][..block.payload_size]
@@ -33,6 +49,7 @@ fn unseal(piece: Piece, blocks: [u8], edit payload: [u8]) -> Bool {
 pub fn Reader.read_piece(edit self, pool: Pool, piece: Piece, edit payload: [u8]) {
   // Recovered or not, nothing leaves here without passing its seal.
   claim if succeeds { last unseal returned true }
+  claim if succeeds { has_unsealed(piece.extent.rows, piece, @blocks, payload) }
 
   extent = piece.extent
   @blocks.grow_to(extent.rows * block.size, 0)

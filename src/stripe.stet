@@ -66,6 +66,11 @@ fn Stripe.set(edit self, index: Int, row: Int, contents: [u8]) {
 // Fills a free block with part of a file. This leaves the parity to `set_parity`.
 pub fn Column.store(edit self, row: Int, payload: [u8], owner: Owner) {
   require @owners[row] is none, payload.size <= block.payload_size
+  claim @owners[row] == owner and suits(@block_at(row), owner)
+  claim @block_at(row)[..payload.size] == payload
+  claim every other: Int {
+    other == row or @block_at(other) == (old self).block_at(other)
+  }
 
   edit target = @bytes[row * block.size..(row + 1) * block.size]
   target[..payload.size].copy_from(payload)
