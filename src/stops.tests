@@ -221,3 +221,23 @@ test "a rebuild can be stopped at any step, even when it needs the journal" with
     job.stop_at_every_step(() => { _ = ok("rebuild") })
   })
 }
+
+test "commands that are killed again and again don't overfill a drive" with scenarios {
+  set_time_limit(120s)
+  run_as_written()
+  with_tool(() => {
+    store_ann()
+    put_new("x".repeat(200), List.filled(30, 0))  // The catalog now takes most of its room.
+    shoot("bob", [2 * 4088])
+
+    step = each(0..50)
+    for _ in 0..8 { _ = parity_stopped("put bob", :kill, after: step) }
+    for drive, capacity in Map.of_pairs([
+      ("home/a", 150_000),
+      ("studio/b", 100_000),
+      ("aunt/c", 100_000),
+    ]) {
+      expect files_in("pool/{drive}").values().sum(contents => contents.size) <= capacity
+    }
+  })
+}
