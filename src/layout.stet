@@ -75,10 +75,6 @@ pub fn Layout.add(edit self, location: Name, name: Name, capacity: Capacity) {
       if @drives[below].location == location { @drives[below].end_row() <= top }
     }
 
-    invariant top == 0 or any below in 0..at {
-      @drives[below].location == location and @drives[below].end_row() == top
-    }
-
     if drive.location == location { top = max(top, drive.end_row()) }
   }
 

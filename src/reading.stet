@@ -35,8 +35,6 @@ fn unseal(piece: Piece, blocks: [u8], edit payload: [u8]) -> Bool {
   claim if result { has_unsealed(piece.extent.rows, piece, blocks, payload) }
 
   for offset in 0..piece.extent.rows {
-    invariant has_unsealed(offset, piece, blocks, payload)
-
     sealed = blocks[offset * block.size..][..block.size]
     if not block.is_sealed(sealed, piece.owner(offset).key) { return false }
     edit target = payload[offset * block.payload_size..][..block.payload_size]

@@ -100,6 +100,7 @@ proof fn group_adds_room(group: Group, wanted: Safety, layout: Layout, ready: [S
     0
   }
 
+  // Every row of a group has the same drives, so each adds as much.
   prove every row in group.first_row..group.end_row {
     room_in(row, wanted, layout, ready) == each_row
   }

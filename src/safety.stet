@@ -107,15 +107,7 @@ pub fn of_file(file: File, groups: [Group], ready: [Size]) -> Safety {
   if file.extents.is_empty() { return of_rows(0, 1, groups, ready) }
 
   var worst = Safety.protected
-  for at, extent in file.extents {
-    invariant every layout: Layout {
-      if layout.is_cut_into(groups) {
-        (worst is :protected) == every done in file.extents[..at] {
-          are_protected(layout, done.first_row, done.first_row + done.rows, ready)
-        }
-      }
-    }
-
+  for extent in file.extents {
     worst = worse(worst, of_rows(extent.first_row, extent.end_row(), groups, ready))
   }
 

@@ -101,10 +101,6 @@ fn Stripe.xor_others(self, left_out: Int, row: Int, edit sum: [u8]) {
   for index, column in @columns {
     invariant every at in 0..block.size { sum[at] == xor_at(others[..index], at) }
 
-    prove every at in 0..block.size {
-      xor_at(others[..index + 1], at) == xor_at(others[..index], at) ^ byte_of(others[index], at)
-    }
-
     if index != left_out { block.xor_into(edit sum, column.block(row)) }
   }
 }
@@ -127,7 +123,6 @@ pub fn Stripe.recover(edit self) -> Set<Size> {
 
   var lost = Set<Size>(), candidate = [u8(0); block.size]
   for row in 0..@rows {
-    invariant @has_owners_of(old self)
     invariant every later in row..@rows { @blocks_at(later) == (old self).blocks_at(later) }
     invariant every done in 0..row { @has_recovered(done, old self) }
     invariant every done in 0..row { @keeps_good_blocks(done, old self) }
@@ -200,9 +195,7 @@ pub fn Stripe.recover_from(edit self, journal: Journal, first_row: Int) {
 
   var candidate = [u8(0); block.size]
   for row in 0..@rows {
-    invariant @has_owners_of(old self)
     invariant every later in row..@rows { @blocks_at(later) == (old self).blocks_at(later) }
-    invariant every done in 0..row { @keeps_good_blocks(done, old self) }
     invariant every done in 0..row {
       if journal.sum_of(first_row + done) is some(its) { @has_recovered_from(its, done, old self) }
     }
@@ -261,10 +254,7 @@ pub fn Stripe.balance(edit self) {
 
   var sum = [u8(0); block.size]
   for row in 0..@rows {
-    invariant @has_owners_of(old self)
-    invariant every later in row..@rows { @blocks_at(later) == (old self).blocks_at(later) }
     invariant every done in 0..row { @is_free(done) or is_balanced(@blocks_at(done)) }
-    invariant every done in 0..row { @keeps_good_data(done, old self) }
 
     @balance_row(row, edit sum)
   }
@@ -278,14 +268,10 @@ fn Stripe.balance_row(edit self, row: Int, edit sum: [u8]) {
   if @columns.all(column => column.owners[row] is none) { return }
   @xor_others(parity_column, row, edit sum)
   proof only_the_xor_balances(sum, @blocks_at(row), parity_column, sum)
-  if sum == @columns[parity_column].block(row) {
-    prove @blocks_at(row).with_item_at(parity_column, sum) == @blocks_at(row)
-    return
-  }
+  if sum == @columns[parity_column].block(row) { return }
 
   index = @columns.find_where(column => column.is_bad(row)) else parity_column
   @xor_others(index, row, edit sum)
-  proof only_the_xor_balances(sum, @blocks_at(row), index, sum)
   @set(index, row, sum)
 }
 
@@ -297,11 +283,7 @@ pub fn Stripe.clear_free(edit self) {
   }
 
   for index in 0..@columns.size {
-    invariant @has_owners_of(old self)
     invariant every later in index..@columns.size { @columns[later] == (old @columns)[later] }
-    invariant every done in 0..index {
-      done == parity_column or @columns[done].is_cleared((old @columns)[done], @rows)
-    }
 
     if index != parity_column { @columns[index].clear_free(@rows) }
   }
@@ -312,7 +294,6 @@ fn Column.clear_free(edit self, rows: Size) {
 
   blank = [u8(0); block.size]
   for row in 0..rows {
-    invariant @owners == old @owners and @is_cleared(old self, row)
     invariant every later in row..rows { @block_at(later) == (old self).block_at(later) }
 
     if @owners[row] is none { @set(row, blank) }
@@ -363,7 +344,6 @@ pub fn Stripe.set_parity(edit self) {
 
   var sum = [u8(0); block.size]
   for row in 0..@rows {
-    invariant @has_owners_of(old self)
     invariant every done in 0..row { @is_balanced_by(parity_column, done, old self) }
     invariant every later in row..@rows { @blocks_at(later) == (old self).blocks_at(later) }
 

@@ -53,16 +53,11 @@ proof fn xor_splits(blocks: [[u8]], index: Int, one: [u8], at: Int) {
   rest = blocks[..blocks.size - 1]
   if index < rest.size {
     xor_splits(rest, index, one, at)
-    prove blocks.with_item_at(index, one)[..rest.size] == rest.with_item_at(index, one)
-    prove blocks.with_item_at(index, [])[..rest.size] == rest.with_item_at(index, [])
     xor_swaps(
       xor_at(rest.with_item_at(index, []), at),
       byte_of(one, at),
       byte_of(blocks[rest.size], at),
     )
-  } else {
-    prove blocks.with_item_at(index, one)[..rest.size] == rest
-    prove blocks.with_item_at(index, [])[..rest.size] == rest
   }
 }
 
