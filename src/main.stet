@@ -32,7 +32,7 @@ claim before writing.write_pieces(_, _, _) {
 
 claim before Pool.commit(_, _) {
   (Pool.check_all_ready returned _ and writing.roll_back returned _)
-    or rebuild.scan(repairs: true) returned _
+    or (Pool.replace_drives returned _ and rebuild.scan(repairs: true) returned _)
 }
 
 // Lays parity over drives of any sizes, so that a whole location can be lost.
