@@ -40,24 +40,33 @@ A new drive goes on top of its location's stack, and joins the groups at that he
 
 Every 4 KiB block has a checksum, and every drive has the whole catalog. Passes work on at most 4 MiB of each drive at a time, so memory grows only with the catalog. With the files cached, rebuilding a location for 3 GB of photos took 1.2 s and 13 MB, and storing 300,000 small files took 3 s and 250 MB. Storing large ones runs at the disk's speed.
 
-To read the code, start with src/layout.stet, src/stripe.stet and src/journal.stet.
+To read the code, start with src/layout.stet, src/stripe.stet and src/journal.stet. `stet doc FILE --code` prints one without its proofs.
 
 ## How sure it is
 
 **Proved**
-- No parity group has two members at one location, and each band lies inside its drive. That the groups cover all of the drives is only tested.
-- Adding a drive leaves the other drives' rows where they were.
-- A drive's blocks, and the room set aside for its catalog and journal, add up to no more than its capacity.
-- A group is judged protected exactly when it has two or more members, all ready, and a file exactly when all of its groups are and it isn't marked as damaged. Finding which drives are ready, and adding up and printing the report, are only tested.
-- A read of stored blocks succeeds only if their checksum test has just passed. That test itself is only tested.
-- When new files go into rows that are found to hold others, the parity is overwritten only after the step that saves the journal has succeeded. What that step saves, and that it's enough to recover from, are only tested.
+
+The proofs are about the layout, the catalog and blocks in memory. That the right bytes get from there to the disk and back is only tested.
+
+- *Groups.* No parity group has two members at one location. Each band lies inside its drive, and every row of every drive is in exactly one group.
+- *Parity.* Blocks are written only from rows that XOR to zero, if the row has parity and holds part of a file. Working out parity leaves the files' good blocks alone. Finding which blocks belong to files, and which have changed and so have to be written, is only tested.
+- *Recovery.* If a row XORed to zero, and just one block has since changed and fails its checksum, that block comes back byte for byte. Recovery never changes a block that passes its checksum, and it reports each file that still has a bad one.
+- *The journal.* It holds the XOR of a row's stored blocks, and brings any one of them back, whatever a stopped write left in the free blocks and the parity. When new files go into rows that are found to hold others, the parity is overwritten only after the step that saves the journal has succeeded. Outside a rebuild, no file is stored or moved, and no new catalog is committed, until every drive has been found ready and the step that undoes a stopped write has run. That these steps add up to surviving a power cut is only tested.
+- *Protected files.* A file is judged protected exactly when it isn't marked as damaged, and each row that it's in has two or more drives, all ready. Losing any one location then takes at most one block of each such row, and leaves at least one. An empty file is judged by the bottom row.
+- *Ready drives.* A drive is judged ready exactly when it's there, its record says that it's whole and is as new as the newest one found, its blocks aren't cut short and its journal isn't damaged. Finding and reading those records is only tested.
+- *Space.* The protected, at-risk and unprotected totals count each block that can hold a file once, by the same rule for its row. Splitting them into used and free, and printing them and the list of files, are only tested.
+- *Adding a drive.* Each row keeps its drives in their order, so data stays data and parity stays parity. Neither `add` nor `protect` moves a file that had parity for all of its blocks, and a planned move copies only blocks that have none. `add` passes on only the copies that are in its plan. That the printed list matches the plan, and that nothing is written outside those rows, are only tested.
+- *Capacity.* A drive's blocks, and the room set aside for its catalog and journal, add up to no more than its capacity.
+- *Damage.* A read of stored blocks succeeds only if each has just passed the checksum for its own position in its own file, and it hands over the bytes that were checked. That a checksum notices damage, and putting the blocks together into a file, are only tested.
 
 **Checked at run time**
 - Every write of blocks, a catalog or a journal fits the room set aside for it.
-- In every catalog that's loaded or saved, no two files share a block, and none lies on parity or past a drive's end.
+- In every catalog that's loaded or saved, no two files share a block, and none lies on parity or past a drive's end. In one that's loaded, no location's drives overlap or leave a gap.
 
 **Only tested**
-- Every protected file comes back, byte for byte, without any one location: in examples, in random histories beside a model, and on a real disk.
-- That stays true if `put` or `add` is stopped by a kill, a power cut or a failing disk, and a `rebuild` that's stopped can be run again.
-- The protected space is the total less the largest location, and a plan lists what `add` copies.
+- Every protected file comes back, byte for byte, without any one location: in examples, in random histories and on a real disk.
+- That stays true if `put`, `add`, `protect` or `remove` is stopped, and each can then be finished, as can a stopped `rebuild`. On a small pool, src/stops.tests stops each of them at every step, by a failing call, a kill and two kinds of power cut. The simulations add other faults, such as a full disk. The gate has time for only a sample of those, and slow/faults.sh tries each one.
+- The random histories have rot, stopped commands, power cuts, lost drives and locations, and drives that turn up again. A model works out for itself what fits, what's protected, what `status` adds up and what a plan has to list. It takes from the program only where each file was put.
+- The protected space is the total less the largest location.
+- Files that killed commands leave behind don't overfill a drive.
 - Commands that run at the same time take turns.
