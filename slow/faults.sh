@@ -5,7 +5,9 @@ set -eu
 cd "$(dirname "$0")/.."
 
 for tests in add writing rebuild history; do
-  report=$(stet test "src/$tests.tests" --for 2m 2>&1) || { echo "$report"; exit 1; }
-  if echo "$report" | grep 'single faults'; then exit 1; fi
-  echo "$report" | tail -n 2
+  report=$(stet test "src/$tests.tests" --for 2m --json 2>&1) || { echo "$report"; exit 1; }
+  tried=$(echo "$report" | sed -n 's/.*"faults_tried":\([0-9]*\).*/\1/p')
+  all=$(echo "$report" | sed -n 's/.*"faults":\([0-9]*\).*/\1/p')
+  echo "$tests: $tried of $all single faults"
+  [ "$tried" -eq "$all" ]
 done
