@@ -1,7 +1,7 @@
 import server/scenarios
 import ./scene {
-  add_three_drives, expect_survives_any_loss, fail_disk_after, flip_bit, lose, mend_disk, ok,
-  parity, shoot, with_tool,
+  add_three_drives, expect_survives_any_loss, fail_disk_after, flip_bit, listed_as, lose, mend_disk,
+  ok, parity, parity_stopped, shoot, with_tool,
 }
 
 // Ann has all of the protected rows of home/a, so Bob will go beside her on aunt/c.
@@ -69,5 +69,25 @@ test "a put mends the damage beside it, and doesn't build on it" with scenarios 
     flip_bit("pool/home/a/blocks", 7)
     _ = ok("put bob")
     _ = ok("check")
+  })
+}
+
+test "a stopped put doesn't endanger a file that shares a row with a damaged one" with scenarios {
+  set_time_limit(120s)
+  run_as_written()
+  with_tool(() => {
+    _ = ok("add home/a 100kB")
+    shoot("old", [14 * 4088])
+    _ = ok("put old --allow-unprotected")
+    flip_bit("pool/home/a/blocks", 7)
+    for drive in ["studio/b", "aunt/c", "bank/d"] { _ = parity("add {drive} 100kB") }
+
+    // Ann is on aunt/c, and Bob will go beside her on bank/d.
+    shoot("ann", [14 * 4088])
+    shoot("bob", [1])
+    _ = ok("put ann")
+    _ = parity_stopped("put bob", :kill, after: each(0..40))
+    expect listed_as("damaged") == ["old/0.raw"]
+    expect_survives_any_loss(["ann"])
   })
 }
