@@ -11,6 +11,8 @@ import ./xor {
   byte_of, is_balanced, is_xor_of_others, only_the_xor_balances, same_bytes_same_xor, xor_at,
 }
 
+const blank = [u8(0); block.size]
+
 // The file that a block belongs to, by its index in the catalog, and the key of the block's seal.
 pub data Owner { file: Size, key: u64 }
 
@@ -185,61 +187,43 @@ fn Stripe.recover_row(edit self, row: Int, edit candidate: [u8], edit lost: Set<
   }
 }
 
-// Replaces the bad blocks that the journal can supply. `first_row` is where the stripe starts.
-pub fn Stripe.recover_from(edit self, journal: Journal, first_row: Int) {
+// Puts the journal's rows back as `start_journal` left them, whatever a stopped write has done to
+// their free blocks and their parity. `first_row` is where the stripe starts.
+pub fn Stripe.undo_write(edit self, journal: Journal, first_row: Int) {
   claim @has_owners_of(old self)
-  claim every row in 0..@rows { @keeps_good_blocks(row, old self) }
   claim every row in 0..@rows {
-    if journal.sum_of(first_row + row) is some(sum) { @has_recovered_from(sum, row, old self) }
+    @blocks_at(row) == (old self).undone(row, journal.sum_of(first_row + row))
   }
 
-  var candidate = [u8(0); block.size]
   for row in 0..@rows {
     invariant every later in row..@rows { @blocks_at(later) == (old self).blocks_at(later) }
     invariant every done in 0..row {
-      if journal.sum_of(first_row + done) is some(its) { @has_recovered_from(its, done, old self) }
+      @blocks_at(done) == (old self).undone(done, journal.sum_of(first_row + done))
     }
 
     sum = journal.sum_of(first_row + row) else continue
     prove @journaled(row, sum) == (old self).journaled(row, sum)
-    @recover_row_from(sum, row, edit candidate)
+    @undo_row(row, sum)
   }
 }
 
-fn Stripe.recover_row_from(edit self, sum: [u8], row: Int, edit candidate: [u8]) {
-  require candidate.size == block.size
+fn Stripe.undo_row(edit self, row: Int, sum: [u8]) {
   claim @differs_only_in(row, old self)
-  claim @keeps_good_blocks(row, old self)
-  claim @has_recovered_from(sum, row, old self)
+  claim @blocks_at(row) == (old self).journaled(row, sum)
 
-  bad = @columns.find_where(column => column.is_bad(row)) else return
-  spec others = @journaled(row, sum).with_item_at(bad, [])
-  candidate.fill(0)
-  for index, column in @columns {
-    invariant every at in 0..block.size { candidate[at] == xor_at(others[..index], at) }
-
-    prove every at in 0..block.size {
-      xor_at(others[..index + 1], at) == xor_at(others[..index], at) ^ byte_of(others[index], at)
+  for index in 0..@columns.size {
+    invariant @differs_only_in(row, old self)
+    invariant every done in 0..index {
+      @blocks_at(row)[done] == (old self).journaled(row, sum)[done]
     }
 
-    if index == bad { continue }
-    if index == parity_column {
-      block.xor_into(edit candidate, sum)
-    } else if column.owners[row] is not none {
-      block.xor_into(edit candidate, column.block(row))
+    invariant every later in index..@columns.size {
+      @blocks_at(row)[later] == (old self).blocks_at(row)[later]
     }
-  }
 
-  prove every lost: List<u8> {
-    if lost.size == block.size and is_balanced(@journaled(row, sum).with_item_at(bad, lost)) {
-      lost == candidate
-    }
-  } by {
-    only_the_xor_balances(candidate, @journaled(row, sum), bad, lost)
-  }
-
-  if @columns[bad].owners[row] is some(owner) and block.is_sealed(candidate, owner.key) {
-    @set(bad, row, candidate)
+    if index != parity_column and @columns[index].owners[row] is not none { continue }
+    contents = if index == parity_column { sum } else { blank[..] }
+    if @columns[index].block(row) != contents { @set(index, row, contents) }
   }
 }
 
@@ -292,7 +276,6 @@ pub fn Stripe.clear_free(edit self) {
 fn Column.clear_free(edit self, rows: Size) {
   claim @owners == old @owners and @is_cleared(old self, rows)
 
-  blank = [u8(0); block.size]
   for row in 0..rows {
     invariant every later in row..rows { @block_at(later) == (old self).block_at(later) }
 

@@ -98,32 +98,22 @@ pub spec fn Stripe.is_fit_to_write(self) -> Bool {
     or every row in 0..@rows { @is_free(row) or is_balanced(@blocks_at(row)) }
 }
 
-// A row as the journal has it: its sum stands for the parity, and free blocks count for nothing.
+// A row as the journal has it: its sum stands for the parity, and free blocks are blank.
 pub spec fn Stripe.journaled(self, row: Int, sum: [u8]) -> [[u8]] {
   range_list(0, @columns.size).map(index => {
     if index == parity_column {
       sum
     } else if @owner_of(index, row) is none {
-      []
+      blank[..]
     } else {
       @blocks_at(row)[index]
     }
   })
 }
 
-// As `has_recovered`, where it's the journaled row that had XORed to zero.
-pub spec fn Stripe.has_recovered_from(self, sum: [u8], row: Int, was: Stripe) -> Bool {
-  every gone in 0..was.columns.size {
-    every lost: List<u8> {
-      if was.columns.size > parity_column
-          and gone != parity_column
-          and was.lacks_only(gone, row)
-          and suits(lost, was.owner_of(gone, row))
-          and is_balanced(was.journaled(row, sum).with_item_at(gone, lost)) {
-        @blocks_at(row) == was.blocks_at(row).with_item_at(gone, lost)
-      }
-    }
-  }
+// The same, for a row that the journal may not have.
+pub spec fn Stripe.undone(self, row: Int, journaled_sum: [u8]?) -> [[u8]] {
+  if journaled_sum is some(sum) { @journaled(row, sum) } else { @blocks_at(row) }
 }
 
 // In these rows, the free blocks are blank, and the others are as they were.

@@ -60,7 +60,7 @@ pub fn load(edit stripe: Stripe, window: Window, devices: [Device]) -> Set<Size>
   }
 
   if window.parity_drive() is some(drive) and devices[drive].journal is some(journal) {
-    stripe.recover_from(journal, window.first_row)
+    stripe.undo_write(journal, window.first_row)
   }
 
   stripe.recover()
