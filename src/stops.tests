@@ -59,9 +59,34 @@ fn Job.expect_no_harm(self, exit_code: Int) {
   }
 }
 
+// Once any drive's blocks have changed, no earlier copy of a drive fits the others' parity.
+fn expect_copies_are_stale(earlier: Files, stop: Stop) {
+  now = files_in("pool")
+
+  // A power cut also changes the rows that an earlier put left unsynced, but its journal has those.
+  journal = "studio/b/journal"
+  if stop is :power_cut(_) and earlier.has(journal) and now.has(journal) { return }
+
+  drives = earlier.keys().filter_map(path => path.strip_suffix("/blocks").map(drive => "{drive}"))
+  if drives.all(drive => now["{drive}/blocks"] == earlier["{drive}/blocks"]) { return }
+
+  for drive in drives {
+    what_if(() => {
+      lose(drive)
+      for path, contents in earlier {
+        if path.starts_with("{drive}/") { scenarios.write_file("pool/{path}", contents) }
+      }
+
+      status = parity("status").stdout
+      expect status.lines().any(line => line.starts_with(drive) and line.ends_with("stale"))
+    })
+  }
+}
+
 // `finish` does what the user would then do to get the job done, after any rebuild.
 fn Job.stop_at_every_step(self, finish: fn()) {
   way = each(0..4)
+  earlier = files_in("pool")
   var step = 0
   loop {
     stop = [Stop.failing_call, :kill, :power_cut(0), :power_cut(step + 1)][way]
@@ -70,6 +95,7 @@ fn Job.stop_at_every_step(self, finish: fn()) {
       exit_code = parity_stopped(@command, stop, after: step) else return
       was_stopped = true
       @expect_no_harm(exit_code)
+      expect_copies_are_stale(earlier, stop)
 
       if parity("status").exit_code != 0 { _ = ok("rebuild") }
       finish()
