@@ -4,7 +4,6 @@
 - **May a file go in space that can't be protected?** The spec speaks of "protected" files, so there seem to be others. Here a file goes there only if the user asks, and it's then listed as unprotected.
 - **What is a simulated drive?** Here it's a folder, POOL/LOCATION/NAME, with a declared capacity. Deleting the folder loses the drive.
 - **What replaces a lost drive?** Here it's a drive with the same name, location and capacity. The spec only adds drives, so none can be retired, resized or moved.
-- **May a copy of a drive take its place?** Here a copy counts as ready if no change has finished, and no drive has been replaced, since it was made. A stopped command or a mended block may have changed the parity in that time, so run `check` after swapping one in.
 
 ## Rules that must always hold
 1. No parity group has two members at one location.
@@ -18,11 +17,12 @@
 - Names of locations and drives use a to z, digits, - and _, so that one place can't be spelled as two.
 - A capacity is from 100 kB to 1 PB. Units are decimal, as on a drive's box, unless written as GiB and the like.
 - A drive sets aside two 64ths of itself for the catalog and two 128ths for the journal, up to about 2 GiB in all. Drives of under 1 MB give more. So the smallest drive limits the number of files, at about 50 bytes and a name each.
-- `add`, `put`, `remove` and `protect` need every drive to be ready. Otherwise `rebuild` has to come first, as it does after a crash while the catalog was being saved, or during a `rebuild`.
+- `add`, `put`, `remove` and `protect` need every drive to be ready. Otherwise `rebuild` has to come first, as it does after a crash while the drives' records were being saved, or during a `rebuild`.
 - `status` and `list` read no blocks. Only `check` and `rebuild` look for rot.
 - Commands that only read do without a drive that gives errors. The others stop, so remove its folder to have `rebuild` replace it.
 - A file that `rebuild` can't recover is listed as damaged. If a lost drive is put back before anything more is stored, another `rebuild` can still recover it.
 - A drive that turns up after `rebuild` has replaced it is stale if it's put back, even if no file has changed, so `rebuild` has to be run again.
+- A copy of a drive that was made between commands may take its place. It's stale if an `add`, `put` or `rebuild` has begun its work since, or any other command has changed a block or the catalog.
 - A drive whose folder has been renamed is ignored. One in another drive's folder, or from another pool, stops every command until it's moved.
 - `put` stores all of its files or none, under the last name in each argument's real path. It passes over files that the pool already has, and replaces changed ones only with `--replace`, which needs room for both versions.
 - Only names and contents are stored: no times, permissions or empty folders. A link or a pipe inside a folder is reported and skipped, with exit code 1.

@@ -20,7 +20,7 @@ pub data Snapshot {
   blocks_size: Size,  // how long its `blocks` file was
   is_whole: Bool,     // false if its blocks can't be relied on until it's rebuilt
   catalog: List<u8>,  // left encoded, since only one drive's has to be decoded
-  epoch: u64 = 0,     // grows whenever a rebuild replaces a drive
+  epoch: u64 = 0,     // grows whenever blocks are about to be written
 }
 
 Snapshot is Bytes { is_saved = true }

@@ -13,7 +13,7 @@ data History { rng: Rng, model: Model = Model {}, may_be_torn: Bool = false }
 
 fn History.run_stopped(edit self, command: Str) {
   stop = [Stop.failing_call, :kill, :power_cut(0), :power_cut(@rng.below(1000))][@rng.below(4)]
-  steps = if stop is :failing_call { 300 } else { 80 }
+  steps = if stop is :failing_call { 400 } else { 110 }
   _ = parity_stopped(command, stop, after: @rng.below(steps))
   @may_be_torn = true
   @model.expect_within_capacity()

@@ -40,7 +40,7 @@ fn any_stop(edit rng: Rng) -> Stop {
 fn stop_a_put(edit rng: Rng) {
   shoot("torn", [2 * 4088])
   loop {
-    (stop, step) = (any_stop(edit rng), rng.below(60))
+    (stop, step) = (any_stop(edit rng), rng.below(90))
     var has_journal = false
     what_if(() => {
       _ = parity_stopped("put torn", stop, after: step)
@@ -65,7 +65,7 @@ test "after a stopped put, files outlive a location and a stopped rebuild" with 
     expect_survives_any_loss(kept)
 
     lose(data_drives[roles.find(:kept) else panic("one is kept")])
-    for step in 0..60 {
+    for step in 0..90 {
       what_if(() => {
         _ = parity_stopped("rebuild", any_stop(edit rng), after: step)
         expect_restores(kept)

@@ -25,6 +25,9 @@ claim never uses io.File.write_at except [Device.write]
 claim never uses io.save except [Device.save_record, Device.format]
 claim never uses Device.write except [windows.write_back]
 
+// No block is written until every drive's record says that the parity may have changed.
+claim before windows.write_back(_, _, _) { Pool.start_epoch returned _ }
+
 // Only a rebuild changes a pool while a drive isn't ready, or a write is still to be undone.
 claim before writing.write_pieces(_, _, _) {
   Pool.check_all_ready returned _ and writing.roll_back returned _
@@ -86,7 +89,7 @@ fn with_pool<E>(root: Path, access: Access, work: fn(edit Pool) -> Bool fails E)
   if pool.devices.is_empty() and access is not :adding { fail Refusal("the pool has no drives") }
   if access.needs_every_drive {
     pool.check_all_ready()
-    writing.roll_back(pool)
+    writing.roll_back(edit pool)
   }
 
   work(edit pool)

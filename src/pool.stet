@@ -217,18 +217,29 @@ fn Pool.mark_unreliable(self, target: Device) {
   @save_snapshot(target, bytes.encode(@catalog), is_whole: false)
 }
 
-// Gets the drives that aren't ready set for a rebuild. They're marked first, so that one that's
-// half rebuilt never passes for ready.
-pub fn Pool.replace_drives(edit self) {
-  if @states.all(state => state is :ready) { return }
+// This comes before any block is written. The parity is about to change, so a drive that has been
+// replaced, or a copy of one, mustn't pass for ready if it turns up. If this is cut short, the
+// drives that it didn't reach are stale.
+pub fn Pool.start_epoch(edit self) {
+  claim @catalog == old @catalog
+  claim before Device.save_snapshot(_, snapshot) { not snapshot.is_whole or Pool.sync returned _ }
 
-  // The rebuild may change parity, so a replaced drive mustn't pass for ready if it turns up. The
-  // step is random, since that drive may have the epoch of an earlier rebuild that was cut short.
+  @sync()
+
+  // The step is random, since that drive may have the epoch of a command that was cut short.
   @epoch += 1 + (random_id() >> 32)
   encoded = bytes.encode(@catalog)
   for index, state in @states {
-    @devices[index].make_folder()
     @save_snapshot(@devices[index], encoded, is_whole: state is :ready)
+  }
+}
+
+// Gets the drives that aren't ready set for a rebuild. They're marked first, so that one that's
+// half rebuilt never passes for ready.
+pub fn Pool.replace_drives(edit self) {
+  for each in @devices { each.make_folder() }
+  @start_epoch()
+  for index, state in @states {
     if state is :missing { @devices[index].format() }
     if state is :unreliable { @devices[index].replace_with_copy("{@root}/.replacement") }
   }

@@ -33,6 +33,7 @@ pub fn carry_out(edit pool: Pool, planned: [Move]) {
 
   targets = planned.flat_map(move => move.steps.map(step => Piece { ..step.from, extent: step.to }))
   var reader = Reader(pool)
+  pool.start_epoch()
   writing.write_pieces(pool, targets, (part, edit payload) => {
     move = planned[planned.partition_point(each => each.file < part.file)]
     reader.read_piece(pool, move.source_of(part), edit payload) catch Unrecoverable(_) {

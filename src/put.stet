@@ -64,6 +64,7 @@ fn store(edit pool: Pool, incoming: [Source], options: Options) -> List<File> {
 
   _ = encode_to_fit(next)  // It's better to hear of this before the copying than after it.
 
+  pool.start_epoch()
   writing.write_pieces(pool, usage.pieces_of(files), (piece, edit payload) => {
     incoming[piece.file].read(piece.first_block * block.payload_size, edit payload)
   })

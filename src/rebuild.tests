@@ -1,7 +1,7 @@
 import server/scenarios { CommandResult }
 import ./scene {
-  add_three_drives, expect_survives_any_loss, files_in, flip_bit, listed_as, lose, ok, parity,
-  parity_stopped, refused, set_files, shoot, two_weddings, with_tool,
+  add_three_drives, expect_survives_any_loss, files_in, flip_bit, kill_when, listed_as, lose, ok,
+  parity, refused, set_files, shoot, two_weddings, with_tool,
 }
 
 const all_whole = "6 files (178.2 kB) can be restored, and 0 can't.\n"
@@ -125,6 +125,7 @@ test "a rebuild that was stopped never passes for finished, and can be done agai
 }
 
 test "a copy of a drive from before a stopped put is stale" with scenarios {
+  run_as_written()
   with_tool(() => {
     add_three_drives()
     shoot("ann", [38 * 4088])
@@ -133,12 +134,7 @@ test "a copy of a drive from before a stopped put is stale" with scenarios {
     earlier = files_in("pool/studio")
 
     // Bob's blocks are now beside Ann's, and the copy has neither their parity nor the journal.
-    var step = 0
-    while files_in("pool/aunt/c")["blocks"].all(byte => byte == 0) {
-      _ = parity_stopped("put bob", :kill, after: step)
-      step += 1
-    }
-
+    kill_when("put bob", () => files_in("pool/aunt/c")["blocks"].any(byte => byte != 0))
     set_files("pool/studio", earlier)
     expect listed_as("protected") == []
     _ = ok("rebuild")

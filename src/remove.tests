@@ -1,6 +1,6 @@
 import server/scenarios
 import ./scene {
-  add_three_drives, expect_survives_any_loss, ok, parity, parity_stopped, refused, shoot,
+  add_three_drives, expect_survives_any_loss, files_in, kill_when, ok, parity, refused, shoot,
   two_weddings, with_tool,
 }
 
@@ -22,7 +22,8 @@ test "a remove doesn't count on blocks that a killed put never synced" with scen
     add_three_drives()
     for folder in ["ann", "bob"] { shoot(folder, [9000]) }
     _ = ok("put ann")
-    expect parity_stopped("put bob", :kill, after: 5) is not none
+    size = files_in("pool/home/a")["blocks"].size
+    kill_when("put bob", () => files_in("pool/home/a")["blocks"].size > size)
     _ = ok("remove ann")
 
     scenarios.power_loss()

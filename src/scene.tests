@@ -152,6 +152,20 @@ pub fn parity_stopped(command: Str, stop: Stop, after: Int) -> Int? {
   if not was_stopped { none } else if stop is :kill { 137 } else { exit_code }
 }
 
+// Runs a command, and kills it at the first step after which `has_happened` is true.
+pub fn kill_when(command: Str, has_happened: fn() -> Bool) {
+  var step = 0, is_time = false
+  while not is_time {
+    step += 1
+    what_if(() => {
+      expect parity_stopped(command, :kill, after: step) is not none
+      is_time = has_happened()
+    })
+  }
+
+  _ = parity_stopped(command, :kill, after: step)
+}
+
 // Ann fills the protected space, so Bob is unprotected, from row 38 of home/a.
 pub fn overfull() {
   add_three_drives()

@@ -2,8 +2,8 @@
 // has time for a sample of these, and a rule such as the journal's matters at just a few of them.
 import server/scenarios
 import ./scene {
-  Stop, files_in, listed_as, locations, lose, ok, parity, parity_stopped, restored, shoot, what_if,
-  with_tool,
+  Stop, files_in, kill_when, listed_as, locations, lose, ok, parity, parity_stopped, restored,
+  shoot, what_if, with_tool,
 }
 
 type Files = Map<Text, List<u8>>
@@ -189,22 +189,11 @@ test "a protect can be stopped at any step" with scenarios {
 // parity doesn't have them, or the other way around.
 fn tear_a_put() {
   shoot("torn", [2 * 4088])
-  for step in 0..100 {
-    var is_torn = false
-    what_if(() => {
-      _ = parity_stopped("put torn", :kill, after: step)
-      lose("home")
-      scenarios.remove_file("pool/studio/b/journal")
-      is_torn = not restored().has("ann/0.raw")
-    })
-
-    if is_torn {
-      _ = parity_stopped("put torn", :kill, after: step)
-      return
-    }
-  }
-
-  panic("no step of a put needs the journal")
+  kill_when("put torn", () => {
+    lose("home")
+    scenarios.remove_file("pool/studio/b/journal")
+    not restored().has("ann/0.raw")
+  })
 }
 
 test "a remove can be stopped at any step, even as it undoes an earlier put" with scenarios {
@@ -256,7 +245,7 @@ test "commands that are killed again and again don't overfill a drive" with scen
     put_new("x".repeat(200), List.filled(30, 0))  // The catalog now takes most of its room.
     shoot("bob", [2 * 4088])
 
-    step = each(0..50)
+    step = each(0..75)
     for _ in 0..8 { _ = parity_stopped("put bob", :kill, after: step) }
     for drive, capacity in Map.of_pairs([
       ("home/a", 150_000),

@@ -89,7 +89,7 @@ fn store(edit column: Column, start: Int, piece: Piece, payload: [u8]) {
 
 // Undoes a write that was cut short. This has to come before any other change, since a journal only
 // works while its rows hold the same files.
-pub fn roll_back(pool: Pool) {
+pub fn roll_back(edit pool: Pool) {
   var unfinished = List<Extent>()
   for drive, each in pool.devices {
     journal = each.journal else continue
@@ -98,6 +98,7 @@ pub fn roll_back(pool: Pool) {
 
   if unfinished.is_empty() { return }
 
+  pool.start_epoch()
   stored = Usage.of(pool.catalog.files, pool.devices.size)
   var buffer = Stripe.new()
   windows.for_each(pool.catalog.layout, unfinished, window => {

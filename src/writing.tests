@@ -48,11 +48,11 @@ test "a half-written row is read through the journal, and undone by the next cha
   set_time_limit(120s)
   with_tool(() => {
     ann_stored_and_bob_shot()
-    changes = each(0..=64)
+    changes = each(0..=88)
     fail_disk_after(changes)
     outcome = parity("put bob")
     mend_disk()
-    if changes == 64 { expect outcome.exit_code == 0 }
+    if changes == 88 { expect outcome.exit_code == 0 }
     expect_survives_any_loss(["ann"])
 
     if parity("status").exit_code != 0 { _ = ok("rebuild") }
@@ -86,7 +86,7 @@ test "a stopped put doesn't endanger a file that shares a row with a damaged one
     shoot("ann", [14 * 4088])
     shoot("bob", [1])
     _ = ok("put ann")
-    _ = parity_stopped("put bob", :kill, after: each(0..40))
+    _ = parity_stopped("put bob", :kill, after: each(0..70))
     expect listed_as("damaged") == ["old/0.raw"]
     expect_survives_any_loss(["ann"])
   })
