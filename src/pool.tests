@@ -1,7 +1,7 @@
 // What a pool makes of the drives that it finds.
 import server/scenarios { run_command }
 import ./scene {
-  add_three_drives, files_in, lose, ok, parity, refused, set_files, shoot, with_tool,
+  add_three_drives, files_in, listed_as, lose, ok, parity, set_files, shoot, with_tool,
 }
 
 test "a drive that went on in another place doesn't wipe out what was stored here" with scenarios {
@@ -18,5 +18,46 @@ test "a drive that went on in another place doesn't wipe out what was stored her
     set_files("pool/studio", files_in("away/studio"))
     outcome = parity("rebuild")
     expect outcome.exit_code == 1 and outcome.stderr.contains("have different histories")
+  })
+}
+
+// Stores this many new folders in a pool, one at a time, and returns their files' names.
+fn go_on(root: Str, changes: Int) -> List<Text> {
+  var names = List<Text>()
+  for change in 0..changes {
+    shoot("{root}{change}", [1])
+    expect run_command("{root} put {root}{change}").exit_code == 0
+    names.push("{root}{change}/0.raw")
+  }
+
+  names
+}
+
+test "drives are joined again just if that drops nothing that either side stored" with scenarios {
+  set_time_limit(120s)
+  run_as_written()
+  with_tool(() => {
+    add_three_drives()
+
+    // Either the whole pool is copied, or a location is taken away and both sides replace the rest.
+    location = each("home", "studio")
+    if each(true, false) {
+      set_files("away", files_in("pool"))
+    } else {
+      set_files("away/{location}", files_in("pool/{location}"))
+      lose(location)
+      for root in ["pool", "away"] { expect run_command("{root} rebuild").exit_code == 0 }
+    }
+
+    (here, there) = (go_on("pool", each(0..4)), go_on("away", each(0..4)))
+    set_files("pool/{location}", files_in("away/{location}"))
+    before = files_in("pool")
+    outcome = parity("rebuild")
+    if here.is_empty() or there.is_empty() {
+      expect outcome.stderr == "" and listed_as("") == here + there
+    } else {
+      expect outcome.exit_code == 1 and outcome.stderr.contains("have different histories")
+      expect files_in("pool") == before
+    }
   })
 }
