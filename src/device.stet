@@ -15,12 +15,13 @@ import ./record
 // What one drive knew of the pool when it last took part in a change.
 pub data Snapshot {
   pool_id: u64,
-  generation: Size,   // how many changes the pool had been through
-  label: Text,        // which drive this is
-  blocks_size: Size,  // how long its `blocks` file was
-  is_whole: Bool,     // false if its blocks can't be relied on until it's rebuilt
-  catalog: List<u8>,  // left encoded, since only one drive's has to be decoded
-  epoch: u64 = 0,     // grows whenever blocks are about to be written
+  generation: Size,         // how many changes the pool had been through
+  label: Text,              // which drive this is
+  blocks_size: Size,        // how long its `blocks` file was
+  is_whole: Bool,           // false if its blocks can't be relied on until it's rebuilt
+  catalog: List<u8>,        // left encoded, since only one drive's has to be decoded
+  epoch: u64 = 0,           // grows whenever blocks are about to be written
+  earlier: List<u64> = [],  // the hashes of the catalogs that led to this one, the latest last
 }
 
 Snapshot is Bytes { is_saved = true }
@@ -28,8 +29,14 @@ Snapshot is Bytes { is_saved = true }
 // Drives with one version agree on both the catalog and the parity. A later version is greater.
 pub fn Snapshot.version(self) -> (Size, u64) { (@generation, @epoch) }
 
-// More than a framed Snapshot adds to its catalog and its label.
+// Returns the hash of the catalog that it had at an earlier generation, if it still remembers.
+pub fn Snapshot.hash_at(self, generation: Size) -> u64? {
+  @earlier.get(@earlier.size - (@generation - generation))
+}
+
+// More than a framed Snapshot adds to its catalog, its label and its earlier hashes.
 const snapshot_overhead = 128
+const max_hash_bytes = 9
 
 // `blocks` is none if the drive is missing.
 pub type Device {
@@ -41,8 +48,17 @@ pub type Device {
   pub readonly has_damaged_journal: Bool = false,
 }
 
+fn room_beside_catalog(drive: Drive, size: Size) -> Int {
+  drive.catalog_room() - (size + drive.label().size + snapshot_overhead)
+}
+
 pub fn has_room_for_catalog(drive: Drive, size: Size) -> Bool {
-  size + drive.label().size + snapshot_overhead <= drive.catalog_room()
+  room_beside_catalog(drive, size) >= 0
+}
+
+// How many earlier hashes fit in the room that a catalog of this size leaves.
+pub fn hashes_that_fit(drive: Drive, size: Size) -> Size {
+  room_beside_catalog(drive, size) / max_hash_bytes
 }
 
 pub fn has_snapshot(folder: Path) -> Bool { io.exists("{folder}/catalog") }

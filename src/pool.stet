@@ -29,6 +29,7 @@ pub type Pool {
   id: u64,
   generation: Size,
   epoch: u64 = 0,
+  earlier: List<u64> = [],
   pub readonly catalog: Catalog,
   pub readonly devices: List<Device> = [],
   pub readonly states: List<DriveState> = [],
@@ -90,7 +91,10 @@ fn Survey.visit(edit self, folder: Path, label: Str) {
 
   snapshot = device.load_snapshot(folder) else return
   catalog_hash = xxh.xxh64(snapshot.catalog)
-  @by_folder[label] = Sighting { snapshot: Snapshot { ..snapshot, catalog: [] }, catalog_hash }
+  @by_folder[label] = Sighting {
+    snapshot: Snapshot { ..snapshot, catalog: [], earlier: [] },
+    catalog_hash,
+  }
 
   // A drive under another name, such as studio-old/a, has been set aside.
   if snapshot.label != label { return }
@@ -106,7 +110,10 @@ fn Survey.check_agreement(self, newest: Snapshot, layout: Layout) {
       fail Refusal("{folder} holds the drive {snapshot.label}: move it back, or out of the pool")
     }
 
-    has_forked = snapshot.generation == newest.generation and catalog_hash != newest_hash
+    // A drive that's behind has to have a catalog that the newest one came from.
+    is_level = snapshot.generation == newest.generation
+    expected: u64? = if is_level { newest_hash } else { newest.hash_at(snapshot.generation) }
+    has_forked = expected is some(hash) and catalog_hash != hash
     if snapshot.pool_id != newest.pool_id or has_forked {
       fail Refusal("{newest.label} and {folder} have different histories: move one out of the pool")
     }
@@ -134,6 +141,7 @@ pub fn Pool.open(root: Path, access: Access) -> Pool {
     id: newest.pool_id,
     generation: newest.generation,
     epoch: newest.epoch,
+    earlier: newest.earlier,
     catalog,
   }
 
@@ -283,7 +291,11 @@ pub fn Pool.commit(edit self, take next: Catalog) {
 
   // Even a change that wrote no blocks records their length, which a killed run may have added to.
   @sync()
-  if next != @catalog { @generation += 1 }
+  if next != @catalog {
+    @generation += 1
+    @earlier.push(xxh.xxh64(bytes.encode(@catalog)))
+  }
+
   for target in @devices { @save_snapshot(target, encoded, is_whole: true) }
   @catalog = next
   @states.fill(:ready)
@@ -298,5 +310,6 @@ fn Pool.save_snapshot(self, target: Device, catalog: [u8], is_whole: Bool) {
     is_whole,
     catalog,
     epoch: @epoch,
+    earlier: @earlier.last_items(device.hashes_that_fit(target.drive, catalog.size)),
   })
 }
