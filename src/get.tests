@@ -69,17 +69,19 @@ test "names have to be whole, and the folder has to be outside the pool" with sc
   })
 }
 
-test "after a power cut in a get, the next one passes no torn file as restored" with scenarios {
+test "a power cut in a get leaves no torn file, and the next get finishes the job" with scenarios {
+  set_time_limit(120s)
   run_as_written()
   with_tool(() => {
     two_weddings()
-    _ = parity_stopped("get bob --to out", :power_cut(each(0..4)), after: each(0..16))
-    outcome = parity("get bob --to out")
+    _ = parity_stopped("get bob --to out", :power_cut(each(0..4)), after: each(0..24))
     for name, contents in files_in("bob") {
-      is_whole = files_in("out/bob").get(name) == contents
-      expect is_whole != outcome.stderr.contains("bob/{name} wasn't restored")
+      is_absent_or_whole = (files_in("out/bob").get(name) else contents) == contents
+      expect is_absent_or_whole
     }
 
-    expect (outcome.exit_code == 0) == outcome.stderr.is_empty()
+    _ = ok("get bob --to out")
+    is_restored = files_in("bob").all((name, contents) => files_in("out/bob").get(name) == contents)
+    expect is_restored
   })
 }
