@@ -27,5 +27,4 @@
 - `put` stores all of its files or none, under the last name in each argument's real path. It passes over files that the pool already has, and replaces changed ones only with `--replace`, which needs room for both versions.
 - Only names and contents are stored: no times, permissions or empty folders. A link or a pipe inside a folder is reported and skipped, with exit code 1.
 - `get` leaves alone a file that's already there. If that differs from the pool's, it says so, restores the rest and exits with 1.
-- A power cut during `get` can leave incomplete files in its folder. Running it again names each one, and exits with 1.
 - If `add` is stopped after the drive has joined, `protect` finishes its copying.

@@ -28,11 +28,7 @@ fn restore(pool: Pool, edit reader: Reader, index: Size, folder: io.Folder) -> B
   }
 
   if name.cut_last('/') is (parent, some(_)) { folder.make_folders(parent, durable: false) }
-  folder.save_with(
-    name,
-    durable: false,
-    add => reader.each_chunk(pool, index, add),
-  ) catch Unrecoverable(_) {
+  folder.save_with(name, add => reader.each_chunk(pool, index, add)) catch Unrecoverable(_) {
     warn("{name} can't be recovered")
     return false
   }
