@@ -85,3 +85,13 @@ test "a power cut in a get leaves no torn file, and the next get finishes the jo
     expect is_restored
   })
 }
+
+test "a file in place of one wedding's folder doesn't hold up the next wedding" with scenarios {
+  with_tool(() => {
+    two_weddings()
+    scenarios.write_file("out/ann", "notes")
+    outcome = parity("get --to out")
+    expect (outcome.exit_code, outcome.stdout) == (1, "Restored 2 files (20.0 kB).\n")
+    expect files_in("out/bob") == files_in("bob")
+  })
+}
