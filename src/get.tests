@@ -1,7 +1,7 @@
 import server/scenarios { CommandResult, main_host }
 import ./scene {
-  expect_restores, expect_survives_any_loss, files_in, flip_bit, lose, ok, parity, parity_stopped,
-  refused, two_weddings, with_tool,
+  expect_restores, expect_survives_any_loss, files_in, flip_bit, lose, make_link, ok, parity,
+  parity_stopped, refused, two_weddings, with_tool,
 }
 
 test "every wedding comes back without any one location" with scenarios {
@@ -93,5 +93,33 @@ test "a file in place of one wedding's folder doesn't hold up the next wedding" 
     outcome = parity("get --to out")
     expect (outcome.exit_code, outcome.stdout) == (1, "Restored 2 files (20.0 kB).\n")
     expect files_in("out/bob") == files_in("bob")
+  })
+}
+
+type Obstacle = file | folder | link | denied
+
+test "whatever is in the way, get names what it holds up, and restores the rest" with scenarios {
+  run_as_written()
+  with_tool(() => {
+    two_weddings()
+    (obstacle, path) = (each(Obstacle.all), each("ann", "ann/0.raw", "bob/0.raw"))
+    scenarios.write_file("out/notes", "")
+    match obstacle {
+      :file => scenarios.write_file("out/{path}", "x")
+      :folder => scenarios.write_file("out/{path}/1.raw/x", "x")
+      :link => make_link("out/{path}", to: "elsewhere")
+      :denied => main_host().edit_disk(disk => disk.denied = ["out/{path}"])
+    }
+
+    outcome = parity("get --to out")
+    expect outcome.exit_code == 1
+    for folder in ["ann", "bob"] {
+      for below, contents in files_in(folder) {
+        name = "{folder}/{below}"
+        is_restored = files_in("out").get(name) == contents
+        expect is_restored != outcome.stderr.contains("{name} wasn't restored")
+        expect is_restored or name.starts_with(path)
+      }
+    }
   })
 }

@@ -1,5 +1,8 @@
 // Helpers for tests that run the real main on a simulated machine.
+import file_details
+import io
 import random
+import system
 import xxh
 import server/scenarios { CommandResult, main_host, run_command }
 import ./main
@@ -47,6 +50,13 @@ pub fn flip_bit(path: Str, at: Int) {
   var contents = scenarios.read_file_bytes(path) else panic("there's no {path}")
   contents[at] ^= 1
   scenarios.write_file(path, contents)
+}
+
+pub fn make_link(path: Str, to: Str) {
+  main_host().run_function(() => {
+    io.make_folders(system.any_path(path.cut_last('/').0))
+    file_details.make_symlink(system.any_path(to), system.any_path(path))
+  } catch _ { panic("the link couldn't be made") })
 }
 
 pub fn photo(seed: u64, size: Size) -> List<u8> {
