@@ -49,7 +49,12 @@ pub fn run(pool: Pool, names: [Text], to: Path) -> Bool {
   folder = io.Folder.open_or_create(to)
   var reader = Reader(pool), restored = List<File>()
   for index in wanted {
-    if restore(pool, edit reader, index, folder) { restored.push(files[index]) }
+    is_restored = restore(pool, edit reader, index, folder) catch failure {
+      warn("{files[index].name} wasn't restored: {failure.unquoted()}")
+      false
+    }
+
+    if is_restored { restored.push(files[index]) }
   }
 
   folder.sync_tree()
