@@ -1,7 +1,7 @@
 import server/scenarios { CommandResult, main_host }
 import ./scene {
-  expect_restores, expect_survives_any_loss, files_in, flip_bit, lose, make_link, ok, parity,
-  parity_stopped, refused, two_weddings, with_tool,
+  add_three_drives, expect_restores, expect_survives_any_loss, files_in, flip_bit, lose, make_link,
+  ok, parity, parity_stopped, refused, shoot, two_weddings, with_tool,
 }
 
 test "every wedding comes back without any one location" with scenarios {
@@ -121,5 +121,15 @@ test "whatever is in the way, get names what it holds up, and restores the rest"
         expect is_restored or name.starts_with(path)
       }
     }
+  })
+}
+
+test "a wedding that has the pool's name isn't restored onto a drive" with scenarios {
+  with_tool(() => {
+    add_three_drives()
+    shoot("old/pool/aunt/c", [120_000])
+    _ = ok("put old/pool")
+    expect parity("get --to .").exit_code == 1
+    expect files_in("pool/aunt/c").values().sum(contents => contents.size) <= 100_000
   })
 }
