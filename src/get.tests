@@ -133,3 +133,22 @@ test "a wedding that has the pool's name isn't restored onto a drive" with scena
     expect files_in("pool/aunt/c").values().sum(contents => contents.size) <= 100_000
   })
 }
+
+test "wherever it's told to restore to, get leaves the pool's folder as it was" with scenarios {
+  run_as_written()
+  with_tool(() => {
+    add_three_drives()
+    inner = each("pool/x", "pool/studio/b/journal", "pool/bank/d/catalog")
+    (to, name) = each((".", inner), ("old/..", inner), ("alias", inner), ("..", "here/{inner}"))
+    make_link("./alias", to: ".")
+    scenarios.write_file("old/{name}", "x")
+    scenarios.write_file("old/pool-too", "y")
+    _ = ok("put old/{name.cut('/').0} old/pool-too")
+
+    before = files_in("pool")
+    outcome = parity("get --to {to}")
+    is_same = files_in("pool") == before
+    expect is_same
+    expect (outcome.exit_code, outcome.stdout) == (1, "Restored 1 file (1 B).\n")
+  })
+}
