@@ -18,9 +18,15 @@ pub fn select(catalog: Catalog, names: [Text]) -> Set<Size> {
   chosen
 }
 
-// Returns whether the folder now has the file. It never replaces one that's there.
-fn restore(pool: Pool, edit reader: Reader, index: Size, folder: io.Folder) -> Bool {
+// Returns whether `folder`, which is at `to`, now has the file. It never replaces one that's there.
+fn restore(pool: Pool, edit reader: Reader, index: Size, to: Path, folder: io.Folder) -> Bool {
   name = pool.catalog.files[index].name
+  path = to.inside(name) else fail folder.error(name, :invalid)
+  if pool.holds(path) {
+    warn("{name} wasn't restored: it would be inside the pool's own folder")
+    return false
+  }
+
   if folder.stat(name) is some(stat) {
     is_same = stat.kind is :file and reader.matches(pool, index, folder.open(name))
     if not is_same { warn("{name} wasn't restored: something else has its name") }
@@ -49,7 +55,7 @@ pub fn run(pool: Pool, names: [Text], to: Path) -> Bool {
   folder = io.Folder.open_or_create(to)
   var reader = Reader(pool), restored = List<File>()
   for index in wanted {
-    is_restored = restore(pool, edit reader, index, folder) catch failure {
+    is_restored = restore(pool, edit reader, index, to, folder) catch failure {
       warn("{files[index].name} wasn't restored: {failure.unquoted()}")
       false
     }

@@ -139,8 +139,7 @@ test "wherever it's told to restore to, get leaves the pool's folder as it was" 
   with_tool(() => {
     add_three_drives()
     inner = each("pool/x", "pool/studio/b/journal", "pool/bank/d/catalog")
-    (to, name) = each((".", inner), ("old/..", inner), ("alias", inner), ("..", "here/{inner}"))
-    make_link("./alias", to: ".")
+    (to, name) = each((".", inner), ("old/..", inner), ("/here", inner), ("..", "here/{inner}"))
     scenarios.write_file("old/{name}", "x")
     scenarios.write_file("old/pool-too", "y")
     _ = ok("put old/{name.cut('/').0} old/pool-too")

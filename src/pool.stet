@@ -196,15 +196,17 @@ pub fn Pool.check_all_ready(self) {
   fail Refusal("{@devices[index].drive.label()} is {@states[index].name}: rebuild the pool first")
 }
 
+pub fn Pool.holds(self, path: Path) -> Bool { io.is_within(path, @root) }
+
 // Keeps the user's files and the drives' own from being mixed up.
 pub fn Pool.check_apart(self, path: Path) {
-  if io.is_within(path, @root) or io.is_within(@root, path) {
+  if @holds(path) or io.is_within(@root, path) {
     fail Refusal("{path} overlaps the pool's own folder")
   }
 }
 
 pub fn Pool.check_outside(self, path: Path) {
-  if io.is_within(path, @root) { fail Refusal("{path} is inside the pool's own folder") }
+  if @holds(path) { fail Refusal("{path} is inside the pool's own folder") }
 }
 
 // After a failed sync, a drive may read back blocks that it never saved. So it's marked, if it will
