@@ -1,7 +1,8 @@
 // What a pool makes of the drives that it finds.
-import server/scenarios { run_command }
+import server/scenarios { main_host, run_command }
 import ./scene {
-  add_three_drives, files_in, listed_as, lose, ok, parity, set_files, shoot, with_tool,
+  add_three_drives, files_in, kill_when, listed_as, lose, ok, parity, set_files, shoot,
+  two_weddings, with_tool,
 }
 
 test "a drive that went on in another place doesn't wipe out what was stored here" with scenarios {
@@ -59,5 +60,17 @@ test "drives are joined again just if that drops nothing that either side stored
       expect outcome.exit_code == 1 and outcome.stderr.contains("have different histories")
       expect files_in("pool") == before
     }
+  })
+}
+
+test "a drive whose journal can't be read isn't counted as safe" with scenarios {
+  run_as_written()
+  with_tool(() => {
+    two_weddings()
+    shoot("cat", [4088])
+    kill_when("put cat", () => files_in("pool/studio/b").has("journal"))
+    main_host().edit_disk(disk => disk.denied = ["pool/studio/b/journal"])
+    expect not parity("list").stdout.contains("protected")
+    expect parity("status").exit_code == 1
   })
 }
