@@ -74,3 +74,30 @@ test "a drive whose journal can't be read isn't counted as safe" with scenarios 
     expect parity("status").exit_code == 1
   })
 }
+
+test "whichever call on a drive fails, it isn't ready, and the others are read" with scenarios {
+  set_time_limit(120s)
+  run_as_written()
+  with_tool(() => {
+    two_weddings()
+    shoot("cat", [4088])
+    kill_when("put cat", () => files_in("pool/studio/b").has("journal"))
+
+    var step = 0, failures = 0, was_reached = true
+    while was_reached {
+      main_host().edit_disk(disk => disk.failing_calls = [step])
+      outcome = parity("status")
+      was_reached = main_host().edit_disk(disk => disk.failing_calls.is_empty())
+      step += 1
+
+      for drive in ["home/a", "studio/b", "aunt/c"] {
+        if not outcome.stderr.contains("pool/{drive}") { continue }
+        failures += 1
+        ready = outcome.stdout.lines().filter(line => line.ends_with("ready"))
+        expect ready.size == 2 and not ready.any(line => line.starts_with(drive))
+      }
+    }
+
+    expect failures > 10
+  })
+}
