@@ -19,7 +19,7 @@
 - A drive sets aside two 64ths of itself for the catalog and two 128ths for the journal, up to about 2 GiB in all. Drives of under 1 MB give more. So the smallest drive limits the number of files, at about 50 bytes and a name each.
 - `add`, `put`, `remove` and `protect` need every drive to be ready. Otherwise `rebuild` has to come first, as it does after a crash while the drives' records were being saved, or during a `rebuild`.
 - `status` and `list` read no blocks. Only `check` and `rebuild` look for rot.
-- Commands that only read do without a drive that gives errors. The others stop, so remove its folder to have `rebuild` replace it.
+- Commands that only read do without a drive that gives errors, and don't count one that fails to open as ready. The others stop, so remove its folder to have `rebuild` replace it.
 - A file that `rebuild` can't recover is listed as damaged. If a lost drive is put back before anything more is stored, another `rebuild` can still recover it.
 - A drive that turns up after `rebuild` has replaced it is stale if it's put back, even if no file has changed, so `rebuild` has to be run again.
 - A copy of a drive that was made between commands may take its place. It's stale if an `add`, `put` or `rebuild` has begun its work since, or any other command has changed a block or the catalog.

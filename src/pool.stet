@@ -13,7 +13,7 @@ import ./messages { Refusal, warn }
 // nothing is called safe on the strength of it.
 pub type DriveState =
   | ready
-  | stale       // It missed a change, or one of its files is damaged.
+  | stale       // It missed a change, or one of its files is damaged or can't be read.
   | unreliable  // It failed to sync, or its rebuild didn't finish.
   | missing
 
@@ -147,8 +147,15 @@ pub fn Pool.open(root: Path, access: Access) -> Pool {
 
   for drive in pool.catalog.layout.drives {
     var opened = Device(root, drive)
-    opened.open(to_write: access.writes) catch failure { tolerate(access, failure) }
-    pool.states.push(survey.state_of(opened, newest))
+    state = {
+      opened.open(to_write: access.writes)
+      survey.state_of(opened, newest)
+    } catch failure {
+      tolerate(access, failure)
+      if opened.is_missing() { DriveState.missing } else { DriveState.stale }
+    }
+
+    pool.states.push(state)
     pool.devices.push(opened)
   }
 
