@@ -1,7 +1,7 @@
 // What a pool makes of the drives that it finds.
 import server/scenarios { main_host, run_command }
 import ./scene {
-  add_three_drives, files_in, kill_when, listed_as, lose, ok, parity, set_files, shoot,
+  add_three_drives, files_in, kill_when, listed_as, lose, make_link, ok, parity, set_files, shoot,
   two_weddings, with_tool,
 }
 
@@ -99,5 +99,14 @@ test "whichever call on a drive fails, it isn't ready, and the others are read" 
     }
 
     expect failures > 10
+  })
+}
+
+test "a link can't pass one location off as two" with scenarios {
+  with_tool(() => {
+    _ = ok("add home/a 100kB")
+    make_link("pool/studio", to: "home")
+    expect parity("add studio/b 100kB").exit_code == 1
+    expect ok("status").contains("Protected:   0 B")
   })
 }
