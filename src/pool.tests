@@ -1,8 +1,10 @@
 // What a pool makes of the drives that it finds.
+import io
+import system
 import server/scenarios { main_host, run_command }
 import ./scene {
-  add_three_drives, files_in, kill_when, listed_as, lose, make_link, ok, parity, set_files, shoot,
-  two_weddings, with_tool,
+  add_three_drives, files_in, kill_when, listed_as, lose, make_link, ok, parity, restored,
+  set_files, shoot, two_weddings, with_tool,
 }
 
 test "a drive that went on in another place doesn't wipe out what was stored here" with scenarios {
@@ -108,5 +110,31 @@ test "a link can't pass one location off as two" with scenarios {
     make_link("pool/studio", to: "home")
     expect parity("add studio/b 100kB").exit_code == 1
     expect ok("status").contains("Protected:   0 B")
+  })
+}
+
+test "nothing that's kept at another location is counted as safe, or written to" with scenarios {
+  run_as_written()
+  with_tool(() => {
+    two_weddings()
+
+    // Part of aunt/c is moved to home, and a link is left in its place.
+    (part, target) =
+      each(("aunt", "home/x"), ("aunt/c", "../home/x"), ("aunt/c/blocks", "../../home/x"))
+    main_host()
+      .run_function(() => {
+        io.rename(system.any_path("pool/{part}"), "pool/home/x")
+      } catch _ {
+        panic("it couldn't be moved")
+      })
+
+    make_link("pool/{part}", to: target)
+
+    before = files_in("pool")
+    expect not parity("list").stdout.contains("protected")
+    expect parity(each("rebuild", "remove ann")).exit_code == 1
+    is_same = files_in("pool") == before
+    expect is_same
+    expect restored().size == 6
   })
 }
