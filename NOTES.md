@@ -14,7 +14,7 @@
 6. I'm never handed a damaged photo as if it were whole.
 
 ## Other rules
-- Names of locations and drives use a to z, digits, - and _, so that one place can't be spelled as two.
+- Names of locations and drives use a to z, digits, - and _, so that one place can't be spelled as two. For the same reason, a drive that's reached through a link isn't ready, and can't be added or rebuilt.
 - A capacity is from 100 kB to 1 PB. Units are decimal, as on a drive's box, unless written as GiB and the like.
 - A drive sets aside two 64ths of itself for the catalog and two 128ths for the journal, up to about 2 GiB in all. Drives of under 1 MB give more. So the smallest drive limits the number of files, at about 50 bytes and a name each.
 - `add`, `put`, `remove` and `protect` need every drive to be ready. Otherwise `rebuild` has to come first, as it does after a crash while the drives' records were being saved, or during a `rebuild`.

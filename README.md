@@ -48,12 +48,12 @@ To read the code, start with src/layout.stet, src/stripe.stet and src/journal.st
 
 The proofs are about the layout, the catalog and blocks in memory. That the right bytes get from there to the disk and back is only tested.
 
-- *Groups.* No parity group has two members at one location. Each band lies inside its drive, and every row of every drive is in exactly one group.
+- *Groups.* No parity group has two members at one location, going by the locations' names. Each band lies inside its drive, and every row of every drive is in exactly one group.
 - *Parity.* Blocks are written only from rows that XOR to zero, if the row has parity and holds part of a file. Working out parity leaves the files' good blocks alone. Finding which blocks belong to files, and which have changed and so have to be written, is only tested.
 - *Recovery.* If a row XORed to zero, and just one block has since changed and fails its checksum, that block comes back byte for byte. Recovery never changes a block that passes its checksum, and it reports each file that still has a bad one. That a block also comes back beside one that was already damaged is only tested.
 - *The journal.* It holds the XOR of a row's stored blocks. Undoing a stopped write makes that the row's parity, blanks its free blocks and leaves the stored ones alone, so recovery then works as in any other row. When new files go into rows that are found to hold others, the parity is overwritten only after the step that saves the journal has succeeded. Outside a rebuild, no file is stored or moved, and no new catalog is committed, until every drive has been found ready and the step that undoes a stopped write has run. That these steps add up to surviving a power cut is only tested.
 - *Protected files.* A file is judged protected exactly when it isn't marked as damaged, and each row that it's in has two or more drives, all ready. Losing any one location then takes at most one block of each such row, and leaves at least one. An empty file is judged by the bottom row.
-- *Ready drives.* A drive that opens without an error is judged ready exactly when it's there, its record says that it's whole and is as new as the newest one found, its blocks aren't cut short and its journal isn't damaged. No block is written until the step that renews every drive's record has succeeded. Finding and reading those records, and that an earlier copy of a drive is then stale, are only tested.
+- *Ready drives.* A drive that opens without an error, and through no link, is judged ready exactly when it's there, its record says that it's whole and is as new as the newest one found, its blocks aren't cut short and its journal isn't damaged. No block is written until the step that renews every drive's record has succeeded. Finding and reading those records, and that an earlier copy of a drive is then stale, are only tested.
 - *Space.* The protected, at-risk and unprotected totals count each block that can hold a file once, by the same rule for its row. Splitting them into used and free, and printing them and the list of files, are only tested.
 - *Adding a drive.* Each row keeps its drives in their order, so data stays data and parity stays parity. Neither `add` nor `protect` moves a file that had parity for all of its blocks, and a planned move copies only blocks that have none. `add` passes on only the copies that are in its plan. That the printed list matches the plan, and that nothing is written outside those rows, are only tested.
 - *Capacity.* A drive's blocks, and the room set aside for its catalog and journal, add up to no more than its capacity.

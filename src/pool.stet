@@ -120,6 +120,15 @@ fn Survey.check_agreement(self, newest: Snapshot, layout: Layout) {
   }
 }
 
+// A link could put a drive in another location's folder, where it would be lost along with that.
+fn check_no_link(root: Path, drive: Drive) {
+  folder = io.Folder.open_to_read(root)
+  path = "{drive.label()}/blocks"
+
+  // `stat` itself fails at a link above the last name.
+  if folder.stat(path)?.kind is some(:link) { fail folder.error(path, :link) }
+}
+
 // Opens the pool, which the caller has locked. A folder with no drives in it is an empty pool.
 pub fn Pool.open(root: Path, access: Access) -> Pool {
   survey = Survey.of(root, access)
@@ -149,6 +158,7 @@ pub fn Pool.open(root: Path, access: Access) -> Pool {
     var opened = Device(root, drive)
     state = {
       opened.open(to_write: access.writes)
+      check_no_link(root, drive)
       survey.state_of(opened, newest)
     } catch failure {
       tolerate(access, failure)
@@ -264,6 +274,7 @@ pub fn Pool.replace_drives(edit self) {
 
 // Sets up a blank drive. It's part of the pool once a catalog that names it is committed.
 pub fn Pool.attach(edit self, drive: Drive) {
+  check_no_link(@root, drive)
   var added = Device(@root, drive)
   if added.is_taken() {
     fail Refusal("the folder {drive.label()} already holds a drive")
