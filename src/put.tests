@@ -1,8 +1,8 @@
 import file_details
 import server/scenarios { CommandResult, main_host }
 import ./scene {
-  add_three_drives, expect_restores, expect_survives_any_loss, files_in, flip_bit, ok, parity,
-  refused, shoot, with_tool,
+  add_three_drives, expect_restores, expect_survives_any_loss, files_in, flip_bit, ok, overfull,
+  parity, refused, shoot, with_tool,
 }
 
 test "a folder is stored under its own name" with scenarios {
@@ -99,5 +99,18 @@ test "unprotected space is used only on request, and only for what doesn't fit" 
     shoot("bob", [1])
     expect parity("put bob --allow-unprotected")
       == refused("the files need 4.1 kB, but 0 B of space is free")
+  })
+}
+
+test "putting an unprotected file again says that it's still unprotected" with scenarios {
+  with_tool(() => {
+    overfull()
+    expect ok("put bob") == """
+      Stored 0 files (0 B).
+      bob/0.raw is unprotected.
+      bob/1.raw is unprotected.
+      2 files were there already.
+
+      """
   })
 }
