@@ -144,10 +144,15 @@ fn History.protect(edit self) {
   _ = ending.took_effect(is_well: @model.files.all((_, file) => @model.is_protected(file)))
 }
 
-// Writes a photo or two for `put`. Their sizes are near the ends of blocks, and of the free space.
+// Writes a photo or two for `put`, and sometimes one that the pool has. Their sizes are near the
+// ends of blocks, and of the free space.
 fn History.shoot(edit self) -> Map<Text, List<u8>> {
   (protected, bare) = @model.spaces()
   var photos = Map<Text, List<u8>>()
+  if @rng.below(4) == 0 and @rng.choice(@model.files.keys()) is some(name) {
+    photos[name] = @model.files[name].contents
+  }
+
   for _ in 0..=@rng.below(2) {
     blocks = match @rng.below(8) {
       0 => protected.free()
@@ -184,7 +189,8 @@ fn History.put(edit self) {
     return
   }
 
-  if not @run(command, names).took_effect() { return }
+  ending = @run(command, names)
+  if not ending.took_effect() { return }
 
   // A file is protected if there's still room for it.
   places = saved_places()
@@ -195,6 +201,12 @@ fn History.put(edit self) {
     expect (@model.bare_blocks(file) == 0) == does_fit
     if does_fit { left -= blocks_for(file.contents) }
     @model.files[name] = file
+  }
+
+  // It speaks of just those that aren't protected, whether or not they were there already.
+  if ending is :finished(outcome) {
+    expect names.filter(name => outcome.stdout.contains("{name} is unprotected."))
+      == names.filter(name => not @model.is_protected(@model.files[name]))
   }
 }
 
