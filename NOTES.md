@@ -24,7 +24,7 @@
 - A drive that turns up after `rebuild` has replaced it is stale if it's put back, even if no file has changed, so `rebuild` has to be run again.
 - A copy of a drive that was made between commands may take its place. It's stale if an `add`, `put` or `rebuild` has begun its work since, or any other command has changed a block or the catalog.
 - A drive whose folder has been renamed is ignored. One in another drive's folder, from another pool, or with a change that the others went on without, stops every command until it's moved. Such a change is noticed as far back as the drives remember, which takes 9 bytes a change of the room that the catalog leaves.
-- `put` stores all of its files or none, under the last name in each argument's real path. It passes over files that the pool already has, and replaces changed ones only with `--replace`, which needs room for both versions.
+- `put` stores all of its files or none, under the last name in each argument's real path. It passes over files that the pool already has, though it still names any that are unprotected, and replaces changed ones only with `--replace`, which needs room for both versions.
 - Only names and contents are stored: no times, permissions or empty folders. A link or a pipe inside a folder is reported and skipped, with exit code 1.
 - `get` leaves alone a file that's already there. If that differs from the pool's, it says so, restores the rest and exits with 1. So it does for a file that it can't write, or that would be inside the pool's folder.
 - If `add` is stopped after the drive has joined, `protect` finishes its copying.

@@ -99,7 +99,8 @@ pub fn run(edit pool: Pool, tops: [Path], options: Options) -> Bool {
 
   stored = store(edit pool, incoming, options)
   Console.print("Stored {files_text(stored)}.")
-  _ = report.name_unsafe_files(pool, stored)
+  names = Set.of(found.files.map(source => source.name))
+  _ = report.name_unsafe_files(pool, pool.catalog.files.filter(file => names.has(file.name)))
   unchanged = found.files.size - incoming.size
   if unchanged > 0 {
     Console.print("{unchanged.with_noun("file was", "files were")} there already.")

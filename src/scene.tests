@@ -53,10 +53,15 @@ pub fn flip_bit(path: Str, at: Int) {
 }
 
 pub fn make_link(path: Str, to: Str) {
-  main_host().run_function(() => {
-    io.make_folders(system.any_path(path.cut_last('/').0))
-    file_details.make_symlink(system.any_path(to), system.any_path(path))
-  } catch _ { panic("the link couldn't be made") })
+  main_host()
+    .run_function(
+      () => {
+        io.make_folders(system.any_path(path.cut_last('/').0))
+        file_details.make_symlink(system.any_path(to), system.any_path(path))
+      } catch _ {
+        panic("the link couldn't be made")
+      }
+    )
 }
 
 pub fn photo(seed: u64, size: Size) -> List<u8> {
