@@ -4,6 +4,10 @@
 - **May a file go in space that can't be protected?** The spec speaks of "protected" files, so there seem to be others. Here a file goes there only if the user asks, and it's then listed as unprotected.
 - **What is a simulated drive?** Here it's a folder, POOL/LOCATION/NAME, with a declared capacity. Deleting the folder loses the drive.
 - **What replaces a lost drive?** Here it's a drive with the same name, location and capacity. The spec only adds drives, so none can be retired, resized or moved.
+- **Should `list` and `status` know what `check` has found?** Here `check` changes nothing, so a file that it reports as lost to rot is still listed as protected, and `status` exits with 0, until `rebuild` marks it. The alternative is for `check` to write that in the catalog.
+- **Should `put` fail if a file is there already, but unprotected?** Here it names the file and exits with 0, even without `--allow-unprotected`. The alternative is to exit with 1.
+- **May a drive be copied while a command is changing the pool?** Here such a copy can pass for ready if that command is then stopped, so run `check` after swapping one in. The alternative is to renew every drive's record for each 4 MiB that's written.
+- **Can two halves of a pool that each went on alone be merged?** Here they're refused. The user has to `get` the files from one and `put` them in the other.
 
 ## Rules that must always hold
 1. No parity group has two members at one location.

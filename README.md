@@ -38,7 +38,7 @@ Each location's drives are stacked end to end, and the stacks are cut wherever a
 
 A new drive goes on top of its location's stack, and joins the groups at that height, so protected files never move. Only unprotected files are copied: to the new drive if it becomes their parity, or else into the protected space that it opens up.
 
-Every 4 KiB block has a checksum, and every drive has the whole catalog. Passes work on at most 4 MiB of each drive at a time, so memory grows only with the catalog. With the files cached, rebuilding a location for 3 GB of photos took 1.2 s and 13 MB, and storing 300,000 small files took 3 s and 250 MB. Storing large ones runs at the disk's speed.
+Every 4 KiB block has a checksum, and every drive has the whole catalog. Passes work on at most 4 MiB of each drive at a time, so memory grows only with the catalog. With the files cached, rebuilding a location for 3 GB of photos took 1.2 s and 13 MB, and storing 300,000 small files took 3 s and 250 MB. Storing large ones runs at the disk's speed. `get` syncs each file, so restoring 100,000 small ones took about 40 s.
 
 To read the code, start with src/layout.stet, src/stripe.stet and src/journal.stet. `stet doc FILE --code` prints one without its proofs.
 
@@ -53,7 +53,7 @@ The proofs are about the layout, the catalog and blocks in memory. That the righ
 - *Recovery.* If a row XORed to zero, and just one block has since changed and fails its checksum, that block comes back byte for byte. Recovery never changes a block that passes its checksum, and it reports each file that still has a bad one. That a block also comes back beside one that was already damaged is only tested.
 - *The journal.* It holds the XOR of a row's stored blocks. Undoing a stopped write makes that the row's parity, blanks its free blocks and leaves the stored ones alone, so recovery then works as in any other row. When new files go into rows that are found to hold others, the parity is overwritten only after the step that saves the journal has succeeded. Outside a rebuild, no file is stored or moved, and no new catalog is committed, until every drive has been found ready and the step that undoes a stopped write has run. That these steps add up to surviving a power cut is only tested.
 - *Protected files.* A file is judged protected exactly when it isn't marked as damaged, and each row that it's in has two or more drives, all ready. Losing any one location then takes at most one block of each such row, and leaves at least one. An empty file is judged by the bottom row.
-- *Ready drives.* A drive that opens without an error, and through no link, is judged ready exactly when it's there, its record says that it's whole and is as new as the newest one found, its blocks aren't cut short and its journal isn't damaged. No block is written until the step that renews every drive's record has succeeded. Finding and reading those records, and that an earlier copy of a drive is then stale, are only tested.
+- *Ready drives.* A drive is judged ready only if it's there, its record says that it's whole and is as new as the newest one found, its blocks aren't cut short and its journal isn't damaged. No block is written until the step that renews every drive's record has succeeded. Finding and reading those records is only tested. So is that a healthy drive is ready, and that an earlier copy of one isn't, nor one that fails to open or is reached through a link.
 - *Space.* The protected, at-risk and unprotected totals count each block that can hold a file once, by the same rule for its row. Splitting them into used and free, and printing them and the list of files, are only tested.
 - *Adding a drive.* Each row keeps its drives in their order, so data stays data and parity stays parity. Neither `add` nor `protect` moves a file that had parity for all of its blocks, and a planned move copies only blocks that have none. `add` passes on only the copies that are in its plan. That the printed list matches the plan, and that nothing is written outside those rows, are only tested.
 - *Capacity.* A drive's blocks, and the room set aside for its catalog and journal, add up to no more than its capacity.
@@ -67,6 +67,9 @@ The proofs are about the layout, the catalog and blocks in memory. That the righ
 - Every protected file comes back, byte for byte, without any one location: in examples, in random histories and on a real disk.
 - That stays true if `put`, `add`, `protect` or `remove` is stopped, and each can then be finished, as can a stopped `rebuild`. On a small pool, src/stops.tests stops each of them at every step, by a failing call, a kill and two kinds of power cut. The simulations add other faults, such as a full disk. The gate has time for only a sample of those, and slow/faults.sh tries each one.
 - The random histories have rot, stopped commands, power cuts, lost drives and locations, and drives that turn up again. A model works out for itself what fits, what's protected, what `status` adds up and what a plan has to list. It takes from the program only where each file was put.
+- A half-written row is as safe as any other, even beside a damaged file or through a stopped `rebuild`.
+- Drives that each stored files while they were apart are refused, and not overwritten.
+- `get` writes nothing in the pool's folder, and a power cut leaves no half-written file under a photo's name.
 - The protected space is the total less the largest location.
 - Files that killed commands leave behind don't overfill a drive.
 - Commands that run at the same time take turns.
