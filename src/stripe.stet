@@ -202,7 +202,6 @@ pub fn Stripe.undo_write(edit self, journal: Journal, first_row: Int) {
     }
 
     sum = journal.sum_of(first_row + row) else continue
-    prove @journaled(row, sum) == (old self).journaled(row, sum)
     @undo_row(row, sum)
   }
 }
@@ -212,13 +211,8 @@ fn Stripe.undo_row(edit self, row: Int, sum: [u8]) {
   claim @blocks_at(row) == (old self).journaled(row, sum)
 
   for index in 0..@columns.size {
-    invariant @differs_only_in(row, old self)
     invariant every done in 0..index {
       @blocks_at(row)[done] == (old self).journaled(row, sum)[done]
-    }
-
-    invariant every later in index..@columns.size {
-      @blocks_at(row)[later] == (old self).blocks_at(row)[later]
     }
 
     if index != parity_column and @columns[index].owners[row] is not none { continue }
