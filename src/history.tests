@@ -4,12 +4,20 @@ import random { Rng }
 import server/scenarios { CommandResult }
 import ./model { File, Model, Place, blocks_for, room_text, saved_catalog, saved_places }
 import ./scene {
-  Stop, files_in, listed_as, locations, lose, ok, parity, parity_stopped, photo, refused, set_files,
-  with_tool,
+  Stop, drives_that_are, files_in, listed_as, locations, lose, ok, parity, parity_stopped, photo,
+  refused, set_files, with_tool,
 }
 
 // `may_be_torn` is true from a stopped command until its half-written rows have been undone.
 data History { rng: Rng, model: Model = Model {}, may_be_torn: Bool = false }
+
+// With no rot, a check has nothing to mark, whatever is missing or half written.
+fn expect_check_writes_nothing() {
+  before = files_in("pool")
+  _ = parity("check")
+  is_same = files_in("pool") == before
+  expect is_same
+}
 
 fn History.run_stopped(edit self, command: Str) {
   stop = [Stop.failing_call, :kill, :power_cut(0), :power_cut(@rng.below(1000))][@rng.below(4)]
@@ -36,6 +44,7 @@ fn History.run(edit self, command: Str, names: [Text] = []) -> Ending {
 
   before = saved_catalog()
   @run_stopped(command)
+  expect_check_writes_nothing()
   @model.expect_survives_any_loss(in_doubt: names)
   rebuild_if_asked()
   if saved_catalog() == before { :stopped_before_change } else { :stopped_after_change }
@@ -238,6 +247,7 @@ fn History.lose(edit self, folder: Str) {
   before = copy @model
   originals = files_in("pool/{folder}")
   lose(folder)
+  expect_check_writes_nothing()
   @model.destroy(place => is_gone[place.drive])
   @model.expect_restores_all_it_can()
 
@@ -269,9 +279,17 @@ fn History.rot(edit self) {
   blocks[(row - drive.first_row) * 4096 + @rng.below(4096)] ^= u8(1 << @rng.below(8))
   scenarios.write_file("pool/{drive.label}/blocks", blocks)
 
-  @model.destroy(place => place == Place { drive: index, row })
+  rotten = Place { drive: index, row }
+  is_in_whole_file =
+    @model.files.any((_, file) => file.places.has(rotten) and not file.is_damaged())
+  @model.destroy(place => place == rotten)
   @model.expect_restores_all_it_can()
   expect parity("check").exit_code == 1
+
+  // No file in that row can spare a location now.
+  in_row = @model.names_where(file => file.places.any(place => place.row == row))
+  expect listed_as("protected").filter(name => in_row.has(name)) == []
+  if is_in_whole_file { expect drives_that_are("faulty") == [drive.label] }
   @rebuild()
 }
 

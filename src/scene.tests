@@ -97,6 +97,12 @@ pub fn listed_as(state: Str) -> List<Text> {
     .map(line => "{line.words().last() else ""}")
 }
 
+// Returns the drives that `status` shows in this state.
+pub fn drives_that_are(state: Str) -> List<Text> {
+  status = parity("status").stdout
+  status.lines().filter(line => line.ends_with(state)).map(line => "{line.cut(' ').0}")
+}
+
 // Returns all that `get` can restore.
 pub fn restored() -> Map<Text, List<u8>> {
   set_files("out", Map())
