@@ -2,6 +2,8 @@
 // - `blocks`: its rows, in order. The file grows as it's written, and reads as zeros past its end.
 // - `catalog`: a `Snapshot`.
 // - `journal`: a `Journal`, while its parity is being changed.
+// - `faulty-N`: a *mark*, which says that `check` found a bad block on the pool's drive N. It's
+//   empty, so it takes no room, and saving it touches nothing that a file depends on.
 //
 // Every write to a drive is in this module, and requires that it fits the room set aside for it.
 import bytes { Bytes }
@@ -38,6 +40,8 @@ pub fn Snapshot.hash_at(self, generation: Size) -> u64? {
 const snapshot_overhead = 128
 const max_hash_bytes = 9
 
+const mark_prefix = "faulty-"
+
 // `blocks` is none if the drive is missing.
 pub type Device {
   pub readonly drive: Drive,
@@ -67,6 +71,13 @@ pub fn has_snapshot(folder: Path) -> Bool { io.exists("{folder}/catalog") }
 pub fn load_snapshot(folder: Path) -> Snapshot? {
   framed = io.read("{folder}/catalog")
   bytes.try_decode<Snapshot>(try record.unframe(framed))
+}
+
+// Returns the indexes of the drives that this one has marks for.
+pub fn load_marks(folder: Path) -> List<Size> {
+  io.list_names(folder).filter_map(name => {
+    Size.of(try (try name.strip_prefix(mark_prefix)).parse_digits(10))
+  })
 }
 
 // Returns a device that counts as missing until it's opened.
@@ -118,17 +129,20 @@ fn Device.offset_of(self, row: Int) -> Int { (row - @drive.first_row) * block.si
 
 // Reads whole blocks. A missing drive reads as zeros, which fail their seals. So does a failing
 // one, but only if it's open just to read, since parity mustn't be made from what it didn't say.
-pub fn Device.read(self, row: Int, edit into: [u8]) {
+// Returns false if it gave an error.
+pub fn Device.read(self, row: Int, edit into: [u8]) -> Bool {
   var size = 0
   if @blocks is some(file) {
     size = file.read_at(@offset_of(row), edit into) catch failure {
       if @is_writable { fail failure }
       warn(failure.unquoted())
-      0
+      into.fill(0)
+      return false
     }
   }
 
   into[size..].fill(0)
+  true
 }
 
 pub fn Device.write(self, row: Int, contents: [u8]) {
@@ -151,6 +165,12 @@ pub fn Device.save_journal(self, journal: Journal) {
 }
 
 pub fn Device.remove_journal(self) { io.remove("{@folder}/journal") }
+
+pub fn Device.save_mark(self, index: Size) { @save_record("{mark_prefix}{index}", [], 0) }
+
+pub fn Device.remove_marks(self) {
+  for index in load_marks(@folder) { io.remove("{@folder}/{mark_prefix}{index}") }
+}
 
 fn Device.save_record(self, name: Str, framed: [u8], room: Size) {
   require framed.size <= room

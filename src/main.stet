@@ -38,6 +38,15 @@ claim before Pool.commit(_, _) {
     or (Pool.replace_drives returned _ and rebuild.scan(repairs: true) returned _)
 }
 
+// A drive stays faulty until a rebuild has mended it, and has recorded which files it couldn't.
+claim never uses Device.remove_marks except [Pool.clear_marks]
+
+claim before Pool.clear_marks(_) {
+  Pool.replace_drives returned _
+    and rebuild.scan(repairs: true) returned _
+    and Pool.commit returned _
+}
+
 // Lays parity over drives of any sizes, so that a whole location can be lost.
 data Arguments {
   pool: cli.File,  // the folder that holds the simulated drives

@@ -16,6 +16,7 @@ pub type DriveState =
   | stale       // It missed a change, or one of its files is damaged or can't be read.
   | unreliable  // It failed to sync, or its rebuild didn't finish.
   | missing
+  | faulty  // `check` found a bad block on it, and no rebuild has finished since.
 
 pub table Access | writes: Bool | needs_every_drive: Bool {
   reading        | false        | false
@@ -32,9 +33,10 @@ pub type Pool {
   earlier: List<u64> = [],
   pub readonly catalog: Catalog,
   pub readonly devices: List<Device> = [],
-  pub readonly states: List<DriveState> = [],
+  conditions: List<DriveState> = [],  // each drive's state, were it not for the marks
+  marked: Set<Size> = Set(),
 }
-  claim @states.size == @devices.size
+  claim @conditions.size == @devices.size
 
 // The snapshots in a pool's folder. Only the newest keeps its catalog, which may be large.
 type Survey {
@@ -43,7 +45,7 @@ type Survey {
   has_drives: Bool = false,
 }
 
-data Sighting { snapshot: Snapshot, catalog_hash: u64 }
+data Sighting { snapshot: Snapshot, catalog_hash: u64, marks: List<Size> }
 
 pub fn random_id() -> u64 { Random.bytes(8).load_le64(0) }
 
@@ -89,11 +91,13 @@ fn Survey.visit(edit self, folder: Path, label: Str) {
   if not device.has_snapshot(folder) { return }
   @has_drives = true
 
+  marks = device.load_marks(folder)
   snapshot = device.load_snapshot(folder) else return
   catalog_hash = xxh.xxh64(snapshot.catalog)
   @by_folder[label] = Sighting {
     snapshot: Snapshot { ..snapshot, catalog: [], earlier: [] },
     catalog_hash,
+    marks,
   }
 
   // A drive under another name, such as studio-old/a, has been set aside.
@@ -104,7 +108,7 @@ fn Survey.visit(edit self, folder: Path, label: Str) {
 // Fails if the drives disagree in a way that a rebuild could only settle by destroying something.
 fn Survey.check_agreement(self, newest: Snapshot, layout: Layout) {
   newest_hash = xxh.xxh64(newest.catalog)
-  for folder, Sighting { snapshot, catalog_hash } in @by_folder {
+  for folder, Sighting { snapshot, catalog_hash, .. } in @by_folder {
     if snapshot.label != folder {
       if layout.find(folder) is none { continue }
       fail Refusal("{folder} holds the drive {snapshot.label}: move it back, or out of the pool")
@@ -118,6 +122,17 @@ fn Survey.check_agreement(self, newest: Snapshot, layout: Layout) {
       fail Refusal("{newest.label} and {folder} have different histories: move one out of the pool")
     }
   }
+}
+
+// Returns the drives that are marked. The marks on a drive that's behind don't count, since it may
+// have missed the rebuild that cleared them.
+fn Survey.marked(self, newest: Snapshot) -> Set<Size> {
+  var marked = Set<Size>()
+  for folder, Sighting { snapshot, marks, .. } in @by_folder {
+    if snapshot.label == folder and snapshot.version() == newest.version() { marked.extend(marks) }
+  }
+
+  marked
 }
 
 // A link could put a drive in another location's folder, where it would be lost along with that.
@@ -152,6 +167,7 @@ pub fn Pool.open(root: Path, access: Access) -> Pool {
     epoch: newest.epoch,
     earlier: newest.earlier,
     catalog,
+    marked: survey.marked(newest),
   }
 
   for drive in pool.catalog.layout.drives {
@@ -165,7 +181,7 @@ pub fn Pool.open(root: Path, access: Access) -> Pool {
       if opened.is_missing() { DriveState.missing } else { DriveState.stale }
     }
 
-    pool.states.push(state)
+    pool.conditions.push(state)
     pool.devices.push(opened)
   }
 
@@ -193,12 +209,28 @@ fn Survey.state_of(self, opened: Device, newest: Snapshot) -> DriveState {
   if is_current and opened.blocks_size() >= snapshot.blocks_size { :ready } else { :stale }
 }
 
+// Whether the drive has had every change, so that it's ready unless it's faulty.
+pub fn Pool.is_up_to_date(self, index: Int) -> Bool { @conditions[index] is :ready }
+
+pub fn Pool.states(self) -> List<DriveState> {
+  claim result.size == @devices.size and every index, state in result {
+    (state is :ready) == (@conditions[index] is :ready and not @marked.has(index))
+  }
+
+  var states = List<DriveState>()
+  for index, condition in @conditions {
+    states.push(if @marked.has(index) and condition is not :missing { :faulty } else { condition })
+  }
+
+  states
+}
+
 pub fn Pool.ready_drives(self) -> List<Size> {
-  claim every index: Size { result.has(index) == (@states.get(index) is some(:ready)) }
-  claim (result.size == @states.size) == every state in @states { state is :ready }
+  claim every index: Size { result.has(index) == (@states().get(index) is some(:ready)) }
+  claim (result.size == @devices.size) == every state in @states() { state is :ready }
 
   var ready = List<Size>()
-  for index, state in @states {
+  for index, state in @states() {
     if state is :ready { ready.push(index) }
   }
 
@@ -207,10 +239,31 @@ pub fn Pool.ready_drives(self) -> List<Size> {
 
 // A change needs every drive, or the ones that missed it would have the wrong parity.
 pub fn Pool.check_all_ready(self) {
-  claim succeeds == every state in @states { state is :ready }
+  claim succeeds == every state in @states() { state is :ready }
 
-  index = @states.find_where(state => state is not :ready) else return
-  fail Refusal("{@devices[index].drive.label()} is {@states[index].name}: rebuild the pool first")
+  states = @states()
+  index = states.find_where(state => state is not :ready) else return
+  fail Refusal("{@devices[index].drive.label()} is {states[index].name}: rebuild the pool first")
+}
+
+// Records that a drive is faulty, for later commands. Every drive that's up to date gets the mark,
+// so that it outlasts this one's being swapped for a copy. A shared lock is enough, since marks are
+// only ever added under one.
+pub fn Pool.mark_faulty(self, faulty: Size) {
+  if @marked.has(faulty) { return }
+
+  label = @devices[faulty].drive.label()
+  for index, each in @devices {
+    if not @is_up_to_date(index) { continue }
+    each.save_mark(faulty) catch failure {
+      warn("couldn't record on {each.drive.label()} that {label} is faulty: {failure.unquoted()}")
+    }
+  }
+}
+
+pub fn Pool.clear_marks(edit self) {
+  for each in @devices { each.remove_marks() }
+  @marked.clear()
 }
 
 pub fn Pool.holds(self, path: Path) -> Bool { io.is_within(path, @root) }
@@ -256,17 +309,23 @@ pub fn Pool.start_epoch(edit self) {
   // The step is random, since that drive may have the epoch of a command that was cut short.
   @epoch += 1 + (random_id() >> 32)
   encoded = bytes.encode(@catalog)
-  for index, state in @states {
+  for index, state in @conditions {
     @save_snapshot(@devices[index], encoded, is_whole: state is :ready)
   }
 }
 
-// Gets the drives that aren't ready set for a rebuild. They're marked first, so that one that's
-// half rebuilt never passes for ready.
+// Gets the drives that aren't up to date set for a rebuild. Their records say so first, so that one
+// that's half rebuilt never passes for ready.
 pub fn Pool.replace_drives(edit self) {
-  for each in @devices { each.make_folder() }
+  for each in @devices {
+    each.make_folder()
+
+    // If this is cut short, only the marks on the drives that got the new epoch will count.
+    for faulty in @marked { each.save_mark(faulty) }
+  }
+
   @start_epoch()
-  for index, state in @states {
+  for index, state in @conditions {
     if state is :missing { @devices[index].format() }
     if state is :unreliable { @devices[index].replace_with_copy("{@root}/.replacement") }
   }
@@ -283,7 +342,7 @@ pub fn Pool.attach(edit self, drive: Drive) {
   added.make_folder()
   added.format()
   @devices.push(added)
-  @states.push(:ready)
+  @conditions.push(:ready)
 }
 
 // Returns the catalog's bytes, or fails if some drive has no room for them.
@@ -318,7 +377,7 @@ pub fn Pool.commit(edit self, take next: Catalog) {
 
   for target in @devices { @save_snapshot(target, encoded, is_whole: true) }
   @catalog = next
-  @states.fill(:ready)
+  @conditions.fill(:ready)
 }
 
 fn Pool.save_snapshot(self, target: Device, catalog: [u8], is_whole: Bool) {

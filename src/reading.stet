@@ -51,7 +51,7 @@ pub fn Reader.read_piece(edit self, pool: Pool, piece: Piece, edit payload: [u8]
 
   extent = piece.extent
   @blocks.grow_to(extent.rows * block.size, 0)
-  pool.devices[extent.drive].read(extent.first_row, edit @blocks[..extent.rows * block.size])
+  _ = pool.devices[extent.drive].read(extent.first_row, edit @blocks[..extent.rows * block.size])
   if unseal(piece, @blocks, edit payload) { return }
 
   @recover(pool, piece)

@@ -1,5 +1,6 @@
 // The `check` and `rebuild` commands, which are one streaming pass over every row that's in use.
 import ./catalog { Extent }
+import ./faults
 import ./layout { Layout }
 import ./messages { files_text, say }
 import ./pool { Pool }
@@ -9,7 +10,8 @@ import ./windows
 import ./writing
 
 // `wrong_blocks` has a count for each drive, and `lost` has the files that can't be recovered.
-pub data Findings { wrong_blocks: List<Int>, lost: Set<Size> }
+// `faulty` has the drives to blame, if the scan didn't repair them.
+pub data Findings { wrong_blocks: List<Int>, lost: Set<Size> = Set(), faulty: Set<Size> = Set() }
 
 // Checks the seals and the parity of each row that has any of these extents. `layout` is the
 // pool's, or has a drive that is being added too.
@@ -17,17 +19,22 @@ pub fn scan(pool: Pool, layout: Layout, extents: [Extent], repairs: Bool) -> Fin
   claim if not repairs { windows.write_back never called }
 
   usage = Usage.of(pool.catalog.files, pool.devices.size)
-  var findings = Findings { wrong_blocks: List.filled(pool.devices.size, 0), lost: Set() }
+  var findings = Findings { wrong_blocks: List.filled(pool.devices.size, 0) }
   var stripe = Stripe.new()
   windows.for_each(layout, extents, window => {
     windows.describe(edit stripe, window, usage)
-    findings.lost.add_all(windows.load(edit stripe, window, pool.devices))
+    damage = windows.load(edit stripe, window, pool.devices)
+    findings.lost.add_all(damage.lost)
     stripe.balance()
     for column, drive in window.members {
       findings.wrong_blocks[drive] += stripe.columns[column].is_changed.count(changed => changed)
     }
 
-    if repairs { windows.write_back(stripe, window, pool.devices) }
+    if repairs {
+      windows.write_back(stripe, window, pool.devices)
+    } else {
+      findings.faulty.add_all(faults.find(pool, window, stripe, damage))
+    }
   })
 
   if repairs { writing.finish(pool) }
@@ -39,9 +46,10 @@ fn scan_all(pool: Pool, repairs: Bool) -> Findings {
 }
 
 fn print_findings(pool: Pool, findings: Findings, verb: Str) {
+  states = pool.states()
   for index, count in findings.wrong_blocks {
     label = pool.devices[index].drive.label()
-    if pool.states[index] is not :ready { say("{label} is {pool.states[index].name}.") }
+    if states[index] is not :ready { say("{label} is {states[index].name}.") }
     if count > 0 { say("{label}: {count.with_noun("block", "blocks")} {verb}.") }
   }
 
@@ -56,8 +64,10 @@ fn print_findings(pool: Pool, findings: Findings, verb: Str) {
 // Returns whether nothing is wrong.
 pub fn check(pool: Pool) -> Bool {
   findings = scan_all(pool, repairs: false)
+  for drive in findings.faulty { pool.mark_faulty(drive) }
   print_findings(pool, findings, "to rebuild")
-  pool.states.all(state => state is :ready)
+  pool.states().all(state => state is :ready)
+    and findings.faulty.is_empty()
     and findings.wrong_blocks.sum() == 0
     and findings.lost.is_empty()
 }
@@ -71,6 +81,7 @@ pub fn run(edit pool: Pool) -> Bool {
   var next = pool.catalog
   for index, edit file in next.files { file.is_damaged = findings.lost.has(index) }
   pool.commit(next)
+  pool.clear_marks()
 
   print_findings(pool, findings, "rebuilt")
   findings.lost.is_empty()

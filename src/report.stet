@@ -113,8 +113,9 @@ proof fn group_adds_room(group: Group, wanted: Safety, layout: Layout, ready: [S
 
 fn print_drives(pool: Pool) {
   var rows: List<List<Text>> = [["Drive", "Capacity", "State"]]
+  states = pool.states()
   for index, drive in pool.catalog.layout.drives {
-    rows.push([drive.label(), size_text(drive.capacity), pool.states[index].name])
+    rows.push([drive.label(), size_text(drive.capacity), states[index].name])
   }
 
   print_table(rows, [:left, :right])

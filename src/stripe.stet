@@ -107,7 +107,7 @@ fn Stripe.xor_others(self, left_out: Int, row: Int, edit sum: [u8]) {
   }
 }
 
-fn Column.is_bad(self, row: Int) -> Bool {
+pub fn Column.is_bad(self, row: Int) -> Bool {
   claim 0 <= row < @owners.size and result == not suits(@block_at(row), @owners[row])
 
   @owners[row] is some(owner) and not block.is_sealed(@block(row), owner.key)

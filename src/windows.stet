@@ -52,18 +52,22 @@ pub fn describe(edit stripe: Stripe, window: Window, usage: Usage) {
   }
 }
 
-// Reads a stripe that has been described, and mends it in memory. Returns the files that have a
-// block that can't be mended.
-pub fn load(edit stripe: Stripe, window: Window, devices: [Device]) -> Set<Size> {
+// `lost` has the files with a block that can't be mended, and `unread` the drives that gave errors.
+pub data Damage { lost: Set<Size>, unread: List<Size> }
+
+// Reads a stripe that has been described, and mends it in memory.
+pub fn load(edit stripe: Stripe, window: Window, devices: [Device]) -> Damage {
+  var unread = List<Size>()
   for column, drive in window.members {
-    devices[drive].read(window.first_row, edit stripe.columns[column].bytes)
+    was_read = devices[drive].read(window.first_row, edit stripe.columns[column].bytes)
+    if not was_read { unread.push(drive) }
   }
 
   if window.parity_drive() is some(drive) and devices[drive].journal is some(journal) {
     stripe.undo_write(journal, window.first_row)
   }
 
-  stripe.recover()
+  Damage { lost: stripe.recover(), unread }
 }
 
 // Writes the blocks that have changed, but doesn't sync them.
