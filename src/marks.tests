@@ -1,10 +1,10 @@
 // What `check` finds is remembered until the pool is rebuilt.
 import random
-import server/scenarios { CommandResult }
+import server/scenarios { CommandResult, main_host }
 import ./rows { Role, arrange, data_drives, stop_a_put }
 import ./scene {
-  drives_that_are, expect_survives_any_loss, files_in, flip_bit, listed_as, lose, ok, parity,
-  restored, set_files, shoot, what_if, with_tool,
+  drives_that_are, expect_restores, expect_survives_any_loss, files_in, flip_bit, listed_as, lose,
+  ok, parity, refused, restored, set_files, shoot, two_weddings, what_if, with_tool,
 }
 
 // home/a has two files, of a block each, and studio/b has their parity.
@@ -48,6 +48,122 @@ test "a drive that has rotted is faulty, though it can be mended" with scenarios
     expect ok("rebuild") == "{drive}: 1 block rebuilt.\n{whole}"
     expect ok("check") == whole
     expect listed_as("protected") == ["ann/0.raw", "ann/1.raw"]
+  })
+}
+
+// Leaves aunt/c faulty.
+fn rot_aunt_and_check() {
+  flip_bit("pool/aunt/c/blocks", 7)
+  expect parity("check").exit_code == 1
+}
+
+test "a faulty drive puts just its own groups at risk, and holds up every change" with scenarios {
+  with_tool(() => {
+    two_weddings()
+    rot_aunt_and_check()
+    status = parity("status")
+    expect status.exit_code == 1 and status.stdout.contains("Protected:   98.1 kB")
+    expect status.stdout.contains("At risk:     114.5 kB")
+
+    before = files_in("pool")
+    expect parity(each("add bank/d 100kB", "put ann", "remove bob", "protect"))
+      == refused("aunt/c is faulty: rebuild the pool first")
+    expect parity("check").exit_code == 1
+    is_same = files_in("pool") == before
+    expect is_same
+  })
+}
+
+test "faulty drives' good blocks are still used, to mend each other too" with scenarios {
+  with_tool(() => {
+    two_weddings()
+    rot_aunt_and_check()
+
+    // The parity is beside one of aunt/c's free blocks, which can be trusted though it's faulty.
+    flip_bit("pool/home/a/blocks", 4096)
+    flip_bit("pool/studio/b/blocks", 13 * 4096)
+    expect parity("check").exit_code == 1
+    expect drives_that_are("faulty") == ["home/a", "studio/b", "aunt/c"]
+
+    expect_restores(["ann", "bob"])
+    _ = ok("rebuild")
+    expect_survives_any_loss(["ann", "bob"])
+  })
+}
+
+test "a copy from before the check doesn't clear a drive's mark" with scenarios {
+  with_tool(() => {
+    two_weddings()
+    flip_bit("pool/aunt/c/blocks", 7)
+    earlier = files_in("pool/aunt")
+    expect parity("check").exit_code == 1
+
+    lose("aunt")
+    expect drives_that_are("missing") == ["aunt/c"]
+    set_files("pool/aunt", earlier)
+    expect drives_that_are("faulty") == ["aunt/c"]
+  })
+}
+
+test "a drive that missed the rebuild doesn't bring the marks back" with scenarios {
+  with_tool(() => {
+    two_weddings()
+    rot_aunt_and_check()
+    drive = each("home/a", "aunt/c")
+    earlier = files_in("pool/{drive}")
+    _ = ok("rebuild")
+
+    set_files("pool/{drive}", earlier)
+    expect (drives_that_are("stale"), drives_that_are("faulty")) == ([drive], [])
+    _ = ok("rebuild")
+    _ = ok("status")
+  })
+}
+
+test "a check that can't record a mark says so, and reports the rest" with scenarios {
+  with_tool(() => {
+    two_small_files()
+    flip_bit("pool/home/a/blocks", 0)
+    drives = each(["home/a"][..], ["studio/b"][..], ["home/a", "studio/b"][..])
+    main_host().edit_disk(disk => disk.denied = drives.map(drive => "pool/{drive}/faulty-0"))
+
+    expect parity("check") == CommandResult {
+      exit_code: 1,
+      stdout: "home/a: 1 block to rebuild.\n2 files (10 B) can be restored, and 0 can't.\n",
+      stderr: drives
+        .map(drive => {
+          "parity: couldn't record on {drive} that home/a is faulty: pool/{drive}/faulty-0: access is denied\n"
+        })
+        .join(""),
+    }
+
+    expect drives_that_are("faulty").size == if drives.size == 2 { 0 } else { 1 }
+  })
+}
+
+test "a drive that gives an error is the only one that a check may mark" with scenarios {
+  set_time_limit(120s)
+  run_as_written()
+  with_tool(() => {
+    two_weddings()
+    _ = ok("remove bob")  // The parity beside Ann now depends on free blocks.
+
+    var step = 0, marked = Set<Text>(), was_reached = true
+    while was_reached {
+      what_if(() => {
+        main_host().edit_disk(disk => disk.failing_calls = [step])
+        outcome = parity("check")
+        was_reached = main_host().edit_disk(disk => replace(edit disk.failing_calls, []).is_empty())
+        for drive in drives_that_are("faulty") {
+          expect outcome.exit_code == 1 and outcome.stderr.contains("pool/{drive}/blocks")
+          marked.add(drive)
+        }
+      })
+
+      step += 1
+    }
+
+    expect marked.size == 3
   })
 }
 
