@@ -258,3 +258,25 @@ test "whatever has rotted and whoever is away, check marks just what it has seen
     }
   })
 }
+
+test "a check that marks a drive takes its turn with any other command" with scenarios {
+  set_time_limit(120s)
+  with_tool(() => {
+    two_small_files()
+    shoot("bob", [5])
+    flip_bit("pool/home/a/blocks", 0)
+    other = each("pool put bob", "pool rebuild", "pool status")
+    scenarios.check_concurrent("pool check", other, reads: ["pool status", "pool list"])
+  })
+}
+
+test "checks that run at the same time all record what they find" with scenarios {
+  with_tool(() => {
+    two_small_files()
+    flip_bit("pool/home/a/blocks", 0)
+    flip_bit("pool/studio/b/blocks", 4096)
+    checks = List.filled_by(3, _ => scenarios.start_command("pool check"))
+    for each in checks { expect (each.wait_for_exit(10s), each.stderr()) == (1, "") }
+    expect drives_that_are("faulty") == ["home/a", "studio/b"]
+  })
+}

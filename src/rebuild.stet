@@ -1,5 +1,6 @@
 // The `check` and `rebuild` commands, which are one streaming pass over every row that's in use.
 import ./catalog { Extent }
+import ./device { Device }
 import ./faults
 import ./layout { Layout }
 import ./messages { files_text, say }
@@ -63,6 +64,10 @@ fn print_findings(pool: Pool, findings: Findings, verb: Str) {
 
 // Returns whether nothing is wrong.
 pub fn check(pool: Pool) -> Bool {
+  // It changes no block, record or journal, so stopping it can't cost a file.
+  claim never uses files except [files.read, Device.save_mark, windows.write_back, writing.finish]
+  claim windows.write_back never called and writing.finish never called
+
   findings = scan_all(pool, repairs: false)
   for drive in findings.faulty { pool.mark_faulty(drive) }
   print_findings(pool, findings, "to rebuild")

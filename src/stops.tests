@@ -2,8 +2,8 @@
 // has time for a sample of these, and a rule such as the journal's matters at just a few of them.
 import server/scenarios
 import ./scene {
-  Stop, files_in, kill_when, listed_as, locations, lose, ok, parity, parity_stopped, restored,
-  shoot, what_if, with_tool,
+  Stop, drives_that_are, files_in, flip_bit, kill_when, listed_as, locations, lose, ok, parity,
+  parity_stopped, restored, set_files, shoot, what_if, with_tool,
 }
 
 type Files = Map<Text, List<u8>>
@@ -83,25 +83,17 @@ fn expect_copies_are_stale(earlier: Files, stop: Stop) {
   }
 }
 
-// `finish` does what the user would then do to get the job done, after any rebuild.
-fn Job.stop_at_every_step(self, finish: fn()) {
+// Calls `inspect` after each stop, with the exit code, and then puts the disk back.
+fn after_every_stop(command: Str, inspect: fn(Stop, Int)) {
   way = each(0..4)
-  earlier = files_in("pool")
   var step = 0
   loop {
     stop = [Stop.failing_call, :kill, :power_cut(0), :power_cut(step + 1)][way]
     var was_stopped = false
     what_if(() => {
-      exit_code = parity_stopped(@command, stop, after: step) else return
+      exit_code = parity_stopped(command, stop, after: step) else return
       was_stopped = true
-      @expect_no_harm(exit_code)
-      expect_copies_are_stale(earlier, stop)
-
-      if parity("status").exit_code != 0 { _ = ok("rebuild") }
-      finish()
-      scenarios.power_loss()
-      _ = ok("check")
-      expect_protected(@after)
+      inspect(stop, exit_code)
     })
 
     if not was_stopped { break }
@@ -109,6 +101,21 @@ fn Job.stop_at_every_step(self, finish: fn()) {
   }
 
   expect step > 10  // Even saving the catalog takes more steps than this.
+}
+
+// `finish` does what the user would then do to get the job done, after any rebuild.
+fn Job.stop_at_every_step(self, finish: fn()) {
+  earlier = files_in("pool")
+  after_every_stop(@command, (stop, exit_code) => {
+    @expect_no_harm(exit_code)
+    expect_copies_are_stale(earlier, stop)
+
+    if parity("status").exit_code != 0 { _ = ok("rebuild") }
+    finish()
+    scenarios.power_loss()
+    _ = ok("check")
+    expect_protected(@after)
+  })
 }
 
 // Rows 0 to 13 are protected, on home/a and aunt/c, and home/a has 12 more that aren't.
@@ -234,6 +241,74 @@ test "a rebuild can be stopped at any step, even when it needs the journal" with
     }
 
     job.stop_at_every_step(() => { _ = ok("rebuild") })
+  })
+}
+
+// What can be restored with every location, and without each.
+fn restorable() -> List<Files> {
+  var found: List<Files> = [restored()]
+  for location in locations {
+    what_if(() => {
+      lose(location)
+      found.push(restored())
+    })
+  }
+
+  found
+}
+
+test "a check can be stopped at any step, and costs no file" with scenarios {
+  set_time_limit(300s)
+  run_as_written()
+  with_tool(() => {
+    store_ann()
+    put_new("bob", [1])
+    tear_a_put()
+
+    // A later one would undo the rot, along with what the put hadn't synced.
+    scenarios.power_loss()
+    flip_bit("pool/home/a/blocks", 5 * 4096)
+    flip_bit("pool/studio/b/blocks", 6 * 4096)
+
+    before = restorable()
+    after_every_stop("check", (_, exit_code) => {
+      expect exit_code != 0 and drives_that_are("stale") == []
+      is_same = restorable() == before
+      expect is_same
+
+      _ = parity("check")
+      scenarios.power_loss()
+      faulty = drives_that_are("faulty")
+      expect faulty.has("home/a") and faulty.has("studio/b")
+    })
+  })
+}
+
+test "a drive stays faulty until a rebuild has done all of its work" with scenarios {
+  set_time_limit(300s)
+  run_as_written()
+  with_tool(() => {
+    store_ann()
+    put_new("bob", [1, 1])
+
+    // One of Bob's files can't be mended, and the first drive to be renewed misses the check.
+    flip_bit("pool/aunt/c/blocks", 7)
+    flip_bit("pool/studio/b/blocks", 9)
+    flip_bit("pool/aunt/c/blocks", 4096)
+    home = files_in("pool/home")
+    lose("home")
+    _ = parity("check")
+    set_files("pool/home", home)
+
+    after_every_stop("rebuild", (_, _) => {
+      if drives_that_are("faulty") != ["aunt/c"] {
+        expect listed_as("damaged") == ["bob/0.raw"]
+        expect not parity("check").stdout.contains("to rebuild")
+      }
+
+      _ = parity("rebuild")
+      expect listed_as("protected") == ["ann/0.raw", "bob/1.raw"]
+    })
   })
 }
 

@@ -45,6 +45,19 @@ for location in home studio aunt bank; do
   parity check > log
 done
 
+# Rot is remembered, even by two checks at once, and is mended in place.
+printf rotten | dd of=pool/home/red/blocks bs=1 seek=5000000 conv=notrunc 2> log
+blocks=$(ls -i pool/home/red/blocks)
+parity check > other_log 2> other_errors &
+expect_failure check
+wait $! && exit 1
+[ ! -s other_errors ]
+expect_failure status
+grep -q '^home/red .*faulty' log
+parity rebuild > log
+[ "$(ls -i pool/home/red/blocks)" = "$blocks" ]
+parity check > log
+
 expect_within_capacity home/red 130000000
 expect_within_capacity home/blue 70000000
 expect_within_capacity studio/tower 110000000
