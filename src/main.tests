@@ -1,4 +1,4 @@
-import server/scenarios
+import server/scenarios { CommandResult }
 import ./scene {
   add_three_drives, files_in, flip_bit, lose, ok, parity, refused, set_files, shoot, with_tool,
 }
@@ -121,5 +121,28 @@ test "two commands at once act as if one ran after the other" (
     scenarios.check_concurrent(first.arguments, second.arguments, reads: [
       "pool status", "pool check",
     ])
+  })
+}
+
+test "photos are called safe only once they are, and only until rot is found" with scenarios {
+  with_tool(() => {
+    _ = ok("add home/a 1MB")
+    scenarios.write_file("ann/vows.cr3", "vows\n")
+    expect ok("put ann --allow-unprotected")
+      == "Stored 1 file (5 B).\nann/vows.cr3 is unprotected.\n"
+    expect parity("put ann") == CommandResult {
+      exit_code: 1,
+      stdout: "Stored 0 files (0 B).\nann/vows.cr3 is unprotected.\n1 file was there already.\n",
+      stderr: "parity: 1 file isn't protected: run protect, or add another drive\n",
+    }
+
+    expect ok("add studio/b 1MB").ends_with("4.1 kB has to be copied.\nAdded studio/b.\n")
+    _ = ok("put ann")
+
+    scenarios.write_file("pool/home/a/blocks", "x".repeat(4096))
+    found = "home/a: 1 block to rebuild.\n1 file (5 B) can be restored, and 0 can't.\n"
+    expect parity("check") == CommandResult { exit_code: 1, stdout: found }
+    expect ok("list") == "at risk  5 B  ann/vows.cr3\n"
+    expect parity("check") == CommandResult { exit_code: 1, stdout: "home/a is faulty.\n{found}" }
   })
 }

@@ -1,8 +1,8 @@
 import file_details
 import server/scenarios { CommandResult, main_host }
 import ./scene {
-  add_three_drives, expect_restores, expect_survives_any_loss, files_in, flip_bit, ok, overfull,
-  parity, refused, shoot, with_tool,
+  add_three_drives, expect_restores, expect_survives_any_loss, files_in, flip_bit, listed_as, ok,
+  overfull, parity, refused, shoot, with_tool,
 }
 
 test "a folder is stored under its own name" with scenarios {
@@ -102,15 +102,46 @@ test "unprotected space is used only on request, and only for what doesn't fit" 
   })
 }
 
-test "putting an unprotected file again says that it's still unprotected" with scenarios {
+test "putting an unprotected file again fails, unless that's allowed" with scenarios {
   with_tool(() => {
     overfull()
-    expect ok("put bob") == """
+    stdout = """
       Stored 0 files (0 B).
       bob/0.raw is unprotected.
       bob/1.raw is unprotected.
       2 files were there already.
 
       """
+    stderr = "parity: 2 files aren't protected: run protect, or add another drive\n"
+    expect parity("put bob") == CommandResult { exit_code: 1, stdout, stderr }
+    expect ok("put bob --allow-unprotected") == stdout
+    _ = ok("put ann")
+  })
+}
+
+test "the files beside one that's there already, unprotected, are still stored" with scenarios {
+  with_tool(() => {
+    overfull()
+    _ = ok("remove ann")
+    shoot("cat", [5])
+    expect parity("put bob cat").exit_code == 1
+    expect listed_as("protected") == ["cat/0.raw"]
+
+    _ = ok("protect")
+    _ = ok("put bob cat")
+  })
+}
+
+test "with one location, an empty file is stored only on request" with scenarios {
+  with_tool(() => {
+    _ = ok("add home/a 1MB")
+    scenarios.write_file("empty.xmp", "")
+    before = files_in("pool")
+    expect parity("put empty.xmp")
+      == refused("the files need protected space, but the pool's drives are all at one location")
+    expect files_in("pool") == before
+
+    expect ok("put empty.xmp --allow-unprotected")
+      == "Stored 1 file (0 B).\nempty.xmp is unprotected.\n"
   })
 }
