@@ -198,8 +198,16 @@ fn History.put(edit self) {
     return
   }
 
+  // An empty file takes no room, but needs a second location like any other.
+  if not may_be_bare and not changed.is_empty() and not @model.has_parity(0) {
+    outcome = parity(command)
+    expect (outcome.exit_code, outcome.stdout) == (1, "")
+    expect outcome.stderr.contains("protected space")
+    return
+  }
+
   ending = @run(command, names)
-  if not ending.took_effect() { return }
+  if ending is :stopped_before_change { return }
 
   // A file is protected if there's still room for it.
   places = saved_places()
@@ -213,9 +221,14 @@ fn History.put(edit self) {
   }
 
   // It speaks of just those that aren't protected, whether or not they were there already.
-  if ending is :finished(outcome) {
-    expect names.filter(name => outcome.stdout.contains("{name} is unprotected."))
-      == names.filter(name => not @model.is_protected(@model.files[name]))
+  :finished(outcome) = ending else return
+  unprotected = names.filter(name => not @model.is_protected(@model.files[name]))
+  expect names.filter(name => outcome.stdout.contains("{name} is unprotected.")) == unprotected
+
+  if may_be_bare or unprotected.is_empty() {
+    expect (outcome.exit_code, outcome.stderr) == (0, "")
+  } else {
+    expect outcome.exit_code == 1 and outcome.stderr.contains("run protect")
   }
 }
 

@@ -93,6 +93,16 @@ fn new_or_changed(pool: Pool, found: [Source], options: Options) -> List<Source>
 
 // Returns whether nothing was skipped.
 pub fn run(edit pool: Pool, tops: [Path], options: Options) -> Bool {
+  // Unless the user allows otherwise, all is well only if every file that was found is protected.
+  claim if succeeds and result and not options.allow_unprotected {
+    last sources.find returned given and every source in given.files {
+      any file in pool.catalog.files {
+        file.name == source.name
+          and safety.is_protected(pool.catalog.layout, file, pool.ready_drives())
+      }
+    }
+  }
+
   for top in tops { pool.check_apart(top) }
   found = sources.find(tops)
   incoming = new_or_changed(pool, found.files, options)
