@@ -6,7 +6,6 @@
 - **What replaces a lost drive?** Here it's a drive with the same name, location and capacity. The spec only adds drives, so none can be retired, resized or moved.
 - **Should rot in a damaged file's block mark a drive when a whole file shares its row?** The ticket says that such blocks mark none. But the whole file couldn't then survive a lost location, so here rules 2 and 4 win: that block's drive is marked, or the parity's if `check` can't tell which has changed.
 - **Is a block that can't be read a bad block?** Here it is, so a ready drive that gives a read error during `check` becomes faulty, even if a loose cable caused it.
-- **Should `put` fail if a file is there already, but unprotected?** Here it names the file and exits with 0, even without `--allow-unprotected`. The alternative is to exit with 1.
 - **May a drive be copied while a command is changing the pool?** Here such a copy can pass for ready if that command is then stopped, so run `check` after swapping one in. The alternative is to renew every drive's record for each 4 MiB that's written.
 - **Can two halves of a pool that each went on alone be merged?** Here they're refused. The user has to `get` the files from one and `put` them in the other.
 
@@ -19,6 +18,7 @@
 6. I'm never handed a damaged photo as if it were whole.
 7. A file whose blocks or parity `check` has found rotten isn't called protected again until the pool is rebuilt.
 8. Running `check`, even one that's stopped part way, never costs me a file that I could have restored before it.
+9. If `put` exits with 0 without `--allow-unprotected`, every file that I gave it is listed as protected.
 
 ## Other rules
 - Names of locations and drives use a to z, digits, - and _, so that one place can't be spelled as two. For the same reason, a drive that's reached through a link isn't ready, and can't be added or rebuilt.
@@ -36,6 +36,7 @@
 - A copy of a drive that was made between commands may take its place. It's stale if an `add`, `put` or `rebuild` has begun its work since, or any other command has changed a block or the catalog.
 - A drive whose folder has been renamed is ignored. One in another drive's folder, from another pool, or with a change that the others went on without, stops every command until it's moved. Such a change is noticed as far back as the drives remember, which takes 9 bytes a change of the room that the catalog leaves.
 - `put` stores all of its files or none, under the last name in each argument's real path. It passes over files that the pool already has, though it still names any that are unprotected, and replaces changed ones only with `--replace`, which needs room for both versions.
+- Without `--allow-unprotected`, `put` stores nothing if any new file, even an empty one, would be unprotected. If some were there already, unprotected, it stores the others, suggests `protect` or another drive on standard error, and exits with 1.
 - Only names and contents are stored: no times, permissions or empty folders. A link or a pipe inside a folder is reported and skipped, with exit code 1.
 - `get` leaves alone a file that's already there. If that differs from the pool's, it says so, restores the rest and exits with 1. So it does for a file that it can't write, or that would be inside the pool's folder.
 - If `add` is stopped after the drive has joined, `protect` finishes its copying.

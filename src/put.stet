@@ -3,7 +3,7 @@ import cli
 import io
 import ./block
 import ./catalog { Catalog, File }
-import ./messages { Refusal, files_text, say }
+import ./messages { Refusal, files_text, warn }
 import ./pool { Pool, encode_to_fit, random_id }
 import ./reading { Reader }
 import ./report { room_text }
@@ -57,6 +57,12 @@ fn store(edit pool: Pool, incoming: [Source], options: Options) -> List<File> {
   check_room(files.sum(file => file.blocks()), free, options)
   place(edit files, free)
 
+  // An empty file takes no room, so only this refuses it.
+  if not options.allow_unprotected
+      and not report.safety_of(files, pool).all(found => found is :protected) {
+    fail Refusal("the files need protected space, but the pool's drives are all at one location")
+  }
+
   next = pool.catalog.with_files(files)
   if next.file_that_is_a_folder() is some(name) {
     fail Refusal("{name} would be both a file and a folder")
@@ -91,7 +97,7 @@ fn new_or_changed(pool: Pool, found: [Source], options: Options) -> List<Source>
   incoming
 }
 
-// Returns whether nothing was skipped.
+// Returns whether nothing was skipped, and nothing is unprotected without the user's leave.
 pub fn run(edit pool: Pool, tops: [Path], options: Options) -> Bool {
   // Unless the user allows otherwise, all is well only if every file that was found is protected.
   claim if succeeds and result and not options.allow_unprotected {
@@ -109,11 +115,20 @@ pub fn run(edit pool: Pool, tops: [Path], options: Options) -> Bool {
 
   stored = store(edit pool, incoming, options)
   Console.print("Stored {files_text(stored)}.")
-  names = Set.of(found.files.map(source => source.name))
-  _ = report.name_unsafe_files(pool, pool.catalog.files.filter(file => names.has(file.name)))
+  files = found.files.map(source => {
+    pool.catalog.files[pool.catalog.find(source.name) else panic("it was stored, or was there")]
+  })
+
+  unprotected = report.name_unsafe_files(pool, files)
   unchanged = found.files.size - incoming.size
   if unchanged > 0 {
     Console.print("{unchanged.with_noun("file was", "files were")} there already.")
+  }
+
+  if unprotected > 0 and not options.allow_unprotected {
+    count = unprotected.with_noun("file isn't", "files aren't")
+    warn("{count} protected: run protect, or add another drive")
+    return false
   }
 
   found.skipped == 0

@@ -169,7 +169,7 @@ pub fn status(pool: Pool) -> Bool {
   is_ready and damaged.is_empty()
 }
 
-fn safety_of(files: [File], pool: Pool) -> List<Safety> {
+pub fn safety_of(files: [File], pool: Pool) -> List<Safety> {
   claim result.size == files.size and every at, file in files {
     (result[at] is :protected)
       == safety.is_protected(pool.catalog.layout, file, pool.ready_drives())
@@ -193,6 +193,11 @@ pub fn list(pool: Pool) -> Bool {
 
 // Prints a line for each of these files that isn't protected, and returns how many there are.
 pub fn name_unsafe_files(pool: Pool, files: [File]) -> Int {
+  claim result >= 0
+    and (result == 0) == every file in files {
+      safety.is_protected(pool.catalog.layout, file, pool.ready_drives())
+    }
+
   var count = 0
   for at, found in safety_of(files, pool) {
     if found is :protected { continue }
