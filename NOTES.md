@@ -1,13 +1,8 @@
 # Notes
 
 ## Open questions
-- **May a file go in space that can't be protected?** The spec speaks of "protected" files, so there seem to be others. Here a file goes there only if the user asks, and it's then listed as unprotected.
-- **What is a simulated drive?** Here it's a folder, POOL/LOCATION/NAME, with a declared capacity. Deleting the folder loses the drive.
-- **What replaces a lost drive?** Here it's a drive with the same name, location and capacity. The spec only adds drives, so none can be retired, resized or moved.
 - **Should rot in a damaged file's block mark a drive when a whole file shares its row?** The ticket says that such blocks mark none. But the whole file couldn't then survive a lost location, so here rules 2 and 4 win: that block's drive is marked, or the parity's if `check` can't tell which has changed.
 - **Is a block that can't be read a bad block?** Here it is, so a ready drive that gives a read error during `check` becomes faulty, even if a loose cable caused it.
-- **May a drive be copied while a command is changing the pool?** Here such a copy can pass for ready if that command is then stopped, so run `check` after swapping one in. The alternative is to renew every drive's record for each 4 MiB that's written.
-- **Can two halves of a pool that each went on alone be merged?** Here they're refused. The user has to `get` the files from one and `put` them in the other.
 
 ## Rules that must always hold
 1. No parity group has two members at one location.
@@ -27,10 +22,11 @@
 - `add`, `put`, `remove` and `protect` need every drive to be ready. Otherwise `rebuild` has to come first, as it does after a crash while the drives' records were being saved, or during a `rebuild`.
 - `status` and `list` read no blocks. Only `check` and `rebuild` look for rot.
 - A ready drive on which `check` finds a bad block, of a file or of parity, is faulty until a `rebuild` finishes. It counts as any drive that isn't ready, but its good blocks are still read, and `rebuild` mends it in place. It's shown as missing while it's away. Only a later `check` says "home/a is faulty."
-- `check` marks only ready drives. It blames parity only where it knows the rest of the row, so not beside a free block on a drive that's away or stale. A free block that has rotted counts against its row's parity.
+- `check` marks only ready drives, so one that's stale just for a while, as when its record can't be read, needs another `check` afterward. It blames parity only where it knows the rest of the row, so not beside a free block on a drive that's away or stale. A free block that has rotted counts against its row's parity.
 - Being away or half written marks no drive, though a file's own block that has rotted in a half-written row does. The blocks of a file that's listed as damaged mark none, unless they endanger a whole file.
 - `check` records its marks when it has read everything, and before it reports. Each goes on every drive that's up to date, so a copy that takes a faulty drive's place is faulty too. If a drive won't take a mark, `check` says so, carries on and exits with 1. With nothing new to mark, it writes nothing.
 - `check` and the commands that only read do without a drive that gives errors, and don't count one that fails to open as ready. The others stop, so remove its folder to have `rebuild` replace it.
+- A lost drive is replaced by one of the same name, location and capacity. None can be retired, resized or moved.
 - A file that `rebuild` can't recover is listed as damaged. If a lost drive is put back before anything more is stored, another `rebuild` can still recover it.
 - A drive that turns up after `rebuild` has replaced it is stale if it's put back, even if no file has changed, so `rebuild` has to be run again.
 - A copy of a drive that was made between commands may take its place. It's stale if an `add`, `put` or `rebuild` has begun its work since, or any other command has changed a block or the catalog.

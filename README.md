@@ -32,6 +32,15 @@ parity pool check
 
 There's also `remove NAME...`, and `protect`, which moves unprotected files into protected space that has become free. `--help` lists the commands. The exit code is 2 for a wrong command line, and 1 if a command failed or found something that needs your attention.
 
+Before you wipe a card, go by `put`'s exit code. Unless you pass `--allow-unprotected`, it uses no unprotected space, and exits with 0 only if every file that you gave it is listed as protected.
+
+Run `check` now and then, to look for rot. A drive on which it finds a bad block is *faulty* until a `rebuild` finishes. Meanwhile its groups' files are at risk, `status` exits with 1, and nothing can be added or removed. `get` still works.
+
+## Limits
+
+- **Don't copy a drive while a command is changing the pool.** Such a copy can pass for ready when it isn't. Wait for the command to end, and then copy it. If you've already put such a copy in the pool, run `rebuild` before you trust `list` or `status`.
+- **Two halves of a pool that each went on alone can't be merged.** Together, they're refused. Move one half's drives to a pool folder of their own, `get` its files from there, and `put` them in the other half, after a `rebuild` has replaced the drives that you moved.
+
 ## How it works
 
 Each location's drives are stacked end to end, and the stacks are cut wherever a drive ends. The bands between two cuts are a parity group, with at most one from each location. One band holds parity, and the rest hold files. So the protected space is the total less the largest location, which is the most that any scheme could offer. Where only one stack is left, the space is unprotected.
@@ -53,7 +62,9 @@ The proofs are about the layout, the catalog and blocks in memory. That the righ
 - *Recovery.* If a row XORed to zero, and just one block has since changed and fails its checksum, that block comes back byte for byte. Recovery never changes a block that passes its checksum, and it reports each file that still has a bad one. That a block also comes back beside one that was already damaged is only tested.
 - *The journal.* It holds the XOR of a row's stored blocks. Undoing a stopped write makes that the row's parity, blanks its free blocks and leaves the stored ones alone, so recovery then works as in any other row. When new files go into rows that are found to hold others, the parity is overwritten only after the step that saves the journal has succeeded. Outside a rebuild, no file is stored or moved, and no new catalog is committed, until every drive has been found ready and the step that undoes a stopped write has run. That these steps add up to surviving a power cut is only tested.
 - *Protected files.* A file is judged protected exactly when it isn't marked as damaged, and each row that it's in has two or more drives, all ready. Losing any one location then takes at most one block of each such row, and leaves at least one. An empty file is judged by the bottom row.
-- *Ready drives.* A drive is judged ready only if it's there, its record says that it's whole and is as new as the newest one found, its blocks aren't cut short and its journal isn't damaged. No block is written until the step that renews every drive's record has succeeded. Finding and reading those records is only tested. So is that a healthy drive is ready, and that an earlier copy of one isn't, nor one that fails to open or is reached through a link.
+- *Ready drives.* A drive is judged ready only if it's there, its record says that it's whole and is as new as the newest one found, its blocks aren't cut short, its journal isn't damaged, and it isn't among the drives that were found to be marked as faulty. No block is written until the step that renews every drive's record has succeeded. Finding and reading those records and marks is only tested. So is that a healthy drive is ready, and that an earlier copy of one isn't, nor one that fails to open or is reached through a link.
+- *Faulty drives.* Given what was seen in a row, a whole file's bad block is always blamed on its drive, if that's up to date and could be read, and no drive that's away or behind is blamed. With all of its drives up to date and read, a row that has parity and a whole file never goes without blame if a block had to be mended, that file's block is lost or the row doesn't XOR to zero. `check` writes nothing but marks, and they're cleared only after a rebuild's repairs and its new catalog have succeeded. Seeing what's in a row, that healthy parity isn't blamed, and that blame becomes a saved mark are only tested.
+- *Put.* Without `--allow-unprotected`, `put` reports success only if each file that it found has its name in the catalog, and is judged protected. That the name is there is checked on every call. Finding the files, and that `put` succeeds when it should, are only tested.
 - *Space.* The protected, at-risk and unprotected totals count each block that can hold a file once, by the same rule for its row. Splitting them into used and free, and printing them and the list of files, are only tested.
 - *Adding a drive.* Each row keeps its drives in their order, so data stays data and parity stays parity. Neither `add` nor `protect` moves a file that had parity for all of its blocks, and a planned move copies only blocks that have none. `add` passes on only the copies that are in its plan. That the printed list matches the plan, and that nothing is written outside those rows, are only tested.
 - *Capacity.* A drive's blocks, and the room set aside for its catalog and journal, add up to no more than its capacity.
@@ -67,9 +78,11 @@ The proofs are about the layout, the catalog and blocks in memory. That the righ
 - Every protected file comes back, byte for byte, without any one location: in examples, in random histories and on a real disk.
 - That stays true if `put`, `add`, `protect` or `remove` is stopped, and each can then be finished, as can a stopped `rebuild`. On a small pool, src/stops.tests stops each of them at every step, by a failing call, a kill and two kinds of power cut. The simulations add other faults, such as a full disk. The gate has time for only a sample of those, and slow/faults.sh tries each one.
 - The random histories have rot, stopped commands, power cuts, lost drives and locations, and drives that turn up again. A model works out for itself what fits, what's protected, what `status` adds up and what a plan has to list. It takes from the program only where each file was put.
+- After a `check` with every drive there, a file that's still listed as protected survives any one location, whichever one or two blocks of its row have rotted. Being away or half written marks no drive. Rot in a free block or a damaged file's can be blamed on the row's parity.
+- A `check` that's stopped at any step costs no file, and a stopped `rebuild` leaves a drive faulty until it's mended.
 - A half-written row is as safe as any other, even beside a damaged file or through a stopped `rebuild`.
 - Drives that each stored files while they were apart are refused, and not overwritten.
 - `get` writes nothing in the pool's folder, and a power cut leaves no half-written file under a photo's name.
 - The protected space is the total less the largest location.
 - Files that killed commands leave behind don't overfill a drive.
-- Commands that run at the same time take turns.
+- Commands that run at the same time take turns, except that `check` and those that only read can run side by side.
