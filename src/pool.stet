@@ -252,9 +252,19 @@ pub fn Pool.check_all_ready(self) {
 pub fn Pool.mark_faulty(self, faulty: Size) {
   if @marked.has(faulty) { return }
 
+  // Its own comes first, so that if this is cut short, it's faulty whichever others are there.
+  var holders = List<Size>()
+  for index in 0..@devices.size {
+    if index == faulty {
+      holders.insert(0, index)
+    } else if @is_up_to_date(index) {
+      holders.push(index)
+    }
+  }
+
   label = @devices[faulty].drive.label()
-  for index, each in @devices {
-    if not @is_up_to_date(index) { continue }
+  for index in holders {
+    each = @devices[index]
     each.save_mark(faulty) catch failure {
       warn("couldn't record on {each.drive.label()} that {label} is faulty: {failure.unquoted()}")
     }

@@ -271,10 +271,18 @@ test "a check can be stopped at any step, and costs no file" with scenarios {
     flip_bit("pool/studio/b/blocks", 6 * 4096)
 
     before = restorable()
-    after_every_stop("check", (_, exit_code) => {
+    after_every_stop("check", (stop, exit_code) => {
       expect exit_code != 0 and drives_that_are("stale") == []
       is_same = restorable() == before
       expect is_same
+
+      // Unless a drive refused its own mark, it doesn't depend on another to stay faulty.
+      if stop is not :failing_call and drives_that_are("faulty").has("studio/b") {
+        what_if(() => {
+          lose("home")
+          expect drives_that_are("faulty") == ["studio/b"]
+        })
+      }
 
       _ = parity("check")
       scenarios.power_loss()
