@@ -77,7 +77,7 @@ The proofs are about the layout, the catalog and blocks in memory. That the righ
 **Only tested**
 - Every protected file comes back, byte for byte, without any one location: in examples, in random histories and on a real disk.
 - That stays true if `put`, `add`, `protect` or `remove` is stopped, and each can then be finished, as can a stopped `rebuild`. On a small pool, src/stops.tests stops each of them at every step, by a failing call, a kill and two kinds of power cut. The simulations add other faults, such as a full disk. The gate has time for only a sample of those, and slow/faults.sh tries each one.
-- The random histories have rot, stopped commands, power cuts, lost drives and locations, and drives that turn up again. A model works out for itself what fits, what's protected, what `status` adds up and what a plan has to list. It takes from the program only where each file was put.
+- The random histories have rot, stopped commands, power cuts, lost drives and locations, and drives that turn up again. A model works out for itself what fits, what's protected, what `status` adds up and what a plan has to list. It takes from the program only where each file was put, and which rows are half written.
 - After a `check` with every drive there, a file that's still listed as protected survives any one location, whichever one or two blocks of its row have rotted. Being away or half written marks no drive. Rot in a free block or a damaged file's can be blamed on the row's parity.
 - A `check` that's stopped at any step costs no file, and a stopped `rebuild` leaves a drive faulty until it's mended.
 - A half-written row is as safe as any other, even beside a damaged file or through a stopped `rebuild`.

@@ -2,7 +2,9 @@
 // rules in NOTES.md after each step.
 import random { Rng }
 import server/scenarios { CommandResult }
-import ./model { File, Model, Place, blocks_for, room_text, saved_catalog, saved_places }
+import ./model {
+  File, Model, Place, blocks_for, is_half_written, room_text, saved_catalog, saved_places,
+}
 import ./scene {
   Stop, drives_that_are, files_in, listed_as, locations, lose, ok, parity, parity_stopped, photo,
   refused, set_files, with_tool,
@@ -299,9 +301,15 @@ fn History.rot(edit self) {
   @model.expect_restores_all_it_can()
   expect parity("check").exit_code == 1
 
-  // No file in that row can spare a location now.
-  in_row = @model.names_where(file => file.places.any(place => place.row == row))
-  expect listed_as("protected").filter(name => in_row.has(name)) == []
+  // No file in that row can spare a location now, unless a journal stands in for what has rotted.
+  if is_half_written(row) and not @model.files.any((_, file) => file.places.has(rotten)) {
+    expect drives_that_are("faulty") == []
+    @model.expect_survives_any_loss()
+  } else {
+    in_row = @model.names_where(file => file.places.any(place => place.row == row))
+    expect listed_as("protected").filter(name => in_row.has(name)) == []
+  }
+
   if is_in_whole_file { expect drives_that_are("faulty") == [drive.label] }
   @rebuild()
 }
@@ -343,6 +351,12 @@ fn play(seed: u64) {
 test "any history keeps the rules" with scenarios {
   set_time_limit(120s)
   play(u64(each(0..40)))
+}
+
+test "so does one in which a half-written row's free block rots" with scenarios {
+  set_time_limit(120s)
+  run_as_written()
+  play(14605145429585521735)
 }
 
 // `stet test --for` gives this one new seeds.

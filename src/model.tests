@@ -1,6 +1,6 @@
 // A plain model of a pool, a block at a time, written from README.md and NOTES.md. It works out for
 // itself what fits and what's protected. All that it takes from the program is where each file was
-// put, which the rules leave open.
+// put, which the rules leave open, and which rows a stopped command had reached.
 import printf
 import server/scenarios { main_host }
 import ./catalog { Catalog }
@@ -24,6 +24,15 @@ pub fn File.is_damaged(self) -> Bool { not @ruined.is_empty() }
 
 pub fn saved_catalog() -> Catalog {
   main_host().run_function(() => Pool.open("pool", :reading).catalog catch _ {
+    panic("the pool can't be opened")
+  })
+}
+
+// Whether a stopped command has left this row in a journal.
+pub fn is_half_written(row: Int) -> Bool {
+  main_host().run_function(() => {
+    Pool.open("pool", :reading).devices.any(each => each.journal?.sum_of(row) is not none)
+  } catch _ {
     panic("the pool can't be opened")
   })
 }
