@@ -30,11 +30,14 @@ pub fn saved_catalog() -> Catalog {
 
 // Whether a stopped command has left this row in a journal.
 pub fn is_half_written(row: Int) -> Bool {
-  main_host().run_function(() => {
-    Pool.open("pool", :reading).devices.any(each => each.journal?.sum_of(row) is not none)
-  } catch _ {
-    panic("the pool can't be opened")
-  })
+  main_host()
+    .run_function(
+      () => {
+        Pool.open("pool", :reading).devices.any(each => each.journal?.sum_of(row) is not none)
+      } catch _ {
+        panic("the pool can't be opened")
+      }
+    )
 }
 
 // Returns where the program keeps each block of each file.
