@@ -1,8 +1,8 @@
 # Notes
 
 ## Open questions
-- **Should rot in a damaged file's block mark a drive when a whole file shares its row?** The ticket says that such blocks mark none. But the whole file couldn't then survive a lost location, so here rules 2 and 4 win: that block's drive is marked, or the parity's if `check` can't tell which has changed.
-- **Is a block that can't be read a bad block?** Here it is, so a ready drive that gives a read error during `check` becomes faulty, even if a loose cable caused it.
+- **Should `replace` read the groups that OLD isn't in?** Here it does, and mends any rot there, since exit code 0 promises that every protected file survives a lost location. So it takes about as long as a `rebuild`, however small OLD is.
+- **Should a `replace` with no room left over move unprotected files into protected space that was free already?** Here it doesn't, and `protect` does that. With any room left over it does, as `add` would.
 
 ## Rules that must always hold
 1. No parity group has two members at one location.
@@ -11,9 +11,11 @@
 4. Space and files that can't survive the loss of a location are reported, and never counted as safe.
 5. Adding a drive keeps the groups that I have, and copies only what its plan lists.
 6. I'm never handed a damaged photo as if it were whole.
-7. A file whose blocks or parity `check` has found rotten isn't called protected again until the pool is rebuilt.
+7. A file whose blocks or parity `check` has found rotten isn't called protected again until the pool is rebuilt, or the faulty drive is replaced.
 8. Running `check`, even one that's stopped part way, never costs me a file that I could have restored before it.
 9. If `put` exits with 0 without `--allow-unprotected`, every file that I gave it is listed as protected.
+10. A `replace`, whether it's finished, refused or stopped part way, never costs me a file that I could have restored before it.
+11. Once `replace` has replaced drives and exited with 0, every file that was protected or at risk survives the loss of any one location, without the old drives.
 
 ## Other rules
 - Names of locations and drives use a to z, digits, - and _, so that one place can't be spelled as two. For the same reason, a drive that's reached through a link isn't ready, and can't be added or rebuilt.
@@ -21,12 +23,12 @@
 - A drive sets aside two 64ths of itself for the catalog and two 128ths for the journal, up to about 2 GiB in all. Drives of under 1 MB give more. So the smallest drive limits the number of files, at about 50 bytes and a name each.
 - `add`, `put`, `remove` and `protect` need every drive to be ready. Otherwise `rebuild` has to come first, as it does after a crash while the drives' records were being saved, or during a `rebuild`.
 - `status` and `list` read no blocks. Only `check` and `rebuild` look for rot.
-- A ready drive on which `check` finds a bad block, of a file or of parity, is faulty until a `rebuild` finishes. It counts as any drive that isn't ready, but its good blocks are still read, and `rebuild` mends it in place. It's shown as missing while it's away. Only a later `check` says "home/a is faulty."
+- A ready drive on which `check` finds a bad block, of a file or of parity, is faulty until a `rebuild` finishes or `replace` retires it. A block that gives a read error is a bad one. It counts as any drive that isn't ready, but its good blocks are still read, and `rebuild` mends it in place. It's shown as missing while it's away. Only a later `check` says "home/a is faulty."
 - `check` marks only ready drives, so one that's stale just for a while, as when its record can't be read, needs another `check` afterward. It blames parity only where it knows the rest of the row, so not beside a free block on a drive that's away or stale. A free block that has rotted counts against its row's parity.
 - Being away or half written marks no drive, though a file's own block that has rotted in a half-written row does. The blocks of a file that's listed as damaged mark none, unless they endanger a whole file.
 - `check` records its marks when it has read everything, and before it reports. Each goes on every drive that's up to date, so a copy that takes a faulty drive's place is faulty too. If a drive won't take a mark, `check` says so, carries on and exits with 1. With nothing new to mark, it writes nothing.
 - `check` and the commands that only read do without a drive that gives errors, and don't count one that fails to open as ready. The others stop, so remove its folder to have `rebuild` replace it.
-- A lost drive is replaced by one of the same name, location and capacity. None can be retired, resized or moved.
+- `rebuild` remakes a lost drive with the same name, location and capacity. Only `replace` retires, resizes or moves one.
 - A file that `rebuild` can't recover is listed as damaged. If a lost drive is put back before anything more is stored, another `rebuild` can still recover it.
 - A drive that turns up after `rebuild` has replaced it is stale if it's put back, even if no file has changed, so `rebuild` has to be run again.
 - A copy of a drive that was made between commands may take its place. It's stale if an `add`, `put` or `rebuild` has begun its work since, or any other command has changed a block or the catalog.
@@ -36,3 +38,11 @@
 - Only names and contents are stored: no times, permissions or empty folders. A link or a pipe inside a folder is reported and skipped, with exit code 1.
 - `get` leaves alone a file that's already there. If that differs from the pool's, it says so, restores the rest and exits with 1. So it does for a file that it can't write, or that would be inside the pool's folder.
 - If `add` is stopped after the drive has joined, `protect` finishes its copying.
+- `replace` needs every drive but OLD to be ready. The new drives are all at OLD's location or, if OLD is all that's there, at one where the pool now has no drive. Their names have to be new to the pool.
+- The new drives take OLD's place in its groups from the bottom up, and groups are cut but never merged. They may have less room only if no file, even a damaged one, reaches above the last one's end. `status` lists them last.
+- The catalog remembers retired drives, so it grows with each `replace`, which is refused if any drive that stays or joins would lack room for it.
+- Until it switches to the new drives, `replace` writes to no others, so a missing drive that turns up after a refusal is still ready. It never writes to OLD. It does without what OLD can't read, but stops at an error on any other drive.
+- `replace` reads every file but those that stay wholly unprotected on other drives. It stops for any that it can't recover and that isn't listed as damaged, unless it's given `--allow-loss`, and then removes the new drives that it had begun. A damaged file that it finds whole is no longer listed as damaged.
+- Rot and half-written rows that `replace` finds on the drives that stay are mended, without a word, after the switch.
+- If `replace` is stopped before the switch, run it again. After the switch it says that OLD has been replaced, and `rebuild` and `protect` finish the job.
+- A retired drive's folder is ignored, whatever it holds, and its name can't be used again. Only the other drives know that it's retired, so if all of those are lost, it passes for the pool as it was.
