@@ -109,7 +109,7 @@ pub fn run(edit pool: Pool, new: NewDrive) -> Bool {
   plan = show_plan(pool.catalog, new)
   drive = plan.catalog.layout.drives[pool.devices.size]
   pool.start_epoch()
-  pool.attach(drive)
+  pool.attach(plan.catalog.layout)
 
   // The new drive's parity is filled in just as a lost drive's would be.
   var next = plan.catalog

@@ -14,10 +14,10 @@ pub data File {
   is_damaged: Bool = false,  // the last rebuild couldn't recover it
 }
 
+pub File is Bytes
+
 // The files are sorted by name.
 pub data Catalog { layout: Layout, files: List<File> = [] }
-
-pub Catalog is Bytes { is_saved = true }
 
 // Returns a member's blocks in a group.
 pub fn band(group: Group, drive: Size) -> Extent {
@@ -84,10 +84,14 @@ pub fn Catalog.with_files(self, new: [File]) -> Catalog {
   Catalog { layout: @layout, files }
 }
 
-// Whether the blocks are inside their drive, and clear of its parity.
+// Whether the blocks are inside one of their drive's spans, and clear of its parity.
 fn is_in_data_bands(extent: Extent, layout: Layout, groups: [Group]) -> Bool {
-  drive = layout.drives.get(extent.drive) else return false
-  drive.first_row <= extent.first_row < extent.end_row() <= drive.end_row()
+  is_inside = layout.spans.any(span => {
+    span.drive == extent.drive
+      and span.first_row <= extent.first_row < extent.end_row() <= span.end_row()
+  })
+
+  is_inside
     and not groups.any(group => group.parity_drive() == extent.drive and extent.rows_in(group) > 0)
 }
 

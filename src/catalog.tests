@@ -1,3 +1,4 @@
+import ./encoding
 import ./samples { extent, file_at, three_drives }
 
 test "files may touch, cross groups or be empty" {
@@ -22,6 +23,6 @@ test "names are in order, and sizes match" {
 
 test "marking a file as damaged can't make the catalog too large for a drive" {
   file = file_at("a", [])
-  expect bytes.encode(three_drives([File { ..file, is_damaged: true }])).size
-    == bytes.encode(three_drives([file])).size
+  expect encoding.encode(three_drives([File { ..file, is_damaged: true }])).size
+    == encoding.encode(three_drives([file])).size
 }

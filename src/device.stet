@@ -11,6 +11,7 @@ import io
 import ./block
 import ./drive { Drive }
 import ./journal { Journal }
+import ./layout { Layout, Span }
 import ./messages { warn }
 import ./record
 
@@ -45,6 +46,7 @@ const mark_prefix = "faulty-"
 // `blocks` is none if the drive is missing.
 pub type Device {
   pub readonly drive: Drive,
+  spans: List<Span>,
   folder: Path,
   blocks: io.File?,
   is_writable: Bool = false,
@@ -81,8 +83,14 @@ pub fn load_marks(folder: Path) -> List<Size> {
 }
 
 // Returns a device that counts as missing until it's opened.
-pub fn Device.new(root: Path, take drive: Drive) -> Device {
-  Device { folder: "{root}/{drive.location}/{drive.name}", drive, blocks: none }
+pub fn Device.new(root: Path, layout: Layout, index: Int) -> Device {
+  drive = layout.drives[index]
+  Device {
+    folder: "{root}/{drive.location}/{drive.name}",
+    drive,
+    spans: layout.spans_of(index),
+    blocks: none,
+  }
 }
 
 pub fn Device.open(edit self, to_write: Bool) {
@@ -125,7 +133,12 @@ pub fn Device.blocks_size(self) -> Size {
   if @blocks is some(file) { file.size() } else { 0 }
 }
 
-fn Device.offset_of(self, row: Int) -> Int { (row - @drive.first_row) * block.size }
+// Returns where a row is in `blocks`. It and the rest of these `size` bytes are in one span.
+fn Device.offset_of(self, row: Int, size: Size) -> Int {
+  at = @spans.find_where(span => span.has_row(row) and size <= (span.end_row() - row) * block.size)
+    else panic("no extent or window crosses the end of a span")
+  (@spans[..at].sum(span => span.rows) + (row - @spans[at].first_row)) * block.size
+}
 
 // Reads whole blocks. A missing drive reads as zeros, which fail their seals. So does a failing
 // one, but only if it's open just to read, since parity mustn't be made from what it didn't say.
@@ -133,7 +146,7 @@ fn Device.offset_of(self, row: Int) -> Int { (row - @drive.first_row) * block.si
 pub fn Device.read(self, row: Int, edit into: [u8]) -> Bool {
   var size = 0
   if @blocks is some(file) {
-    size = file.read_at(@offset_of(row), edit into) catch failure {
+    size = file.read_at(@offset_of(row, into.size), edit into) catch failure {
       if @is_writable { fail failure }
       warn(failure.unquoted())
       into.fill(0)
@@ -146,10 +159,10 @@ pub fn Device.read(self, row: Int, edit into: [u8]) -> Bool {
 }
 
 pub fn Device.write(self, row: Int, contents: [u8]) {
-  require 0 <= @offset_of(row), @offset_of(row) + contents.size <= @drive.rows() * block.size
+  require 0 <= @offset_of(row, contents.size) <= @drive.rows() * block.size - contents.size
 
   file = @blocks else panic("a missing drive is formatted before it's written")
-  file.write_at(@offset_of(row), contents)
+  file.write_at(@offset_of(row, contents.size), contents)
 }
 
 pub fn Device.sync(self) {

@@ -1,9 +1,10 @@
 import codec
 import server/scenarios
+import ./encoding
 import ./scene { lose, ok, restored, with_tool }
 
 test "a catalog that's said to fit does, whatever else is in its snapshot" {
-  drive = Drive { location: "home", name: "a", capacity: 1_000_000, first_row: 0 }
+  drive = Drive { location: "home", name: "a", capacity: 1_000_000 }
   largest = drive.catalog_room() - drive.label().size - snapshot_overhead
   expect has_room_for_catalog(drive, largest) and not has_room_for_catalog(drive, largest + 1)
 
@@ -54,4 +55,11 @@ test "a pool that an earlier build made can still be read and changed" with scen
     lose("home")
     expect restored()["vows"][..] == "I do.".bytes
   })
+}
+
+test "a catalog that an earlier build saved is saved again as the same bytes" {
+  framed = from_hex(home_record)
+  body = record.unframe(framed) else panic("it's whole")
+  saved = bytes.try_decode<Snapshot>(body)?.catalog else panic("it's a snapshot")
+  expect encoding.decode(saved).map(catalog => encoding.encode(catalog)) == saved
 }

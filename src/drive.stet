@@ -9,8 +9,8 @@ pub const min_capacity = 100_000
 pub const max_capacity = 1_000_000_000_000_000
 pub type Capacity = Int where min_capacity <= it <= max_capacity
 
-// A drive holds one block in each row from `first_row` up to `end_row()`. See layout.stet.
-pub data Drive { location: Name, name: Name, capacity: Capacity, first_row: Size }
+// A drive holds one block in each of `rows()` rows. The layout says which those are.
+pub data Drive { location: Name, name: Name, capacity: Capacity }
 
 pub fn is_name(text: Str) -> Bool {
   not text.is_empty() and text.bytes.all(c => c is 'a'..='z' | '0'..='9' | '-' | '_')
@@ -33,7 +33,3 @@ pub fn Drive.rows(self) -> Size {
 
   (@capacity - 2 * (@catalog_room() + @journal_room())) / block.size
 }
-
-pub fn Drive.end_row(self) -> Int { @first_row + @rows() }
-
-pub fn Drive.has_row(self, row: Int) -> Bool { @first_row <= row < @end_row() }

@@ -1,6 +1,4 @@
-fn drive_of(capacity: Capacity) -> Drive {
-  Drive { location: "home", name: "a", capacity, first_row: 0 }
-}
+fn drive_of(capacity: Capacity) -> Drive { Drive { location: "home", name: "a", capacity } }
 
 expect drive_of(min_capacity).rows() == 14
 

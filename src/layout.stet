@@ -17,24 +17,37 @@
 import bytes { Bytes }
 import ./drive { Capacity, Drive, Name }
 
-// The drives are in the order that they were added, and are referred to by their index.
-pub type Layout { pub readonly drives: List<Drive> = [] }
-  // Two drives at one location never share a row.
+// A part of a drive that's in consecutive rows. A drive that's added is all one span.
+pub data Span { drive: Size, first_row: Size, rows: Size }
+
+pub fn Span.end_row(self) -> Int { @first_row + @rows }
+pub fn Span.has_row(self, row: Int) -> Bool { @first_row <= row < @end_row() }
+
+// The drives are in the order that they joined, and are referred to by their index. The order of
+// the spans is that of each group's members.
+pub type Layout { pub readonly drives: List<Drive> = [], pub readonly spans: List<Span> = [] }
+  claim every span in @spans { span.drive < @drives.size and span.rows > 0 }
+  // Two spans at one location never share a row.
   // allow(slow-guard): a pool has tens of drives.
-  claim every later in 0..@drives.size {
+  claim every later in 0..@spans.size {
     every earlier in 0..later {
-      if @drives[earlier].location == @drives[later].location {
-        @drives[earlier].end_row() <= @drives[later].first_row
+      if @drives[@spans[earlier].drive].location == @drives[@spans[later].drive].location {
+        @spans[earlier].end_row() <= @spans[later].first_row
       }
     }
   }
-  // A stack has no gaps: each drive is at the bottom, or on an earlier one.
+  // A stack has no gaps: each span is at the bottom, or on an earlier one.
   // allow(slow-guard): a pool has tens of drives.
-  claim every later in 0..@drives.size {
-    @drives[later].first_row == 0 or any earlier in 0..later {
-      @drives[earlier].location == @drives[later].location
-        and @drives[earlier].end_row() == @drives[later].first_row
+  claim every later in 0..@spans.size {
+    @spans[later].first_row == 0 or any earlier in 0..later {
+      @drives[@spans[earlier].drive].location == @drives[@spans[later].drive].location
+        and @spans[earlier].end_row() == @spans[later].first_row
     }
+  }
+  // No drive is in more rows than it has blocks.
+  // allow(slow-guard): a pool has tens of drives.
+  claim every index in 0..@drives.size {
+    @spans.sum(span => if span.drive == index { span.rows } else { 0 }) <= @drives[index].rows()
   }
 
 pub Layout is Bytes
@@ -65,20 +78,42 @@ pub fn Layout.find(self, label: Str) -> Size? {
   @drives.find_where(drive => drive.label() == label)
 }
 
-pub fn Layout.add(edit self, location: Name, name: Name, capacity: Capacity) {
-  // The drives that were there keep their rows and their order.
-  claim @drives.size == (old @drives).size + 1 and @drives[..@drives.size - 1] == old @drives
+// Returns a drive's spans, from the bottom up, which is also the order of its blocks.
+pub fn Layout.spans_of(self, drive: Int) -> List<Span> {
+  @spans.filter(span => span.drive == drive)
+}
 
+// How many rows the drive is in.
+pub fn Layout.rows_on(self, drive: Int) -> Int {
+  @spans.sum(span => if span.drive == drive { span.rows } else { 0 })
+}
+
+// Puts as many rows as the drive has left, up to `wanted`, on top of its location's stack. Returns
+// how many that was.
+fn Layout.stack(edit self, drive: Size, wanted: Size) -> Size {
+  rows = min(wanted, @drives[drive].rows() - @rows_on(drive))
+  if rows == 0 { return 0 }
+
+  location = @drives[drive].location
   var top: Size = 0
-  for at, drive in @drives {
+  for at, span in @spans {
     invariant every below in 0..at {
-      if @drives[below].location == location { @drives[below].end_row() <= top }
+      if @drives[@spans[below].drive].location == location { @spans[below].end_row() <= top }
     }
 
-    if drive.location == location { top = max(top, drive.end_row()) }
+    if @drives[span.drive].location == location { top = max(top, span.end_row()) }
   }
 
-  @drives.push(Drive { location, name, capacity, first_row: top })
+  @spans.push(Span { drive, first_row: top, rows })
+  rows
+}
+
+pub fn Layout.add(edit self, location: Name, name: Name, capacity: Capacity) {
+  claim @adds_one_to(old self)
+
+  drive = Drive { location, name, capacity }
+  @drives.push(drive)
+  _ = @stack(@drives.size - 1, drive.rows())
 }
 
 // No two members are at one location.
@@ -90,28 +125,37 @@ pub spec fn Layout.is_spread(self, members: [Size]) -> Bool {
   }
 }
 
-// Each band lies wholly inside its drive.
+// Each band lies wholly inside one of its drive's spans.
 pub spec fn Layout.holds(self, group: Group) -> Bool {
   every member in group.members {
-    member < @drives.size
-      and @drives[member].first_row <= group.first_row
-      and group.end_row <= @drives[member].end_row()
+    member < @drives.size and any span in @spans {
+      span.drive == member and span.first_row <= group.first_row and group.end_row <= span.end_row()
+    }
   }
 }
 
 // The number of rows in the tallest stack.
 pub spec fn Layout.height(self) -> Int {
-  claim every drive in @drives { drive.end_row() <= result }
-  claim result == 0 or any drive in @drives { drive.end_row() == result }
+  claim every span in @spans { span.end_row() <= result }
+  claim result == 0 or any span in @spans { span.end_row() == result }
 
   var top = 0
-  for drive in @drives { top = max(top, drive.end_row()) }
+  for span in @spans { top = max(top, span.end_row()) }
   top
 }
 
+pub spec fn Layout.is_in_row(self, drive: Int, row: Int) -> Bool {
+  any span in @spans { span.drive == drive and span.has_row(row) }
+}
+
+// The indexes of the spans that have this row.
+pub spec fn Layout.spans_at(self, row: Int) -> [Int] {
+  range_list(0, @spans.size).filter(index => @spans[index].has_row(row))
+}
+
 // The drives that have a block in this row, oldest first.
-pub spec fn Layout.drives_at(self, row: Int) -> [Int] {
-  range_list(0, @drives.size).filter(index => @drives[index].has_row(row))
+pub spec fn Layout.drives_at(self, row: Int) -> [Size] {
+  @spans_at(row).map(index => @spans[index].drive)
 }
 
 // The group has a row, and its members are just the drives that have each of its rows.
@@ -137,19 +181,25 @@ pub spec fn Layout.is_cut_into(self, groups: [Group]) -> Bool {
     and top_of(groups) == @height()
 }
 
-// A drive above a row is on a stack that passes through that row.
+spec fn Layout.location_of(self, span: Int) -> Name {
+  require 0 <= span < @spans.size
+
+  @drives[@spans[span].drive].location
+}
+
+// A span above a row is on a stack that passes through that row.
 proof fn Layout.stack_reaches_down(self, index: Int, row: Int) {
-  require 0 <= index < @drives.size, 0 <= row < @drives[index].end_row()
+  require 0 <= index < @spans.size, 0 <= row < @spans[index].end_row()
   decreases index
   claim any below in 0..index + 1 {
-    @drives[below].location == @drives[index].location and @drives[below].has_row(row)
+    @location_of(below) == @location_of(index) and @spans[below].has_row(row)
   }
 
-  if row < @drives[index].first_row {
+  if row < @spans[index].first_row {
     prove every earlier in 0..index {
-      if @drives[earlier].end_row() == @drives[index].first_row {
+      if @spans[earlier].end_row() == @spans[index].first_row {
         any below in 0..earlier + 1 {
-          @drives[below].location == @drives[earlier].location and @drives[below].has_row(row)
+          @location_of(below) == @location_of(earlier) and @spans[below].has_row(row)
         }
       }
     } by {
@@ -169,43 +219,43 @@ fn Layout.group_from(self, first_row: Int) -> Group? {
   }
 
   claim if result is none {
-    every index in 0..@drives.size { @drives[index].end_row() <= first_row }
+    every index in 0..@spans.size { @spans[index].end_row() <= first_row }
   }
 
-  var members = List<Size>()
-  for index, drive in @drives {
-    invariant every member in members { member < index and @drives[member].has_row(first_row) }
-    invariant members == range_list(0, index).filter(earlier => @drives[earlier].has_row(first_row))
+  var found = List<Size>()
+  for index, span in @spans {
+    invariant every at in found { at < index and @spans[at].has_row(first_row) }
+    invariant found == range_list(0, index).filter(earlier => @spans[earlier].has_row(first_row))
     invariant every earlier in 0..index {
-      if @drives[earlier].has_row(first_row) { members.has(earlier) }
+      if @spans[earlier].has_row(first_row) { found.has(earlier) }
     }
 
-    if drive.has_row(first_row) { members.push(index) }
+    if span.has_row(first_row) { found.push(index) }
   }
 
-  // A drive that begins higher up is on top of a member.
-  prove every index in 0..@drives.size {
-    if @drives[index].first_row > first_row {
-      any member in members { @drives[member].end_row() <= @drives[index].first_row }
+  // A span that begins higher up is on top of one of those.
+  prove every index in 0..@spans.size {
+    if @spans[index].first_row > first_row {
+      any at in found { @spans[at].end_row() <= @spans[index].first_row }
     }
   } by {
     @stack_reaches_down(index, first_row)
   }
 
-  end_row = try members.map(member => @drives[member].end_row()).min()
-  prove every row in first_row..end_row { @drives_at(row) == @drives_at(first_row) } by {
-    prove every index in 0..@drives.size {
-      @drives[index].has_row(row) == @drives[index].has_row(first_row)
+  end_row = try found.map(at => @spans[at].end_row()).min()
+  prove every row in first_row..end_row { @spans_at(row) == @spans_at(first_row) } by {
+    prove every index in 0..@spans.size {
+      @spans[index].has_row(row) == @spans[index].has_row(first_row)
     }
 
     filter_same(
-      range_list(0, @drives.size),
-      index => @drives[index].has_row(row),
-      index => @drives[index].has_row(first_row),
+      range_list(0, @spans.size),
+      index => @spans[index].has_row(row),
+      index => @spans[index].has_row(first_row),
     )
   }
 
-  Group { first_row, end_row, members }
+  Group { first_row, end_row, members: found.map(at => @spans[at].drive) }
 }
 
 // Returns the groups, from the bottom up.
@@ -227,7 +277,11 @@ pub fn Layout.groups(self) -> List<Group> {
 
 // The drives that were there keep their rows and their order.
 pub spec fn Layout.adds_one_to(self, before: Layout) -> Bool {
-  @drives.size == before.drives.size + 1 and @drives[..before.drives.size] == before.drives
+  @drives.size == before.drives.size + 1
+    and @drives[..before.drives.size] == before.drives
+    and @spans.size == before.spans.size + 1
+    and @spans[..before.spans.size] == before.spans
+    and @spans[before.spans.size].drive == before.drives.size
 }
 
 pub proof fn new_drive_bares_no_row(before: Layout, after: Layout) {
@@ -238,9 +292,9 @@ pub proof fn new_drive_bares_no_row(before: Layout, after: Layout) {
 
   prove every row: Int { before.drives_at(row).size <= after.drives_at(row).size } by {
     filter_same(
-      range_list(0, before.drives.size),
-      index => before.drives[index].has_row(row),
-      index => after.drives[index].has_row(row),
+      range_list(0, before.spans.size),
+      index => before.spans[index].has_row(row),
+      index => after.spans[index].has_row(row),
     )
   }
 }
@@ -256,9 +310,9 @@ pub proof fn new_drive_keeps_groups(before: Layout, after: Layout, was: Group, n
   row = max(was.first_row, now.first_row)
   prove was.members == before.drives_at(row) and now.members == after.drives_at(row)
   filter_same(
-    range_list(0, before.drives.size),
-    index => before.drives[index].has_row(row),
-    index => after.drives[index].has_row(row),
+    range_list(0, before.spans.size),
+    index => before.spans[index].has_row(row),
+    index => after.spans[index].has_row(row),
   )
 }
 
@@ -276,13 +330,13 @@ pub proof fn Layout.is_bare_above(self, bare_row: Int) {
     if row >= bare_row { @is_bare(row) }
   } by {
     if not @is_bare(row) {
-      (first, second) = (@drives_at(row)[0], @drives_at(row)[1])
-      prove @drives[first].location != @drives[second].location
+      (first, second) = (@spans_at(row)[0], @spans_at(row)[1])
+      prove @location_of(first) != @location_of(second)
       @stack_reaches_down(first, bare_row)
       @stack_reaches_down(second, bare_row)
-      prove every index in 0..@drives.size {
-        if @drives[index].has_row(bare_row) {
-          @drives_at(bare_row).has(index) and @drives_at(bare_row)[0] == index
+      prove every index in 0..@spans.size {
+        if @spans[index].has_row(bare_row) {
+          @spans_at(bare_row).has(index) and @spans_at(bare_row)[0] == index
         }
       }
     }

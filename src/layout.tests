@@ -27,13 +27,14 @@ test "each row of each drive is in exactly one group" (drives: List<(Location, S
   layout = layout_of(drives)
   groups = layout.groups()
   for index, drive in layout.drives {
-    var row: Int = drive.first_row
+    first_row = layout.spans[index].first_row
+    var row: Int = first_row
     for group in groups.filter(group => group.members.has(index)) {
       expect group.first_row == row
       row = group.end_row
     }
 
-    expect row == drive.end_row()
+    expect row == first_row + drive.rows()
   }
 }
 
@@ -64,8 +65,12 @@ test "a new drive changes no block's role" (
 }
 
 test "a saved layout is refused if a stack has a gap or an overlap" {
-  below = Drive { location: "home", name: "a", capacity: 100_000, first_row: 0 }
+  drives = layout_of([(:home, 100_000), (:home, 100_000)]).drives
   first_row = each(13, 14, 15)
-  saved = bytes.encode(Layout { drives: [below, Drive { ..below, name: "b", first_row }] })
+  spans: List<Span> = [
+    Span { drive: 0, first_row: 0, rows: 14 },
+    Span { drive: 1, first_row, rows: 14 },
+  ]
+  saved = bytes.encode(Layout { drives, spans })
   expect (bytes.try_decode<Layout>(saved) is not none) == (first_row == 14)
 }

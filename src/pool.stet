@@ -1,11 +1,11 @@
 // A pool is a folder of simulated drives. It keeps nothing of its own: every drive has the whole
 // catalog, so any that survives is enough to say what there was.
-import bytes
 import io
 import xxh
 import ./catalog { Catalog }
 import ./device { Device, Snapshot }
 import ./drive { Drive, is_name }
+import ./encoding
 import ./layout { Layout }
 import ./messages { Refusal, warn }
 
@@ -152,8 +152,8 @@ pub fn Pool.open(root: Path, access: Access) -> Pool {
     return Pool { root, id: random_id(), generation: 0, catalog: Catalog { layout: Layout.new() } }
   }
 
-  catalog = bytes.try_decode<Catalog>(newest.catalog)
-    else fail Refusal("the catalog on {newest.label} can't be read")
+  catalog =
+    encoding.decode(newest.catalog) else fail Refusal("the catalog on {newest.label} can't be read")
   if not catalog.is_sound() {
     fail Refusal("the catalog on {newest.label} contradicts itself")
   }
@@ -170,8 +170,8 @@ pub fn Pool.open(root: Path, access: Access) -> Pool {
     marked: survey.marked(newest),
   }
 
-  for drive in pool.catalog.layout.drives {
-    var opened = Device(root, drive)
+  for index, drive in pool.catalog.layout.drives {
+    var opened = Device(root, pool.catalog.layout, index)
     state = {
       opened.open(to_write: access.writes)
       check_no_link(root, drive)
@@ -304,7 +304,7 @@ pub fn Pool.sync(self) {
 }
 
 fn Pool.mark_unreliable(self, target: Device) {
-  @save_snapshot(target, bytes.encode(@catalog), is_whole: false)
+  @save_snapshot(target, encoding.encode(@catalog), is_whole: false)
 }
 
 // This comes before any block is written. The parity is about to change, so a drive that has been
@@ -318,7 +318,7 @@ pub fn Pool.start_epoch(edit self) {
 
   // The step is random, since that drive may have the epoch of a command that was cut short.
   @epoch += 1 + (random_id() >> 32)
-  encoded = bytes.encode(@catalog)
+  encoded = encoding.encode(@catalog)
   for index, state in @conditions {
     @save_snapshot(@devices[index], encoded, is_whole: state is :ready)
   }
@@ -341,10 +341,11 @@ pub fn Pool.replace_drives(edit self) {
   }
 }
 
-// Sets up a blank drive. It's part of the pool once a catalog that names it is committed.
-pub fn Pool.attach(edit self, drive: Drive) {
+// Sets up the layout's next drive, blank. It's part of the pool once that layout is committed.
+pub fn Pool.attach(edit self, next: Layout) {
+  drive = next.drives[@devices.size]
   check_no_link(@root, drive)
-  var added = Device(@root, drive)
+  var added = Device(@root, next, @devices.size)
   if added.is_taken() {
     fail Refusal("the folder {drive.label()} already holds a drive")
   }
@@ -357,7 +358,7 @@ pub fn Pool.attach(edit self, drive: Drive) {
 
 // Returns the catalog's bytes, or fails if some drive has no room for them.
 pub fn encode_to_fit(catalog: Catalog) -> List<u8> {
-  encoded = bytes.encode(catalog)
+  encoded = encoding.encode(catalog)
   for drive in catalog.layout.drives {
     if not device.has_room_for_catalog(drive, encoded.size) {
       fail Refusal("{drive.label()} is too small to hold a catalog of {catalog.files.size} files")
@@ -382,7 +383,7 @@ pub fn Pool.commit(edit self, take next: Catalog) {
   @sync()
   if next != @catalog {
     @generation += 1
-    @earlier.push(xxh.xxh64(bytes.encode(@catalog)))
+    @earlier.push(xxh.xxh64(encoding.encode(@catalog)))
   }
 
   for target in @devices { @save_snapshot(target, encoded, is_whole: true) }

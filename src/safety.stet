@@ -149,12 +149,12 @@ pub proof fn protected_file_outlives(location: Name, layout: Layout, file: File,
 pub spec fn can_spare(location: Name, layout: Layout, row: Int, ready: [Size]) -> Bool {
   drives = layout.drives
   (any kept in 0..drives.size {
-    drives[kept].has_row(row) and drives[kept].location != location
+    layout.is_in_row(kept, row) and drives[kept].location != location
   })
     and every index, drive in drives {
-      if drive.has_row(row) {
+      if layout.is_in_row(index, row) {
         ready.has(index) and every other in 0..index {
-          not (drives[other].has_row(row) and drives[other].location == drive.location)
+          not (layout.is_in_row(other, row) and drives[other].location == drive.location)
         }
       }
     }
