@@ -1,8 +1,8 @@
 // The `plan` and `add` commands.
 import ./catalog { Catalog }
+import ./drive { Drive }
 import ./layout { Layout }
-import ./messages { Refusal, warn }
-import ./plan { NewDrive, Origin, Plan }
+import ./plan { Origin, Plan, check_is_new }
 import ./pool { Pool, encode_to_fit }
 import ./protect
 import ./rebuild
@@ -14,6 +14,7 @@ fn origin_text(origin: Origin) -> Text {
     :kept(was) => "from group {was + 1}, unchanged"
     :widened(was) => "from group {was + 1}, with a blank data band"
     :given_parity(was) => "from group {was + 1}, now with parity"
+    :taken_over(was) => "from group {was + 1}, on a new drive"
     :new => "new"
   }
 }
@@ -79,12 +80,10 @@ fn print_plan(current: Layout, plan: Plan) {
 }
 
 // Makes the plan and prints it.
-pub fn show_plan(current: Catalog, new: NewDrive) -> Plan {
+pub fn show_plan(current: Catalog, new: Drive) -> Plan {
   claim never uses files
 
-  label = "{new.location}/{new.name}"
-  if current.layout.find(label) is not none { fail Refusal("the pool already has {label}") }
-
+  check_is_new(current.layout, new.label())
   plan = Plan.to_add(current, new)
   _ = encode_to_fit(plan.catalog)
   print_plan(current.layout, plan)
@@ -92,7 +91,7 @@ pub fn show_plan(current: Catalog, new: NewDrive) -> Plan {
 }
 
 // Returns whether all that it had to copy was whole.
-pub fn run(edit pool: Pool, new: NewDrive) -> Bool {
+pub fn run(edit pool: Pool, new: Drive) -> Bool {
   // No protected file moves, even if this fails.
   claim pool.catalog.keeps_protected_files_of(old pool.catalog)
 

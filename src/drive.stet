@@ -19,6 +19,9 @@ pub fn is_name(text: Str) -> Bool {
 // What the user calls this drive, which is also its folder in the pool.
 pub fn Drive.label(self) -> Text { "{@location}/{@name}" }
 
+// `place` is a label or a location.
+pub fn Drive.is_in(self, place: Str) -> Bool { @location == place or @label() == place }
+
 // The most bytes that this drive's copy of the catalog may take.
 pub fn Drive.catalog_room(self) -> Size { (@capacity / 64).clamp(8 << 10, 1 << 30) }
 

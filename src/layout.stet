@@ -14,6 +14,7 @@
 // total less the largest location. No scheme has more, as that's all that its loss would leave.
 //
 // A new drive goes on top of its location's stack, so no block that's in use ever changes rows.
+// One that replaces others takes their places in the stack first, and only the rest goes on top.
 import bytes { Bytes }
 import ./drive { Capacity, Drive, Name }
 
@@ -24,7 +25,8 @@ pub fn Span.end_row(self) -> Int { @first_row + @rows }
 pub fn Span.has_row(self, row: Int) -> Bool { @first_row <= row < @end_row() }
 
 // The drives are in the order that they joined, and are referred to by their index. The order of
-// the spans is that of each group's members.
+// the spans is that of each group's members. A drive that has been replaced is *retired*: it keeps
+// its index and its name, but has no span.
 pub type Layout { pub readonly drives: List<Drive> = [], pub readonly spans: List<Span> = [] }
   claim every span in @spans { span.drive < @drives.size and span.rows > 0 }
   // Two spans at one location never share a row.
@@ -52,7 +54,8 @@ pub type Layout { pub readonly drives: List<Drive> = [], pub readonly spans: Lis
 
 pub Layout is Bytes
 
-// `members` are the drives that have a band in these rows, oldest first.
+// `members` are the drives that have a band in these rows, in the order that they joined the group.
+// A drive that replaces another has that one's place.
 pub data Group { first_row: Int, end_row: Int, members: List<Size> }
 
 // The second drive to join a group holds its parity. The first may hold files by then, and later
@@ -74,8 +77,26 @@ pub fn Group.data_drives(self) -> List<Size> {
 
 pub fn Layout.new() -> Layout { Layout {} }
 
+// This finds retired drives too.
 pub fn Layout.find(self, label: Str) -> Size? {
   @drives.find_where(drive => drive.label() == label)
+}
+
+pub fn Layout.is_retired(self, drive: Int) -> Bool { not @spans.any(span => span.drive == drive) }
+
+// Returns the drives that a label or a location stands for, leaving out retired ones.
+pub fn Layout.drives_in(self, place: Str) -> List<Size> {
+  var found = List<Size>()
+  for index, drive in @drives {
+    if drive.is_in(place) and not @is_retired(index) { found.push(index) }
+  }
+
+  found
+}
+
+// Whether the pool has had a drive with this label or at this location, and has none now.
+pub fn Layout.has_left(self, place: Str) -> Bool {
+  @drives.any(drive => drive.is_in(place)) and @drives_in(place).is_empty()
 }
 
 // Returns a drive's spans, from the bottom up, which is also the order of its blocks.
@@ -116,6 +137,23 @@ pub fn Layout.add(edit self, location: Name, name: Name, capacity: Capacity) {
   _ = @stack(@drives.size - 1, drive.rows())
 }
 
+// Returns the layout in which the new drives have the rows of those that are leaving. The stacks
+// are built again in order, so if the new drives run out, the spans above them slide down.
+pub fn Layout.replaced(self, leaving: [Size], new: [Drive]) -> Layout {
+  var next = Layout { drives: @drives + new }
+  for span in @spans {
+    if leaving.has(span.drive) {
+      var rows = span.rows
+      for heir in @drives.size..next.drives.size { rows -= next.stack(heir, rows) }
+    } else {
+      _ = next.stack(span.drive, span.rows)
+    }
+  }
+
+  for heir in @drives.size..next.drives.size { _ = next.stack(heir, next.drives[heir].rows()) }
+  next
+}
+
 // No two members are at one location.
 pub spec fn Layout.is_spread(self, members: [Size]) -> Bool {
   (every member in members { member < @drives.size }) and every later in 0..members.size {
@@ -153,7 +191,7 @@ pub spec fn Layout.spans_at(self, row: Int) -> [Int] {
   range_list(0, @spans.size).filter(index => @spans[index].has_row(row))
 }
 
-// The drives that have a block in this row, oldest first.
+// The drives that have a block in this row, in the order of its group.
 pub spec fn Layout.drives_at(self, row: Int) -> [Size] {
   @spans_at(row).map(index => @spans[index].drive)
 }

@@ -6,10 +6,9 @@ import io
 import settings
 import ./add
 import ./device { Device }
-import ./drive { Capacity, Name }
+import ./drive { Capacity, Drive, Name }
 import ./get
 import ./messages { Refusal, warn }
-import ./plan { NewDrive }
 import ./pool { Access, Pool }
 import ./protect
 import ./put
@@ -80,10 +79,10 @@ table BadArgument | message: LogLine {
   capacity        | "CAPACITY has to be a size from 100kB to 1PB, such as 500GB"
 }
 
-fn parse_drive(label: Str, capacity: Str) -> NewDrive {
+fn parse_drive(label: Str, capacity: Str) -> Drive {
   (location, some(name)) = label.cut('/') else fail BadArgument.drive
   bytes = settings.SizeBase.decimal.parse_size(capacity) else fail BadArgument.capacity
-  NewDrive {
+  Drive {
     location: Name.of(location) else fail BadArgument.drive,
     name: Name.of(name) else fail BadArgument.drive,
     capacity: Capacity.of(bytes) else fail BadArgument.capacity,

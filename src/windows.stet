@@ -9,7 +9,7 @@ import ./usage { Usage }
 pub type Window = Group
 
 // Returns the start and end of each run of rows that has any of these extents.
-fn row_runs(extents: [Extent]) -> List<(Int, Int)> {
+pub fn row_runs(extents: [Extent]) -> List<(Int, Int)> {
   var runs = List<(Int, Int)>()
   for extent in extents.sorted_by(extent => extent.first_row) {
     if runs.last() is some((_, end)) and extent.first_row <= end {
