@@ -25,7 +25,8 @@ fn space_text(layout: Layout, has_parity: Bool) -> Text {
 }
 
 // How many blocks to copy, by the file, the drive that they come from and the one that they go to.
-type Transfers = Map<(Size, Size, Size), Int>
+// A drive's bands have no one file.
+type Transfers = Map<(Size?, Size, Size), Int>
 
 fn print_transfers(catalog: Catalog, transfers: Transfers) {
   if transfers.is_empty() {
@@ -40,7 +41,7 @@ fn print_transfers(catalog: Catalog, transfers: Transfers) {
       room_text(blocks),
       drives[from].label(),
       drives[to].label(),
-      catalog.files[file].name,
+      if file is some(index) { catalog.files[index].name } else { "(bands)" },
     ])
   }
 
@@ -48,10 +49,11 @@ fn print_transfers(catalog: Catalog, transfers: Transfers) {
   Console.print("{room_text(transfers.values().sum())} has to be copied.")
 }
 
-fn print_plan(current: Layout, plan: Plan) {
+pub fn print_plan(current: Layout, plan: Plan) {
   layout = plan.catalog.layout
+  groups = layout.groups()
   var rows: List<List<Text>> = [["Group", "Band", "Data", "Parity", "Origin"]]
-  for index, group in layout.groups() {
+  for index, group in groups {
     rows.push(group_cells(layout, index, group) + [origin_text(plan.origins[index])])
   }
 
@@ -62,11 +64,11 @@ fn print_plan(current: Layout, plan: Plan) {
   Console.print("")
 
   var transfers: Transfers = Map()
+  for (from, to), blocks in plan.bands { transfers[(none, from, to)] = blocks }
   for piece in plan.mirrored {
-    transfers.get_or_insert(
-      (piece.file, piece.extent.drive, current.drives.size),
-      0,
-    ) += piece.extent.rows
+    to = groups.first_where(group => group.has_row(piece.extent.first_row))?.parity_drive()
+      else panic("a mirrored piece has parity")
+    transfers.get_or_insert((piece.file, piece.extent.drive, to), 0) += piece.extent.rows
   }
 
   for step in plan.moves.flat_map(move => move.steps) {

@@ -6,7 +6,7 @@ import io
 import settings
 import ./add
 import ./device { Device }
-import ./drive { Capacity, Drive, Name }
+import ./drive { Capacity, Drive, Name, is_name }
 import ./get
 import ./messages { Refusal, warn }
 import ./pool { Access, Pool }
@@ -14,6 +14,7 @@ import ./protect
 import ./put
 import ./rebuild
 import ./remove
+import ./replacing
 import ./report
 import ./windows
 import ./writing
@@ -63,12 +64,15 @@ type Command =
   | protect  // move unprotected files into free protected space
   | check  // read everything, and say what's damaged or lost
   | rebuild  // replace missing drives, and mend damaged blocks
+  // retire drives, as in: replace home flat/big 8TB
+  | replace(old: Text, new: Pairs, replacing.Options)
 
 data Get {
   to: cli.File,  // the folder to restore them into
 }
 
 type Names = List<Text> where it.size > 0
+type Pairs = List<Text> where it.size > 0
 type Paths = List<cli.File> where it.size > 0
 
 Arguments is cli.Cli { pool as "POOL", command as "COMMAND" }
@@ -77,6 +81,8 @@ Get is cli.Cli { to as "--to FOLDER" }
 table BadArgument | message: LogLine {
   drive           | "DRIVE has to be LOCATION/NAME, written with a to z, digits, - and _"
   capacity        | "CAPACITY has to be a size from 100kB to 1PB, such as 500GB"
+  place           | "OLD has to be LOCATION or LOCATION/NAME, written with a to z, digits, - and _"
+  pairs           | "each new drive has to be followed by its CAPACITY"
 }
 
 fn parse_drive(label: Str, capacity: Str) -> Drive {
@@ -86,6 +92,20 @@ fn parse_drive(label: Str, capacity: Str) -> Drive {
     location: Name.of(location) else fail BadArgument.drive,
     name: Name.of(name) else fail BadArgument.drive,
     capacity: Capacity.of(bytes) else fail BadArgument.capacity,
+  }
+}
+
+fn parse_drives(pairs: [Text]) -> List<Drive> {
+  if pairs.size % 2 != 0 { fail BadArgument.pairs }
+  var drives = List<Drive>()
+  for pair in pairs.chunks(2) { drives.push(parse_drive(pair[0], pair[1])) }
+  drives
+}
+
+fn check_place(place: Str) {
+  (location, name) = place.cut('/')
+  if not is_name(location) or (name is some(given) and not is_name(given)) {
+    fail BadArgument.place
   }
 }
 
@@ -130,6 +150,11 @@ fn run(root: Path, command: Command) -> Bool {
     :protect => with_pool(root, :changing, (edit pool) => protect.run(edit pool))
     :check => with_pool(root, :reading, (edit pool) => rebuild.check(pool))
     :rebuild => with_pool(root, :rebuilding, (edit pool) => rebuild.run(edit pool))
+    :replace(place, pairs, _) => {
+      check_place(place)
+      new = parse_drives(pairs)
+      with_pool(root, :reading, (edit pool) => replacing.show_plan(pool.catalog, place, new))
+    }
   }
 }
 

@@ -359,7 +359,8 @@ pub fn Pool.attach(edit self, next: Layout) {
 // Returns the catalog's bytes, or fails if some drive has no room for them.
 pub fn encode_to_fit(catalog: Catalog) -> List<u8> {
   encoded = encoding.encode(catalog)
-  for drive in catalog.layout.drives {
+  for index, drive in catalog.layout.drives {
+    if catalog.layout.is_retired(index) { continue }
     if not device.has_room_for_catalog(drive, encoded.size) {
       fail Refusal("{drive.label()} is too small to hold a catalog of {catalog.files.size} files")
     }
