@@ -43,7 +43,7 @@ const max_hash_bytes = 9
 
 const mark_prefix = "faulty-"
 
-// `blocks` is none if the drive is missing.
+// `blocks` is none if the drive is missing or retired.
 pub type Device {
   pub readonly drive: Drive,
   spans: List<Span>,
@@ -111,6 +111,7 @@ fn Device.load_journal(edit self) {
 }
 
 pub fn Device.is_missing(self) -> Bool { @blocks is none }
+pub fn Device.is_retired(self) -> Bool { @spans.is_empty() }
 pub fn Device.is_taken(self) -> Bool { has_snapshot(@folder) }
 
 pub fn Device.make_folder(self) { io.make_folders(@folder) }
@@ -119,6 +120,12 @@ pub fn Device.make_folder(self) { io.make_folders(@folder) }
 pub fn Device.format(edit self) {
   io.save("{@folder}/blocks", [])
   @open(to_write: true)
+}
+
+// Removes a drive that has never been part of a pool, and so has only its blocks.
+pub fn Device.discard(self) {
+  io.remove("{@folder}/blocks")
+  _ = io.remove_folder_if_empty(@folder)
 }
 
 // Copies the blocks to a new drive, which is made at `spare` and then takes this one's place. After

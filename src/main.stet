@@ -16,26 +16,31 @@ import ./rebuild
 import ./remove
 import ./replacing
 import ./report
+import ./takeover
 import ./windows
 import ./writing
 
 // Blocks and records are written only by the functions that check that they fit. Blocks also have
-// to go through the one that requires their rows to XOR to zero.
+// to go through one that requires their rows to XOR to zero.
 claim never uses io.File.write_at except [Device.write]
 claim never uses io.save except [Device.save_record, Device.format]
-claim never uses Device.write except [windows.write_back]
+claim never uses Device.write except [windows.write_back, windows.write_newcomer]
+claim never uses windows.write_newcomer except [takeover.fill]
 
-// No block is written until every drive's record says that the parity may have changed.
+// No block of the pool's is written until every drive's record says that the parity may have
+// changed.
 claim before windows.write_back(_, _, _) { Pool.start_epoch returned _ }
 
-// Only a rebuild changes a pool while a drive isn't ready, or a write is still to be undone.
+// Only a rebuild or a replace changes a pool while a drive isn't ready, or a write is still to be
+// undone.
 claim before writing.write_pieces(_, _, _) {
-  Pool.check_all_ready returned _ and writing.roll_back returned _
+  (Pool.check_all_ready returned _ and writing.roll_back returned _) or Pool.switch_to returned _
 }
 
-claim before Pool.commit(_, _) {
+claim before Pool.commit(_, _, _) {
   (Pool.check_all_ready returned _ and writing.roll_back returned _)
     or (Pool.replace_drives returned _ and rebuild.scan(repairs: true) returned _)
+    or (Pool.check_ready returned _ and takeover.fill returned _)
 }
 
 // A drive stays faulty until a rebuild has mended it, and has recorded which files it couldn't.
@@ -112,7 +117,7 @@ fn check_place(place: Str) {
 // Runs `work` on the pool, with no other run changing it meanwhile.
 fn with_pool<E>(root: Path, access: Access, work: fn(edit Pool) -> Bool fails E) -> Bool {
   if access is :adding { io.make_folders(root) }
-  _lock = io.lock("{root}/", shared: not access.writes)
+  _lock = io.lock("{root}/", shared: not access.is_exclusive)
   var pool = Pool.open(root, access)
   if pool.devices.is_empty() and access is not :adding { fail Refusal("the pool has no drives") }
   if access.needs_every_drive {
@@ -150,10 +155,14 @@ fn run(root: Path, command: Command) -> Bool {
     :protect => with_pool(root, :changing, (edit pool) => protect.run(edit pool))
     :check => with_pool(root, :reading, (edit pool) => rebuild.check(pool))
     :rebuild => with_pool(root, :rebuilding, (edit pool) => rebuild.run(edit pool))
-    :replace(place, pairs, _) => {
+    :replace(place, pairs, options) => {
       check_place(place)
       new = parse_drives(pairs)
-      with_pool(root, :reading, (edit pool) => replacing.show_plan(pool.catalog, place, new))
+      if options.plan {
+        with_pool(root, :reading, (edit pool) => replacing.show_plan(pool.catalog, place, new))
+      } else {
+        with_pool(root, :replacing, (edit pool) => replacing.run(edit pool, place, new))
+      }
     }
   }
 }

@@ -16,13 +16,18 @@ pub type DriveState =
   | stale       // It missed a change, or one of its files is damaged or can't be read.
   | unreliable  // It failed to sync, or its rebuild didn't finish.
   | missing
-  | faulty  // `check` found a bad block on it, and no rebuild has finished since.
+  | faulty   // `check` found a bad block on it, and no rebuild has finished since.
+  | retired  // It has been replaced, so its folder is left alone.
 
-pub table Access | writes: Bool | needs_every_drive: Bool {
-  reading        | false        | false
-  rebuilding     | true         | false
-  changing       | true         | true
-  adding         | true         | true
+pub fn DriveState.needs_rebuild(self) -> Bool { self is not :ready | :retired }
+
+// `writes` says whether the drives are opened for writing. `replace` only reads them at first.
+pub table Access | is_exclusive: Bool | writes: Bool | needs_every_drive: Bool {
+  reading        | false              | false        | false
+  replacing      | true               | false        | false
+  rebuilding     | true               | true         | false
+  changing       | true               | true         | true
+  adding         | true               | true         | true
 }
 
 pub type Pool {
@@ -172,6 +177,12 @@ pub fn Pool.open(root: Path, access: Access) -> Pool {
 
   for index, drive in pool.catalog.layout.drives {
     var opened = Device(root, pool.catalog.layout, index)
+    if opened.is_retired() {
+      pool.conditions.push(:retired)
+      pool.devices.push(opened)
+      continue
+    }
+
     state = {
       opened.open(to_write: access.writes)
       check_no_link(root, drive)
@@ -219,7 +230,8 @@ pub fn Pool.states(self) -> List<DriveState> {
 
   var states = List<DriveState>()
   for index, condition in @conditions {
-    states.push(if @marked.has(index) and condition is not :missing { :faulty } else { condition })
+    is_faulty = @marked.has(index) and condition is not :missing | :retired
+    states.push(if is_faulty { :faulty } else { condition })
   }
 
   states
@@ -239,11 +251,20 @@ pub fn Pool.ready_drives(self) -> List<Size> {
 
 // A change needs every drive, or the ones that missed it would have the wrong parity.
 pub fn Pool.check_all_ready(self) {
-  claim succeeds == every state in @states() { state is :ready }
+  claim succeeds == every state in @states() { state is :ready | :retired }
 
-  states = @states()
-  index = states.find_where(state => state is not :ready) else return
-  fail Refusal("{@devices[index].drive.label()} is {states[index].name}: rebuild the pool first")
+  @check_ready(leaving: [])
+}
+
+pub fn Pool.check_ready(self, leaving: [Size]) {
+  claim succeeds
+    == every index, state in @states() { state is :ready | :retired or leaving.has(index) }
+
+  for index, state in @states() {
+    if state.needs_rebuild() and not leaving.has(index) {
+      fail Refusal("{@devices[index].drive.label()} is {state.name}: rebuild the pool first")
+    }
+  }
 }
 
 // Records that a drive is faulty, for later commands. Every drive that's up to date gets the mark,
@@ -272,7 +293,10 @@ pub fn Pool.mark_faulty(self, faulty: Size) {
 }
 
 pub fn Pool.clear_marks(edit self) {
-  for each in @devices { each.remove_marks() }
+  for each in @devices {
+    if not each.is_retired() { each.remove_marks() }
+  }
+
   @marked.clear()
 }
 
@@ -318,16 +342,14 @@ pub fn Pool.start_epoch(edit self) {
 
   // The step is random, since that drive may have the epoch of a command that was cut short.
   @epoch += 1 + (random_id() >> 32)
-  encoded = encoding.encode(@catalog)
-  for index, state in @conditions {
-    @save_snapshot(@devices[index], encoded, is_whole: state is :ready)
-  }
+  @save_snapshots(encoding.encode(@catalog), @conditions)
 }
 
 // Gets the drives that aren't up to date set for a rebuild. Their records say so first, so that one
 // that's half rebuilt never passes for ready.
 pub fn Pool.replace_drives(edit self) {
   for each in @devices {
+    if each.is_retired() { continue }
     each.make_folder()
 
     // If this is cut short, only the marks on the drives that got the new epoch will count.
@@ -341,19 +363,34 @@ pub fn Pool.replace_drives(edit self) {
   }
 }
 
-// Sets up the layout's next drive, blank. It's part of the pool once that layout is committed.
-pub fn Pool.attach(edit self, next: Layout) {
-  drive = next.drives[@devices.size]
+pub fn Pool.check_can_attach(self, next: Layout, index: Int) {
+  drive = next.drives[index]
   check_no_link(@root, drive)
-  var added = Device(@root, next, @devices.size)
-  if added.is_taken() {
+  if Device(@root, next, index).is_taken() {
     fail Refusal("the folder {drive.label()} already holds a drive")
   }
+}
 
+// Sets up the layout's next drive, blank. It's part of the pool once that layout is committed.
+pub fn Pool.attach(edit self, next: Layout) {
+  @check_can_attach(next, @devices.size)
+  var added = Device(@root, next, @devices.size)
   added.make_folder()
   added.format()
   @devices.push(added)
   @conditions.push(:ready)
+}
+
+// Removes the drives that were attached, and haven't joined the pool.
+pub fn Pool.discard_attached(edit self) {
+  count = @catalog.layout.drives.size
+  for each in @devices[count..] {
+    each.discard()
+    _ = io.remove_folder_if_empty("{@root}/{each.drive.location}")
+  }
+
+  @devices.truncate(count)
+  @conditions.truncate(count)
 }
 
 // Returns the catalog's bytes, or fails if some drive has no room for them.
@@ -370,7 +407,8 @@ pub fn encode_to_fit(catalog: Catalog) -> List<u8> {
 }
 
 // Makes `next` the pool's catalog. If this is cut short, the drives that it didn't reach are stale.
-pub fn Pool.commit(edit self, take next: Catalog) {
+// Those in `to_mend` won't be ready either way.
+pub fn Pool.commit(edit self, take next: Catalog, to_mend: [Size] = []) {
   require next.is_sound(), next.layout.drives.size == @devices.size
 
   claim @catalog == if succeeds { next } else { old @catalog }
@@ -387,9 +425,29 @@ pub fn Pool.commit(edit self, take next: Catalog) {
     @earlier.push(xxh.xxh64(encoding.encode(@catalog)))
   }
 
-  for target in @devices { @save_snapshot(target, encoded, is_whole: true) }
+  var conditions = @devices.map(each => if each.is_retired() { DriveState.retired } else { :ready })
+  for index in to_mend { conditions[index] = :stale }
+  @save_snapshots(encoded, conditions)
   @catalog = next
-  @conditions.fill(:ready)
+  @conditions = conditions
+}
+
+// Commits a catalog in which the attached drives have replaced others. The first record that's
+// saved makes the switch, for all of them at once.
+pub fn Pool.switch_to(edit self, take next: Catalog, to_mend: [Size]) {
+  for index in 0..@catalog.layout.drives.size {
+    @devices[index] = Device(@root, next.layout, index)
+    if not @devices[index].is_retired() { @devices[index].open(to_write: true) }
+  }
+
+  @commit(next, to_mend)
+}
+
+fn Pool.save_snapshots(self, catalog: [u8], conditions: [DriveState]) {
+  for index, state in conditions {
+    if state is :retired { continue }
+    @save_snapshot(@devices[index], catalog, is_whole: state is :ready)
+  }
 }
 
 fn Pool.save_snapshot(self, target: Device, catalog: [u8], is_whole: Bool) {

@@ -50,7 +50,7 @@ fn print_findings(pool: Pool, findings: Findings, verb: Str) {
   states = pool.states()
   for index, count in findings.wrong_blocks {
     label = pool.devices[index].drive.label()
-    if states[index] is not :ready { say("{label} is {states[index].name}.") }
+    if states[index].needs_rebuild() { say("{label} is {states[index].name}.") }
     if count > 0 { say("{label}: {count.with_noun("block", "blocks")} {verb}.") }
   }
 
@@ -71,15 +71,15 @@ pub fn check(pool: Pool) -> Bool {
   findings = scan_all(pool, repairs: false)
   for drive in findings.faulty { pool.mark_faulty(drive) }
   print_findings(pool, findings, "to rebuild")
-  pool.states().all(state => state is :ready)
+  not pool.states().any(state => state.needs_rebuild())
     and findings.faulty.is_empty()
     and findings.wrong_blocks.sum() == 0
     and findings.lost.is_empty()
 }
 
-// Returns whether every file is whole. Those that aren't stay in the catalog, marked as damaged, in
+// Makes every drive ready. Files that can't be recovered stay in the catalog, marked as damaged, in
 // case a lost drive turns up.
-pub fn run(edit pool: Pool) -> Bool {
+pub fn mend(edit pool: Pool) -> Findings {
   pool.replace_drives()
   findings = scan_all(pool, repairs: true)
 
@@ -87,7 +87,12 @@ pub fn run(edit pool: Pool) -> Bool {
   for index, edit file in next.files { file.is_damaged = findings.lost.has(index) }
   pool.commit(next)
   pool.clear_marks()
+  findings
+}
 
+// Returns whether every file is whole.
+pub fn run(edit pool: Pool) -> Bool {
+  findings = mend(edit pool)
   print_findings(pool, findings, "rebuilt")
   findings.lost.is_empty()
 }

@@ -1,14 +1,20 @@
-// The `replace` command.
+// The `replace` command. It fills the new drives while the pool stays as it is, switches to them in
+// one commit, and only then mends or moves anything.
 import cli
 import ./add { print_plan }
 import ./catalog { Catalog }
 import ./drive { Drive }
+import ./messages { Refusal, say, warn }
 import ./plan { Plan }
-import ./pool { encode_to_fit }
+import ./pool { Pool, encode_to_fit }
+import ./protect
+import ./rebuild
+import ./report
+import ./takeover
 
 pub data Options {
   plan: Bool,  // only show what would change, and be copied
-} where plan, "--plan is required"
+}
 
 pub Options is cli.Cli
 
@@ -29,4 +35,56 @@ pub fn show_plan(current: Catalog, place: Str, new: [Drive]) -> Bool {
 
   print_plan(current.layout, plan_to_fit(current, place, new))
   true
+}
+
+// Returns the files that the new drives will hold, and those that will depend on parity. Even one
+// in other groups has to be read, since rot there would leave it unable to survive a lost location.
+fn files_to_read(plan: Plan, first_new: Size) -> Set<Size> {
+  bare_row = plan.catalog.layout.groups().last_where(group => group.has_parity())?.end_row else 0
+  var chosen = Set.of(plan.moves.map(move => move.file))
+  for index, file in plan.catalog.files {
+    if file.extents.any(extent => extent.drive >= first_new or extent.first_row < bare_row) {
+      chosen.add(index)
+    }
+  }
+
+  chosen
+}
+
+// Returns whether the drives were replaced, and no file was lost.
+pub fn run(edit pool: Pool, place: Str, new: [Drive]) -> Bool {
+  plan = plan_to_fit(pool.catalog, place, new)
+  first_new = pool.devices.size
+  pool.check_ready(leaving: pool.catalog.layout.drives_in(place))
+  for at in 0..new.size { pool.check_can_attach(plan.catalog.layout, first_new + at) }
+  if pool.devices.any(each => each.journal is not none) {
+    fail Refusal("a write was cut short: rebuild the pool first")
+  }
+
+  print_plan(pool.catalog.layout, plan)
+
+  for _ in new { pool.attach(plan.catalog.layout) }
+  chosen = files_to_read(plan, first_new).keys()
+  extents = chosen.flat_map(index => plan.catalog.files[index].extents)
+  found = takeover.fill(pool, plan.catalog.layout, extents)
+
+  lost = found.lost.keys().filter(index => not pool.catalog.files[index].is_damaged).sorted()
+  for index in lost { say("Lost: {pool.catalog.files[index].name}") }
+  if not lost.is_empty() {
+    warn("{place} was kept, since {lost.size.with_noun("file", "files")} can't be recovered")
+    pool.discard_attached()
+    return false
+  }
+
+  var next = plan.catalog
+  for index in chosen { next.files[index].is_damaged = found.lost.has(index) }
+  pool.switch_to(next, found.to_mend.keys())
+  Console.print("Replaced {place} with {new.map(drive => drive.label()).join(", ")}.")
+
+  if not found.to_mend.is_empty() { _ = rebuild.mend(edit pool) }
+  protect.carry_out(edit pool, plan.moves.filter(move => not found.lost.has(move.file)))
+  _ = report.name_unsafe_files(pool, pool.catalog.files)
+  every index, file in pool.catalog.files {
+    not file.is_damaged or plan.catalog.files[index].is_damaged
+  }
 }

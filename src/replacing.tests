@@ -1,5 +1,8 @@
 import server/scenarios
-import ./scene { files_in, lose, ok, overfull, parity, refused, shoot, two_weddings, with_tool }
+import ./scene {
+  drives_that_are, expect_survives_any_loss, files_in, flip_bit, listed_as, lose, make_link, ok,
+  overfull, parity, refused, set_files, shoot, two_weddings, with_tool,
+}
 
 test "a drive, and then its whole location, is replaced by drives of other sizes" with scenarios {
   with_tool(() => {
@@ -21,6 +24,45 @@ test "a drive, and then its whole location, is replaced by drives of other sizes
       8.2 kB has to be copied.
 
       """
+
+    expect ok("replace home/a home/big 2MB") == """
+      Group      Band  Data      Parity    Origin
+      1      940.2 kB  home/big  studio/c  from group 1, on a new drive
+      2      940.2 kB  home/b    studio/c  from group 2, unchanged
+      3      960.7 kB  studio/c  home/big  from group 3, now with parity
+      4        8.2 kB  studio/c  none      from group 3, unchanged
+
+      With parity: 2.8 MB, was 1.9 MB
+      Unprotected: 8.2 kB, was 968.9 kB
+
+        Copy  From    To        File
+      8.2 kB  home/a  home/big  (bands)
+      8.2 kB has to be copied.
+      Replaced home/a with home/big.
+
+      """
+
+    for path in ["a/blocks", "big/blocks", "big/catalog", "b/blocks", "b/catalog"] {
+      scenarios.write_file("pool/home/{path}", "")
+    }
+
+    expect ok("replace home flat/x 1MB flat/y 2MB") == """
+      Group      Band  Data      Parity    Origin
+      1      940.2 kB  flat/x    studio/c  from group 1, on a new drive
+      2      940.2 kB  flat/y    studio/c  from group 2, on a new drive
+      3      960.7 kB  studio/c  flat/y    from group 3, on a new drive
+      4        8.2 kB  studio/c  none      from group 4, unchanged
+
+      With parity: 2.8 MB, was 2.8 MB
+      Unprotected: 8.2 kB, was 8.2 kB
+
+        Copy  From      To      File
+      8.2 kB  home/big  flat/x  (bands)
+      8.2 kB has to be copied.
+      Replaced home with flat/x, flat/y.
+
+      """
+    expect ok("check") == "2 files (10 B) can be restored, and 0 can't.\n"
   })
 }
 
@@ -55,7 +97,7 @@ test "malformed arguments are a usage error" with scenarios {
       "home/ h/x 1MB",
       "home/a/b h/x 1MB",
     )
-    expect parity("replace {arguments} --plan").exit_code == 2
+    expect parity("replace {arguments}").exit_code == 2
   })
 }
 
@@ -81,6 +123,7 @@ test "a replace that breaks a rule says why, and changes nothing" with scenarios
     before = files_in("pool")
     for (arguments, reason) in refusals {
       expect parity("replace {arguments} --plan") == refused(reason)
+      expect parity("replace {arguments}") == refused(reason)
     }
 
     expect files_in("pool") == before
@@ -96,5 +139,115 @@ test "each new drive needs room for the catalog" with scenarios {
     _ = ok("put {folder}")
     expect parity("replace home home/x 1MB home/y 100kB --plan")
       == refused("home/y is too small to hold a catalog of 45 files")
+  })
+}
+
+test "every other drive has to be ready, and a new one's folder free" with scenarios {
+  run_as_written()
+  with_tool(() => {
+    two_weddings()
+    set_files("pool/bank/x", files_in("pool/aunt/c"))
+    expect parity("replace home bank/x 1MB") == refused("the folder bank/x already holds a drive")
+
+    make_link("pool/flat", to: "studio")
+    outcome = parity("replace home flat/x 1MB")
+    expect (outcome.exit_code, outcome.stdout) == (1, "")
+
+    lose("aunt")
+    expect parity("replace home home/x 1MB") == refused("aunt/c is missing: rebuild the pool first")
+  })
+}
+
+type Trouble = nothing | missing | old_copy | faulty
+
+test "a drive is replaced in any state, and its folder is left as it was" with scenarios {
+  run_as_written()
+  with_tool(() => {
+    two_weddings()
+    drive = each("home/a", "studio/b", "aunt/c")
+    earlier = files_in("pool/{drive}")
+
+    // Bob's blocks are free now, but the parity of Ann's still depends on them.
+    _ = ok("remove bob")
+    match each(Trouble.all) {
+      :nothing => {}
+      :missing => lose(drive)
+      :old_copy => set_files("pool/{drive}", earlier)
+      :faulty => {
+        flip_bit("pool/{drive}/blocks", 6 * 4096)
+        _ = parity("check")
+        expect drives_that_are("faulty") == [drive]
+      }
+    }
+
+    before = files_in("pool/{drive}")
+    expect ok("replace {drive} bank/x 100kB bank/y 300kB")
+      .ends_with("Replaced {drive} with bank/x, bank/y.\n")
+    expect not ok("status").contains(drive) and drives_that_are("ready").size == 4
+    _ = ok("check")
+    expect_survives_any_loss(["ann"])
+
+    for command in ["put bob", "add bank/z 100kB", "rebuild", "replace bank/x bank/w 200kB"] {
+      _ = ok(command)
+    }
+
+    expect_survives_any_loss(["ann", "bob"])
+    expect files_in("pool/{drive}") == before
+  })
+}
+
+test "a retired drive's name can't be used again, though its location's can" with scenarios {
+  with_tool(() => {
+    two_weddings()
+    _ = ok("replace home bank/x 300kB")
+    lose("home")
+    for command in ["add", "plan", "replace bank"] {
+      expect parity("{command} home/a 1MB")
+        == refused("home/a has been replaced, and its name can't be used again")
+    }
+
+    expect parity("replace home bank/y 1MB") == refused("home has been replaced already")
+    _ = ok("replace bank home/y 300kB")
+    expect_survives_any_loss(["ann", "bob"])
+  })
+}
+
+test "room that's left over protects files, and those that it can't are named" with scenarios {
+  with_tool(() => {
+    overfull()
+    expect ok("replace aunt aunt/x 150kB")
+      .ends_with("Replaced aunt with aunt/x.\nbob/1.raw is unprotected.\n")
+    _ = ok("replace studio bank/y 300kB")
+    expect listed_as("protected").size == 3
+    expect_survives_any_loss(["ann", "bob"])
+  })
+}
+
+test "rot that nobody had seen is mended, even outside the old drive's groups" with scenarios {
+  run_as_written()
+  with_tool(() => {
+    two_weddings()
+    flip_bit("pool/{each("home/a", "studio/b")}/blocks", each(2, 20) * 4096)
+    _ = ok("replace aunt bank/x 100kB")
+    _ = ok("check")
+    expect_survives_any_loss(["ann", "bob"])
+  })
+}
+
+test "a drive is kept if a file can't be recovered, and is ready if it turns up" with scenarios {
+  with_tool(() => {
+    overfull()
+    home = files_in("pool/home")
+    lose("home")
+    before = files_in("pool")
+    outcome = parity("replace home bank/x 300kB")
+    expect outcome.exit_code == 1
+    expect outcome.stdout
+      == "{ok("replace home bank/x 300kB --plan")}Lost: bob/0.raw\nLost: bob/1.raw\n"
+    expect files_in("pool") == before
+
+    set_files("pool/home", home)
+    _ = ok("status")
+    _ = ok("replace home bank/x 300kB")
   })
 }

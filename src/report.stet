@@ -115,6 +115,7 @@ fn print_drives(pool: Pool) {
   var rows: List<List<Text>> = [["Drive", "Capacity", "State"]]
   states = pool.states()
   for index, drive in pool.catalog.layout.drives {
+    if states[index] is :retired { continue }
     rows.push([drive.label(), size_text(drive.capacity), states[index].name])
   }
 
@@ -159,7 +160,7 @@ pub fn status(pool: Pool) -> Bool {
   Console.print("Protected:   {total_text(spaces, :protected)}")
   Console.print("Unprotected: {total_text(spaces, :unprotected)}")
 
-  is_ready = ready.size == layout.drives.size
+  is_ready = not pool.states().any(state => state.needs_rebuild())
   if not is_ready {
     Console.print("At risk:     {total_text(spaces, :at_risk)}, until the pool is rebuilt")
   }

@@ -93,6 +93,11 @@ pub fn Column.changed_runs(self) -> List<(Int, Int)> {
   runs
 }
 
+// Has just the blocks that aren't blank written, which is all that a new drive needs.
+pub fn Column.mark_all_but_blanks(edit self) {
+  for row in 0..@is_changed.size { @is_changed[row] = @block(row) != blank[..] }
+}
+
 // Sets `sum` to the XOR of all but one of a row's blocks, which is what that one should be.
 fn Stripe.xor_others(self, left_out: Int, row: Int, edit sum: [u8]) {
   require 0 <= left_out < @columns.size, sum.size == block.size
@@ -235,6 +240,18 @@ pub fn Stripe.balance(edit self) {
     invariant every done in 0..row { @is_free(done) or is_balanced(@blocks_at(done)) }
 
     @balance_row(row, edit sum)
+  }
+}
+
+// Makes each row XOR to zero by a change to this column, unless it has a file's good block there.
+pub fn Stripe.balance_by(edit self, index: Int) {
+  if @columns.size <= parity_column { return }
+
+  var sum = [u8(0); block.size]
+  for row in 0..@rows {
+    if @columns[index].owners[row] is not none and not @columns[index].is_bad(row) { continue }
+    @xor_others(index, row, edit sum)
+    @set(index, row, sum)
   }
 }
 

@@ -2,7 +2,7 @@
 import ./catalog { Extent }
 import ./device { Device }
 import ./layout { Group, Layout }
-import ./stripe { Stripe }
+import ./stripe { Column, Stripe }
 import ./usage { Usage }
 
 // A window is some consecutive rows of a group, so it's described as one.
@@ -75,8 +75,19 @@ pub fn write_back(stripe: Stripe, window: Window, devices: [Device]) {
   proved require stripe.is_fit_to_write()
 
   for index, column in stripe.columns {
-    for (start, end) in column.changed_runs() {
-      devices[window.members[index]].write(window.first_row + start, column.blocks(start, end))
-    }
+    write_column(column, window.first_row, devices[window.members[index]])
+  }
+}
+
+// The same for just one member, which has yet to join the pool.
+pub fn write_newcomer(stripe: Stripe, window: Window, index: Size, devices: [Device]) {
+  proved require stripe.is_fit_to_write()
+
+  write_column(stripe.columns[index], window.first_row, devices[window.members[index]])
+}
+
+fn write_column(column: Column, first_row: Int, target: Device) {
+  for (start, end) in column.changed_runs() {
+    target.write(first_row + start, column.blocks(start, end))
   }
 }

@@ -49,7 +49,9 @@ pub fn finish(pool: Pool) {
   claim before Device.remove_journal(_) { Pool.sync returned _ }
 
   pool.sync()
-  for each in pool.devices { each.remove_journal() }
+  for each in pool.devices {
+    if not each.is_retired() { each.remove_journal() }
+  }
 }
 
 // Writes these pieces, which have to be in free space, and makes them durable. `fill` is given a

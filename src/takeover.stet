@@ -1,0 +1,71 @@
+// The pass that fills the drives that are to replace others.
+//
+// It writes to no drive of the pool's, so that's as it was however the pass ends. Each new block is
+// made to fit what the rest of its row holds now, even if it's free, since parity covers those too.
+import ./catalog { Extent }
+import ./layout { Group, Layout }
+import ./messages { Refusal }
+import ./pool { Pool }
+import ./stripe { Stripe }
+import ./usage { Usage }
+import ./windows { Window }
+
+// `lost` has the files that can't be recovered, and `to_mend` the drives that stay in the pool and
+// have a block that's wrong.
+pub data Findings { lost: Set<Size> = Set(), to_mend: Set<Size> = Set() }
+
+type Pass {
+  old_groups: List<Group>,
+  usage: Usage,
+  stripe: Stripe = Stripe.new(),
+  findings: Findings = Findings {},
+}
+
+// Reads a window of the new layout, from the drives that have its blocks so far.
+fn Pass.load(edit self, pool: Pool, window: Window) {
+  was = @old_groups.first_where(group => group.has_row(window.first_row))
+    else panic("a file's rows are in the pool")
+  source = Group { ..window, members: was.members + window.members[was.members.size..] }
+  windows.describe(edit @stripe, source, @usage)
+  damage = windows.load(edit @stripe, source, pool.devices)
+
+  // Nothing may be made to fit what a drive that stays didn't say.
+  if damage.unread.first_where(drive => window.members.has(drive)) is some(unread) {
+    fail Refusal("{pool.devices[unread].drive.label()} can't be read, so nothing was replaced")
+  }
+
+  @findings.lost.add_all(damage.lost)
+}
+
+// Writes the new drive's part of the window that has been loaded, if it has one.
+fn Pass.store(edit self, pool: Pool, window: Window) {
+  newcomer = window.members.find_where(drive => drive >= pool.catalog.layout.drives.size)
+  if newcomer is some(index) {
+    @stripe.balance_by(index)
+    @stripe.columns[index].mark_all_but_blanks()
+  }
+
+  @stripe.balance()
+  for index, drive in window.members {
+    if newcomer == index {
+      windows.write_newcomer(@stripe, window, index, pool.devices)
+    } else if @stripe.columns[index].is_changed.has(true) {
+      @findings.to_mend.add(drive)
+    }
+  }
+}
+
+// Goes through each row that has any of these extents. The new drives of `next` are attached.
+pub fn fill(pool: Pool, next: Layout, extents: [Extent]) -> Findings {
+  var pass = Pass {
+    old_groups: pool.catalog.layout.groups(),
+    usage: Usage.of(pool.catalog.files, pool.devices.size),
+  }
+
+  windows.for_each(next, extents, window => {
+    pass.load(pool, window)
+    pass.store(pool, window)
+  })
+
+  pass.findings
+}
