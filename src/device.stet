@@ -165,6 +165,17 @@ pub fn Device.read(self, row: Int, edit into: [u8]) -> Bool {
   true
 }
 
+// Reads again after an error, a block at a time, so that a bad sector costs only its own block.
+pub fn Device.salvage(self, row: Int, edit into: [u8]) {
+  file = @blocks else panic("a missing drive gives no errors")
+  start = @offset_of(row, into.size)
+  for at in 0..into.size by block.size {
+    edit target = into[at..at + block.size]
+    size = file.read_at(start + at, edit target) catch _ { 0 }  // `read` has reported it.
+    target[size..].fill(0)
+  }
+}
+
 pub fn Device.write(self, row: Int, contents: [u8]) {
   require 0 <= @offset_of(row, contents.size) <= @drive.rows() * block.size - contents.size
 

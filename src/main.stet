@@ -161,7 +161,11 @@ fn run(root: Path, command: Command) -> Bool {
       if options.plan {
         with_pool(root, :reading, (edit pool) => replacing.show_plan(pool.catalog, place, new))
       } else {
-        with_pool(root, :replacing, (edit pool) => replacing.run(edit pool, place, new))
+        with_pool(
+          root,
+          :replacing,
+          (edit pool) => replacing.run(edit pool, place, new, options.allow_loss),
+        )
       }
     }
   }

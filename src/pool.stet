@@ -184,7 +184,12 @@ pub fn Pool.open(root: Path, access: Access) -> Pool {
     }
 
     state = {
-      opened.open(to_write: access.writes)
+      opened.open(to_write: access.writes) catch failure {
+        // This may be the last chance to read a drive, so it gets a second try.
+        if access is not :replacing { fail failure }
+        opened.open(to_write: false)
+      }
+
       check_no_link(root, drive)
       survey.state_of(opened, newest)
     } catch failure {

@@ -13,7 +13,8 @@ import ./report
 import ./takeover
 
 pub data Options {
-  plan: Bool,  // only show what would change, and be copied
+  plan: Bool,        // only show what would change, and be copied
+  allow_loss: Bool,  // go ahead even if some files can't be recovered
 }
 
 pub Options is cli.Cli
@@ -52,7 +53,7 @@ fn files_to_read(plan: Plan, first_new: Size) -> Set<Size> {
 }
 
 // Returns whether the drives were replaced, and no file was lost.
-pub fn run(edit pool: Pool, place: Str, new: [Drive]) -> Bool {
+pub fn run(edit pool: Pool, place: Str, new: [Drive], allow_loss: Bool) -> Bool {
   plan = plan_to_fit(pool.catalog, place, new)
   first_new = pool.devices.size
   pool.check_ready(leaving: pool.catalog.layout.drives_in(place))
@@ -70,8 +71,9 @@ pub fn run(edit pool: Pool, place: Str, new: [Drive]) -> Bool {
 
   lost = found.lost.keys().filter(index => not pool.catalog.files[index].is_damaged).sorted()
   for index in lost { say("Lost: {pool.catalog.files[index].name}") }
-  if not lost.is_empty() {
-    warn("{place} was kept, since {lost.size.with_noun("file", "files")} can't be recovered")
+  if not lost.is_empty() and not allow_loss {
+    count = lost.size.with_noun("file", "files")
+    warn("{count} can't be recovered, so {place} was kept: to replace it anyway, pass --allow-loss")
     pool.discard_attached()
     return false
   }

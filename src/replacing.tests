@@ -1,7 +1,7 @@
-import server/scenarios
+import server/scenarios { CommandResult, main_host }
 import ./scene {
   drives_that_are, expect_survives_any_loss, files_in, flip_bit, listed_as, lose, make_link, ok,
-  overfull, parity, refused, set_files, shoot, two_weddings, with_tool,
+  overfull, parity, refused, set_files, restored, shoot, what_if, two_weddings, with_tool,
 }
 
 test "a drive, and then its whole location, is replaced by drives of other sizes" with scenarios {
@@ -241,7 +241,7 @@ test "a drive is kept if a file can't be recovered, and is ready if it turns up"
     lose("home")
     before = files_in("pool")
     outcome = parity("replace home bank/x 300kB")
-    expect outcome.exit_code == 1
+    expect outcome.exit_code == 1 and outcome.stderr.contains("--allow-loss")
     expect outcome.stdout
       == "{ok("replace home bank/x 300kB --plan")}Lost: bob/0.raw\nLost: bob/1.raw\n"
     expect files_in("pool") == before
@@ -249,5 +249,79 @@ test "a drive is kept if a file can't be recovered, and is ready if it turns up"
     set_files("pool/home", home)
     _ = ok("status")
     _ = ok("replace home bank/x 300kB")
+  })
+}
+
+test "with --allow-loss, what's lost is listed as damaged, and isn't lost twice" with scenarios {
+  with_tool(() => {
+    overfull()
+    lose("home")
+    plan = ok("replace home bank/x 300kB --plan")
+    lost = "Lost: bob/0.raw\nLost: bob/1.raw\n"
+    damaged = "bob/0.raw is damaged.\nbob/1.raw is damaged.\n"
+    expect parity("replace home bank/x 300kB --allow-loss")
+      == CommandResult { exit_code: 1, stdout: "{plan}{lost}Replaced home with bank/x.\n{damaged}" }
+    expect ok("replace bank bank/y 300kB")
+      .ends_with("copied.\nReplaced bank with bank/y.\n{damaged}")
+    _ = ok("replace aunt aunt/z 100kB --allow-loss")
+    expect_survives_any_loss(["ann"])
+  })
+}
+
+test "a rotten file that would be mirrored or moved is lost, but no other is read" with scenarios {
+  with_tool(() => {
+    overfull()
+    flip_bit("pool/home/a/blocks", 38 * 4096)
+    _ = ok("replace aunt aunt/x 100kB")
+
+    command = each("replace studio bank/y 300kB", "replace aunt bank/y 200kB")
+    expect parity(command).stdout.ends_with("copied.\nLost: bob/0.raw\n")
+    expect parity("{command} --allow-loss").exit_code == 1
+    expect listed_as("damaged") == ["bob/0.raw"]
+    expect listed_as("protected") == ["ann/0.raw", "bob/1.raw"]
+  })
+}
+
+test "a damaged file is whole again if the old drive that had it has turned up" with scenarios {
+  with_tool(() => {
+    overfull()
+    home = files_in("pool/home")
+    lose("home")
+    expect parity("rebuild").exit_code == 1
+    set_files("pool/home", home)
+    _ = ok("replace home home/x 300kB")
+    expect listed_as("damaged") == [] and restored().size == 3
+  })
+}
+
+test "a call that fails costs no file, even with --allow-loss" with scenarios {
+  set_time_limit(120s)
+  run_as_written()
+  with_tool(() => {
+    for drive in ["home/a 110kB", "studio/b 100kB"] { _ = ok("add {drive}") }
+    shoot("ann", [16 * 4088])
+    _ = ok("put ann --allow-unprotected")
+    files = restored()
+
+    var step = 0, was_reached = true, errors_on_old = 0
+    while was_reached {
+      what_if(() => {
+        main_host().edit_disk(disk => disk.failing_calls = [step])
+        outcome = parity("replace home bank/x 110kB --allow-loss")
+        was_reached = main_host().edit_disk(disk => replace(edit disk.failing_calls, []).is_empty())
+        is_same = restored() == files
+        expect is_same
+
+        if outcome.stderr.contains("studio/b") { expect outcome.exit_code == 1 }
+        if outcome.stderr.contains("pool/home") {
+          expect outcome.exit_code == 0
+          errors_on_old += 1
+        }
+      })
+
+      step += 1
+    }
+
+    expect errors_on_old > 0
   })
 }

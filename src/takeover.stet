@@ -27,14 +27,19 @@ fn Pass.load(edit self, pool: Pool, window: Window) {
     else panic("a file's rows are in the pool")
   source = Group { ..window, members: was.members + window.members[was.members.size..] }
   windows.describe(edit @stripe, source, @usage)
-  damage = windows.load(edit @stripe, source, pool.devices)
+  unread = windows.fetch(edit @stripe, source, pool.devices)
+  for index, drive in source.members {
+    if not unread.has(drive) { continue }
 
-  // Nothing may be made to fit what a drive that stays didn't say.
-  if damage.unread.first_where(drive => window.members.has(drive)) is some(unread) {
-    fail Refusal("{pool.devices[unread].drive.label()} can't be read, so nothing was replaced")
+    // Nothing may be made to fit what a drive that stays didn't say.
+    if window.members.has(drive) {
+      fail Refusal("{pool.devices[drive].drive.label()} can't be read, so nothing was replaced")
+    }
+
+    pool.devices[drive].salvage(window.first_row, edit @stripe.columns[index].bytes)
   }
 
-  @findings.lost.add_all(damage.lost)
+  @findings.lost.add_all(windows.mend(edit @stripe, source, pool.devices))
 }
 
 // Writes the new drive's part of the window that has been loaded, if it has one.

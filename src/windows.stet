@@ -57,17 +57,28 @@ pub data Damage { lost: Set<Size>, unread: List<Size> }
 
 // Reads a stripe that has been described, and mends it in memory.
 pub fn load(edit stripe: Stripe, window: Window, devices: [Device]) -> Damage {
+  unread = fetch(edit stripe, window, devices)
+  Damage { lost: mend(edit stripe, window, devices), unread }
+}
+
+// The first half of `load`. Returns the drives that gave errors.
+pub fn fetch(edit stripe: Stripe, window: Window, devices: [Device]) -> List<Size> {
   var unread = List<Size>()
   for column, drive in window.members {
     was_read = devices[drive].read(window.first_row, edit stripe.columns[column].bytes)
     if not was_read { unread.push(drive) }
   }
 
+  unread
+}
+
+// The second half. Returns the files that are lost.
+pub fn mend(edit stripe: Stripe, window: Window, devices: [Device]) -> Set<Size> {
   if window.parity_drive() is some(drive) and devices[drive].journal is some(journal) {
     stripe.undo_write(journal, window.first_row)
   }
 
-  Damage { lost: stripe.recover(), unread }
+  stripe.recover()
 }
 
 // Writes the blocks that have changed, but doesn't sync them.
