@@ -4,7 +4,7 @@ import cli
 import ./add { print_plan }
 import ./catalog { Catalog }
 import ./drive { Drive }
-import ./messages { Refusal, say, warn }
+import ./messages { say, warn }
 import ./plan { Plan }
 import ./pool { Pool, encode_to_fit }
 import ./protect
@@ -58,10 +58,6 @@ pub fn run(edit pool: Pool, place: Str, new: [Drive], allow_loss: Bool) -> Bool 
   first_new = pool.devices.size
   pool.check_ready(leaving: pool.catalog.layout.drives_in(place))
   for at in 0..new.size { pool.check_can_attach(plan.catalog.layout, first_new + at) }
-  if pool.devices.any(each => each.journal is not none) {
-    fail Refusal("a write was cut short: rebuild the pool first")
-  }
-
   print_plan(pool.catalog.layout, plan)
 
   for _ in new { pool.attach(plan.catalog.layout) }

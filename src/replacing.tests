@@ -1,7 +1,10 @@
+import random
 import server/scenarios { CommandResult, main_host }
+import ./rows { Role, any_stop, arrange, stop_a_put }
 import ./scene {
   drives_that_are, expect_survives_any_loss, files_in, flip_bit, listed_as, lose, make_link, ok,
-  overfull, parity, refused, set_files, restored, shoot, what_if, two_weddings, with_tool,
+  overfull, parity, parity_stopped, refused, set_files, restored, shoot, what_if, two_weddings,
+  with_tool,
 }
 
 test "a drive, and then its whole location, is replaced by drives of other sizes" with scenarios {
@@ -323,5 +326,29 @@ test "a call that fails costs no file, even with --allow-loss" with scenarios {
     }
 
     expect errors_on_old > 0
+  })
+}
+
+test "any drive of a half-written row can be replaced, whatever else is in it" with scenarios {
+  set_time_limit(120s)
+  run_as_written()
+  with_tool(() => {
+    kept = arrange([:kept, each(Role.all), :free])
+    location = each("home", "studio", "aunt", "bank")
+    var rng = random.new(u64(each(0..3)))
+    stop_a_put(edit rng)
+
+    command = "replace {location} {location}/x 100kB"
+    for _ in 0..6 {
+      what_if(() => {
+        _ = parity_stopped(command, any_stop(edit rng), after: rng.below(90))
+        expect_survives_any_loss(kept.map(name => name[..]))
+      })
+    }
+
+    _ = ok(command)
+    scenarios.power_loss()
+    expect drives_that_are("ready").size == 4 and not parity("check").stdout.contains("to rebuild")
+    expect_survives_any_loss(kept.map(name => name[..]))
   })
 }

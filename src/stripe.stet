@@ -98,6 +98,15 @@ pub fn Column.mark_all_but_blanks(edit self) {
   for row in 0..@is_changed.size { @is_changed[row] = @block(row) != blank[..] }
 }
 
+// Takes back the changes to its free blocks.
+pub fn Column.restore_free(edit self, as_read: Column) {
+  for row in 0..@owners.size {
+    if @owners[row] is not none { continue }
+    @set(row, as_read.block(row))
+    @is_changed[row] = false
+  }
+}
+
 // Sets `sum` to the XOR of all but one of a row's blocks, which is what that one should be.
 fn Stripe.xor_others(self, left_out: Int, row: Int, edit sum: [u8]) {
   require 0 <= left_out < @columns.size, sum.size == block.size

@@ -6,12 +6,12 @@ import ./catalog { Extent }
 import ./layout { Group, Layout }
 import ./messages { Refusal }
 import ./pool { Pool }
-import ./stripe { Stripe }
+import ./stripe { Column, Stripe }
 import ./usage { Usage }
 import ./windows { Window }
 
 // `lost` has the files that can't be recovered, and `to_mend` the drives that stay in the pool and
-// have a block that's wrong.
+// have a block that's wrong, or a write to undo.
 pub data Findings { lost: Set<Size> = Set(), to_mend: Set<Size> = Set() }
 
 type Pass {
@@ -39,7 +39,14 @@ fn Pass.load(edit self, pool: Pool, window: Window) {
     pool.devices[drive].salvage(window.first_row, edit @stripe.columns[index].bytes)
   }
 
+  // A journal has free blocks count as blank. If it's leaving with its drive, the new parity has to
+  // fit what they really hold.
+  loses_journal = source.parity_drive() is some(holder)
+    and not window.members.has(holder)
+    and pool.devices[holder].journal is not none
+  as_read: List<Column> = if loses_journal { @stripe.columns } else { [] }
   @findings.lost.add_all(windows.mend(edit @stripe, source, pool.devices))
+  for index, column in as_read { @stripe.columns[index].restore_free(column) }
 }
 
 // Writes the new drive's part of the window that has been loaded, if it has one.
@@ -71,6 +78,12 @@ pub fn fill(pool: Pool, next: Layout, extents: [Extent]) -> Findings {
     pass.load(pool, window)
     pass.store(pool, window)
   })
+
+  // This can't be left to `writing.roll_back`, since a new drive may end in the journal's rows, and
+  // undoing the first part would overwrite the journal of the rest.
+  for index, each in pool.devices {
+    if each.journal is not none and not next.is_retired(index) { pass.findings.to_mend.add(index) }
+  }
 
   pass.findings
 }
