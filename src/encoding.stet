@@ -59,3 +59,9 @@ pub fn decode(encoded: [u8]) -> Catalog? {
   layout = bytes.try_decode_at<Layout>(encoded, edit at) else return decode_plain(encoded)
   Catalog { layout, files: try bytes.try_decode<List<File>>(encoded[at..]) }
 }
+
+// Returns the layout of a pool that has replaced a drive, without the cost of decoding its files.
+pub fn layout_if_replaced(encoded: [u8]) -> Layout? {
+  var at = 0
+  bytes.try_decode_at<Layout>(encoded, edit at)
+}

@@ -84,6 +84,15 @@ pub fn Layout.find(self, label: Str) -> Size? {
 
 pub fn Layout.is_retired(self, drive: Int) -> Bool { not @spans.any(span => span.drive == drive) }
 
+pub fn Layout.retired_labels(self) -> List<Text> {
+  var labels = List<Text>()
+  for index, drive in @drives {
+    if @is_retired(index) { labels.push(drive.label()) }
+  }
+
+  labels
+}
+
 // Returns the drives that a label or a location stands for, leaving out retired ones.
 pub fn Layout.drives_in(self, place: Str) -> List<Size> {
   var found = List<Size>()

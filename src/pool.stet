@@ -48,9 +48,10 @@ type Survey {
   newest: Snapshot? = none,
   by_folder: Map<Text, Sighting> = Map(),
   has_drives: Bool = false,
+  failures: List<(Text, io.Error)> = [],  // each with the location or the label that gave it
 }
 
-data Sighting { snapshot: Snapshot, catalog_hash: u64, marks: List<Size> }
+data Sighting { snapshot: Snapshot, catalog_hash: u64, marks: List<Size>, retired: List<Text> }
 
 pub fn random_id() -> u64 { Random.bytes(8).load_le64(0) }
 
@@ -67,21 +68,50 @@ fn names_in(folder: Path) -> List<Text> {
 }
 
 fn Survey.of(root: Path, access: Access) -> Survey {
+  var survey = Survey.without(root, [])
+  retired = survey.retired()
+  if not retired.is_empty() { survey = Survey.without(root, retired) }
+
+  layout = if survey.newest is some(newest) {
+    encoding.layout_if_replaced(newest.catalog)
+  } else {
+    none
+  }
+
+  for (place, failure) in survey.failures {
+    if layout is some(known) and known.has_left(place) { continue }
+    tolerate(access, failure)
+  }
+
+  survey
+}
+
+fn Survey.without(root: Path, ignored: [Text]) -> Survey {
   var survey = Survey {}
   for location in names_in(root) {
     names = names_in("{root}/{location}") catch failure {
-      tolerate(access, failure)
+      survey.failures.push((location, failure))
       continue
     }
 
     for name in names {
-      survey.visit("{root}/{location}/{name}", "{location}/{name}") catch failure {
-        tolerate(access, failure)
+      label = "{location}/{name}"
+      if ignored.has(label) { continue }
+      survey.visit("{root}/{location}/{name}", label) catch failure {
+        survey.failures.push((label, failure))
       }
     }
   }
 
   survey
+}
+
+// Returns the labels of the retired drives. The newest snapshot can't be asked, since it may be on
+// one of them, if that went on elsewhere. So each drive has a say, unless another calls it retired.
+fn Survey.retired(self) -> List<Text> {
+  in_place = @by_folder.filter((folder, each) => each.snapshot.label == folder).values()
+  doubted = in_place.flat_map(each => each.retired)
+  in_place.filter(each => not doubted.has(each.snapshot.label)).flat_map(each => each.retired)
 }
 
 fn Survey.visit(edit self, folder: Path, label: Str) {
@@ -103,6 +133,7 @@ fn Survey.visit(edit self, folder: Path, label: Str) {
     snapshot: Snapshot { ..snapshot, catalog: [], earlier: [] },
     catalog_hash,
     marks,
+    retired: encoding.layout_if_replaced(snapshot.catalog)?.retired_labels() else [],
   }
 
   // A drive under another name, such as studio-old/a, has been set aside.

@@ -138,3 +138,54 @@ test "nothing that's kept at another location is counted as safe, or written to"
     expect restored().size == 6
   })
 }
+
+type Return = went_on | replaced_the_rest | from_another_pool | unreadable | location_unreadable
+
+test "a retired drive is ignored, however it turns up" with scenarios {
+  run_as_written()
+  with_tool(() => {
+    add_three_drives()
+    set_files("away/home", files_in("pool/home"))
+    _ = ok("replace home bank/x 300kB")
+    here = go_on("pool", 1)
+
+    how = each(Return.all)
+    match how {
+      :went_on | :replaced_the_rest => {
+        expect run_command("away rebuild").exit_code == 0
+        if how is :replaced_the_rest {
+          for place in ["studio", "aunt"] {
+            expect run_command("away replace {place} {place}/y 200kB").exit_code == 0
+          }
+        }
+
+        _ = go_on("away", 4)
+        set_files("pool/home", files_in("away/home"))
+      }
+      :from_another_pool => {
+        _ = run_command("other add home/a 100kB")
+        set_files("pool/home", files_in("other/home"))
+      }
+      :unreadable => main_host().edit_disk(disk => disk.denied = ["pool/home/a/catalog"])
+      :location_unreadable => main_host().edit_disk(disk => disk.denied = ["pool/home"])
+    }
+
+    before = files_in("pool/home")
+    for command in ["status", "protect", "rebuild", "check"] { _ = ok(command) }
+    expect listed_as("protected") == here and files_in("pool/home") == before
+  })
+}
+
+test "two drives that each replaced the other are refused" with scenarios {
+  with_tool(() => {
+    for drive in ["home/a", "studio/b"] { _ = ok("add {drive} 100kB") }
+    set_files("away", files_in("pool"))
+    _ = ok("replace home bank/x 100kB")
+    expect run_command("away replace studio aunt/y 100kB").exit_code == 0
+
+    lose("bank")
+    set_files("pool/home", files_in("away/home"))
+    outcome = parity("rebuild")
+    expect outcome.exit_code == 1 and outcome.stderr.contains("have different histories")
+  })
+}
