@@ -244,6 +244,122 @@ test "a rebuild can be stopped at any step, even when it needs the journal" with
   })
 }
 
+fn drives_shown() -> List<Text> {
+  status = parity("status").stdout
+  status.lines().map(line => "{line.cut(' ').0}").filter(word => word.has('/'))
+}
+
+// The pool is left with the old drives or the new ones, and the job can be finished either way.
+fn stop_replacing(place: Str, new: Str, files: Files) {
+  job = Job {
+    command: "replace {place} {new}",
+    before: files,
+    after: files,
+    safe: listed_as("protected"),
+  }
+
+  old_drives = drives_shown()
+  new_drives = old_drives.filter(label => not label.starts_with(place))
+    + new.words().filter(word => word.has('/')).map(word => "{word}")
+  after_every_stop(job.command, (stop, exit_code) => {
+    job.expect_no_harm(exit_code)
+    if drives_shown() == old_drives {
+      expect exit_code != 0
+
+      // Until the switch, only a drive that has failed to sync calls for a rebuild.
+      if stop is :failing_call and drives_that_are("unreliable") != [] { _ = ok("rebuild") }
+      _ = ok(job.command)
+    } else {
+      expect drives_shown() == new_drives
+      if parity("status").exit_code != 0 { _ = ok("rebuild") }
+      _ = ok("protect")
+    }
+
+    scenarios.power_loss()
+    lose(place)
+    _ = ok("check")
+    expect_protected(files)
+  })
+}
+
+test "a replace can be stopped at any step" with scenarios {
+  set_time_limit(300s)
+  run_as_written()
+  with_tool(() => {
+    store_ann()
+    put_new("bob", [12 * 4088])
+    put_new("dan", [2 * 4088])
+    put_new("cat", [3 * 4088, 1])
+    _ = ok("remove dan")
+
+    // It mirrors two of Cat's rows, and the other two are moved to where Dan was.
+    stop_replacing("aunt", "bank/x 110kB", shot(["ann", "bob", "cat"]))
+  })
+}
+
+test "so can a replace of a location that's lost" with scenarios {
+  set_time_limit(300s)
+  run_as_written()
+  with_tool(() => {
+    store_ann()
+    lose("home")
+    stop_replacing("home", "bank/x 100kB bank/y 100kB", shot(["ann"]))
+  })
+}
+
+test "so can a replace of a faulty drive, that has to mend another" with scenarios {
+  set_time_limit(300s)
+  run_as_written()
+  with_tool(() => {
+    store_ann()
+    flip_bit("pool/home/a/blocks", 7)
+    _ = parity("check")
+    flip_bit("pool/studio/b/blocks", 4096)
+    stop_replacing("home", "bank/x 100kB", shot(["ann"]))
+  })
+}
+
+test "so can a replace of the drive that has the journal" with scenarios {
+  set_time_limit(300s)
+  run_as_written()
+  with_tool(() => {
+    store_ann()
+    tear_a_put()
+    stop_replacing("studio", "bank/x 100kB", shot(["ann"]))
+  })
+}
+
+test "so can a replace that needs another drive's journal" with scenarios {
+  set_time_limit(300s)
+  run_as_written()
+  with_tool(() => {
+    store_ann()
+    tear_a_put()
+    lose("home")
+    stop_replacing("home", "bank/x 100kB", shot(["ann"]))
+  })
+}
+
+test "so can a replace of the only location" with scenarios {
+  set_time_limit(300s)
+  run_as_written()
+  with_tool(() => {
+    _ = ok("add home/a 110kB")
+    put_new("ann", [15 * 4088])
+    command = "replace home bank/x 100kB bank/y 100kB"
+    after_every_stop(command, (_, _) => {
+      is_same = restored() == shot(["ann"])
+      expect is_same
+
+      _ = ok(if drives_shown() == ["home/a"] { command } else { "rebuild" })
+      scenarios.power_loss()
+      lose("home")
+      _ = ok("check")
+      expect drives_shown() == ["bank/x", "bank/y"]
+    })
+  })
+}
+
 // What can be restored with every location, and without each.
 fn restorable() -> List<Files> {
   var found: List<Files> = [restored()]

@@ -63,3 +63,23 @@ expect_within_capacity home/blue 70000000
 expect_within_capacity studio/tower 110000000
 expect_within_capacity aunt/pocket 80000000
 expect_within_capacity bank/box 60000000
+
+# After a fire, home becomes one large drive. Then that and the parity drive each become two.
+rm -r pool/home
+parity replace home flat/big 300MB > log
+parity replace studio/tower studio/left 50MB studio/right 90MB > log
+parity replace flat flat/one 150MB flat/two 150MB > log
+rm -r pool/studio/tower pool/flat/big
+parity check > log
+
+for location in flat studio aunt bank; do
+  rm -r out
+  mv "pool/$location" away
+  parity get --to out > log
+  diff -r ann out/ann
+  diff -r "bob & zoë" "out/bob & zoë"
+  mv away "pool/$location"
+done
+
+expect_within_capacity studio/left 50000000
+expect_within_capacity flat/one 150000000
