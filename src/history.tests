@@ -3,7 +3,7 @@
 import random { Rng }
 import server/scenarios { CommandResult }
 import ./model {
-  File, Model, Place, blocks_for, is_half_written, room_text, saved_catalog, saved_places,
+  Drive, File, Model, Place, blocks_for, is_half_written, room_text, saved_catalog, saved_places,
 }
 import ./scene {
   Stop, drives_that_are, files_in, listed_as, locations, lose, ok, parity, parity_stopped, photo,
@@ -92,7 +92,11 @@ fn transfers(before: Model, after: Model) -> List<Transfer> {
       to = after.files[file].places[block]
       if to != from { found.push(Transfer { file, from, to }) }
       if after.has_parity(from.row) and not before.has_parity(from.row) {
-        found.push(Transfer { file, from, to: Place { ..from, drive: before.drives.size } })
+        found.push(Transfer {
+          file,
+          from,
+          to: Place { ..from, drive: after.drives_at(from.row)[1] },
+        })
       }
     }
   }
@@ -116,9 +120,9 @@ fn expect_writes_only(copied: [Transfer], model: Model, before: Map<Text, List<u
   after = files_in("pool")
   for drive in model.drives {
     (was, now) = (drive.blocks_in(before), drive.blocks_in(after))
-    for at in 0..drive.rows {
+    for at, block in drive.blocks {
       if was[at * 4096..][..4096] == now[at * 4096..][..4096] { continue }
-      expect copied.any(transfer => transfer.to.row == drive.first_row + at)
+      expect copied.any(transfer => transfer.to.row == block.row)
     }
   }
 }
@@ -138,7 +142,7 @@ fn History.add_drive(edit self) {
   if ending is :stopped_after_change { expect parity("protect").stderr == "" }
   if ending is :finished(outcome) { expect outcome.stdout.starts_with(plan) }
 
-  @model.add_drive(location, label, capacity)
+  @model.add_drive(Drive { location, label, capacity })
   @expect_moves()
   copied = transfers(before, @model)
   expect_lists(plan, @model, copied)
@@ -146,6 +150,100 @@ fn History.add_drive(edit self) {
 
   copied_damage = copied.any(transfer => before.files[transfer.file].ruined.has(transfer.from))
   _ = ending.took_effect(is_well: not copied_damage)
+}
+
+// Expects the plan to count each block of an old drive that holds a file, or a file's parity.
+fn expect_lists_bands(plan: Str, before: Model, after: Model) {
+  used = before.files.values().flat_map(file => file.places)
+  var blocks = Map<Text, Int>()
+  for row in Set.of(used.map(place => place.row)).keys().sorted() {
+    for column, from in before.drives_at(row) {
+      to = after.drives_at(row)[column]
+      if to != from and (column == 1 or used.has(Place { drive: from, row })) {
+        blocks.increment("{before.drives[from].label} {after.drives[to].label}")
+      }
+    }
+  }
+
+  listed = plan.lines().filter(line => line.ends_with("(bands)"))
+  expect listed.map(line => "{line.words().list().join(" ")}")
+    == blocks.map((route, count) => "{room_text(count)} {route} (bands)")
+}
+
+// Returns one to three drives, which are sometimes at a new location if they may be.
+fn History.buy_drives(edit self, leaving: [Size]) -> List<Drive> {
+  own = @model.drives[leaving[0]].location
+  other = locations[@rng.below(4)]
+  may_move = @model.drives_in(own) == leaving and @model.height_of(other) == 0
+  location = if may_move { other } else { own }
+
+  var new = List<Drive>()
+  for at in 0..=@rng.below(3) {
+    capacity =
+      [@model.drives[leaving[0]].capacity, 100_000, 100_000 + @rng.below(200_000)][@rng.below(3)]
+    new.push(Drive { location, label: "{location}/d{@model.drives.size + at}", capacity })
+  }
+
+  new
+}
+
+// Replaces a drive or a location, which is sometimes lost first.
+fn History.replace(edit self) {
+  chosen = @model.drives[@rng.choice(@model.serving()) else panic("a pool has a drive")]
+  folder: Text = if @rng.below(2) == 0 { chosen.location } else { chosen.label }
+  leaving = @model.drives_in(folder)
+  new = @buy_drives(leaving)
+  command = "replace {folder} {new.map(drive => "{drive.label} {drive.capacity}").join(" ")}"
+
+  before = copy @model
+  var planned = copy @model
+  if not planned.replace(leaving, new) {
+    outcome = parity(command)
+    expect (outcome.exit_code, outcome.stdout) == (1, "") and outcome.stderr.contains("less room")
+    return
+  }
+
+  plan = ok("{command} --plan")
+  expect_lists_bands(plan, before, planned)
+  has_spare_room =
+    new.sum(drive => drive.room()) > leaving.sum(index => before.drives[index].room())
+
+  var after_loss = copy @model
+  after_loss.destroy(place => leaving.has(place.drive))
+  lost = after_loss
+    .names_where(file => file.is_damaged())
+    .filter(name => not before.files[name].is_damaged())
+  if leaving != @model.serving() and @rng.below(2) == 0 {
+    lose(folder)
+    @model = after_loss
+    if lost.is_empty() {
+      expect ok(command).starts_with("{plan}Replaced ")
+    } else {
+      report = plan + lost.map(name => "Lost: {name}\n").join("")
+      outcome = parity(command)
+      expect (outcome.exit_code, outcome.stdout) == (1, report)
+      forced = parity("{command} --allow-loss")
+      expect forced.exit_code == 1 and forced.stdout.starts_with("{report}Replaced ")
+
+      // The plan may have kept room for the lost files, so the model can't say which others moved.
+      _ = @model.replace(leaving, new)
+      for name, places in saved_places() {
+        if not @model.is_protected(@model.files[name]) { @model.files[name].places = places }
+      }
+
+      return
+    }
+  } else {
+    ending = @run(command)
+    if not ending.took_effect() { return }
+    if ending is :finished(outcome) { expect outcome.stdout.starts_with("{plan}Replaced ") }
+    if ending is :stopped_after_change and has_spare_room { expect parity("protect").stderr == "" }
+  }
+
+  _ = @model.replace(leaving, new)
+  if has_spare_room { @expect_moves() }
+  expect_lists(plan, @model, transfers(Model { ..before, files: planned.files }, @model))
+  @model.expect_survives_any_loss()
 }
 
 fn History.protect(edit self) {
@@ -256,21 +354,21 @@ fn History.rebuild(edit self) {
 
 // Loses a location or a drive. Sometimes it turns up again after the rebuild.
 fn History.lose(edit self, folder: Str) {
-  is_gone = @model.drives.map(drive => drive.location == folder or drive.label == folder)
-  if is_gone.all(gone => gone) or not is_gone.has(true) { return }
+  gone = @model.drives_in(folder)
+  if gone == @model.serving() or gone.is_empty() { return }
 
   before = copy @model
   originals = files_in("pool/{folder}")
   lose(folder)
   expect_check_writes_nothing()
-  @model.destroy(place => is_gone[place.drive])
+  @model.destroy(place => gone.has(place.drive))
   @model.expect_restores_all_it_can()
 
   // Nothing that shares a row with a missing drive is called protected.
   expect listed_as("protected") == before.names_where(file => {
     rows: List<Int> = if file.places.is_empty() { [0] } else { file.places.map(place => place.row) }
     before.is_protected(file)
-      and not rows.any(row => before.drives_at(row).any(drive => is_gone[drive]))
+      and not rows.any(row => before.drives_at(row).any(drive => gone.has(drive)))
   })
 
   @rebuild()
@@ -291,7 +389,8 @@ fn History.rot(edit self) {
   drive = @model.drives[index]
 
   var blocks = drive.blocks_in(files_in("pool"))
-  blocks[(row - drive.first_row) * 4096 + @rng.below(4096)] ^= u8(1 << @rng.below(8))
+  at = drive.blocks.find_where(block => block.row == row) else panic("the drive is in that row")
+  blocks[at * 4096 + @rng.below(4096)] ^= u8(1 << @rng.below(8))
   scenarios.write_file("pool/{drive.label}/blocks", blocks)
 
   rotten = Place { drive: index, row }
@@ -327,12 +426,12 @@ fn History.take_step(edit self) {
   }
 }
 
-fn play(seed: u64) {
+fn play(seed: u64, replaces: Bool = false) {
   with_tool(() => {
     var history = History { rng: random.new(seed) }
     history.add_drive()
     for _ in 0..40 {
-      history.take_step()
+      if replaces and history.rng.below(5) == 0 { history.replace() } else { history.take_step() }
       history.model.expect_agrees()
     }
 
@@ -359,9 +458,15 @@ test "so does one in which a half-written row's free block rots" with scenarios 
   play(14605145429585521735)
 }
 
+test "so does one in which drives are replaced" with scenarios {
+  set_time_limit(120s)
+  run_as_written()
+  play(u64(each(0..40)), replaces: true)
+}
+
 // `stet test --for` gives this one new seeds.
-test "so does a generated one" (seed: u64) with scenarios {
+test "so does a generated one" (seed: u64, replaces: Bool) with scenarios {
   set_time_limit(300s)
   run_as_written()
-  play(seed)
+  play(seed, replaces)
 }

@@ -10,7 +10,12 @@ import ./scene { files_in, listed_as, locations, lose, parity, restored, what_if
 const payload = 4088
 
 pub data Place { drive: Size, row: Int }
-pub data Drive { location: Text, label: Text, capacity: Int, first_row: Int, rows: Int }
+
+// A row's blocks are in the order of their `rank`, and the second holds the parity.
+pub data Block { row: Int, rank: Int }
+
+// A retired drive has no blocks.
+pub data Drive { location: Text, label: Text, capacity: Int, blocks: List<Block> = [] }
 
 // `ruined` are the places whose blocks are gone for good.
 pub data File { contents: List<u8>, places: List<Place>, ruined: List<Place> = [] }
@@ -54,24 +59,85 @@ pub fn saved_places() -> Map<Text, List<Place>> {
 // What the drive reads as, among the files of a pool. Blank blocks at its end needn't be stored.
 pub fn Drive.blocks_in(self, pool_files: Map<Text, List<u8>>) -> List<u8> {
   var blocks = copy pool_files.get("{@label}/blocks") else []
-  blocks.grow_to(@rows * 4096, 0)
+  blocks.grow_to(@blocks.size * 4096, 0)
   blocks
 }
 
-fn Model.height_of(self, location: Str) -> Int {
-  @drives.filter(drive => drive.location == location).sum(drive => drive.rows)
+pub fn Model.height_of(self, location: Str) -> Int {
+  @drives.filter(drive => drive.location == location).sum(drive => drive.blocks.size)
 }
 
 // The drive has to be under 500 kB. It then sets aside 40 KiB for records.
-pub fn Model.add_drive(edit self, location: Str, label: Str, capacity: Int) {
-  rows = (capacity - (40 << 10)) / 4096
-  @drives.push(Drive { location, label, capacity, first_row: @height_of(location), rows })
+pub fn Drive.room(self) -> Int { (@capacity - (40 << 10)) / 4096 }
+
+// What room it has beyond the blocks that it was given goes on top.
+pub fn Model.add_drive(edit self, take drive: Drive) {
+  top = @height_of(drive.location) + drive.blocks.size
+  spare = drive.room() - drive.blocks.size
+  for at in 0..spare {
+    drive.blocks.push(Block { row: top + at, rank: @drives.size })
+  }
+
+  @drives.push(drive)
+}
+
+// Returns false, and changes nothing, if the new drives have too little room.
+pub fn Model.replace(edit self, leaving: [Size], new: [Drive]) -> Bool {
+  var blocks = leaving.flat_map(index => @drives[index].blocks).sorted_by(block => block.row)
+  room = new.sum(drive => drive.room())
+  if room < blocks.size
+      and @files.any((_, file) => file.places.any(place => place.row > blocks[room - 1].row)) {
+    return false
+  }
+
+  for index in leaving { @drives[index].blocks = [] }
+  var heirs = Map<Int, Size>()
+  for drive in new {
+    rest = blocks.split_off(min(drive.room(), blocks.size))
+    for block in blocks { heirs[block.row] = @drives.size }
+    @add_drive(Drive { ..drive, blocks })
+    blocks = rest
+  }
+
+  for edit drive in @drives {
+    if drive.location != new[0].location { continue }
+    for edit block in drive.blocks {
+      row = block.row
+      block.row -= blocks.count(dropped => dropped.row < row)
+    }
+  }
+
+  for name in @files.keys() {
+    hand_over(edit @files[name].places, leaving, heirs)
+    hand_over(edit @files[name].ruined, leaving, heirs)
+  }
+
+  true
+}
+
+fn hand_over(edit places: [Place], leaving: [Size], heirs: Map<Int, Size>) {
+  for edit place in places {
+    if leaving.has(place.drive) { place.drive = heirs[place.row] }
+  }
+}
+
+// Returns the drives that aren't retired.
+pub fn Model.serving(self) -> List<Size> {
+  List.filled_by(@drives.size, index => Size(index)).filter(index => @drives[index].blocks.size > 0)
+}
+
+// `folder` is a location or a label.
+pub fn Model.drives_in(self, folder: Str) -> List<Size> {
+  @serving().filter(index => @drives[index].location == folder or @drives[index].label == folder)
+}
+
+fn Model.rank_of(self, drive: Size, row: Int) -> Int? {
+  @drives[drive].blocks.first_where(block => block.row == row)?.rank
 }
 
 pub fn Model.drives_at(self, row: Int) -> List<Size> {
-  List
-    .filled_by(@drives.size, index => Size(index))
-    .filter(index => 0 <= row - @drives[index].first_row < @drives[index].rows)
+  ranked = @serving().filter_map(drive => @rank_of(drive, row).map(rank => (rank, drive)))
+  ranked.sorted().map(((_, drive)) => drive)
 }
 
 pub fn Model.has_parity(self, row: Int) -> Bool {
