@@ -24,6 +24,10 @@ pub data Span { drive: Size, first_row: Size, rows: Size }
 pub fn Span.end_row(self) -> Int { @first_row + @rows }
 pub fn Span.has_row(self, row: Int) -> Bool { @first_row <= row < @end_row() }
 
+spec fn rows_in(spans: [Span], drive: Int) -> Int {
+  spans.sum(span => if span.drive == drive { span.rows } else { 0 })
+}
+
 // The drives are in the order that they joined, and are referred to by their index. The order of
 // the spans is that of each group's members. A drive that has been replaced is *retired*: it keeps
 // its index and its name, but has no span.
@@ -115,12 +119,21 @@ pub fn Layout.spans_of(self, drive: Int) -> List<Span> {
 
 // How many rows the drive is in.
 pub fn Layout.rows_on(self, drive: Int) -> Int {
+  claim result == rows_in(@spans, drive)
+
   @spans.sum(span => if span.drive == drive { span.rows } else { 0 })
 }
 
 // Puts as many rows as the drive has left, up to `wanted`, on top of its location's stack. Returns
 // how many that was.
 fn Layout.stack(edit self, drive: Size, wanted: Size) -> Size {
+  require drive < @drives.size
+  claim @drives == old @drives
+  claim result == min(wanted, @drives[drive].rows() - rows_in(old @spans, drive))
+  claim every index: Int {
+    rows_in(@spans, index) == rows_in(old @spans, index) + if index == drive { result } else { 0 }
+  }
+
   rows = min(wanted, @drives[drive].rows() - @rows_on(drive))
   if rows == 0 { return 0 }
 
@@ -140,6 +153,7 @@ fn Layout.stack(edit self, drive: Size, wanted: Size) -> Size {
 
 pub fn Layout.add(edit self, location: Name, name: Name, capacity: Capacity) {
   claim @adds_one_to(old self)
+  claim rows_in(@spans, @drives.size - 1) == @drives[@drives.size - 1].rows()
 
   drive = Drive { location, name, capacity }
   @drives.push(drive)
@@ -149,8 +163,23 @@ pub fn Layout.add(edit self, location: Name, name: Name, capacity: Capacity) {
 // Returns the layout in which the new drives have the rows of those that are leaving. The stacks
 // are built again in order, so if the new drives run out, the spans above them slide down.
 pub fn Layout.replaced(self, leaving: [Size], new: [Drive]) -> Layout {
+  // All of each new drive is used, none of the old ones, and as much as before of any other.
+  claim result.drives == @drives + new
+  claim every index in @drives.size..result.drives.size {
+    rows_in(result.spans, index) == result.drives[index].rows()
+  }
+
+  claim every index in 0..@drives.size {
+    rows_in(result.spans, index) == if leaving.has(index) { 0 } else { rows_in(@spans, index) }
+  }
+
   var next = Layout { drives: @drives + new }
-  for span in @spans {
+  for at, span in @spans {
+    invariant every index in 0..@drives.size {
+      rows_in(next.spans, index)
+        == if leaving.has(index) { 0 } else { rows_in(@spans[..at], index) }
+    }
+
     if leaving.has(span.drive) {
       var rows = span.rows
       for heir in @drives.size..next.drives.size { rows -= next.stack(heir, rows) }

@@ -3,6 +3,7 @@
 import cli
 import ./add { print_plan }
 import ./catalog { Catalog }
+import ./device { Device }
 import ./drive { Drive }
 import ./messages { say, warn }
 import ./plan { Plan }
@@ -11,6 +12,7 @@ import ./protect
 import ./rebuild
 import ./report
 import ./takeover
+import ./windows
 
 pub data Options {
   plan: Bool,        // only show what would change, and be copied
@@ -54,6 +56,26 @@ fn files_to_read(plan: Plan, first_new: Size) -> Set<Size> {
 
 // Returns whether the drives were replaced, and no file was lost.
 pub fn run(edit pool: Pool, place: Str, new: [Drive], allow_loss: Bool) -> Bool {
+  // No record is saved until the new drives are filled, and the pool's own journals and blocks are
+  // left alone until the switch.
+  claim before Device.save_record(_, _, _, _) { takeover.fill returned _ }
+  claim before Device.save_journal(_, _) { Pool.switch_to returned _ }
+  claim before Device.remove_journal(_) { Pool.switch_to returned _ }
+  claim before windows.write_back(_, _, _) { Pool.switch_to returned _ }
+
+  // Without the user's leave, the old drives are kept if a whole file can't be recovered.
+  claim before Pool.switch_to(_, _, _) {
+    last takeover.fill returned filled
+      and (allow_loss or every index, file in old pool.catalog.files {
+        file.is_damaged or not filled.lost.has(index)
+      })
+  }
+
+  // No file is moved while there's rot to mend, or a write to undo.
+  claim before protect.carry_out(_, _) {
+    last takeover.fill returned filled and (filled.to_mend.is_empty() or rebuild.mend returned _)
+  }
+
   plan = plan_to_fit(pool.catalog, place, new)
   first_new = pool.devices.size
   pool.check_ready(leaving: pool.catalog.layout.drives_in(place))

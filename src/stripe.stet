@@ -254,12 +254,20 @@ pub fn Stripe.balance(edit self) {
 
 // Makes each row XOR to zero by a change to this column, unless it has a file's good block there.
 pub fn Stripe.balance_by(edit self, index: Int) {
+  require 0 <= index < @columns.size
+  claim @has_owners_of(old self)
+  claim every row in 0..@rows { @is_fitted(index, row, old self) }
+
   if @columns.size <= parity_column { return }
 
   var sum = [u8(0); block.size]
   for row in 0..@rows {
+    invariant every done in 0..row { @is_fitted(index, done, old self) }
+    invariant every later in row..@rows { @blocks_at(later) == (old self).blocks_at(later) }
+
     if @columns[index].owners[row] is not none and not @columns[index].is_bad(row) { continue }
     @xor_others(index, row, edit sum)
+    proof only_the_xor_balances(sum, @blocks_at(row), index, sum)
     @set(index, row, sum)
   }
 }

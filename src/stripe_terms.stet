@@ -88,6 +88,17 @@ pub spec fn Stripe.keeps_good_data(self, row: Int, was: Stripe) -> Bool {
   }
 }
 
+// The row is as it was if it has no parity, or this column had a file's good block. Otherwise this
+// column has balanced it.
+pub spec fn Stripe.is_fitted(self, index: Int, row: Int, was: Stripe) -> Bool {
+  is_kept = was.owner_of(index, row) is not none and was.is_good(index, row)
+  if is_kept or was.columns.size <= parity_column {
+    @blocks_at(row) == was.blocks_at(row)
+  } else {
+    @is_balanced_by(index, row, was)
+  }
+}
+
 pub spec fn Stripe.is_free(self, row: Int) -> Bool {
   every index in 0..@columns.size { @owner_of(index, row) is none }
 }

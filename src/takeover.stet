@@ -69,6 +69,11 @@ fn Pass.store(edit self, pool: Pool, window: Window) {
 
 // Goes through each row that has any of these extents. The new drives of `next` are attached.
 pub fn fill(pool: Pool, next: Layout, extents: [Extent]) -> Findings {
+  claim never uses files except [files.read, windows.write_newcomer]
+  claim before windows.write_newcomer(_, window, index, _) {
+    window.members.get(index) is some(drive) and drive >= pool.catalog.layout.drives.size
+  }
+
   var pass = Pass {
     old_groups: pool.catalog.layout.groups(),
     usage: Usage.of(pool.catalog.files, pool.devices.size),
