@@ -107,6 +107,7 @@ table Concurrent | arguments: Str {
   remove         | "pool remove bob"
   rebuild        | "pool rebuild"
   check          | "pool check"
+  replace        | "pool replace aunt aunt/x 200kB"
 }
 
 test "two commands at once act as if one ran after the other" (

@@ -2,9 +2,9 @@ import random
 import server/scenarios { CommandResult, main_host }
 import ./rows { Role, any_stop, arrange, stop_a_put }
 import ./scene {
-  drives_that_are, expect_survives_any_loss, files_in, flip_bit, listed_as, lose, make_link, ok,
-  overfull, parity, parity_stopped, refused, set_files, restored, shoot, what_if, two_weddings,
-  with_tool,
+  drives_that_are, expect_survives_any_loss, files_in, flip_bit, kill_when, listed_as, lose,
+  make_link, ok, overfull, parity, parity_stopped, refused, set_files, restored, shoot, what_if,
+  two_weddings, with_tool,
 }
 
 test "a drive, and then its whole location, is replaced by drives of other sizes" with scenarios {
@@ -184,8 +184,10 @@ test "a drive is replaced in any state, and its folder is left as it was" with s
     }
 
     before = files_in("pool/{drive}")
+    blocks = files_in("pool").filter((path, _) => path.ends_with("/blocks"))
     expect ok("replace {drive} bank/x 100kB bank/y 300kB")
       .ends_with("Replaced {drive} with bank/x, bank/y.\n")
+    expect blocks.keys().filter(path => files_in("pool")[path] != blocks[path]) == []
     expect not ok("status").contains(drive) and drives_that_are("ready").size == 4
     _ = ok("check")
     expect_survives_any_loss(["ann"])
@@ -350,5 +352,36 @@ test "any drive of a half-written row can be replaced, whatever else is in it" w
     scenarios.power_loss()
     expect drives_that_are("ready").size == 4 and not parity("check").stdout.contains("to rebuild")
     expect_survives_any_loss(kept.map(name => name[..]))
+  })
+}
+
+test "no journal outlasts a replace, even one whose write hadn't begun" with scenarios {
+  run_as_written()
+  with_tool(() => {
+    two_weddings()
+    shoot("cat", [4088])
+    kill_when("put cat", () => files_in("pool/studio/b").has("journal"))
+    _ = ok("replace aunt bank/x 100kB")
+    expect not files_in("pool/studio/b").has("journal")
+  })
+}
+
+test "drives that have slid down can be filled, whatever was on them" with scenarios {
+  with_tool(() => {
+    for drive in ["home/a 200kB", "studio/b 300kB", "home/c 150kB"] { _ = ok("add {drive}") }
+    shoot("ann", [14 * 4088])
+    shoot("bob", [49 * 4088])
+    shoot("cat", [26 * 4088])
+    for command in [
+      "put ann bob",
+      "remove bob",
+      "replace home/a home/x 100kB",
+      "put cat",
+      "check",
+    ] {
+      _ = ok(command)
+    }
+
+    expect_survives_any_loss(["ann", "cat"])
   })
 }
