@@ -51,15 +51,12 @@ fn of_rows(start: Size, end: Int, groups: [Group], ready: [Size]) -> Safety {
     if layout.is_cut_into(groups) {
       (result is :protected) == are_protected(layout, start, end, ready)
     }
-  } by {
-    rows_are_as_safe_as_groups(layout, groups, ready)
   }
 
   var worst = Safety.protected, row: Int = start
   for at, group in groups {
     invariant row >= start
     invariant if are_stacked(groups) { row >= min(end, top_of(groups[..at])) }
-    invariant row == start or any each in groups { each.end_row == row }
     invariant every layout: Layout {
       if layout.is_cut_into(groups) {
         (worst is :protected) == are_protected(layout, start, min(row, end), ready)
@@ -73,7 +70,6 @@ fn of_rows(start: Size, end: Int, groups: [Group], ready: [Size]) -> Safety {
           == (are_protected(layout, start, row, ready) and of_group(group, ready) is :protected)
       }
     } by {
-      rows_are_as_safe_as_groups(layout, groups, ready)
       prove of_row(layout, row, ready) == of_group(group, ready)
     }
 
@@ -86,15 +82,6 @@ fn of_rows(start: Size, end: Int, groups: [Group], ready: [Size]) -> Safety {
   }
 
   if row < end { :unprotected } else { worst }
-}
-
-proof fn rows_are_as_safe_as_groups(layout: Layout, groups: [Group], ready: [Size]) {
-  require layout.is_cut_into(groups)
-  claim every group in groups {
-    every row in group.first_row..group.end_row {
-      of_row(layout, row, ready) == of_group(group, ready)
-    }
-  }
 }
 
 // `groups` are the layout's. They're passed in since they take a while to work out.

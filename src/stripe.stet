@@ -262,7 +262,6 @@ pub fn Stripe.balance_by(edit self, index: Int) {
 
   var sum = [u8(0); block.size]
   for row in 0..@rows {
-    invariant every done in 0..row { @is_fitted(index, done, old self) }
     invariant every later in row..@rows { @blocks_at(later) == (old self).blocks_at(later) }
 
     if @columns[index].owners[row] is not none and not @columns[index].is_bad(row) { continue }
