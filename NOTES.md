@@ -40,9 +40,9 @@
 - If `add` is stopped after the drive has joined, `protect` finishes its copying.
 - `replace` needs every drive but OLD to be ready. The new drives are all at OLD's location or, if OLD is all that's there, at one where the pool now has no drive. Their names have to be new to the pool.
 - The new drives take OLD's place in its groups from the bottom up, and groups are cut but never merged. They may have less room only if no file, even a damaged one, reaches above the last one's end. `status` lists them last.
-- The catalog remembers retired drives, so it grows with each `replace`, which is refused if any drive that stays or joins would lack room for it.
+- The catalog remembers retired drives, so it grows with each `replace`, which is refused if any drive that stays or joins would lack room for it. Earlier builds can't open a pool that has had a `replace`.
 - Until it switches to the new drives, `replace` writes to no others, so a missing drive that turns up after a refusal is still ready. It never writes to OLD. It does without what OLD can't read, but stops at an error on any other drive.
-- `replace` reads every file but those that stay wholly unprotected on other drives. It stops for any that it can't recover and that isn't listed as damaged, unless it's given `--allow-loss`, and then removes the new drives that it had begun. A damaged file that it finds whole is no longer listed as damaged.
+- `replace` reads every file but those that stay wholly unprotected on other drives. It stops for any that it can't recover and that isn't listed as damaged, unless it's given `--allow-loss`, and then removes the new drives that it had begun. Files that were damaged already don't affect its exit code, and one that it finds whole is no longer listed as damaged.
 - Rot and half-written rows that `replace` finds on the drives that stay are mended, without a word, after the switch.
-- If `replace` is stopped before the switch, run it again. After the switch it says that OLD has been replaced, and `rebuild` and `protect` finish the job.
+- If `replace` is stopped before the switch, run it again. After the switch that's refused, and `rebuild` and `protect` finish the job.
 - A retired drive's folder is ignored, whatever it holds, and its name can't be used again. Only the other drives know that it's retired, so if all of those are lost, it passes for the pool as it was.

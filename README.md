@@ -28,13 +28,27 @@ parity pool get --to restored         # this works even before a rebuild
 cmp bob/cake.cr3 restored/bob/cake.cr3
 parity pool rebuild                   # makes home's drives again
 parity pool check
+
+rm -r pool/home                       # it burns down again, and you move
+parity pool replace home flat/big 80MB --plan
+parity pool replace home flat/big 80MB
 ```
 
 There's also `remove NAME...`, and `protect`, which moves unprotected files into protected space that has become free. `--help` lists the commands. The exit code is 2 for a wrong command line, and 1 if a command failed or found something that needs your attention.
 
 Before you wipe a card, go by `put`'s exit code. Unless you pass `--allow-unprotected`, it uses no unprotected space, and exits with 0 only if every file that you gave it is listed as protected.
 
-Run `check` now and then, to look for rot. A drive on which it finds a bad block is *faulty* until a `rebuild` finishes. Meanwhile its groups' files are at risk, `status` exits with 1, and nothing can be added or removed. `get` still works.
+Run `check` now and then, to look for rot. A drive on which it finds a bad block is *faulty* until a `rebuild` finishes, or you replace it. Meanwhile its groups' files are at risk, `status` exits with 1, and nothing can be added or removed. `get` still works.
+
+## Replacing drives
+
+    parity POOL replace OLD NEW CAPACITY [NEW CAPACITY]... [--plan] [--allow-loss]
+
+OLD is a drive, or all of a location's, in any state. Every other drive has to be ready. The new drives are at OLD's location or, if OLD is all that's there, may be at a new one. Any extra room is used as an added drive's would be. Less room will do only if no file, on any drive, reaches above the new drives' end. `--plan` just shows the new groups, and what has to be copied.
+
+If a file can't be recovered, `replace` names it and keeps the old drives. With `--allow-loss` it goes ahead, and lists that file as damaged. Afterward the old drives' folders are ignored, and you may delete them.
+
+If it's stopped, look at `status`. If that has the old drives, run it again. If it has the new ones, run `rebuild` if any isn't ready, and then `protect`.
 
 ## Limits
 
@@ -47,7 +61,9 @@ Each location's drives are stacked end to end, and the stacks are cut wherever a
 
 A new drive goes on top of its location's stack, and joins the groups at that height, so protected files never move. Only unprotected files are copied: to the new drive if it becomes their parity, or else into the protected space that it opens up.
 
-Every 4 KiB block has a checksum, and every drive has the whole catalog. Passes work on at most 4 MiB of each drive at a time, so memory grows only with the catalog. With the files cached, rebuilding a location for 3 GB of photos took 1.2 s and 13 MB, and storing 300,000 small files took 3 s and 250 MB. Storing large ones runs at the disk's speed. `get` syncs each file, so restoring 100,000 small ones took about 40 s.
+A drive that replaces others takes their places in the stack, as data or as parity, and the rest of it goes on top. So no file changes rows, and the other drives needn't be written. `replace` fills the new drives first, and then switches to all of them in one change of the catalog.
+
+Every 4 KiB block has a checksum, and every drive has the whole catalog. Passes work on at most 4 MiB of each drive at a time, so memory grows only with the catalog. With the files cached, rebuilding a location for 3 GB of photos took 1.2 s and 13 MB, and storing 300,000 small files took 3 s and 250 MB. Replacing that location took 3.5 s and 13 MB. Storing large files runs at the disk's speed. `get` syncs each file, so restoring 100,000 small ones took about 40 s.
 
 To read the code, start with src/layout.stet, src/stripe.stet and src/journal.stet. `stet doc FILE --code` prints one without its proofs.
 
@@ -57,16 +73,17 @@ To read the code, start with src/layout.stet, src/stripe.stet and src/journal.st
 
 The proofs are about the layout, the catalog and blocks in memory. That the right bytes get from there to the disk and back is only tested.
 
-- *Groups.* No parity group has two members at one location, going by the locations' names. Each band lies inside its drive, and every row of every drive is in exactly one group.
+- *Groups.* No parity group has two members at one location, going by the locations' names. Each band lies inside its drive, and every row of every drive is in exactly one group. A drive that joins is given as many rows as it has blocks, and keeps that many until it's replaced, when it has none.
 - *Parity.* Blocks are written only from rows that XOR to zero, if the row has parity and holds part of a file. Working out parity leaves the files' good blocks alone. Finding which blocks belong to files, and which have changed and so have to be written, is only tested.
 - *Recovery.* If a row XORed to zero, and just one block has since changed and fails its checksum, that block comes back byte for byte. Recovery never changes a block that passes its checksum, and it reports each file that still has a bad one. That a block also comes back beside one that was already damaged is only tested.
-- *The journal.* It holds the XOR of a row's stored blocks. Undoing a stopped write makes that the row's parity, blanks its free blocks and leaves the stored ones alone, so recovery then works as in any other row. When new files go into rows that are found to hold others, the parity is overwritten only after the step that saves the journal has succeeded. Outside a rebuild, no file is stored or moved, and no new catalog is committed, until every drive has been found ready and the step that undoes a stopped write has run. That these steps add up to surviving a power cut is only tested.
+- *The journal.* It holds the XOR of a row's stored blocks. Undoing a stopped write makes that the row's parity, blanks its free blocks and leaves the stored ones alone, so recovery then works as in any other row. When new files go into rows that are found to hold others, the parity is overwritten only after the step that saves the journal has succeeded. Outside a rebuild or a replace, no file is stored or moved, and no new catalog is committed, until every drive has been found ready and the step that undoes a stopped write has run. That these steps add up to surviving a power cut is only tested.
 - *Protected files.* A file is judged protected exactly when it isn't marked as damaged, and each row that it's in has two or more drives, all ready. Losing any one location then takes at most one block of each such row, and leaves at least one. An empty file is judged by the bottom row.
-- *Ready drives.* A drive is judged ready only if it's there, its record says that it's whole and is as new as the newest one found, its blocks aren't cut short, its journal isn't damaged, and it isn't among the drives that were found to be marked as faulty. No block is written until the step that renews every drive's record has succeeded. Finding and reading those records and marks is only tested. So is that a healthy drive is ready, and that an earlier copy of one isn't, nor one that fails to open or is reached through a link.
+- *Ready drives.* A drive is judged ready only if it's there, its record says that it's whole and is as new as the newest one found, its blocks aren't cut short, its journal isn't damaged, and it isn't among the drives that were found to be marked as faulty. No block is written to a drive in the pool until the step that renews every drive's record has succeeded. Finding and reading those records and marks is only tested. So is that a healthy drive is ready, and that an earlier copy of one isn't, nor one that fails to open or is reached through a link.
 - *Faulty drives.* Given what was seen in a row, a whole file's bad block is always blamed on its drive, if that's up to date and could be read, and no drive that's away or behind is blamed. With all of its drives up to date and read, a row that has parity and a whole file never goes without blame if a block had to be mended, that file's block is lost or the row doesn't XOR to zero. `check` writes nothing but marks, and they're cleared only after a rebuild's repairs and its new catalog have succeeded. Seeing what's in a row, that healthy parity isn't blamed, and that blame becomes a saved mark are only tested.
 - *Put.* Without `--allow-unprotected`, `put` reports success only if each file that it found has its name in the catalog, and is judged protected. That the name is there is checked on every call. Finding the files, and that `put` succeeds when it should, are only tested.
 - *Space.* The protected, at-risk and unprotected totals count each block that can hold a file once, by the same rule for its row. Splitting them into used and free, and printing them and the list of files, are only tested.
 - *Adding a drive.* Each row keeps its drives in their order, so data stays data and parity stays parity. Neither `add` nor `protect` moves a file that had parity for all of its blocks, and a planned move copies only blocks that have none. `add` passes on only the copies that are in its plan. That the printed list matches the plan, and that nothing is written outside those rows, are only tested.
+- *Replacing drives.* Until the switch, `replace` writes blocks only to drives that aren't in the pool, and changes no journal. It saves no record until the pass that fills them has succeeded. Without `--allow-loss`, it doesn't switch if that pass reported a lost file that wasn't listed as damaged. It moves no file until any rot or half-written row that the pass reported has been mended. Fitting a new drive's block to its row changes no other block, and no file's good one. That the new drives get the old ones' places, and that the pass reads and copies all that it should, are only tested.
 - *Capacity.* A drive's blocks, and the room set aside for its catalog and journal, add up to no more than its capacity.
 - *Damage.* A read of stored blocks succeeds only if each has just passed the checksum for its own position in its own file, and it hands over the bytes that were checked. That a checksum notices damage, and putting the blocks together into a file, are only tested.
 
@@ -76,11 +93,13 @@ The proofs are about the layout, the catalog and blocks in memory. That the righ
 
 **Only tested**
 - Every protected file comes back, byte for byte, without any one location: in examples, in random histories and on a real disk.
-- That stays true if `put`, `add`, `protect` or `remove` is stopped, and each can then be finished, as can a stopped `rebuild`. On a small pool, src/stops.tests stops each of them at every step, by a failing call, a kill and two kinds of power cut. The simulations add other faults, such as a full disk. The gate has time for only a sample of those, and slow/faults.sh tries each one.
-- The random histories have rot, stopped commands, power cuts, lost drives and locations, and drives that turn up again. A model works out for itself what fits, what's protected, what `status` adds up and what a plan has to list. It takes from the program only where each file was put, and which rows are half written.
+- That stays true if `put`, `add`, `replace`, `protect` or `remove` is stopped, and each can then be finished, as can a stopped `rebuild`. On a small pool, src/stops.tests stops each of them at every step, by a failing call, a kill and two kinds of power cut. The simulations add other faults, such as a full disk. The gate has time for only a sample of those, and slow/faults.sh tries each one.
+- The random histories have rot, stopped commands, power cuts, lost drives and locations, drives that turn up again, and replacements. A model works out for itself what fits, what's protected, what `status` adds up and what a plan has to list. It takes from the program only where each file was put, which rows are half written, and which files moved in a `replace` that lost others.
 - After a `check` with every drive there, a file that's still listed as protected survives any one location, whichever one or two blocks of its row have rotted. Being away or half written marks no drive. Rot in a free block or a damaged file's can be blamed on the row's parity.
 - A `check` that's stopped at any step costs no file, and a stopped `rebuild` leaves a drive faulty until it's mended.
 - A half-written row is as safe as any other, even beside a damaged file or through a stopped `rebuild`.
+- A `replace` that's finished, refused or stopped costs no file. After one that exits with 0, what was protected or at risk survives any one location without the old drives, even if there was rot that nobody had seen.
+- A retired drive's folder is never changed or believed, as long as one of the pool's other drives is there.
 - Drives that each stored files while they were apart are refused, and not overwritten.
 - `get` writes nothing in the pool's folder, and a power cut leaves no half-written file under a photo's name.
 - The protected space is the total less the largest location.
