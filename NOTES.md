@@ -1,8 +1,8 @@
 # Notes
 
 ## Open questions
-- **Should `replace` read the groups that OLD isn't in?** Here it does, and mends any rot there, since exit code 0 promises that every protected file survives a lost location. So it takes about as long as a `rebuild`, however small OLD is.
-- **Should a `replace` with no room left over move unprotected files into protected space that was free already?** Here it doesn't, and `protect` does that. With any room left over it does, as `add` would.
+- **What should `put --into` do with two different photos that would get one name,** as from two cameras? Here it stores nothing and names both, even with `--replace`, since keeping just one would break rule 9. Such cards need a folder each.
+- **What should it do with a name that's too long for `get` to restore?** The ticket sets no limit, but storing it would break rule 2. Here it refuses, with exit code 1, if a part of FOLDER is over 255 bytes, or a file's whole name is too long for a path, at about 4 KiB.
 
 ## Rules that must always hold
 1. No parity group has two members at one location.
@@ -16,6 +16,7 @@
 9. If `put` exits with 0 without `--allow-unprotected`, every file that I gave it is listed as protected.
 10. A `replace`, whether it's finished, refused or stopped part way, never costs me a file that I could have restored before it.
 11. Once `replace` has replaced drives and exited with 0, every file that was protected or at risk survives the loss of any one location, without the old drives.
+12. Every file that `put --into` stores is under FOLDER, and `get` and `remove` find it by that name.
 
 ## Other rules
 - Names of locations and drives use a to z, digits, - and _, so that one place can't be spelled as two. For the same reason, a drive that's reached through a link isn't ready, and can't be added or rebuilt.
@@ -33,7 +34,8 @@
 - A drive that turns up after `rebuild` has replaced it is stale if it's put back, even if no file has changed, so `rebuild` has to be run again.
 - A copy of a drive that was made between commands may take its place. It's stale if an `add`, `put` or `rebuild` has begun its work since, or any other command has changed a block or the catalog.
 - A drive whose folder has been renamed is ignored. One in another drive's folder, from another pool, or with a change that the others went on without, stops every command until it's moved. Such a change is noticed as far back as the drives remember, which takes 9 bytes a change of the room that the catalog leaves.
-- `put` stores all of its files or none, under the last name in each argument's real path. It passes over files that the pool already has, though it still names any that are unprotected, and replaces changed ones only with `--replace`, which needs room for both versions.
+- `put` stores all of its files or none. Without `--into`, they go under the last name in each argument's real path, and no name may come up twice. It passes over files that the pool already has, though it still names any that are unprotected, and replaces changed ones only with `--replace`, which needs room for both versions.
+- With `--into`, files that get one name are one photo only if they're the same, byte for byte, whatever their times. So every copy is read, even if the pool has the photo already, and one that can't be read stops the `put`.
 - Without `--allow-unprotected`, `put` stores nothing if any new file, even an empty one, would be unprotected. If some were there already, unprotected, it stores the others, suggests `protect` or another drive on standard error, and exits with 1.
 - Only names and contents are stored: no times, permissions or empty folders. A link or a pipe inside a folder is reported and skipped, with exit code 1.
 - `get` leaves alone a file that's already there. If that differs from the pool's, it says so, restores the rest and exits with 1. So it does for a file that it can't write, or that would be inside the pool's folder.
