@@ -16,6 +16,7 @@ import ./rebuild
 import ./remove
 import ./replacing
 import ./report
+import ./sources { Folder }
 import ./takeover
 import ./windows
 import ./writing
@@ -88,6 +89,7 @@ table BadArgument | message: LogLine {
   capacity        | "CAPACITY has to be a size from 100kB to 1PB, such as 500GB"
   place           | "OLD has to be LOCATION or LOCATION/NAME, written with a to z, digits, - and _"
   pairs           | "each new drive has to be followed by its CAPACITY"
+  folder          | "FOLDER has to be names with single slashes between them, and none may be . or .."
 }
 
 fn parse_drive(label: Str, capacity: Str) -> Drive {
@@ -112,6 +114,12 @@ fn check_place(place: Str) {
   if not is_name(location) or (name is some(given) and not is_name(given)) {
     fail BadArgument.place
   }
+}
+
+fn parse_folder(given: Text?) -> Folder? {
+  text = try given
+  folder = Folder.of(text.trim_suffix("/")) else fail BadArgument.folder
+  folder
 }
 
 // Runs `work` on the pool, with no other run changing it meanwhile.
@@ -143,11 +151,11 @@ fn run(root: Path, command: Command) -> Bool {
       })
     }
     :status => with_pool(root, :reading, (edit pool) => report.status(pool))
-    :put(paths, options) => with_pool(
-      root,
-      :changing,
-      (edit pool) => put.run(edit pool, paths.map(file => file.path()), options),
-    )
+    :put(paths, options) => {
+      into = parse_folder(options.into)
+      tops = paths.map(file => file.path())
+      with_pool(root, :changing, (edit pool) => put.run(edit pool, tops, into, options))
+    }
     :list => with_pool(root, :reading, (edit pool) => report.list(pool))
     :get(names, options) =>
       with_pool(root, :reading, (edit pool) => get.run(pool, names, options.to.path()))

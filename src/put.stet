@@ -8,17 +8,18 @@ import ./pool { Pool, encode_to_fit, random_id }
 import ./reading { Reader }
 import ./report { room_text }
 import ./safety
-import ./sources { Source }
+import ./sources { Folder, Source }
 import ./space { FreeSpace }
 import ./usage
 import ./writing
 
 pub data Options {
+  into: Text?,              // store the files, and what's inside the folders, under FOLDER
   replace: Bool,            // replace stored files that have changed
   allow_unprotected: Bool,  // put what doesn't fit in space that has no parity
 }
 
-pub Options is cli.Cli
+pub Options is cli.Cli { into as "--into FOLDER" }
 
 fn check_room(needed: Int, free: FreeSpace, options: Options) {
   usable = free.protected.blocks
@@ -98,7 +99,7 @@ fn new_or_changed(pool: Pool, found: [Source], options: Options) -> List<Source>
 }
 
 // Returns whether nothing was skipped, and nothing is unprotected without the user's leave.
-pub fn run(edit pool: Pool, tops: [Path], options: Options) -> Bool {
+pub fn run(edit pool: Pool, tops: [Path], into: Folder?, options: Options) -> Bool {
   // Unless the user allows otherwise, all is well only if every file that was found is protected.
   claim if succeeds and result and not options.allow_unprotected {
     last sources.find returned given and every source in given.files {
@@ -110,7 +111,7 @@ pub fn run(edit pool: Pool, tops: [Path], options: Options) -> Bool {
   }
 
   for top in tops { pool.check_apart(top) }
-  found = sources.find(tops)
+  found = sources.find(tops, into)
   incoming = new_or_changed(pool, found.files, options)
 
   stored = store(edit pool, incoming, options)

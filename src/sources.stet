@@ -8,13 +8,22 @@ pub data Source { name: Text, path: Path, stat: io.Stat }
 // The files are sorted by name. Links, pipes and the like are reported, and counted as skipped.
 pub data Found { files: List<Source>, skipped: Int }
 
-// A file or a folder is stored under the last name in its real path.
-pub fn find(tops: [Path]) -> Found {
+// A folder in the pool, such as 2027/ann.
+pub type Folder = Text where it.split('/').all(part => part != "" and part != "." and part != "..")
+
+// Returns what a file or a folder from the command line is called in the pool.
+fn name_of(top: Path, stat: io.Stat, into: Folder?) -> Text {
+  real_path = io.real_path(top)
+  own_name = real_path.cut_last('/').1 else panic("a real path starts with a slash")
+  folder = into else return own_name
+  if stat.kind is :folder { folder } else { "{folder}/{own_name}" }
+}
+
+pub fn find(tops: [Path], into: Folder?) -> Found {
   var entries = List<Source>()
   for top in tops {
     stat = io.stat(top) else fail io.error(top, :missing)
-    real_path = io.real_path(top)
-    name = real_path.cut_last('/').1 else panic("a real path starts with a slash")
+    name = name_of(top, stat, into)
     entries.push(Source { name, path: top, stat })
     if stat.kind is not :folder { continue }
 
