@@ -2,6 +2,8 @@
 import io
 import ./messages { Refusal, warn }
 
+const chunk_size = 256 << 10
+
 // `name` is what it's called in the pool.
 pub data Source { name: Text, path: Path, stat: io.Stat }
 
@@ -19,6 +21,16 @@ fn name_of(top: Path, stat: io.Stat, into: Folder?) -> Text {
   if stat.kind is :folder { folder } else { "{folder}/{own_name}" }
 }
 
+// Two cameras can give different photos one name, and even one size and time.
+fn check_same(kept: Source, spare: Source) {
+  if not kept.has_same_bytes(spare) {
+    fail Refusal(
+      "two files would be called {kept.name}, and they differ: {kept.path} and {spare.path}"
+    )
+  }
+}
+
+// With `into`, a photo that comes up more than once under one name is found once.
 pub fn find(tops: [Path], into: Folder?) -> Found {
   var entries = List<Source>()
   for top in tops {
@@ -36,8 +48,12 @@ pub fn find(tops: [Path], into: Folder?) -> Found {
   entries.sort_by(entry => entry.name[..])
   for entry in take entries {
     if entry.stat.kind is :file {
-      if files.last()?.name == entry.name { fail Refusal("two files would be called {entry.name}") }
-      files.push(entry)
+      if files.last() is some(kept) and kept.name == entry.name {
+        if into is none { fail Refusal("two files would be called {entry.name}") }
+        check_same(kept, entry)
+      } else {
+        files.push(entry)
+      }
     } else if entry.stat.kind is not :folder {
       warn("{entry.name} was skipped: it isn't a regular file")
       skipped += 1
@@ -54,4 +70,18 @@ pub fn Source.read(self, at: Size, edit into: [u8]) {
   size = file.read_at(at, edit into)
   into[size..].fill(0)
   if file.stat() != @stat or size != min(into.size, @stat.size - at) { fail file.error(:changed) }
+}
+
+fn Source.has_same_bytes(self, other: Source) -> Bool {
+  if @stat.size != other.stat.size { return false }
+
+  size = min(chunk_size, @stat.size)
+  var ours = List.filled(size, u8(0)), theirs = List.filled(size, u8(0))
+  for at in 0..@stat.size by chunk_size {
+    @read(at, edit ours)
+    other.read(at, edit theirs)
+    if ours != theirs { return false }
+  }
+
+  true
 }

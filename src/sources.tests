@@ -1,7 +1,8 @@
 // What `put --into` finds, and what it calls each file.
 import server/scenarios { CommandResult }
 import ./scene {
-  add_three_drives, files_in, listed_as, make_link, ok, parity, refused, shoot, with_tool,
+  add_three_drives, files_in, flip_bit, listed_as, make_link, ok, parity, parity_stopped, photo,
+  refused, restored, set_files, shoot, what_if, with_tool,
 }
 
 test "what's inside a folder goes under FOLDER, where get and remove find it" with scenarios {
@@ -78,4 +79,157 @@ test "no name in FOLDER or under it may be both a file and a folder" with scenar
 
 test "put's help shows --into" with scenarios {
   with_tool(() => { expect ok("put --help").contains("--into FOLDER") })
+}
+
+test "each wedding's cards go straight into its folder" with scenarios {
+  with_tool(() => {
+    for drive in ["home/a", "studio/b"] { _ = ok("add {drive} 1MB") }
+    scenarios.write_file("card1/DCIM/100/IMG_1.CR3", "vows\n")
+    scenarios.write_file("card1/DCIM/100/IMG_2.CR3", "cake\n")
+    expect ok("put card1/DCIM --into 2027/ann") == "Stored 2 files (10 B).\n"
+
+    scenarios.write_file("card2/DCIM/100/IMG_1.CR3", "ring\n")
+    scenarios.write_file("spare/DCIM/100/IMG_1.CR3", "ring\n")
+    scenarios.write_file("spare/DCIM/100/IMG_2.CR3", "dance\n")
+    scenarios.write_file("papers/contract.txt", "paid\n")
+    expect ok("put card2/DCIM spare/DCIM papers/contract.txt --into 2027/bob/")
+      == "Stored 3 files (16 B).\n"
+
+    scenarios.write_file("spare/DCIM/101/IMG_3.CR3", "kiss\n")
+    expect ok("put card2/DCIM spare/DCIM --into 2027/bob")
+      == "Stored 1 file (5 B).\n2 files were there already.\n"
+    expect parity("put card1/DCIM --into 2027/bob/contract.txt")
+      == refused("2027/bob/contract.txt would be both a file and a folder")
+    expect parity("put card1/DCIM --into 2027/../ann").exit_code == 2
+    expect ok("list") == """
+      protected  5 B  2027/ann/100/IMG_1.CR3
+      protected  5 B  2027/ann/100/IMG_2.CR3
+      protected  5 B  2027/bob/100/IMG_1.CR3
+      protected  6 B  2027/bob/100/IMG_2.CR3
+      protected  5 B  2027/bob/101/IMG_3.CR3
+      protected  5 B  2027/bob/contract.txt
+
+      """
+  })
+}
+
+fn shoot_with_spare(sizes: [Size]) {
+  shoot("card", sizes)
+  set_files("spare", files_in("card"))
+}
+
+test "a photo that's on several cards needs room once, and is named once" with scenarios {
+  with_tool(() => {
+    add_three_drives()
+    shoot_with_spare([52 * 4088, 0])
+    command = "put card spare card/0.raw card --into ann"
+    expect ok(command) == "Stored 2 files (212.6 kB).\n"
+
+    shoot_with_spare([52 * 4088, 0, 5])
+    expect parity(command) == refused("the files need 4.1 kB, but 0 B of protected space is free")
+    expect ok("{command} --allow-unprotected")
+      == "Stored 1 file (5 B).\nann/2.raw is unprotected.\n2 files were there already.\n"
+    expect parity(command) == CommandResult {
+      exit_code: 1,
+      stdout: "Stored 0 files (0 B).\nann/2.raw is unprotected.\n3 files were there already.\n",
+      stderr: "parity: 1 file isn't protected: run protect, or add another drive\n",
+    }
+  })
+}
+
+fn cards_differ() -> CommandResult {
+  refused("two files would be called ann/0.raw, and they differ: card/0.raw and spare/0.raw")
+}
+
+test "different photos with one name are refused, even if the pool has one of them" with scenarios {
+  with_tool(() => {
+    for drive in ["home/a", "studio/b"] { _ = ok("add {drive} 2MB") }
+    shoot_with_spare([2 * chunk_size + 1])
+    if each(false, true) { _ = ok("put card spare --into ann") }
+    flip_bit("spare/0.raw", each(0, chunk_size - 1, chunk_size, 2 * chunk_size))
+
+    before = files_in("pool")
+    expect parity("put card spare --into ann") == cards_differ()
+    expect parity("put card card spare --into ann --replace") == cards_differ()
+    is_same = files_in("pool") == before
+    expect is_same
+  })
+}
+
+test "a failing read never lets different photos pass for one" with scenarios {
+  with_tool(() => {
+    add_three_drives()
+    for card in ["card", "spare"] { shoot(card, [5]) }
+    var step = 0, exit_code: Int? = 1
+    while exit_code is some(code) {
+      expect code == 1
+      what_if(() => {
+        exit_code = parity_stopped("put card spare --into ann", :failing_call, after: step)
+        expect ok("list") == ""
+      })
+
+      step += 1
+    }
+
+    expect step > 10
+  })
+}
+
+test "without --into, even the same photo can't come up twice" with scenarios {
+  with_tool(() => {
+    add_three_drives()
+    shoot("ann", [5])
+    expect parity("put ann ann") == refused("two files would be called ann/0.raw")
+  })
+}
+
+type Pick = Int where 0 <= it < 3
+
+// There are few names and contents, so that cards often overlap, and sometimes disagree.
+data Shot { card: Pick, name: Pick, contents: Pick }
+data Shoot { shots: List<Shot>, folder: Pick, replaces: Bool } where shots.size <= 4
+
+// Runs a put, and expects what a plain model says. `stored` is the model's pool.
+fn Shoot.put(self, edit stored: Map<Text, List<u8>>) {
+  folder = ["ann", "ann/100", "ann 2"][@folder]
+  var cards = Map<Text, List<u8>>()
+  for card in 0..3 { cards["{card}/index"] = [] }
+  for shot in @shots {
+    name = ["1.raw", "2.raw", "100/1.raw"][shot.name]
+    cards["{shot.card}/{name}"] = copy ["a", "b", "a\0"][shot.contents].bytes
+  }
+
+  set_files("cards", cards)
+  outcome = parity(
+    "put cards/0 cards/1 cards/2 --into '{folder}'{if @replaces { " --replace" } else { "" }}"
+  )
+
+  photos = Set.of(cards.map((path, contents) => ("{folder}/{path[2..]}", contents))).keys()
+  new = photos.filter(((name, contents)) => stored.get(name) != contents)
+  do_cards_agree = Set.of(photos.map(((name, _)) => name)).size == photos.size
+  if do_cards_agree and (@replaces or not new.any(((name, _)) => stored.has(name))) {
+    size = new.sum(((_, contents)) => contents.size)
+    var stdout = "Stored {new.size.with_noun("file", "files")} ({size} B).\n"
+    had = photos.size - new.size
+    if had > 0 {
+      stdout += "{had.with_noun("file was", "files were")} there already.\n"
+    }
+
+    expect outcome == CommandResult { exit_code: 0, stdout }
+    for (name, contents) in new { stored[name] = contents }
+  } else {
+    expect (outcome.exit_code, outcome.stdout) == (1, "")
+  }
+}
+
+test "any cards are stored whole under FOLDER, or not at all" (shoots: [Shoot; 4]) with scenarios {
+  set_time_limit(120s)
+  with_tool(() => {
+    add_three_drives()
+    var stored = Map<Text, List<u8>>()
+    for next in shoots {
+      next.put(edit stored)
+      expect restored() == stored
+    }
+  })
 }
