@@ -1,6 +1,7 @@
 // The `put` command, which stores all of its files or none of them.
 import cli
 import io
+import system
 import ./block
 import ./catalog { Catalog, File }
 import ./messages { Refusal, files_text, warn }
@@ -13,6 +14,10 @@ import ./space { FreeSpace }
 import ./usage
 import ./writing
 
+// What `get` can restore, in bytes. A path holds 4,095, and the shortest `--to` takes four of them.
+const max_part_size = 255
+const max_name_size = 4091
+
 pub data Options {
   into: Text?,              // store the files, and what's inside the folders, under FOLDER
   replace: Bool,            // replace stored files that have changed
@@ -20,6 +25,14 @@ pub data Options {
 }
 
 pub Options is cli.Cli { into as "--into FOLDER" }
+
+// FOLDER is typed and not found on a disk, so it can make a name that no disk would take back.
+fn check_length(name: Str) {
+  raw = system.raw_name_bytes(name)
+  if raw.size > max_name_size or raw.split('/').any(part => part.size > max_part_size) {
+    fail Refusal("this name would be too long to restore: {name}")
+  }
+}
 
 fn check_room(needed: Int, free: FreeSpace, options: Options) {
   usable = free.protected.blocks
@@ -112,6 +125,10 @@ pub fn run(edit pool: Pool, tops: [Path], into: Folder?, options: Options) -> Bo
 
   for top in tops { pool.check_apart(top) }
   found = sources.find(tops, into)
+  if into is not none {
+    for source in found.files { check_length(source.name) }
+  }
+
   incoming = new_or_changed(pool, found.files, options)
 
   stored = store(edit pool, incoming, options)

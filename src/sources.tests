@@ -77,6 +77,17 @@ test "no name in FOLDER or under it may be both a file and a folder" with scenar
   })
 }
 
+test "a name that's too long to restore is refused" with scenarios {
+  with_tool(() => {
+    add_three_drives()
+    shoot("card", [5])
+    folder = each("x".repeat(256), "2027/{"é".repeat(128)}/ann", "{"x/".repeat(2042)}xx")
+    expect parity("put card --into {folder}")
+      == refused("this name would be too long to restore: {folder}/0.raw")
+    expect ok("list") == ""
+  })
+}
+
 test "put's help shows --into" with scenarios {
   with_tool(() => { expect ok("put --help").contains("--into FOLDER") })
 }

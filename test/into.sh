@@ -29,6 +29,18 @@ printf 'another camera' | dd of=card/DCIM/100/IMG_1.CR3 bs=1 seek=29999987 conv=
 touch -r spare/DCIM/100/IMG_1.CR3 card/DCIM/100/IMG_1.CR3
 expect_refusal 'they differ' put spare/DCIM card/DCIM --into 2027/ann --replace
 
+# The longest names that are stored can be restored.
+echo paid > f
+part=$(printf '%0255d' 0)
+deep=$(printf '%0199d/' $(seq 20))$(printf '%089d' 0)
+for folder in "$part" "$(echo "$part" | LC_ALL=C tr 0 '\377')" "$deep"; do
+  expect_refusal 'too long' put f --into "${folder}0"
+  parity put f --into "$folder" > log
+  parity get "$folder" --to o > log
+  cmp f "o/$folder/f"
+  rm -r o
+done
+
 rm -r pool/home
 parity get 2027/ann --to out > log
 diff -r spare/DCIM out/2027/ann
