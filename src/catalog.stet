@@ -78,6 +78,11 @@ pub fn Catalog.file_that_is_a_folder(self) -> Str? {
 
 // Returns this catalog with these files, in place of any that have their names.
 pub fn Catalog.with_files(self, new: [File]) -> Catalog {
+  claim every file in result.files { @files.has(file) or new.has(file) }
+  claim every file in @files {
+    result.files.has(file) or any other in new { other.name == file.name }
+  }
+
   names = Set.of(new.map(file => file.name))
   var files = @files.filter(file => not names.has(file.name)) + new
   files.sort_by(file => file.name[..])

@@ -45,6 +45,8 @@ fn check_room(needed: Int, free: FreeSpace, options: Options) {
 
 // Gives each file its extents, in protected space if it fits there.
 fn place(edit files: [File], take free: FreeSpace) {
+  claim every at, file in files { file.name == (old files)[at].name }
+
   var left_over = List<Size>()
   for index, edit file in files {
     if file.blocks() <= free.protected.blocks {
@@ -63,6 +65,15 @@ fn place(edit files: [File], take free: FreeSpace) {
 }
 
 fn store(edit pool: Pool, incoming: [Source], options: Options) -> List<File> {
+  // Only files with these names come or go.
+  claim every file in pool.catalog.files {
+    (old pool.catalog.files).has(file) or any source in incoming { source.name == file.name }
+  }
+
+  claim every file in old pool.catalog.files {
+    pool.catalog.files.has(file) or any source in incoming { source.name == file.name }
+  }
+
   var files = incoming.map(source => {
     File { name: source.name, size: source.stat.size, stamp: random_id(), extents: [] }
   })
@@ -95,6 +106,12 @@ fn store(edit pool: Pool, incoming: [Source], options: Options) -> List<File> {
 
 // Returns the files that the pool doesn't already have, byte for byte.
 fn new_or_changed(pool: Pool, found: [Source], options: Options) -> List<Source> {
+  claim if succeeds {
+    every source in result {
+      any given in found { given.name == source.name }
+    }
+  }
+
   var reader = Reader(pool), incoming = List<Source>()
   for source in found {
     if pool.catalog.find(source.name) is some(index) {
@@ -120,6 +137,20 @@ pub fn run(edit pool: Pool, tops: [Path], into: Folder?, options: Options) -> Bo
         file.name == source.name
           and safety.is_protected(pool.catalog.layout, file, pool.ready_drives())
       }
+    }
+  }
+
+  // Every file that's new or has changed is under FOLDER.
+  claim if into is some(folder) {
+    every file in pool.catalog.files {
+      (old pool.catalog.files).has(file) or sources.is_under(file.name, folder)
+    }
+  }
+
+  // No other wedding's photo is lost or replaced.
+  claim if into is some(folder) {
+    every file in old pool.catalog.files {
+      pool.catalog.files.has(file) or sources.is_under(file.name, folder)
     }
   }
 
