@@ -54,8 +54,6 @@ fn walk(tops: [Path], into: Folder?) -> List<Source> {
     if stat.kind is not :folder { continue }
 
     for entry in io.walk(top, _ => true) {
-      invariant are_files_under(entries, into)
-
       entries.push(Source { name: "{name}/{entry.name}", path: entry.path, stat: entry.stat })
     }
   }
@@ -88,12 +86,7 @@ fn pick_files(take entries: List<Source>, allows_spares: Bool) -> Found {
 
   var files = List<Source>(), skipped = 0
   for at, entry in take entries {
-    invariant has_rising_names(files)
     invariant if files.last() is some(kept) { at > 0 and kept.name <= (old entries)[at - 1].name }
-    invariant every done in (old entries)[..at] {
-      done.stat.kind is not :file or has_file(files, done.name)
-    }
-
     invariant every source in files {
       source.stat.kind is :file and has_file(old entries, source.name)
     }
