@@ -2,7 +2,7 @@
 
 ## Open questions
 - **What should `put --into` do with two different photos that would get one name,** as from two cameras? Here it stores nothing and names both, even with `--replace`, since keeping just one would break rule 9. Such cards need a folder each.
-- **What should it do with a name that's too long for `get` to restore?** The ticket sets no limit, but storing it would break rule 2. Here it refuses, with exit code 1, if a part of FOLDER is over 255 bytes, or a file's whole name is too long for a path, at about 4 KiB.
+- **What should it do with a name that's too long for `get` to restore?** The ticket sets no limit, but storing it would break rule 2. Here it refuses, with exit code 1, if a part of FOLDER is over 255 bytes, or a file's whole name is over 4,091, which is all that a path has room for.
 
 ## Rules that must always hold
 1. No parity group has two members at one location.

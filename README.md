@@ -40,6 +40,14 @@ Before you wipe a card, go by `put`'s exit code. Unless you pass `--allow-unprot
 
 Run `check` now and then, to look for rot. A drive on which it finds a bad block is *faulty* until a `rebuild` finishes, or you replace it. Meanwhile its groups' files are at risk, `status` exits with 1, and nothing can be added or removed. `get` still works.
 
+## Putting cards into a folder
+
+    parity POOL put PATH... --into FOLDER
+
+What's inside each folder that you give goes under FOLDER, without that folder's own name. So `put card/DCIM --into 2027/ann` stores card/DCIM/100/IMG_1.CR3 as `2027/ann/100/IMG_1.CR3`. A file that you give by itself goes directly under FOLDER. FOLDER may be new, or hold files already. It's one or more names with single slashes between them, none of them `.` or `..`, and one slash at its end is ignored.
+
+Cards may overlap: a photo that comes up more than once under one name is stored and counted once. But if two *different* photos would get one name, as from two cameras, `put` names both and stores nothing. Give each camera its own folder, such as `2027/ann/second`. Do that too if the pool already has the other camera's photo, since `--replace` would overwrite it.
+
 ## Replacing drives
 
     parity POOL replace OLD NEW CAPACITY [NEW CAPACITY]... [--plan] [--allow-loss]
@@ -81,6 +89,7 @@ The proofs are about the layout, the catalog and blocks in memory. That the righ
 - *Ready drives.* A drive is judged ready only if it's there, its record says that it's whole and is as new as the newest one found, its blocks aren't cut short, its journal isn't damaged, and it isn't among the drives that were found to be marked as faulty. No block is written to a drive in the pool until the step that renews every drive's record has succeeded. Finding and reading those records and marks is only tested. So is that a healthy drive is ready, and that an earlier copy of one isn't, nor one that fails to open or is reached through a link.
 - *Faulty drives.* Given what was seen in a row, a whole file's bad block is always blamed on its drive, if that's up to date and could be read, and no drive that's away or behind is blamed. With all of its drives up to date and read, a row that has parity and a whole file never goes without blame if a block had to be mended, that file's block is lost or the row doesn't XOR to zero. `check` writes nothing but marks, and they're cleared only after a rebuild's repairs and its new catalog have succeeded. Seeing what's in a row, that healthy parity isn't blamed, and that blame becomes a saved mark are only tested.
 - *Put.* Without `--allow-unprotected`, `put` reports success only if each file that it found has its name in the catalog, and is judged protected. That the name is there is checked on every call. Finding the files, and that `put` succeeds when it should, are only tested.
+- *Put into a folder.* With `--into`, every file that `put` adds to the catalog or changes there is under FOLDER, and every other file's entry stays as it was. Of the files that it comes across, it takes each name exactly once. The rest of each name, that `get` and `remove` find it, which FOLDERs are refused, and that files with one name are taken for one photo only if their bytes are the same, are only tested.
 - *Space.* The protected, at-risk and unprotected totals count each block that can hold a file once, by the same rule for its row. Splitting them into used and free, and printing them and the list of files, are only tested.
 - *Adding a drive.* Each row keeps its drives in their order, so data stays data and parity stays parity. Neither `add` nor `protect` moves a file that had parity for all of its blocks, and a planned move copies only blocks that have none. `add` passes on only the copies that are in its plan. That the printed list matches the plan, and that nothing is written outside those rows, are only tested.
 - *Replacing drives.* Until the switch, `replace` writes blocks only to drives that aren't in the pool, and changes no journal. It saves no record until the pass that fills them has succeeded. Without `--allow-loss`, it doesn't switch if that pass reported a lost file that wasn't listed as damaged. It moves no file until any rot or half-written row that the pass reported has been mended. Fitting a new drive's block to its row changes no other block, and no file's good one. That the new drives get the old ones' places, and that the pass reads and copies all that it should, are only tested.
