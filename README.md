@@ -79,22 +79,22 @@ To read the code, start with src/layout.stet, src/stripe.stet and src/journal.st
 
 **Proved**
 
-The proofs are about the layout, the catalog and blocks in memory. That the right bytes get from there to the disk and back is only tested.
+The proofs are about the layout, the catalog, blocks in memory and the order of each command's steps. That the right bytes get to the disk and back, that the steps add up to surviving a power cut, and what the commands print are only tested. A *row* is the blocks at one height in the stacks.
 
 - *Groups.* No parity group has two members at one location, going by the locations' names. Each band lies inside its drive, and every row of every drive is in exactly one group. A drive that joins is given as many rows as it has blocks, and keeps that many until it's replaced, when it has none.
-- *Parity.* Blocks are written only from rows that XOR to zero, if the row has parity and holds part of a file. Working out parity leaves the files' good blocks alone. Finding which blocks belong to files, and which have changed and so have to be written, is only tested.
-- *Recovery.* If a row XORed to zero, and just one block has since changed and fails its checksum, that block comes back byte for byte. Recovery never changes a block that passes its checksum, and it reports each file that still has a bad one. That a block also comes back beside one that was already damaged is only tested.
-- *The journal.* It holds the XOR of a row's stored blocks. Undoing a stopped write makes that the row's parity, blanks its free blocks and leaves the stored ones alone, so recovery then works as in any other row. When new files go into rows that are found to hold others, the parity is overwritten only after the step that saves the journal has succeeded. Outside a rebuild or a replace, no file is stored or moved, and no new catalog is committed, until every drive has been found ready and the step that undoes a stopped write has run. That these steps add up to surviving a power cut is only tested.
-- *Protected files.* A file is judged protected exactly when it isn't marked as damaged, and each row that it's in has two or more drives, all ready. Losing any one location then takes at most one block of each such row, and leaves at least one. An empty file is judged by the bottom row.
-- *Ready drives.* A drive is judged ready only if it's there, its record says that it's whole and is as new as the newest one found, its blocks aren't cut short, its journal isn't damaged, and it isn't among the drives that were found to be marked as faulty. No block is written to a drive in the pool until the step that renews every drive's record has succeeded. Finding and reading those records and marks is only tested. So is that a healthy drive is ready, and that an earlier copy of one isn't, nor one that fails to open or is reached through a link.
-- *Faulty drives.* Given what was seen in a row, a whole file's bad block is always blamed on its drive, if that's up to date and could be read, and no drive that's away or behind is blamed. With all of its drives up to date and read, a row that has parity and a whole file never goes without blame if a block had to be mended, that file's block is lost or the row doesn't XOR to zero. `check` writes nothing but marks, and they're cleared only after a rebuild's repairs and its new catalog have succeeded. Seeing what's in a row, that healthy parity isn't blamed, and that blame becomes a saved mark are only tested.
-- *Put.* Without `--allow-unprotected`, `put` reports success only if each file that it found has its name in the catalog, and is judged protected. That the name is there is checked on every call. Finding the files, and that `put` succeeds when it should, are only tested.
-- *Put into a folder.* With `--into`, every file that `put` adds to the catalog or changes there is under FOLDER, and every other file's entry stays as it was. Of the files that it comes across, it takes each name exactly once. The rest of each name, that `get` and `remove` find it, which FOLDERs are refused, and that files with one name are taken for one photo only if their bytes are the same, are only tested.
-- *Space.* The protected, at-risk and unprotected totals count each block that can hold a file once, by the same rule for its row. Splitting them into used and free, and printing them and the list of files, are only tested.
-- *Adding a drive.* Each row keeps its drives in their order, so data stays data and parity stays parity. Neither `add` nor `protect` moves a file that had parity for all of its blocks, and a planned move copies only blocks that have none. `add` passes on only the copies that are in its plan. That the printed list matches the plan, and that nothing is written outside those rows, are only tested.
-- *Replacing drives.* Until the switch, `replace` writes blocks only to drives that aren't in the pool, and changes no journal. It saves no record until the pass that fills them has succeeded. Without `--allow-loss`, it doesn't switch if that pass reported a lost file that wasn't listed as damaged. It moves no file until any rot or half-written row that the pass reported has been mended. Fitting a new drive's block to its row changes no other block, and no file's good one. That the new drives get the old ones' places, and that the pass reads and copies all that it should, are only tested.
+- *Parity.* If a row has parity and holds part of a file, none of its blocks is written until the row XORs to zero. Working out parity leaves the files' good blocks alone. Finding which blocks belong to files, and which have changed and so have to be written, is only tested.
+- *Recovery.* If a row XORed to zero, and just one block has since changed and fails its checksum, that block comes back byte for byte. Recovery never changes a block that passes its checksum, and it reports each file that still has a bad one. That a block also comes back beside one that was already damaged is only tested. It isn't proved that recovery is given every block that can be read, and today one bad sector can hide up to 4 MiB of good blocks from `get` and `check` (see REVIEWS.md).
+- *The journal.* A journal holds the XOR of the blocks that are already stored in a row. When new files go into a row that's found to hold others, its parity is overwritten only after a journal has been saved. Undoing a stopped write makes that XOR the row's parity, blanks its free blocks and leaves the stored ones alone, so recovery then works as in any other row. Outside a rebuild or a replace, no file is stored, moved or removed until every drive has been found ready and the step that undoes a stopped write has run.
+- *Protected files.* A file is judged protected exactly when it isn't marked as damaged, and each row that it's in has two or more drives, all ready. Losing any one location then takes at most one block of each such row, and leaves at least one. An empty file is judged by the bottom row. No blocks are read for this, so a protected file may have rot that `check` hasn't found yet.
+- *Ready drives.* A drive is judged ready only if it's there, its record says that it's whole and is as new as any that was found, its blocks aren't cut short, its journal isn't damaged, and no mark was found that calls it faulty. No block is written to a drive in the pool until the step that renews every drive's record has succeeded. Finding and reading the records and marks is only tested. It's also only tested that a healthy drive is ready, and that one isn't if it's an earlier copy, fails to open or is reached through a link.
+- *Faulty drives.* `check` never blames a drive that's away or behind. Take any file that isn't listed as damaged. If `check` sees a bad block of it on a drive that's up to date and readable, it blames that drive. If it sees that one of the file's rows doesn't match its parity, and all of the row's drives are up to date and readable, it blames at least one of them. It writes nothing but the marks that call a drive faulty, and they're cleared only after a rebuild's repairs and its new catalog have succeeded. Seeing what's in a row, that healthy parity isn't blamed, and that blame becomes a saved mark are only tested.
+- *Put.* Without `--allow-unprotected`, `put` reports success only if, for each file that it found, the pool has a protected file of that name. That the name is there is checked on every call. The proof goes by names, so it's only tested that the pool's file has your file's bytes, and that a different one isn't passed over as there already, or replaced without `--replace`. Finding the files, and that `put` succeeds when it should, are only tested too.
+- *Put into a folder.* With `--into`, `put` adds, changes and drops nothing in the catalog outside FOLDER. The step that weeds out spare copies keeps each name that it's given exactly once. The rest is only tested: that FOLDER keeps the files that it had, what each new one is called there, that `get` and `remove` find it, which FOLDERs are refused, and that two files count as one photo only if their bytes are the same.
+- *Space.* Each block that can hold a file is counted once, as protected, at risk or unprotected, by the same rule as for a file in its row. Splitting those totals into used and free is only tested.
+- *Adding a drive.* Each row keeps its drives in their order, so data stays data and parity stays parity. Neither `add` nor `protect` moves a file that had parity for all of its blocks, and a planned move copies only blocks that have none. `add` starts no copy that isn't in its plan. That the printed list matches the plan, and that a copy writes nothing outside its own rows, are only tested.
+- *Replacing drives.* Until it switches to the new drives, `replace` writes blocks to no others, and changes no journal. It saves no record until the pass that fills them has succeeded. Without `--allow-loss`, it doesn't switch if that pass reported a lost file that wasn't listed as damaged. If the pass reported rot or a half-written row, it moves no file until the step that mends them has succeeded. Working out a new drive's block changes no other block, and never changes a file's good one. That the new drives get the old ones' places, and that the pass reads, copies and reports all that it should, are only tested.
 - *Capacity.* A drive's blocks, and the room set aside for its catalog and journal, add up to no more than its capacity.
-- *Damage.* A read of stored blocks succeeds only if each has just passed the checksum for its own position in its own file, and it hands over the bytes that were checked. That a checksum notices damage, and putting the blocks together into a file, are only tested.
+- *Damage.* A read of stored blocks succeeds only if each has just passed the checksum for the file and the position that were asked for, and it hands over the bytes that were checked. That a checksum notices damage, and putting the blocks together into a file, are only tested.
 
 **Checked at run time**
 - Every write of blocks, a catalog or a journal fits the room set aside for it.
