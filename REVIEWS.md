@@ -52,3 +52,69 @@ README.md or NOTES.md names each of these gaps, and I saw each one happen.
 
 ### Also noticed
 `put` is slow after many small files have been removed. I stored 50,000 photos with a 3 kB sidecar each on five drives, and removed the sidecars. The next 200 MB took 24 s and about 340,000 syncs, where it had taken 0.9 s. A disk that syncs slowly would take much longer.
+
+## 2027-01-08, at 3dbf462
+
+The code is the same as in the review above, so its findings stand and aren't repeated.
+
+### What was tried
+I read the code again, and ran the built program where that review hadn't. These found nothing wrong:
+- Power cuts, in about 1,500 random histories with 18,000 stopped commands. I killed each at a random call, and then kept a random part of the sectors that it hadn't synced. Locations were also lost, and put back later. After each command, every file was compared, and the protected ones were restored without each location in turn.
+- A 4.5 GB film, with Ctrl-C during `put`, `get`, `check`, `replace` and `rebuild`. Also 60 drives at seven locations, a drive of 1 PB, and 1,400 changes on the smallest drives.
+- 120 commands at once, and several `check`s marking one drive at once.
+- Read-only drives, a pool reached through a link, closed output, odd capacities, far-off file times, and every byte in a name.
+
+### Bugs, worst first
+Bugs 1 and 2 need a command that's stopped after it has saved its catalog on one drive, and before the next. Below, `kill_at N` is `strace -f -e inject=renameat:signal=KILL:when=N`.
+
+**1. Putting back a drive that was lost can destroy a protected photo.**
+- *Input:* Add home/a, studio/b and aunt/c at 1GB. `film`, `photo` and `card` are random files of 70 MB, 1 MB and 500 MB.
+
+      parity pool put film photo
+      head -c 1000000 /dev/urandom > photo
+      kill_at 6 parity pool put photo --replace     # only home/a has the new catalog
+      mv pool/home away
+      parity pool rebuild
+      timeout -s INT 0.2 parity pool put card       # Ctrl-C, part way through
+      parity pool list                              # photo is protected, and get restores it
+      rm -r pool/home; mv away pool/home            # the drive turns up
+      parity pool rebuild
+
+- *Right:* The photo comes back, by rule 2, since only one location was ever lost. NOTES.md says that a drive that turns up after `rebuild` has replaced it is stale, and that one with a change that the others went on without stops every command. Either would have kept the photo.
+- *Seen:* `status` calls the returned drive ready, and the two that never left stale. `rebuild` says `Lost: photo`, and `get` can't restore either version, even with home/a taken out again.
+- *A shorter case:* Add home/a and studio/b at 1MB, `put w`, and `kill_at 2 parity pool remove w`. Move home away and rebuild: w's file is listed as protected. Put home back and rebuild: the pool is empty, and the exit code is 0.
+
+**2. After a stopped `replace`, a drive that turns up drops the photos that were stored meanwhile, without a word.**
+- *Input:* Add home/a and studio/b at 1MB. `ann` and `bob` are small files.
+
+      parity pool put ann
+      kill_at 3 parity pool replace home flat/x 1MB   # only studio/b has the new catalog
+      mv pool/studio away
+      parity pool rebuild                             # status has home/a, and no flat/x
+      parity pool put bob                             # exits with 0, and bob is protected
+      rm -r pool/studio; mv away pool/studio
+      parity pool rebuild
+
+- *Right:* studio/b is stale or refused, by the same two lines of NOTES.md, and bob stays. To this owner home/a wasn't retired: `status` called it ready, and the pool stored bob on it.
+- *Seen:* `rebuild` exits with 0, and `check` finds nothing wrong, but "the pool has nothing called bob". Its only copy is in home/a's folder, which is now ignored, and which README.md says may be deleted.
+
+**3. `get` reports a failure if its folder holds someone else's private file.**
+- *Input:* `get --to out`, where out has just one unrelated file, which belongs to another user and has mode 600. I ran it without root's power to override modes.
+- *Right:* "Restored 1 file", and exit code 0.
+- *Seen:* "out: access is denied", no "Restored" line, and exit code 1, though the photo was restored. Running it again gives the same.
+
+**4. Without `--into`, `put` stores a name that `get` can't restore.** Few users will have such a path.
+- *Input:* In a folder whose name has 200 bytes, make 20 nested folders of 199 bytes each, with a file at the bottom. Run `put .` there, and then `get --to o`.
+- *Right:* It's refused, as with `--into`, or it's restored, by rule 2.
+- *Seen:* `put` exits with 0, and the name, of 4,202 bytes, is listed as protected. `get` says that "the path or the operation is invalid".
+
+### For the owner to decide
+NOTES.md names or implies each of these gaps, and I saw each one happen.
+- **With two locations unplugged, following the program's advice can cost a wedding.** With three drives, I stored ann and moved home and studio away. `rebuild`, which `put` asks for when a drive is missing, made blank drives and listed ann as damaged. `put bob` then exited with 0. Putting the real drives back in place of those brought ann back, and lost bob. Should `rebuild` need `--allow-loss`, as `replace` does, or `put` warn while files are damaged?
+- **`replace` gives up a damaged file for good, without `--allow-loss`.** I lost home and studio, rebuilt, and ran `replace home flat/x 1MB`, which exited with 0. When home/a turned up it was ignored, and `rebuild` said `Lost: ann`. Without the `replace`, it recovered ann. NOTES.md promises that recovery until "anything more is stored", and nothing had been.
+- **A retired drive passes for the pool while the others are unplugged.** After `replace home flat/x 1MB` and a new wedding, I moved flat and studio away. `get` restored only the older wedding and exited with 0. `rebuild` and `put` worked too, so the pool was split in two. Should `replace` leave a mark on OLD when it can?
+- **After a fire, one changed byte in the last drive's catalog loses every photo.** With two drives, `get` says "no drive in the pool has a usable catalog", though all of the blocks are whole. Should a drive keep a second copy?
+
+### Also noticed
+- A file that appears under a photo's name while `get` is writing that photo is overwritten.
+- A stopped `get` leaves a hidden `.NAME.….saving~` file. If the pool holds a file of that name beside NAME, `get` counts both as restored, but leaves only NAME.
