@@ -1,0 +1,96 @@
+// Draws any mix of rot and bad sectors, and works out from the rules what can still be restored.
+import random { Rng }
+import server/scenarios
+import ./rows { Role, arrange, data_drives }
+import ./scene { drives_that_are, files_in, flip_bit, lose, parity, restored, what_if }
+import ./sectors { break_sector, with_bad_sectors }
+
+const all_drives: List<Text> = ["home/d", "studio/d", "aunt/d", "bank/d"]
+
+// A bad block in `arrange`'s pool.
+data Flaw { drive: Text, row: Int, is_sector: Bool }
+
+// `away` are the drives that are missing.
+data Trial { roles: [Role; 3], flaws: List<Flaw>, away: List<Text> }
+
+// The flaws are in the bottom two windows, so that they often share a window or a row.
+fn Trial.draw(edit rng: Rng, roles: [Role; 3]) -> Trial {
+  var flaws = List<Flaw>()
+  for _ in 0..=rng.below(4) {
+    flaw = Flaw { drive: all_drives[rng.below(4)], row: rng.below(4), is_sector: rng.below(2) == 0 }
+    if not flaws.any(each => each.drive == flaw.drive and each.row == flaw.row) { flaws.push(flaw) }
+  }
+
+  away: List<Text> = if rng.below(4) == 0 { [all_drives[rng.below(4)]] } else { [] }
+  Trial { roles, flaws: flaws.filter(flaw => not away.has(flaw.drive)), away }
+}
+
+fn Trial.spoil(self) {
+  for at, Flaw { drive, row, is_sector } in @flaws {
+    if is_sector {
+      break_sector(drive, row)
+    } else {
+      flip_bit("pool/{drive}/blocks", row * 4096 + 100 + at)
+    }
+  }
+
+  for drive in @away { lose(drive) }
+}
+
+fn Trial.bad_in(self, row: Int) -> List<Text> {
+  @away + @flaws.filter(flaw => flaw.row == row).map(flaw => flaw.drive)
+}
+
+// A file is lost just if one of its blocks is bad, and so is another in that row.
+fn Trial.files(self, are_lost: Bool) -> List<Text> {
+  var names = List<Text>()
+  for index, drive in data_drives {
+    is_lost = any row in 0..4 { @bad_in(row).has(drive) and @bad_in(row).size > 1 }
+    if @roles[index] is :kept and is_lost == are_lost { names.push("w{index}/0.raw") }
+  }
+
+  names
+}
+
+fn expect_restores_just(names: [Text]) {
+  files = restored()
+  expect files.keys().sorted() == names
+  expect names.filter(name => files[name] != files_in("{name.cut('/').0}")["0.raw"]) == []
+}
+
+fn named_as_lost(report: Str) -> List<Text> {
+  report.lines().filter_map(line => line.strip_prefix("Lost: ").map(name => "{name}"))
+}
+
+// Calls `inspect` on many spoiled pools.
+fn for_each_trial(inspect: fn(Trial)) {
+  with_bad_sectors(() => {
+    roles = each([Role.kept, :kept, :kept], [Role.kept, :free, :kept], [Role.free, :free, :kept])
+    _ = arrange(roles)
+    var rng = random.new(1)
+    for _ in 0..100 {
+      trial = Trial.draw(edit rng, roles)
+      what_if(() => {
+        trial.spoil()
+        inspect(trial)
+      })
+    }
+  })
+}
+
+test "a bad sector counts as one bad block, to get and to check" with scenarios {
+  set_time_limit(300s)
+  run_as_written()
+  for_each_trial(trial => {
+    expect_restores_just(trial.files(are_lost: false))
+    expect named_as_lost(parity("check").stdout) == trial.files(are_lost: true)
+    expect_restores_just(trial.files(are_lost: false))
+
+    // A flaw that's alone in its row is always noticed, and so is any bad sector.
+    faulty = drives_that_are("faulty")
+    for Flaw { drive, row, is_sector } in trial.flaws {
+      is_free = data_drives.find(drive) is some(index) and trial.roles[index] is :free
+      if is_sector or (trial.bad_in(row).size == 1 and not is_free) { expect faulty.has(drive) }
+    }
+  })
+}
