@@ -1,8 +1,7 @@
 # Notes
 
 ## Open questions
-- **What should `put --into` do with two different photos that would get one name,** as from two cameras? Here it stores nothing and names both, even with `--replace`, since keeping just one would break rule 9. Such cards need a folder each.
-- **What should it do with a name that's too long for `get` to restore?** The ticket sets no limit, but storing it would break rule 2. Here it refuses, with exit code 1, if a part of FOLDER is over 255 bytes, or a file's whole name is over 4,091, which is all that a path has room for.
+None.
 
 ## Rules that must always hold
 1. No parity group has two members at one location.
@@ -24,7 +23,7 @@
 - A drive sets aside two 64ths of itself for the catalog and two 128ths for the journal, up to about 2 GiB in all. Drives of under 1 MB give more. So the smallest drive limits the number of files, at about 50 bytes and a name each.
 - `add`, `put`, `remove` and `protect` need every drive to be ready. Otherwise `rebuild` has to come first, as it does after a crash while the drives' records were being saved, or during a `rebuild`.
 - `status` and `list` read no blocks. Only `check` and `rebuild` look for rot.
-- A ready drive on which `check` finds a bad block, of a file or of parity, is faulty until a `rebuild` finishes or `replace` retires it. A block that gives a read error is a bad one. It counts as any drive that isn't ready, but its good blocks are still read, and `rebuild` mends it in place. It's shown as missing while it's away. Only a later `check` says "home/a is faulty."
+- A ready drive on which `check` finds a bad block, of a file or of parity, is faulty until a `rebuild` finishes or `replace` retires it. A block that gives a read error is a bad one, and the blocks around it are still read. A faulty drive counts as any drive that isn't ready, but its good blocks are still read, and `rebuild` mends it in place. It's shown as missing while it's away. Only a later `check` says "home/a is faulty."
 - `check` marks only ready drives, so one that's stale just for a while, as when its record can't be read, needs another `check` afterward. It blames parity only where it knows the rest of the row, so not beside a free block on a drive that's away or stale. A free block that has rotted counts against its row's parity.
 - Being away or half written marks no drive, though a file's own block that has rotted in a half-written row does. The blocks of a file that's listed as damaged mark none, unless they endanger a whole file.
 - `check` records its marks when it has read everything, and before it reports. Each goes on every drive that's up to date, so a copy that takes a faulty drive's place is faulty too. If a drive won't take a mark, `check` says so, carries on and exits with 1. With nothing new to mark, it writes nothing.
@@ -36,6 +35,7 @@
 - A drive whose folder has been renamed is ignored. One in another drive's folder, from another pool, or with a change that the others went on without, stops every command until it's moved. Such a change is noticed as far back as the drives remember, which takes 9 bytes a change of the room that the catalog leaves.
 - `put` stores all of its files or none. Without `--into`, they go under the last name in each argument's real path, and no name may come up twice. It passes over files that the pool already has, though it still names any that are unprotected, and replaces changed ones only with `--replace`, which needs room for both versions.
 - With `--into`, files that get one name are one photo only if they're the same, byte for byte, whatever their times. So every copy is read, even if the pool has the photo already, and one that can't be read stops the `put`.
+- `put --into` stores nothing if two different photos would get one name, even with `--replace`. It also refuses, with exit code 1, if a part of FOLDER is over 255 bytes, or a file's whole name is over 4,091, which is all that a path has room for.
 - Without `--allow-unprotected`, `put` stores nothing if any new file, even an empty one, would be unprotected. If some were there already, unprotected, it stores the others, suggests `protect` or another drive on standard error, and exits with 1.
 - Only names and contents are stored: no times, permissions or empty folders. A link or a pipe inside a folder is reported and skipped, with exit code 1.
 - `get` leaves alone a file that's already there. If that differs from the pool's, it says so, restores the rest and exits with 1. So it does for a file that it can't write, or that would be inside the pool's folder.

@@ -83,7 +83,7 @@ The proofs are about the layout, the catalog, blocks in memory and the order of 
 
 - *Groups.* No parity group has two members at one location, going by the locations' names. Each band lies inside its drive, and every row of every drive is in exactly one group. A drive that joins is given as many rows as it has blocks, and keeps that many until it's replaced, when it has none.
 - *Parity.* If a row has parity and holds part of a file, none of its blocks is written until the row XORs to zero. Working out parity leaves the files' good blocks alone. Finding which blocks belong to files, and which have changed and so have to be written, is only tested.
-- *Recovery.* If a row XORed to zero, and just one block has since changed and fails its checksum, that block comes back byte for byte. Recovery never changes a block that passes its checksum, and it reports each file that still has a bad one. That a block also comes back beside one that was already damaged is only tested. It isn't proved that recovery is given every block that can be read, and today one bad sector can hide up to 4 MiB of good blocks from `get` and `check` (see REVIEWS.md).
+- *Recovery.* If a row XORed to zero, and just one block has since changed and fails its checksum, that block comes back byte for byte. Recovery never changes a block that passes its checksum, and it reports each file that still has a bad one. That a block also comes back beside one that was already damaged is only tested. So is that recovery is given every block that can be read, even beside a bad sector.
 - *The journal.* A journal holds the XOR of the blocks that are already stored in a row. When new files go into a row that's found to hold others, its parity is overwritten only after a journal has been saved. Undoing a stopped write makes that XOR the row's parity, blanks its free blocks and leaves the stored ones alone, so recovery then works as in any other row. Outside a rebuild or a replace, no file is stored, moved or removed until every drive has been found ready and the step that undoes a stopped write has run.
 - *Protected files.* A file is judged protected exactly when it isn't marked as damaged, and each row that it's in has two or more drives, all ready. Losing any one location then takes at most one block of each such row, and leaves at least one. An empty file is judged by the bottom row. No blocks are read for this, so a protected file may have rot that `check` hasn't found yet.
 - *Ready drives.* A drive is judged ready only if it's there, its record says that it's whole and is as new as any that was found, its blocks aren't cut short, its journal isn't damaged, and no mark was found that calls it faulty. No block is written to a drive in the pool until the step that renews every drive's record has succeeded. Finding and reading the records and marks is only tested. It's also only tested that a healthy drive is ready, and that one isn't if it's an earlier copy, fails to open or is reached through a link.

@@ -147,33 +147,36 @@ fn Device.offset_of(self, row: Int, size: Size) -> Int {
   (@spans[..at].sum(span => span.rows) + (row - @spans[at].first_row)) * block.size
 }
 
-// Reads whole blocks. A missing drive reads as zeros, which fail their seals. So does a failing
-// one, but only if it's open just to read, since parity mustn't be made from what it didn't say.
-// Returns false if it gave an error.
-pub fn Device.read(self, row: Int, edit into: [u8]) -> Bool {
-  var size = 0
-  if @blocks is some(file) {
-    size = file.read_at(@offset_of(row, into.size), edit into) catch failure {
-      if @is_writable { fail failure }
-      warn(failure.unquoted())
-      into.fill(0)
-      return false
-    }
+// Reads whole blocks. A missing drive reads as zeros, which fail their seals. So does a bad sector,
+// but only if the drive is open just to read, since parity mustn't be made from what it didn't say.
+// Returns none if it gave no error, and otherwise the rows that couldn't be read.
+pub fn Device.read(self, row: Int, edit into: [u8]) -> List<Int>? {
+  @read_once(row, edit into) catch failure {
+    if @is_writable { fail failure }
+    warn(failure.unquoted())
+    return @salvage(row, edit into)
   }
 
+  none
+}
+
+fn Device.read_once(self, row: Int, edit into: [u8]) {
+  size = if @blocks is some(file) { file.read_at(@offset_of(row, into.size), edit into) } else { 0 }
   into[size..].fill(0)
-  true
 }
 
 // Reads again after an error, a block at a time, so that a bad sector costs only its own block.
-pub fn Device.salvage(self, row: Int, edit into: [u8]) {
-  file = @blocks else panic("a missing drive gives no errors")
-  start = @offset_of(row, into.size)
-  for at in 0..into.size by block.size {
-    edit target = into[at..at + block.size]
-    size = file.read_at(start + at, edit target) catch _ { 0 }  // `read` has reported it.
-    target[size..].fill(0)
+fn Device.salvage(self, first_row: Int, edit into: [u8]) -> List<Int> {
+  var bad_rows = List<Int>()
+  for offset in 0..into.size / block.size {
+    edit target = into[offset * block.size..][..block.size]
+    @read_once(first_row + offset, edit target) catch _ {
+      target.fill(0)
+      bad_rows.push(first_row + offset)
+    }
   }
+
+  bad_rows
 }
 
 pub fn Device.write(self, row: Int, contents: [u8]) {

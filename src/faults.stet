@@ -12,7 +12,7 @@ type Contents = whole_file | damaged_file | parity | free
 // Parity and free blocks count as having passed.
 type Seal = passed | mended | failed
 
-// `is_trusted` is true if its drive is up to date, and could be read.
+// `is_trusted` is true if it could be read, and its drive is up to date.
 data Block { contents: Contents, seal: Seal, is_trusted: Bool }
 
 // `is_unbalanced` is true if the row didn't XOR to zero, even after what could be mended was.
@@ -73,7 +73,8 @@ fn Row.of(pool: Pool, window: Window, stripe: Stripe, damage: Damage, row: Int) 
   var found = Row { blocks: [], is_unbalanced: false }
   for index, drive in window.members {
     column = stripe.columns[index]
-    is_trusted = pool.is_up_to_date(drive) and not damage.unread.has(drive)
+    is_unread = damage.unread.get(drive) is some(rows) and rows.has(window.first_row + row)
+    is_trusted = pool.is_up_to_date(drive) and not is_unread
     var block = Block { contents: :free, seal: :passed, is_trusted }
 
     if column.owners[row] is some(owner) {
@@ -101,7 +102,7 @@ fn Row.of(pool: Pool, window: Window, stripe: Stripe, damage: Damage, row: Int) 
 // Returns the drives that are up to date, but have a bad block in this window. The stripe has been
 // loaded and balanced.
 pub fn find(pool: Pool, window: Window, stripe: Stripe, damage: Damage) -> Set<Size> {
-  var faulty = Set.of(damage.unread.filter(drive => pool.is_up_to_date(drive)))
+  var faulty = Set.of(damage.unread.keys().filter(drive => pool.is_up_to_date(drive)))
   for at in 0..stripe.rows {
     row = Row.of(pool, window, stripe, damage, at)
     for index, block in row.blocks {

@@ -28,15 +28,11 @@ fn Pass.load(edit self, pool: Pool, window: Window) {
   source = Group { ..window, members: was.members + window.members[was.members.size..] }
   windows.describe(edit @stripe, source, @usage)
   unread = windows.fetch(edit @stripe, source, pool.devices)
-  for index, drive in source.members {
-    if not unread.has(drive) { continue }
-
+  for drive in unread.keys() {
     // Nothing may be made to fit what a drive that stays didn't say.
     if window.members.has(drive) {
       fail Refusal("{pool.devices[drive].drive.label()} can't be read, so nothing was replaced")
     }
-
-    pool.devices[drive].salvage(window.first_row, edit @stripe.columns[index].bytes)
   }
 
   // A journal has free blocks count as blank. If it's leaving with its drive, the new parity has to

@@ -52,8 +52,11 @@ pub fn describe(edit stripe: Stripe, window: Window, usage: Usage) {
   }
 }
 
-// `lost` has the files with a block that can't be mended, and `unread` the drives that gave errors.
-pub data Damage { lost: Set<Size>, unread: List<Size> }
+// The drives that gave errors, each with the rows that it couldn't read on a second try.
+pub type Unread = Map<Size, List<Int>>
+
+// `lost` has the files with a block that can't be mended.
+pub data Damage { lost: Set<Size>, unread: Unread }
 
 // Reads a stripe that has been described, and mends it in memory.
 pub fn load(edit stripe: Stripe, window: Window, devices: [Device]) -> Damage {
@@ -61,12 +64,13 @@ pub fn load(edit stripe: Stripe, window: Window, devices: [Device]) -> Damage {
   Damage { lost: mend(edit stripe, window, devices), unread }
 }
 
-// The first half of `load`. Returns the drives that gave errors.
-pub fn fetch(edit stripe: Stripe, window: Window, devices: [Device]) -> List<Size> {
-  var unread = List<Size>()
+// The first half of `load`.
+pub fn fetch(edit stripe: Stripe, window: Window, devices: [Device]) -> Unread {
+  var unread: Unread = Map()
   for column, drive in window.members {
-    was_read = devices[drive].read(window.first_row, edit stripe.columns[column].bytes)
-    if not was_read { unread.push(drive) }
+    bad_rows =
+      devices[drive].read(window.first_row, edit stripe.columns[column].bytes) else continue
+    unread[drive] = bad_rows
   }
 
   unread
