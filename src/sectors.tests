@@ -3,7 +3,7 @@
 import system
 import server/scenarios
 import ./main
-import ./scene { files_in, flip_bit, lose, ok, parity, restored, shoot }
+import ./scene { drives_that_are, listed_as, files_in, flip_bit, lose, ok, parity, restored, shoot }
 
 const scar = "this sector is bad"
 
@@ -89,6 +89,43 @@ test "without parity, a bad sector costs just its own photo" with scenarios {
     lose("studio")
     expect parity("check").stdout
       .ends_with("rebuild.\nLost: w/0.raw\n7 files (3.5 MB) can be restored, and 1 can't.\n")
+    expect restored().size == 7
+  })
+}
+
+test "a check, or a rebuild that stops, doesn't hold up the replace that saves all" with scenarios {
+  with_bad_sectors(() => {
+    eight_photos()
+    flip_bit("pool/studio/b/blocks", 409_600)
+    _ = parity("check")
+    expect drives_that_are("faulty") == ["home/a", "studio/b"]
+
+    stopped = parity("rebuild")
+    expect stopped.exit_code == 1
+    expect stopped.stderr.ends_with("parity: home/a can't be read in full: use replace on it\n")
+
+    expect parity("replace home/a home/n 1GB").exit_code == 0
+    _ = ok("check")
+    expect listed_as("protected").size == 8
+    expect_all_eight()
+  })
+}
+
+test "a lost location is replaced beside a bad sector, whose drive is next" with scenarios {
+  with_bad_sectors(() => {
+    eight_photos()
+    lose("studio")
+    kept = parity("replace studio flat/x 1GB")
+    expect kept.exit_code == 1 and kept.stdout.ends_with("copied.\nLost: w/0.raw\n")
+
+    outcome = parity("replace studio flat/x 1GB --allow-loss")
+    expect outcome.exit_code == 1 and outcome.stdout.contains("Replaced studio with flat/x.\n")
+    expect outcome.stderr.ends_with("parity: home/a can't be read in full: replace it next\n")
+    expect (drives_that_are("faulty"), drives_that_are("ready")) == (["home/a"], ["flat/x"])
+
+    expect parity("replace home/a home/n 1GB").exit_code == 0
+    expect (listed_as("damaged"), listed_as("protected").size) == (["w/0.raw"], 7)
+    lose("home")
     expect restored().size == 7
   })
 }
