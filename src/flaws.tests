@@ -2,7 +2,10 @@
 import random { Rng }
 import server/scenarios
 import ./rows { Role, arrange, data_drives }
-import ./scene { drives_that_are, files_in, flip_bit, lose, parity, restored, what_if }
+import ./scene {
+  expect_survives_any_loss, listed_as, drives_that_are, files_in, flip_bit, lose, parity, restored,
+  what_if,
+}
 import ./sectors { break_sector, with_bad_sectors }
 
 const all_drives: List<Text> = ["home/d", "studio/d", "aunt/d", "bank/d"]
@@ -92,5 +95,45 @@ test "a bad sector counts as one bad block, to get and to check" with scenarios 
       is_free = data_drives.find(drive) is some(index) and trial.roles[index] is :free
       if is_sector or (trial.bad_in(row).size == 1 and not is_free) { expect faulty.has(drive) }
     }
+  })
+}
+
+// Replaces a drive with one at its own location, and returns the exit code.
+fn replace_one(drive: Str, allows_loss: Bool = false) -> Int {
+  location = drive.cut('/').0
+  outcome =
+    parity("replace {drive} {location}/x 100kB{if allows_loss { " --allow-loss" } else { "" }}")
+  expect outcome.stdout.contains("Replaced {drive} with")
+  outcome.exit_code
+}
+
+// Replaces a drive, and then each one that's left faulty.
+fn Trial.repair(self, first: Str) {
+  (whole, lost) = (@files(are_lost: false), @files(are_lost: true))
+  var failing = all_drives.filter(drive => {
+    drive != first and @flaws.any(flaw => flaw.is_sector and flaw.drive == drive)
+  })
+
+  exit_code = replace_one(first, allows_loss: not lost.is_empty())
+  expect (exit_code == 0) == (failing.is_empty() and lost.is_empty())
+  loop {
+    expect drives_that_are("faulty") == failing and listed_as("damaged") == lost
+    expect_restores_just(whole)
+    next = failing.pop() else break
+    expect (replace_one(next) == 0) == failing.is_empty()
+  }
+
+  expect listed_as("protected") == whole
+  expect_survives_any_loss(whole.map(name => name.cut('/').0))
+}
+
+test "replace saves all that can be saved, whether or not check has run" with scenarios {
+  set_time_limit(300s)
+  run_as_written()
+  is_checked = each(false, true)
+  var rng = random.new(2)
+  for_each_trial(trial => {
+    if is_checked { _ = parity("check") }
+    trial.repair(trial.away.first() else all_drives[rng.below(4)])
   })
 }
