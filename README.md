@@ -38,7 +38,7 @@ There's also `remove NAME...`, and `protect`, which moves unprotected files into
 
 Before you wipe a card, go by `put`'s exit code. Unless you pass `--allow-unprotected`, it uses no unprotected space, and exits with 0 only if every file that you gave it is listed as protected.
 
-Run `check` now and then, to look for rot. A drive on which it finds a bad block is *faulty* until a `rebuild` finishes, or you replace it. Meanwhile its groups' files are at risk, `status` exits with 1, and nothing can be added or removed. `get` still works.
+Run `check` now and then, to look for rot. A drive on which it finds a bad block is *faulty* until `rebuild` or `replace` mends it, or you replace it. Meanwhile its groups' files are at risk, `status` exits with 1, and nothing can be added or removed. `get` still works. A bad sector costs only its own block, but can't be mended: `rebuild` stops there, and its drive has to be replaced.
 
 ## Putting cards into a folder
 
@@ -52,9 +52,11 @@ Cards may overlap: a photo that comes up more than once under one name is stored
 
     parity POOL replace OLD NEW CAPACITY [NEW CAPACITY]... [--plan] [--allow-loss]
 
-OLD is a drive, or all of a location's, in any state. Every other drive has to be ready. The new drives are at OLD's location or, if OLD is all that's there, may be at a new one. Any extra room is used as an added drive's would be. Less room will do only if no file, on any drive, reaches above the new drives' end. `--plan` just shows the new groups, and what has to be copied.
+OLD is a drive, or all of a location's, in any state. Every other drive has to be ready, or only faulty. The new drives are at OLD's location or, if OLD is all that's there, may be at a new one. Any extra room is used as an added drive's would be. Less room will do only if no file, on any drive, reaches above the new drives' end. `--plan` just shows the new groups, and what has to be copied.
 
 If a file can't be recovered, `replace` names it and keeps the old drives. With `--allow-loss` it goes ahead, and lists that file as damaged. Afterward the old drives' folders are ignored, and you may delete them.
+
+Rot on the drives that stay is mended. If one of them has a bad sector, `replace` still goes ahead, but leaves that drive faulty and exits with 1. Replace it next.
 
 If it's stopped, look at `status`. If that has the old drives, run it again. If it has the new ones, run `rebuild` if any isn't ready, and then `protect`.
 

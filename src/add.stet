@@ -99,7 +99,7 @@ pub fn run(edit pool: Pool, new: Drive) -> Bool {
 
   // It writes blocks only to carry out the plan that it has shown.
   claim never uses windows.write_back except [rebuild.scan, protect.carry_out]
-  claim before rebuild.scan(_, _, extents, _) {
+  claim before rebuild.scan(_, _, extents, _, _) {
     last show_plan returned shown and extents == shown.mirrored.map(piece => piece.extent)
   }
 

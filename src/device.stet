@@ -2,7 +2,7 @@
 // - `blocks`: its rows, in order. The file grows as it's written, and reads as zeros past its end.
 // - `catalog`: a `Snapshot`.
 // - `journal`: a `Journal`, while its parity is being changed.
-// - `faulty-N`: a *mark*, which says that `check` found a bad block on the pool's drive N. It's
+// - `faulty-N`: a *mark*, which says that a bad block was found on the pool's drive N. It's
 //   empty, so it takes no room, and saving it touches nothing that a file depends on.
 //
 // Every write to a drive is in this module, and requires that it fits the room set aside for it.
@@ -49,7 +49,6 @@ pub type Device {
   spans: List<Span>,
   folder: Path,
   blocks: io.File?,
-  is_writable: Bool = false,
   pub readonly journal: Journal? = none,  // left by an earlier run that was cut short
   pub readonly has_damaged_journal: Bool = false,
 }
@@ -96,7 +95,6 @@ pub fn Device.new(root: Path, layout: Layout, index: Int) -> Device {
 pub fn Device.open(edit self, to_write: Bool) {
   path: Path = "{@folder}/blocks"
   if not io.exists(path) { return }
-  @is_writable = to_write
   @blocks = if to_write { io.open_to_write(path, create: false) } else { io.open(path) }
   @load_journal()
 
@@ -147,12 +145,10 @@ fn Device.offset_of(self, row: Int, size: Size) -> Int {
   (@spans[..at].sum(span => span.rows) + (row - @spans[at].first_row)) * block.size
 }
 
-// Reads whole blocks. A missing drive reads as zeros, which fail their seals. So does a bad sector,
-// but only if the drive is open just to read, since parity mustn't be made from what it didn't say.
+// Reads whole blocks. A missing drive reads as zeros, which fail their seals. So does a bad sector.
 // Returns none if it gave no error, and otherwise the rows that couldn't be read.
 pub fn Device.read(self, row: Int, edit into: [u8]) -> List<Int>? {
   @read_once(row, edit into) catch failure {
-    if @is_writable { fail failure }
     warn(failure.unquoted())
     return @salvage(row, edit into)
   }
@@ -202,8 +198,10 @@ pub fn Device.remove_journal(self) { io.remove("{@folder}/journal") }
 
 pub fn Device.save_mark(self, index: Size) { @save_record("{mark_prefix}{index}", [], 0) }
 
-pub fn Device.remove_marks(self) {
-  for index in load_marks(@folder) { io.remove("{@folder}/{mark_prefix}{index}") }
+pub fn Device.remove_marks(self, kept: Set<Size>) {
+  for index in load_marks(@folder) {
+    if not kept.has(index) { io.remove("{@folder}/{mark_prefix}{index}") }
+  }
 }
 
 fn Device.save_record(self, name: Str, framed: [u8], room: Size) {

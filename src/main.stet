@@ -9,7 +9,7 @@ import ./device { Device }
 import ./drive { Capacity, Drive, Name, is_name }
 import ./get
 import ./messages { Refusal, warn }
-import ./pool { Access, Pool }
+import ./pool { Access, Pool, Unreadable }
 import ./protect
 import ./put
 import ./rebuild
@@ -41,13 +41,13 @@ claim before writing.write_pieces(_, _, _) {
 claim before Pool.commit(_, _, _) {
   (Pool.check_all_ready returned _ and writing.roll_back returned _)
     or (Pool.replace_drives returned _ and rebuild.scan(repairs: true) returned _)
-    or (Pool.check_ready returned _ and takeover.fill returned _)
+    or (Pool.check_up_to_date returned _ and takeover.fill returned _)
 }
 
 // A drive stays faulty until a rebuild has mended it, and has recorded which files it couldn't.
 claim never uses Device.remove_marks except [Pool.clear_marks]
 
-claim before Pool.clear_marks(_) {
+claim before Pool.clear_marks(_, _) {
   Pool.replace_drives returned _
     and rebuild.scan(repairs: true) returned _
     and Pool.commit returned _
@@ -185,6 +185,7 @@ pub fn main() -> u8 {
     match failure {
       BadArgument(bad) => return cli.report(cli.invalid("parity", bad.message))
       Refusal(refusal) => warn(refusal.message)
+      Unreadable(unreadable) => warn(unreadable.advice)
       io.Error(error) => warn(error.unquoted())
     }
 

@@ -8,6 +8,7 @@ import ./drive { Drive, is_name }
 import ./encoding
 import ./layout { Layout }
 import ./messages { Refusal, warn }
+import ./windows { Unread }
 
 // A drive that isn't ready is still read, since seals show which of its blocks are good, but
 // nothing is called safe on the strength of it.
@@ -16,10 +17,13 @@ pub type DriveState =
   | stale       // It missed a change, or one of its files is damaged or can't be read.
   | unreliable  // It failed to sync, or its rebuild didn't finish.
   | missing
-  | faulty   // `check` found a bad block on it, and no rebuild has finished since.
+  | faulty   // `check` found a bad block on it, or `replace` did, and it hasn't been mended since.
   | retired  // It has been replaced, so its folder is left alone.
 
 pub fn DriveState.needs_rebuild(self) -> Bool { self is not :ready | :retired }
+
+// The drive gave a read error to a command that can't do without what it holds.
+pub data Unreadable { drive: Size, advice: Text }
 
 // `writes` says whether the drives are opened for writing. `replace` only reads them at first.
 pub table Access | is_exclusive: Bool | writes: Bool | needs_every_drive: Bool {
@@ -289,18 +293,44 @@ pub fn Pool.ready_drives(self) -> List<Size> {
 pub fn Pool.check_all_ready(self) {
   claim succeeds == every state in @states() { state is :ready | :retired }
 
-  @check_ready(leaving: [])
+  for index, state in @states() {
+    if state.needs_rebuild() { fail @refusal_for(index, state) }
+  }
 }
 
-pub fn Pool.check_ready(self, leaving: [Size]) {
+// A replace needs the same of the drives that stay, except that they may be faulty.
+pub fn Pool.check_up_to_date(self, leaving: [Size]) {
+  // So no mark can make it refuse.
   claim succeeds
-    == every index, state in @states() { state is :ready | :retired or leaving.has(index) }
+    == every index, state in @conditions { state is :ready | :retired or leaving.has(index) }
 
-  for index, state in @states() {
-    if state.needs_rebuild() and not leaving.has(index) {
-      fail Refusal("{@devices[index].drive.label()} is {state.name}: rebuild the pool first")
-    }
+  for index, state in @conditions {
+    if state.needs_rebuild() and not leaving.has(index) { fail @refusal_for(index, state) }
   }
+}
+
+fn Pool.refusal_for(self, index: Int, state: DriveState) -> Refusal {
+  Refusal("{@devices[index].drive.label()} is {state.name}: rebuild the pool first")
+}
+
+// Stops a command that would otherwise make parity from what a drive didn't say.
+pub fn Pool.check_all_read(self, unread: Unread) {
+  claim succeeds == unread.is_empty()
+
+  if unread.keys().first() is some(drive) { fail @unreadable(drive) }
+}
+
+// Any drive that would stop this one's replace has to be replaced first.
+fn Pool.unreadable(self, drive: Size) -> Unreadable {
+  var steps = List<Text>()
+  for index, state in @conditions {
+    if state.needs_rebuild() and index != drive { steps.push(@devices[index].drive.label()) }
+  }
+
+  steps.push("it")
+  label = @devices[drive].drive.label()
+  advice = "{label} can't be read in full: use replace on {steps.join(", and then on ")}"
+  Unreadable { drive, advice }
 }
 
 // Records that a drive is faulty, for later commands. Every drive that's up to date gets the mark,
@@ -328,12 +358,13 @@ pub fn Pool.mark_faulty(self, faulty: Size) {
   }
 }
 
-pub fn Pool.clear_marks(edit self) {
+// Leaves just these drives faulty. Their marks have been saved.
+pub fn Pool.clear_marks(edit self, kept: Set<Size>) {
   for each in @devices {
-    if not each.is_retired() { each.remove_marks() }
+    if not each.is_retired() { each.remove_marks(kept) }
   }
 
-  @marked.clear()
+  @marked = kept
 }
 
 pub fn Pool.holds(self, path: Path) -> Bool { io.is_within(path, @root) }
@@ -395,7 +426,12 @@ pub fn Pool.replace_drives(edit self) {
   @start_epoch()
   for index, state in @conditions {
     if state is :missing { @devices[index].format() }
-    if state is :unreliable { @devices[index].replace_with_copy("{@root}/.replacement") }
+    if state is not :unreliable { continue }
+    @devices[index].replace_with_copy("{@root}/.replacement") catch failure {
+      if failure.reason is not :other { fail failure }
+      warn(failure.unquoted())
+      fail @unreadable(index)
+    }
   }
 }
 
@@ -477,6 +513,13 @@ pub fn Pool.switch_to(edit self, take next: Catalog, to_mend: [Size]) {
   }
 
   @commit(next, to_mend)
+
+  // They've had every change, so from the next records on, it's marks that keep them from being
+  // ready. Then one that can't be mended doesn't stop the next replace.
+  for index in to_mend {
+    @conditions[index] = :ready
+    @marked.add(index)
+  }
 }
 
 fn Pool.save_snapshots(self, catalog: [u8], conditions: [DriveState]) {

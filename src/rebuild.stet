@@ -14,9 +14,18 @@ import ./writing
 // `faulty` has the drives to blame, if the scan didn't repair them.
 pub data Findings { wrong_blocks: List<Int>, lost: Set<Size> = Set(), faulty: Set<Size> = Set() }
 
+// What a repair does about a drive that gives a read error.
+pub type OnError = stop | leave_faulty
+
 // Checks the seals and the parity of each row that has any of these extents. `layout` is the
 // pool's, or has a drive that is being added too.
-pub fn scan(pool: Pool, layout: Layout, extents: [Extent], repairs: Bool) -> Findings {
+pub fn scan(
+  pool: Pool,
+  layout: Layout,
+  extents: [Extent],
+  repairs: Bool,
+  on_error: OnError = :stop,
+) -> Findings {
   claim if not repairs { windows.write_back never called }
 
   usage = Usage.of(pool.catalog.files, pool.devices.size)
@@ -31,19 +40,29 @@ pub fn scan(pool: Pool, layout: Layout, extents: [Extent], repairs: Bool) -> Fin
       findings.wrong_blocks[drive] += stripe.columns[column].is_changed.count(changed => changed)
     }
 
-    if repairs {
-      windows.write_back(stripe, window, pool.devices)
-    } else {
+    if not repairs {
       findings.faulty.add_all(faults.find(pool, window, stripe, damage))
+      return
     }
+
+    if on_error is :stop { pool.check_all_read(damage.unread) }
+    for drive, _ in damage.unread {
+      if not findings.faulty.has(drive) { pool.mark_faulty(drive) }
+      findings.faulty.add(drive)
+    }
+
+    windows.leave_unread(edit stripe, window, damage.unread)
+    windows.write_back(stripe, window, pool.devices)
   })
 
-  if repairs { writing.finish(pool) }
+  // A journal may be all that stands in for parity that can't be read.
+  if repairs and findings.faulty.is_empty() { writing.finish(pool) }
   findings
 }
 
-fn scan_all(pool: Pool, repairs: Bool) -> Findings {
-  scan(pool, pool.catalog.layout, pool.catalog.files.flat_map(file => file.extents), repairs)
+fn scan_all(pool: Pool, repairs: Bool, on_error: OnError = :stop) -> Findings {
+  extents = pool.catalog.files.flat_map(file => file.extents)
+  scan(pool, pool.catalog.layout, extents, repairs, on_error)
 }
 
 fn print_findings(pool: Pool, findings: Findings, verb: Str) {
@@ -77,22 +96,29 @@ pub fn check(pool: Pool) -> Bool {
     and findings.lost.is_empty()
 }
 
-// Makes every drive ready. Files that can't be recovered stay in the catalog, marked as damaged, in
-// case a lost drive turns up.
-pub fn mend(edit pool: Pool) -> Findings {
+// Makes every drive ready, but for those that give errors, or are known to have: `failing`. Files
+// that can't be recovered stay in the catalog, marked as damaged, in case a lost drive turns up.
+pub fn mend(edit pool: Pool, on_error: OnError, failing: [Size] = []) -> Findings {
   pool.replace_drives()
-  findings = scan_all(pool, repairs: true)
+  var findings = scan_all(pool, repairs: true, on_error: on_error)
+  findings.faulty.extend(failing)
 
+  // A file on a drive that stays faulty isn't given up here, so that drive's replace will ask
+  // first.
   var next = pool.catalog
-  for index, edit file in next.files { file.is_damaged = findings.lost.has(index) }
+  for index, edit file in next.files {
+    is_in_doubt = file.extents.any(extent => findings.faulty.has(extent.drive))
+    file.is_damaged = findings.lost.has(index) and (file.is_damaged or not is_in_doubt)
+  }
+
   pool.commit(next)
-  pool.clear_marks()
+  pool.clear_marks(kept: findings.faulty)
   findings
 }
 
 // Returns whether every file is whole.
 pub fn run(edit pool: Pool) -> Bool {
-  findings = mend(edit pool)
+  findings = mend(edit pool, on_error: :stop)
   print_findings(pool, findings, "rebuilt")
   findings.lost.is_empty()
 }

@@ -7,7 +7,7 @@ import ./device { Device }
 import ./drive { Drive }
 import ./messages { say, warn }
 import ./plan { Plan }
-import ./pool { Pool, encode_to_fit }
+import ./pool { Pool, Unreadable, encode_to_fit }
 import ./protect
 import ./rebuild
 import ./report
@@ -54,7 +54,7 @@ fn files_to_read(plan: Plan, first_new: Size) -> Set<Size> {
   chosen
 }
 
-// Returns whether the drives were replaced, and no file was lost.
+// Returns whether the drives were replaced, no file was lost and no drive is left faulty.
 pub fn run(edit pool: Pool, place: Str, new: [Drive], allow_loss: Bool) -> Bool {
   // No record is saved until the new drives are filled, and the pool's own journals and blocks are
   // left alone until the switch.
@@ -73,12 +73,14 @@ pub fn run(edit pool: Pool, place: Str, new: [Drive], allow_loss: Bool) -> Bool 
 
   // No file is moved while there's rot to mend, or a write to undo.
   claim before protect.carry_out(_, _) {
-    last takeover.fill returned filled and (filled.to_mend.is_empty() or rebuild.mend returned _)
+    last takeover.fill returned filled
+      and (filled.to_mend.is_empty()
+        or last rebuild.mend returned mended and mended.faulty.is_empty())
   }
 
   plan = plan_to_fit(pool.catalog, place, new)
   first_new = pool.devices.size
-  pool.check_ready(leaving: pool.catalog.layout.drives_in(place))
+  pool.check_up_to_date(leaving: pool.catalog.layout.drives_in(place))
   for at in 0..new.size { pool.check_can_attach(plan.catalog.layout, first_new + at) }
   print_plan(pool.catalog.layout, plan)
 
@@ -101,10 +103,27 @@ pub fn run(edit pool: Pool, place: Str, new: [Drive], allow_loss: Bool) -> Bool 
   pool.switch_to(next, found.to_mend.keys())
   Console.print("Replaced {place} with {new.map(drive => drive.label()).join(", ")}.")
 
-  if not found.to_mend.is_empty() { _ = rebuild.mend(edit pool) }
-  protect.carry_out(edit pool, plan.moves.filter(move => not found.lost.has(move.file)))
+  var failing = Set<Size>()
+  if not found.to_mend.is_empty() {
+    failing = rebuild.mend(edit pool, :leave_faulty, found.failing.keys()).faulty
+  }
+
+  moves = plan.moves.filter(move => not found.lost.has(move.file))
+  if failing.is_empty() {
+    // A move may read rows that no file is in, and so be the first to meet a bad sector.
+    protect.carry_out(edit pool, moves) catch Unreadable(failure) {
+      pool.mark_faulty(failure.drive)
+      failing.add(failure.drive)
+    }
+  }
+
   _ = report.name_unsafe_files(pool, pool.catalog.files)
-  every index, file in pool.catalog.files {
+  then = if moves.is_empty() { "" } else { ", and then run protect" }
+  for drive in failing {
+    warn("{pool.devices[drive].drive.label()} can't be read in full: replace it next{then}")
+  }
+
+  failing.is_empty() and every index, file in pool.catalog.files {
     not file.is_damaged or plan.catalog.files[index].is_damaged
   }
 }

@@ -5,6 +5,7 @@ import ./scene {
   Stop, drives_that_are, files_in, flip_bit, kill_when, listed_as, locations, lose, ok, parity,
   parity_stopped, restored, set_files, shoot, what_if, with_tool,
 }
+import ./sectors { break_sector, with_bad_sectors }
 
 type Files = Map<Text, List<u8>>
 
@@ -371,6 +372,24 @@ fn restorable() -> List<Files> {
   }
 
   found
+}
+
+test "a replace beside a bad sector can be stopped at any step, and costs no file" with scenarios {
+  set_time_limit(300s)
+  run_as_written()
+  with_bad_sectors(() => {
+    store_ann()
+    put_new("bob", [4 * 4088])
+    break_sector("home/a", 0)
+    flip_bit("pool/studio/b/blocks", 2 * 4096)
+    _ = parity("check")
+
+    files = shot(["ann", "bob"])
+    after_every_stop("replace aunt bank/x 100kB", (_, exit_code) => {
+      is_same = restored() == files
+      expect is_same and exit_code != 0 and listed_as("protected") == []
+    })
+  })
 }
 
 test "a check can be stopped at any step, and costs no file" with scenarios {

@@ -2,6 +2,7 @@
 //
 // It writes to no drive of the pool's, so that's as it was however the pass ends. Each new block is
 // made to fit what the rest of its row holds now, even if it's free, since parity covers those too.
+// A block that can't be read or worked out counts as blank, until its own drive is replaced.
 import ./catalog { Extent }
 import ./layout { Group, Layout }
 import ./messages { Refusal }
@@ -10,9 +11,11 @@ import ./stripe { Column, Stripe }
 import ./usage { Usage }
 import ./windows { Window }
 
-// `lost` has the files that can't be recovered, and `to_mend` the drives that stay in the pool and
-// have a block that's wrong, or a write to undo.
-pub data Findings { lost: Set<Size> = Set(), to_mend: Set<Size> = Set() }
+pub data Findings {
+  lost: Set<Size> = Set(),     // the files that can't be recovered
+  to_mend: Set<Size> = Set(),  // the drives that stay, and have a bad block or a write to undo
+  failing: Set<Size> = Set(),  // those of them that gave read errors
+}
 
 type Pass {
   old_groups: List<Group>,
@@ -28,10 +31,14 @@ fn Pass.load(edit self, pool: Pool, window: Window) {
   source = Group { ..window, members: was.members + window.members[was.members.size..] }
   windows.describe(edit @stripe, source, @usage)
   unread = windows.fetch(edit @stripe, source, pool.devices)
-  for drive in unread.keys() {
-    // Nothing may be made to fit what a drive that stays didn't say.
-    if window.members.has(drive) {
+  for drive, _ in unread {
+    if drive >= pool.catalog.layout.drives.size {
       fail Refusal("{pool.devices[drive].drive.label()} can't be read, so nothing was replaced")
+    }
+
+    if window.members.has(drive) {
+      @findings.to_mend.add(drive)
+      @findings.failing.add(drive)
     }
   }
 
@@ -80,10 +87,11 @@ pub fn fill(pool: Pool, next: Layout, extents: [Extent]) -> Findings {
     pass.store(pool, window)
   })
 
-  // This can't be left to `writing.roll_back`, since a new drive may end in the journal's rows, and
+  // A journal can't be left to `writing.roll_back`, since a new drive may end in its rows, and
   // undoing the first part would overwrite the journal of the rest.
-  for index, each in pool.devices {
-    if each.journal is not none and not next.is_retired(index) { pass.findings.to_mend.add(index) }
+  for index, state in pool.states() {
+    is_due = state is :faulty or pool.devices[index].journal is not none
+    if is_due and not next.is_retired(index) { pass.findings.to_mend.add(index) }
   }
 
   pass.findings

@@ -85,6 +85,18 @@ pub fn mend(edit stripe: Stripe, window: Window, devices: [Device]) -> Set<Size>
   stripe.recover()
 }
 
+// Keeps the blocks that couldn't be read from being written. What's there may yet be the only copy.
+pub fn leave_unread(edit stripe: Stripe, window: Window, unread: Unread) {
+  claim if (old stripe).is_fit_to_write() { stripe.is_fit_to_write() }
+
+  for column, drive in window.members {
+    rows = unread.get(drive) else continue
+    for row in rows {
+      stripe.columns[column].is_changed[row - window.first_row] = false
+    }
+  }
+}
+
 // Writes the blocks that have changed, but doesn't sync them.
 pub fn write_back(stripe: Stripe, window: Window, devices: [Device]) {
   proved require stripe.is_fit_to_write()

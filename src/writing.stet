@@ -24,12 +24,20 @@ fn rewrite<E>(
     has_stored_blocks returned false or not window.has_parity() or Device.save_journal returned _
   }
 
+  // Nor is new parity made from a block that couldn't be read.
+  claim before windows.write_back(_, _, _) {
+    every windows.load(_, _, _) returned damage { damage.unread.is_empty() }
+  } except [add]
+
   windows.describe(edit stripe, window, stored)
   is_shared = has_stored_blocks(window, stored)
 
   // Loading mends damage, which would otherwise become part of the new parity. A block that can't
   // be mended goes on failing its seal, and `check` reports it.
-  if is_shared { _ = windows.load(edit stripe, window, pool.devices) }
+  if is_shared {
+    pool.check_all_read(windows.load(edit stripe, window, pool.devices).unread)
+  }
+
   if is_shared and window.parity_drive() is some(drive) {
     pool.devices[drive].save_journal(stripe.start_journal(window.first_row))
   } else {
