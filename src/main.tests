@@ -147,3 +147,44 @@ test "photos are called safe only once they are, and only until rot is found" wi
     expect parity("check") == CommandResult { exit_code: 1, stdout: "home/a is faulty.\n{found}" }
   })
 }
+
+test "put and get speak up about rot, and replace mends it" with scenarios {
+  with_tool(() => {
+    for drive in ["home/a", "studio/b"] { _ = ok("add {drive} 1MB") }
+    scenarios.write_file("ann/vows.cr3", "vows\n")
+    expect ok("put ann") == "Stored 1 file (5 B).\n"
+
+    scenarios.write_file("pool/home/a/blocks", "x".repeat(4096))
+    expect parity("put ann")
+      == refused("the pool's copy of ann/vows.cr3 has a bad block: rebuild the pool first")
+    expect parity("get --to out") == CommandResult {
+      stdout: "Restored 1 file (5 B).\n",
+      stderr: "parity: home/a has a bad block: run check\n",
+    }
+
+    found = "home/a: 1 block to rebuild.\n1 file (5 B) can be restored, and 0 can't.\n"
+    expect parity("check") == CommandResult { exit_code: 1, stdout: found }
+    expect ok("replace studio/b studio/n 1MB") == """
+      Group      Band  Data    Parity    Origin
+      1      940.2 kB  home/a  studio/n  from group 1, on a new drive
+
+      With parity: 940.2 kB, was 940.2 kB
+      Unprotected: 0 B, was 0 B
+
+        Copy  From      To        File
+      4.1 kB  studio/b  studio/n  (bands)
+      4.1 kB has to be copied.
+      Replaced studio/b with studio/n.
+
+      """
+
+    for drive in ["home/a", "studio/n"] {
+      scenarios.write_file("pool/{drive}/blocks", "x".repeat(4096))
+    }
+
+    expect parity("put ann") == refused(
+      "the pool's copy of ann/vows.cr3 can't be recovered: to replace it, pass --replace"
+    )
+    expect ok("put ann --replace") == "Stored 1 file (5 B).\n"
+  })
+}
