@@ -3,8 +3,8 @@ import random { Rng }
 import server/scenarios
 import ./rows { Role, arrange, data_drives }
 import ./scene {
-  expect_survives_any_loss, listed_as, drives_that_are, files_in, flip_bit, lose, parity, restored,
-  what_if,
+  ok, expect_survives_any_loss, listed_as, drives_that_are, files_in, flip_bit, lose, parity,
+  restored, what_if,
 }
 import ./sectors { break_sector, with_bad_sectors }
 
@@ -135,5 +135,63 @@ test "replace saves all that can be saved, whether or not check has run" with sc
   for_each_trial(trial => {
     if is_checked { _ = parity("check") }
     trial.repair(trial.away.first() else all_drives[rng.below(4)])
+  })
+}
+
+// Whether a file's own block is bad.
+fn Trial.is_flawed(self, index: Int) -> Bool {
+  @flaws.any(flaw => flaw.drive == data_drives[index])
+}
+
+test "put passes over a photo just if none of its blocks is bad" with scenarios {
+  set_time_limit(300s)
+  run_as_written()
+  option = each("", " --replace")
+  for_each_trial(trial => {
+    if not trial.away.is_empty() { return }
+    before = files_in("pool")
+    for index, role in trial.roles {
+      if role is not :kept { continue }
+      name = "w{index}/0.raw"
+      is_lost = trial.files(are_lost: true).has(name)
+      if is_lost and option != "" { continue }
+
+      what_if(() => {
+        command = "put w{index}{option}"
+        if not trial.is_flawed(index) {
+          expect ok(command) == "Stored 0 files (0 B).\n1 file was there already.\n"
+          return
+        }
+
+        outcome = parity(command)
+        expect (outcome.exit_code, outcome.stdout) == (1, "") and outcome.stderr.contains(name)
+        expect outcome.stderr.contains("rebuild") == not is_lost
+        expect outcome.stderr.contains("can't be recovered: to replace it") == is_lost
+        is_same = files_in("pool") == before
+        expect is_same
+      })
+    }
+  })
+}
+
+test "get suggests check for a photo's bad block, and only if that would mark a drive"
+    with scenarios {
+  set_time_limit(300s)
+  run_as_written()
+  for_each_trial(trial => {
+    before = files_in("pool")
+    outcome = parity("get --to out")
+    is_same = files_in("pool") == before
+    expect is_same and (outcome.exit_code == 0) == trial.files(are_lost: true).is_empty()
+
+    named =
+      all_drives.filter(drive => outcome.stderr.contains("{drive} has a bad block: run check"))
+    for index, role in trial.roles {
+      if role is :kept and trial.is_flawed(index) { expect not named.is_empty() }
+    }
+
+    _ = parity("check")
+    expect named.filter(drive => not drives_that_are("faulty").has(drive)) == []
+    expect not parity("get --to again").stderr.contains("check")
   })
 }
