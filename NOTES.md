@@ -16,6 +16,7 @@
 10. A `replace`, whether it's finished, refused or stopped part way, never costs me a file that I could have restored before it.
 11. Once `replace` has replaced drives and exited with 0, every file that was protected or at risk survives the loss of any one location, without the old drives.
 12. Every file that `put --into` stores is under FOLDER, and `get` and `remove` find it by that name.
+13. `put` never passes over a photo in which it has met a bad block.
 
 ## Other rules
 - Names of locations and drives use a to z, digits, - and _, so that one place can't be spelled as two. For the same reason, a drive that's reached through a link isn't ready, and can't be added or rebuilt.
@@ -34,6 +35,8 @@
 - A copy of a drive that was made between commands may take its place. It's stale if an `add`, `put` or `rebuild` has begun its work since, or any other command has changed a block or the catalog.
 - A drive whose folder has been renamed is ignored. One in another drive's folder, from another pool, or with a change that the others went on without, stops every command until it's moved. Such a change is noticed as far back as the drives remember, which takes 9 bytes a change of the room that the catalog leaves.
 - `put` stores all of its files or none. Without `--into`, they go under the last name in each argument's real path, and no name may come up twice. It passes over files that the pool already has, though it still names any that are unprotected, and replaces changed ones only with `--replace`, which needs room for both versions.
+- If a photo that `put` would pass over has a bad block, it names the first such photo, suggests `rebuild` and stores nothing, even with `--replace`. If the pool's copy can't be recovered, or is listed as damaged, it says so and treats it as a changed one. It doesn't read a good block's parity, so rot there goes unseen.
+- `get` suggests `check` for each ready drive on which it meets a bad block that `check` would mark it for. That doesn't change its exit code. Neither `put` nor `get` marks a drive.
 - With `--into`, files that get one name are one photo only if they're the same, byte for byte, whatever their times. So every copy is read, even if the pool has the photo already, and one that can't be read stops the `put`.
 - `put --into` stores nothing if two different photos would get one name, even with `--replace`. It also refuses, with exit code 1, if a part of FOLDER is over 255 bytes, or a file's whole name is over 4,091, which is all that a path has room for.
 - Without `--allow-unprotected`, `put` stores nothing if any new file, even an empty one, would be unprotected. If some were there already, unprotected, it stores the others, suggests `protect` or another drive on standard error, and exits with 1.

@@ -36,9 +36,9 @@ parity pool replace home flat/big 80MB
 
 There's also `remove NAME...`, and `protect`, which moves unprotected files into protected space that has become free. `--help` lists the commands. The exit code is 2 for a wrong command line, and 1 if a command failed or found something that needs your attention.
 
-Before you wipe a card, go by `put`'s exit code. Unless you pass `--allow-unprotected`, it uses no unprotected space, and exits with 0 only if every file that you gave it is listed as protected.
+Before you wipe a card, go by `put`'s exit code. Unless you pass `--allow-unprotected`, it uses no unprotected space, and exits with 0 only if every file that you gave it is listed as protected. If the pool has a photo already, `put` reads that copy, and fails if it has a bad block.
 
-Run `check` now and then, to look for rot. A drive on which it finds a bad block is *faulty* until `rebuild` or `replace` mends it, or you replace it. Meanwhile its groups' files are at risk, `status` exits with 1, and nothing can be added or removed. `get` still works. A bad sector costs only its own block, but can't be mended: `rebuild` stops there, and its drive has to be replaced.
+Run `check` now and then, and whenever `get` suggests it, to look for rot. A drive on which it finds a bad block is *faulty* until `rebuild` or `replace` mends it, or you replace it. Meanwhile its groups' files are at risk, `status` exits with 1, and nothing can be added or removed. `get` still works. A bad sector costs only its own block, but can't be mended: `rebuild` stops there, and its drive has to be replaced.
 
 ## Putting cards into a folder
 

@@ -100,7 +100,7 @@ fn Row.of(pool: Pool, window: Window, stripe: Stripe, damage: Damage, row: Int) 
 }
 
 // Returns the drives that are up to date, but have a bad block in this window. The stripe has been
-// loaded and balanced.
+// loaded. Unless it has been balanced too, parity is judged only where recovery needed it.
 pub fn find(pool: Pool, window: Window, stripe: Stripe, damage: Damage) -> Set<Size> {
   var faulty = Set.of(damage.unread.keys().filter(drive => pool.is_up_to_date(drive)))
   for at in 0..stripe.rows {

@@ -28,13 +28,16 @@ fn restore(pool: Pool, edit reader: Reader, index: Size, to: Path, folder: io.Fo
   }
 
   if folder.stat(name) is some(stat) {
-    is_same = stat.kind is :file and reader.matches(pool, index, folder.open(name))
+    is_same =
+      stat.kind is :file and reader.compare(pool, index, folder.open(name)) is :same | :rotten
     if not is_same { warn("{name} wasn't restored: something else has its name") }
     return is_same
   }
 
   if name.cut_last('/') is (parent, some(_)) { folder.make_folders(parent, durable: false) }
-  folder.save_with(name, add => reader.each_chunk(pool, index, add)) catch Unrecoverable(_) {
+  folder.save_with(name, add => {
+    _ = reader.each_chunk(pool, index, add)
+  }) catch Unrecoverable(_) {
     warn("{name} can't be recovered")
     return false
   }
@@ -61,6 +64,12 @@ pub fn run(pool: Pool, names: [Text], to: Path) -> Bool {
     }
 
     if is_restored { restored.push(files[index]) }
+  }
+
+  for drive in pool.ready_drives() {
+    if reader.suspects.has(drive) {
+      warn("{pool.devices[drive].drive.label()} has a bad block: run check")
+    }
   }
 
   folder.sync_tree()

@@ -1,7 +1,7 @@
 import server/scenarios { CommandResult, main_host }
 import ./scene {
-  add_three_drives, expect_restores, expect_survives_any_loss, files_in, flip_bit, lose, make_link,
-  ok, parity, parity_stopped, refused, shoot, two_weddings, with_tool,
+  add_three_drives, expect_survives_any_loss, files_in, flip_bit, lose, make_link, ok, parity,
+  parity_stopped, refused, shoot, two_weddings, with_tool,
 }
 
 test "every wedding comes back without any one location" with scenarios {
@@ -15,8 +15,16 @@ test "every wedding comes back without any one location" with scenarios {
 test "a flipped bit is read around" with scenarios {
   with_tool(() => {
     two_weddings()
-    flip_bit("pool/{each("home/a", "studio/b", "aunt/c")}/blocks", each(0, 4095))
-    expect_restores(["ann", "bob"])
+    drive = each("home/a", "studio/b", "aunt/c")
+    flip_bit("pool/{drive}/blocks", each(0, 4095))
+
+    // Parity isn't read unless it's needed. The second time, the files are only compared.
+    stderr = if drive == "studio/b" { "" } else { "parity: {drive} has a bad block: run check\n" }
+    for _ in 0..2 {
+      expect parity("get --to out")
+        == CommandResult { stdout: "Restored 6 files (178.2 kB).\n", stderr }
+      for folder in ["ann", "bob"] { expect files_in("out/{folder}") == files_in(folder) }
+    }
   })
 }
 
@@ -38,7 +46,7 @@ test "a file that can't be recovered is left out, and the rest are restored" wit
     expect parity("get --to out") == CommandResult {
       exit_code: 1,
       stdout: "Restored 5 files (158.2 kB).\n",
-      stderr: "parity: bob/0.raw can't be recovered\n",
+      stderr: "parity: bob/0.raw can't be recovered\nparity: home/a has a bad block: run check\n",
     }
 
     expect files_in("out/bob").keys() == ["1.raw"]

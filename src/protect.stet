@@ -36,7 +36,7 @@ pub fn carry_out(edit pool: Pool, planned: [Move]) {
   pool.start_epoch()
   writing.write_pieces(pool, targets, (part, edit payload) => {
     move = planned[planned.partition_point(each => each.file < part.file)]
-    reader.read_piece(pool, move.source_of(part), edit payload) catch Unrecoverable(_) {
+    _ = reader.read_piece(pool, move.source_of(part), edit payload) catch Unrecoverable(_) {
       name = next.files[part.file].name
       fail Refusal("{name} is damaged, so nothing was moved: run rebuild, and then protect")
     }

@@ -6,7 +6,7 @@ import ./block
 import ./catalog { Catalog, File }
 import ./messages { Refusal, files_text, warn }
 import ./pool { Pool, encode_to_fit, random_id }
-import ./reading { Reader }
+import ./reading { Likeness, Reader }
 import ./report { room_text }
 import ./safety
 import ./sources { Folder, Source }
@@ -104,6 +104,10 @@ fn store(edit pool: Pool, incoming: [Source], options: Options) -> List<File> {
   files
 }
 
+fn check_may_replace(reason: Str, options: Options) {
+  if not options.replace { fail Refusal("{reason}: to replace it, pass --replace") }
+}
+
 // Returns the files that the pool doesn't already have, byte for byte.
 fn new_or_changed(pool: Pool, found: [Source], options: Options) -> List<Source> {
   claim if succeeds {
@@ -112,13 +116,31 @@ fn new_or_changed(pool: Pool, found: [Source], options: Options) -> List<Source>
     }
   }
 
+  // Any other was compared with the pool's copy, which was the same and had no bad block.
+  claim if succeeds {
+    every given in found {
+      (any source in result { source.name == given.name })
+        or any Reader.compare(_, _, index, _) returned :same {
+          pool.catalog.find(given.name) == index
+        }
+    }
+  }
+
   var reader = Reader(pool), incoming = List<Source>()
   for source in found {
     if pool.catalog.find(source.name) is some(index) {
-      is_damaged = pool.catalog.files[index].is_damaged
-      if not is_damaged and reader.matches(pool, index, io.open(source.path)) { continue }
-      if not options.replace {
-        fail Refusal("the pool has a different {source.name}: to replace it, pass --replace")
+      likeness: Likeness = if pool.catalog.files[index].is_damaged {
+        :unrecoverable
+      } else {
+        reader.compare(pool, index, io.open(source.path))
+      }
+
+      name = source.name
+      match likeness {
+        :same => continue
+        :rotten => fail Refusal("the pool's copy of {name} has a bad block: rebuild the pool first")
+        :different => check_may_replace("the pool has a different {name}", options)
+        :unrecoverable => check_may_replace("the pool's copy of {name} can't be recovered", options)
       }
     }
 

@@ -145,3 +145,31 @@ test "with one location, an empty file is stored only on request" with scenarios
       == "Stored 1 file (0 B).\nempty.xmp is unprotected.\n"
   })
 }
+
+test "a file that's listed as damaged isn't called different, and is no news to get"
+    with scenarios {
+  with_tool(() => {
+    overfull()
+    flip_bit("pool/home/a/blocks", 38 * 4096)
+    expect parity("rebuild").exit_code == 1
+    expect parity("get --to out").stderr == "parity: bob/0.raw can't be recovered\n"
+    expect parity("put bob")
+      == refused("the pool's copy of bob/0.raw can't be recovered: to replace it, pass --replace")
+  })
+}
+
+test "rot in a photo that's there already stops the new ones too, until a rebuild" with scenarios {
+  with_tool(() => {
+    add_three_drives()
+    shoot("ann", [9000])
+    _ = ok("put ann")
+    shoot("ann", [9000, 500])
+    flip_bit("pool/home/a/blocks", 2 * 4096)
+    expect parity("put ann").exit_code == 1
+    expect listed_as("") == ["ann/0.raw"]
+
+    _ = ok("rebuild")
+    expect ok("put ann") == "Stored 1 file (500 B).\n1 file was there already.\n"
+    expect_survives_any_loss(["ann"])
+  })
+}
