@@ -111,6 +111,28 @@ test "after two locations are lost, files are damaged until one turns up" with s
   })
 }
 
+test "a rebuild doesn't give up the photos on drives that are only unplugged" with scenarios {
+  with_tool(() => {
+    for drive in ["home/a", "studio/b", "aunt/c"] { _ = ok("add {drive} 1MB") }
+    for folder in ["ann", "bob"] { shoot(folder, [5000]) }
+    _ = ok("put ann")
+    plugged_in = files_in("pool")
+    for location in ["home", "studio"] { lose(location) }
+
+    before = files_in("pool")
+    expect parity("rebuild") == CommandResult {
+      exit_code: 1,
+      stdout: "Lost: ann/0.raw\n",
+      stderr: "parity: 1 file can't be recovered without home/a, studio/b: put the missing drives back, or run rebuild --allow-loss\n",
+    }
+
+    expect files_in("pool") == before and parity("put bob").exit_code == 1
+    set_files("pool", plugged_in)
+    _ = ok("put bob")
+    expect_survives_any_loss(["ann", "bob"])
+  })
+}
+
 test "a rebuild that was stopped never passes for finished, and can be done again" with scenarios {
   set_time_limit(120s)
   with_tool(() => {
