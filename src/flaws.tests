@@ -195,3 +195,24 @@ test "get suggests check for a photo's bad block, and only if that would mark a 
     expect not parity("get --to again").stderr.contains("check")
   })
 }
+
+test "rebuild refuses just if the missing drives alone cost a file, rot or no rot" with scenarios {
+  set_time_limit(300s)
+  run_as_written()
+  var rng = random.new(3)
+  for_each_trial(drawn => {
+    away = Set.of(drawn.away + [all_drives[rng.below(4)], all_drives[rng.below(4)]]).keys()
+    if away.size == 4 { return }
+    for drive in away { lose(drive) }
+
+    before = files_in("pool")
+    outcome = parity("rebuild")
+    lost = Trial { ..drawn, flaws: [], away }.files(are_lost: true)
+    expect outcome.stderr.contains("rebuild --allow-loss") == not lost.is_empty()
+    if lost.is_empty() { return }
+
+    expect (outcome.exit_code, outcome.stdout) == (1, lost.map(name => "Lost: {name}\n").join(""))
+    is_same = files_in("pool") == before
+    expect is_same
+  })
+}

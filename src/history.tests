@@ -336,15 +336,25 @@ fn History.remove(edit self, name: Str) {
   if @run("remove {name}", [name]).took_effect() { _ = @model.files.swap_remove(name) }
 }
 
-// Rebuilds, sometimes after a try that's stopped.
-fn History.rebuild(edit self) {
+// Rebuilds, sometimes after a try that's stopped. `lost` are the files that missing drives now
+// cost.
+fn History.rebuild(edit self, lost: [Text] = []) {
+  if not lost.is_empty() {
+    before = files_in("pool")
+    refusal = parity("rebuild")
+    expect (refusal.exit_code, refusal.stdout) == (1, lost.map(name => "Lost: {name}\n").join(""))
+    is_same = files_in("pool") == before
+    expect is_same
+  }
+
+  command = if lost.is_empty() { "rebuild" } else { "rebuild --allow-loss" }
   if @rng.below(3) == 0 {
-    @run_stopped("rebuild")
+    @run_stopped(command)
     @model.expect_restores_all_it_can()
   }
 
   exit_code = if @model.has_damage() { 1 } else { 0 }
-  outcome = parity("rebuild")
+  outcome = parity(command)
   expect (outcome.exit_code, outcome.stderr) == (exit_code, "")
   @may_be_torn = false
 
@@ -371,7 +381,8 @@ fn History.lose(edit self, folder: Str) {
       and not rows.any(row => before.drives_at(row).any(drive => gone.has(drive)))
   })
 
-  @rebuild()
+  damaged = @model.names_where(file => file.is_damaged())
+  @rebuild(lost: damaged.filter(name => not before.files[name].is_damaged()))
   if @rng.below(3) > 0 { return }
 
   set_files("pool/{folder}", originals)
