@@ -30,6 +30,7 @@
 - `check` records its marks when it has read everything, and before it reports. Each goes on every drive that's up to date, so a copy that takes a faulty drive's place is faulty too. If a drive won't take a mark, `check` says so, carries on and exits with 1. With nothing new to mark, it writes nothing.
 - `check` and the commands that only read do without a drive that gives errors, and don't count one that fails to open as ready. The others, except `replace`, stop if they need what it can't read, and name the drives to `replace`, in order. If a drive won't open at all, `replace` it, or remove its folder to have `rebuild` remake it.
 - `rebuild` remakes a lost drive with the same name, location and capacity. Only `replace` retires, resizes or moves one.
+- Without `--allow-loss`, `rebuild` changes nothing if the missing drives alone would cost a file that isn't listed as damaged, and names just those files. It doesn't ask before it gives up one that's lost only with the help of rot, or of a drive that's stale or half rebuilt.
 - A file that `rebuild` can't recover is listed as damaged. If a lost drive is put back before anything more is stored, another `rebuild` can still recover it.
 - A drive that turns up after `rebuild` has replaced it is stale if it's put back, even if no file has changed, so `rebuild` has to be run again.
 - A copy of a drive that was made between commands may take its place. It's stale if an `add`, `put` or `rebuild` has begun its work since, or any other command has changed a block or the catalog.

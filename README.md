@@ -40,6 +40,8 @@ Before you wipe a card, go by `put`'s exit code. Unless you pass `--allow-unprot
 
 Run `check` now and then, and whenever `get` suggests it, to look for rot. A drive on which it finds a bad block is *faulty* until `rebuild` or `replace` mends it, or you replace it. Meanwhile its groups' files are at risk, `status` exits with 1, and nothing can be added or removed. `get` still works. A bad sector costs only its own block, but can't be mended: `rebuild` stops there, and its drive has to be replaced.
 
+If the drives that are missing would cost a file, even an unprotected one, `rebuild` names it, changes nothing and exits with 1. If they're only unplugged, put them back. If they're gone for good, `rebuild --allow-loss` makes blank ones, and lists that file as damaged.
+
 ## Putting cards into a folder
 
     parity POOL put PATH... --into FOLDER

@@ -44,7 +44,7 @@ test "after a stopped put, a drive that turns up still brings back its neighbor"
     rng.shuffle(edit away)
     found = files_in("pool/{away[0]}")
     for drive in away { lose(drive) }
-    expect parity("rebuild").exit_code == 1
+    expect parity("rebuild --allow-loss").exit_code == 1
 
     set_files("pool/{away[0]}", found)
     _ = ok("rebuild")

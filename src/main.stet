@@ -69,7 +69,7 @@ type Command =
   | remove(names: Names)  // remove files and folders from the pool
   | protect  // move unprotected files into free protected space
   | check  // read everything, and say what's damaged or lost
-  | rebuild  // replace missing drives, and mend damaged blocks
+  | rebuild(rebuild.Options)  // replace missing drives, and mend damaged blocks
   // retire drives, as in: replace home flat/big 8TB
   | replace(old: Text, new: Pairs, replacing.Options)
 
@@ -162,7 +162,8 @@ fn run(root: Path, command: Command) -> Bool {
     :remove(names) => with_pool(root, :changing, (edit pool) => remove.run(edit pool, names))
     :protect => with_pool(root, :changing, (edit pool) => protect.run(edit pool))
     :check => with_pool(root, :reading, (edit pool) => rebuild.check(pool))
-    :rebuild => with_pool(root, :rebuilding, (edit pool) => rebuild.run(edit pool))
+    :rebuild(options) =>
+      with_pool(root, :rebuilding, (edit pool) => rebuild.run(edit pool, options.allow_loss))
     :replace(place, pairs, options) => {
       check_place(place)
       new = parse_drives(pairs)

@@ -289,6 +289,15 @@ pub fn Pool.ready_drives(self) -> List<Size> {
   ready
 }
 
+pub fn Pool.missing_drives(self) -> List<Size> {
+  var missing = List<Size>()
+  for index, state in @conditions {
+    if state is :missing { missing.push(index) }
+  }
+
+  missing
+}
+
 // A change needs every drive, or the ones that missed it would have the wrong parity.
 pub fn Pool.check_all_ready(self) {
   claim succeeds == every state in @states() { state is :ready | :retired }

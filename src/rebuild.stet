@@ -1,14 +1,21 @@
 // The `check` and `rebuild` commands, which are one streaming pass over every row that's in use.
-import ./catalog { Extent }
+import cli
+import ./catalog { Extent, band }
 import ./device { Device }
 import ./faults
 import ./layout { Layout }
-import ./messages { files_text, say }
+import ./messages { files_text, say, warn }
 import ./pool { Pool }
 import ./stripe { Stripe }
 import ./usage { Usage }
 import ./windows
 import ./writing
+
+pub data Options {
+  allow_loss: Bool,  // go ahead even if some files can't be recovered without the missing drives
+}
+
+pub Options is cli.Cli
 
 // `wrong_blocks` has a count for each drive, and `lost` has the files that can't be recovered.
 // `faulty` has the drives to blame, if the scan didn't repair them.
@@ -116,8 +123,56 @@ pub fn mend(edit pool: Pool, on_error: OnError, failing: [Size] = []) -> Finding
   findings
 }
 
+// Returns the files that these drives alone would cost, leaving out those that are listed as
+// damaged.
+fn lost_without(pool: Pool, missing: [Size]) -> List<Size> {
+  claim never uses files except [files.read]
+
+  usage = Usage.of(pool.catalog.files, pool.devices.size)
+  var exposed = List<Extent>()
+  for group in pool.catalog.layout.groups() {
+    gone = group.members.filter(drive => missing.has(drive))
+    if group.has_parity() and gone.size == 1 { continue }
+    for drive in gone {
+      exposed.append(usage.pieces_in(band(group, drive)).map(piece => piece.extent))
+    }
+  }
+
+  // These rows have to be read, since a free block that's missing does no harm if it was blank.
+  var lost = Set<Size>(), stripe = Stripe.new()
+  windows.for_each(pool.catalog.layout, exposed, window => {
+    windows.describe(edit stripe, window, usage)
+    _ = windows.load(edit stripe, window, pool.devices)
+    for index, column in stripe.columns {
+      if not missing.has(window.members[index]) { continue }
+      for row, owner in column.owners {
+        if owner is some(known) and column.is_bad(row) { lost.add(known.file) }
+      }
+    }
+  })
+
+  lost.keys().filter(index => not pool.catalog.files[index].is_damaged).sorted()
+}
+
 // Returns whether every file is whole.
-pub fn run(edit pool: Pool) -> Bool {
+pub fn run(edit pool: Pool, allow_loss: Bool) -> Bool {
+  // Without the user's leave, nothing changes if the missing drives would cost a file.
+  claim never uses files except [files.read, mend]
+  claim before mend(_, _, _) {
+    allow_loss or (last lost_without returned lost and lost.is_empty())
+  }
+
+  missing = pool.missing_drives()
+  lost: List<Size> = if allow_loss { [] } else { lost_without(pool, missing) }
+  if not lost.is_empty() {
+    for index in lost { say("Lost: {pool.catalog.files[index].name}") }
+    count = lost.size.with_noun("file", "files")
+    labels = missing.map(drive => pool.devices[drive].drive.label()).join(", ")
+    advice = "put the missing drives back, or run rebuild --allow-loss"
+    warn("{count} can't be recovered without {labels}: {advice}")
+    return false
+  }
+
   findings = mend(edit pool, on_error: :stop)
   print_findings(pool, findings, "rebuilt")
   findings.lost.is_empty()

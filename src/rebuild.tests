@@ -99,7 +99,7 @@ test "after two locations are lost, files are damaged until one turns up" with s
     drives = files_in("pool/{found}")
     for location in ["home", "aunt"] { lose(location) }
 
-    outcome = parity("rebuild")
+    outcome = parity("rebuild --allow-loss")
     expect outcome.exit_code == 1 and outcome.stdout.contains("Lost: bob/0.raw")
     expect ok("list").count("damaged") == 5
     expect parity("status").stdout.ends_with("Damaged:     5 files (178.2 kB)\n")
@@ -130,6 +130,18 @@ test "a rebuild doesn't give up the photos on drives that are only unplugged" wi
     set_files("pool", plugged_in)
     _ = ok("put bob")
     expect_survives_any_loss(["ann", "bob"])
+  })
+}
+
+test "two missing drives cost nothing if one had only blank blocks beside the other's"
+    with scenarios {
+  with_tool(() => {
+    add_three_drives()
+    shoot("ann", [5000])
+    _ = ok("put ann")
+    for location in ["home", "aunt"] { lose(location) }
+    _ = ok("rebuild")
+    expect_survives_any_loss(["ann"])
   })
 }
 

@@ -292,7 +292,8 @@ test "a damaged file is whole again if the old drive that had it has turned up" 
     overfull()
     home = files_in("pool/home")
     lose("home")
-    expect parity("rebuild").exit_code == 1
+    expect parity("rebuild --allow-loss").exit_code == 1
+    expect listed_as("damaged").size == 2
     set_files("pool/home", home)
     _ = ok("replace home home/x 300kB")
     expect listed_as("damaged") == [] and restored().size == 3
