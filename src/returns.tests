@@ -1,8 +1,8 @@
 // Drives that turn up again, after the pool has gone on without them.
 import server/scenarios
 import ./scene {
-  drives_that_are, files_in, kill_when, listed_as, lose, ok, parity, restored, set_files, shoot,
-  with_tool,
+  drives_that_are, files_in, kill_when, listed_as, lose, ok, parity, parity_stopped, restored,
+  set_files, shoot, what_if, with_tool,
 }
 
 type Files = Map<Text, List<u8>>
@@ -64,5 +64,86 @@ test "nor does a killed remove, or put --replace" with scenarios {
     home = take_away("home")
     _ = ok("rebuild")
     expect_harmless_return("home", home)
+  })
+}
+
+// Calls `inspect` after each kill that leaves the drives' records in a new state, and then puts the
+// disk back.
+fn after_every_kill(command: Str, inspect: fn()) {
+  var step = 0, was_killed = true, seen = List<(Text, List<Text>)>()
+  while was_killed {
+    what_if(() => {
+      was_killed = parity_stopped(command, :kill, after: step) is not none
+      records = files_in("pool").keys().filter(path => not path.contains("."))
+      state = (parity("status").stdout + ok("list"), records)
+      if seen.last() == state { return }
+      seen.push(state)
+      inspect()
+    })
+
+    step += 1
+  }
+
+  expect seen.size > 2
+}
+
+fn blocks() -> Files {
+  files_in("pool").filter((path, _) => path.ends_with("blocks"))
+}
+
+// What the pool does without a location, once it has been rebuilt.
+type Meanwhile = nothing | put | killed_put | remove_and_put
+
+fn Meanwhile.happen(self) {
+  if self is :remove_and_put { _ = ok("remove cat") }
+  if self is :put | :remove_and_put { _ = ok("put bob") }
+  if self is :killed_put {
+    before = blocks()
+    kill_when("put bob", () => blocks() != before)
+  }
+}
+
+test "whichever command was killed, no location's return costs a file" with scenarios {
+  set_time_limit(300s)
+  run_as_written()
+  with_tool(() => {
+    locations: List<Text> = if each(true, false) {
+      ["home", "studio"]
+    } else {
+      ["home", "studio", "aunt"]
+    }
+
+    for location in locations { _ = ok("add {location}/a 100kB") }
+    for folder in ["ann", "bob", "cat"] { shoot(folder, [9]) }
+    _ = ok("put ann cat")
+    shoot("ann", [10])
+
+    command = each(
+      "remove ann",
+      "put ann --replace",
+      "add studio/b 100kB",
+      "replace home flat/x 100kB",
+      "replace studio/a studio/x 100kB studio/y 100kB",
+      "rebuild",
+    )
+
+    after_every_kill(
+      command,
+      () => for location in locations {
+        // A location whose drives have all been retired is no longer the pool's.
+        drives = files_in("pool/{location}")
+        what_if(() => {
+          lose(location)
+          if not drives_that_are("missing").any(label => label.starts_with(location)) { return }
+          _ = ok("rebuild")
+          for meanwhile in Meanwhile.all {
+            what_if(() => {
+              meanwhile.happen()
+              expect_harmless_return(location, drives)
+            })
+          }
+        })
+      },
+    )
   })
 }
