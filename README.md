@@ -65,6 +65,7 @@ If it's stopped, look at `status`. If that has the old drives, run it again. If 
 ## Limits
 
 - **Don't copy a drive while a command is changing the pool.** Such a copy can pass for ready when it isn't. Wait for the command to end, and then copy it. If you've already put such a copy in the pool, run `rebuild` before you trust `list` or `status`.
+- **A drive that returns may be refused.** If you rebuild without a drive and then put it back, it's usually just stale. But if it has a change that the others don't, as after a killed command, every command says that they "have different histories". Move the drives that you put back out of the pool again, and return the ones that they displaced, or `rebuild`.
 - **Two halves of a pool that each went on alone can't be merged.** Together, they're refused. Move one half's drives to a pool folder of their own, `get` its files from there, and `put` them in the other half, after a `rebuild` has replaced the drives that you moved.
 
 ## How it works

@@ -8,12 +8,17 @@
 // Every write to a drive is in this module, and requires that it fits the room set aside for it.
 import bytes { Bytes }
 import io
+import xxh
 import ./block
 import ./drive { Drive }
 import ./journal { Journal }
 import ./layout { Layout, Span }
 import ./messages { warn }
 import ./record
+
+// A rebuild counts as a change, though it may leave the catalog as it was, since it goes on without
+// whatever only the missing drives know. Its id is random, so no two rebuilds pass for one.
+pub data Rebuild { generation: Size, id: u64 }
 
 // What one drive knew of the pool when it last took part in a change.
 pub data Snapshot {
@@ -24,7 +29,8 @@ pub data Snapshot {
   is_whole: Bool,           // false if its blocks can't be relied on until it's rebuilt
   catalog: List<u8>,        // left encoded, since only one drive's has to be decoded
   epoch: u64 = 0,           // grows whenever blocks are about to be written
-  earlier: List<u64> = [],  // the hashes of the catalogs that led to this one, the latest last
+  earlier: List<u64> = [],  // the hashes of the generations that led to this one, the latest last
+  last_rebuild: Rebuild? = none,
 }
 
 Snapshot is Bytes { is_saved = true }
@@ -32,9 +38,27 @@ Snapshot is Bytes { is_saved = true }
 // Drives with one version agree on both the catalog and the parity. A later version is greater.
 pub fn Snapshot.version(self) -> (Size, u64) { (@generation, @epoch) }
 
-// Returns the hash of the catalog that it had at an earlier generation, if it still remembers.
-pub fn Snapshot.hash_at(self, generation: Size) -> u64? {
-  @earlier.get(@earlier.size - (@generation - generation))
+// A generation's hash is its catalog's, unless a rebuild began it.
+pub fn hash_of(generation: Size, catalog: [u8], last_rebuild: Rebuild?) -> u64 {
+  if last_rebuild is some(rebuild) and rebuild.generation == generation { return rebuild.id }
+  xxh.xxh64(catalog)
+}
+
+pub fn Snapshot.hash(self) -> u64 { hash_of(@generation, @catalog, @last_rebuild) }
+
+// Whether it didn't come through this generation, as far as it remembers.
+pub fn Snapshot.lacks(self, generation: Size, hash: u64) -> Bool {
+  if generation > @generation { return true }
+  if generation == @generation { return hash != @hash() }
+  @earlier.get(@earlier.size - (@generation - generation)) is some(own) and own != hash
+}
+
+// The same, for a rebuild. It always remembers its last one.
+pub fn Snapshot.lacks_rebuild(self, other: Rebuild?) -> Bool {
+  rebuild = other else return false
+  own = @last_rebuild else return true
+  if rebuild.generation >= own.generation { return rebuild != own }
+  @lacks(rebuild.generation, rebuild.id)
 }
 
 // More than a framed Snapshot adds to its catalog, its label and its earlier hashes.
@@ -67,6 +91,7 @@ pub fn hashes_that_fit(drive: Drive, size: Size) -> Size {
 }
 
 pub fn has_snapshot(folder: Path) -> Bool { io.exists("{folder}/catalog") }
+pub fn has_blocks(folder: Path) -> Bool { io.exists("{folder}/blocks") }
 
 // Returns none if it's damaged.
 pub fn load_snapshot(folder: Path) -> Snapshot? {

@@ -18,6 +18,7 @@ test "a catalog that's said to fit does, whatever else is in its snapshot" {
     catalog: List.filled(size, 0xff),
     epoch: u64.max_value(),
     earlier: List.filled(hashes_that_fit(drive, size), u64.max_value()),
+    last_rebuild: Rebuild { generation: 1 << 56, id: u64.max_value() },
   }
 
   expect record.frame(bytes.encode(snapshot)).size <= drive.catalog_room()

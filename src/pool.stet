@@ -1,9 +1,8 @@
 // A pool is a folder of simulated drives. It keeps nothing of its own: every drive has the whole
 // catalog, so any that survives is enough to say what there was.
 import io
-import xxh
 import ./catalog { Catalog }
-import ./device { Device, Snapshot }
+import ./device { Device, Rebuild, Snapshot }
 import ./drive { Drive, is_name }
 import ./encoding
 import ./layout { Layout }
@@ -40,6 +39,7 @@ pub type Pool {
   generation: Size,
   epoch: u64 = 0,
   earlier: List<u64> = [],
+  last_rebuild: Rebuild? = none,
   pub readonly catalog: Catalog,
   pub readonly devices: List<Device> = [],
   conditions: List<DriveState> = [],  // each drive's state, were it not for the marks
@@ -51,11 +51,13 @@ pub type Pool {
 type Survey {
   newest: Snapshot? = none,
   by_folder: Map<Text, Sighting> = Map(),
+  ignored: List<Sighting> = [],  // those of retired drives
+  unrecorded: List<Text> = [],   // the folders that have blocks, but no snapshot
   has_drives: Bool = false,
   failures: List<(Text, io.Error)> = [],  // each with the location or the label that gave it
 }
 
-data Sighting { snapshot: Snapshot, catalog_hash: u64, marks: List<Size>, retired: List<Text> }
+data Sighting { snapshot: Snapshot, hash: u64, marks: List<Size>, retired: List<Text> }
 
 pub fn random_id() -> u64 { Random.bytes(8).load_le64(0) }
 
@@ -74,7 +76,10 @@ fn names_in(folder: Path) -> List<Text> {
 fn Survey.of(root: Path, access: Access) -> Survey {
   var survey = Survey.without(root, [])
   retired = survey.retired()
-  if not retired.is_empty() { survey = Survey.without(root, retired) }
+  if not retired.is_empty() {
+    ignored = survey.in_place().filter(each => retired.has(each.snapshot.label))
+    survey = Survey { ..Survey.without(root, retired), ignored }
+  }
 
   layout = if survey.newest is some(newest) {
     encoding.layout_if_replaced(newest.catalog)
@@ -110,10 +115,15 @@ fn Survey.without(root: Path, ignored: [Text]) -> Survey {
   survey
 }
 
+// Returns the drives that are in their own folders.
+fn Survey.in_place(self) -> List<Sighting> {
+  @by_folder.filter((folder, each) => each.snapshot.label == folder).values()
+}
+
 // Returns the labels of the retired drives. The newest snapshot can't be asked, since it may be on
 // one of them, if that went on elsewhere. So each drive has a say, unless another calls it retired.
 fn Survey.retired(self) -> List<Text> {
-  in_place = @by_folder.filter((folder, each) => each.snapshot.label == folder).values()
+  in_place = @in_place()
   doubted = in_place.flat_map(each => each.retired)
   in_place.filter(each => not doubted.has(each.snapshot.label)).flat_map(each => each.retired)
 }
@@ -127,15 +137,17 @@ fn Survey.visit(edit self, folder: Path, label: Str) {
     }
   }
 
-  if not device.has_snapshot(folder) { return }
-  @has_drives = true
+  if not device.has_snapshot(folder) {
+    if device.has_blocks(folder) { @unrecorded.push(label) }
+    return
+  }
 
+  @has_drives = true
   marks = device.load_marks(folder)
   snapshot = device.load_snapshot(folder) else return
-  catalog_hash = xxh.xxh64(snapshot.catalog)
   @by_folder[label] = Sighting {
     snapshot: Snapshot { ..snapshot, catalog: [], earlier: [] },
-    catalog_hash,
+    hash: snapshot.hash(),
     marks,
     retired: encoding.layout_if_replaced(snapshot.catalog)?.retired_labels() else [],
   }
@@ -147,21 +159,43 @@ fn Survey.visit(edit self, folder: Path, label: Str) {
 
 // Fails if the drives disagree in a way that a rebuild could only settle by destroying something.
 fn Survey.check_agreement(self, newest: Snapshot, layout: Layout) {
-  newest_hash = xxh.xxh64(newest.catalog)
-  for folder, Sighting { snapshot, catalog_hash, .. } in @by_folder {
+  for folder, Sighting { snapshot, hash, .. } in @by_folder {
     if snapshot.label != folder {
       if layout.find(folder) is none { continue }
       fail Refusal("{folder} holds the drive {snapshot.label}: move it back, or out of the pool")
     }
 
-    // A drive that's behind has to have a catalog that the newest one came from.
-    is_level = snapshot.generation == newest.generation
-    expected: u64? = if is_level { newest_hash } else { newest.hash_at(snapshot.generation) }
-    has_forked = expected is some(hash) and catalog_hash != hash
-    if snapshot.pool_id != newest.pool_id or has_forked {
-      fail Refusal("{newest.label} and {folder} have different histories: move one out of the pool")
+    // A drive that's behind has to be at a generation that the newest one came through.
+    if snapshot.pool_id != newest.pool_id
+        or newest.lacks(snapshot.generation, hash)
+        or newest.lacks_rebuild(snapshot.last_rebuild) {
+      fail different_histories(newest, snapshot)
     }
   }
+
+  for each in @ignored {
+    if @may_be_in_use(each, newest, layout) { fail different_histories(newest, each.snapshot) }
+  }
+}
+
+// Whether the pool may have gone on with this retired drive, while those that had recorded its
+// replace were away. Then it would be all that's left to say so, once they've been put back.
+fn Survey.may_be_in_use(self, retired: Sighting, newest: Snapshot, layout: Layout) -> Bool {
+  Sighting { snapshot, hash, .. } = retired
+  if snapshot.pool_id != newest.pool_id { return false }
+
+  // The switch didn't reach a new drive.
+  is_cut_short = @unrecorded.any(label => not layout.drives_in(label).is_empty())
+  if not newest.lacks_rebuild(snapshot.last_rebuild) {
+    return is_cut_short and newest.lacks(snapshot.generation, hash)
+  }
+
+  witnesses = @in_place().filter(each => each.retired.has(snapshot.label))
+  is_cut_short or Set.of(witnesses.map(each => "{each.snapshot.label.cut('/').0}")).size < 2
+}
+
+fn different_histories(one: Snapshot, other: Snapshot) -> Refusal {
+  Refusal("{one.label} and {other.label} have different histories: move one out of the pool")
 }
 
 // Returns the drives that are marked. The marks on a drive that's behind don't count, since it may
@@ -206,6 +240,7 @@ pub fn Pool.open(root: Path, access: Access) -> Pool {
     generation: newest.generation,
     epoch: newest.epoch,
     earlier: newest.earlier,
+    last_rebuild: newest.last_rebuild,
     catalog,
     marked: survey.marked(newest),
   }
@@ -410,15 +445,26 @@ fn Pool.mark_unreliable(self, target: Device) {
 // This comes before any block is written. The parity is about to change, so a drive that has been
 // replaced, or a copy of one, mustn't pass for ready if it turns up. If this is cut short, the
 // drives that it didn't reach are stale.
-pub fn Pool.start_epoch(edit self) {
+pub fn Pool.start_epoch(edit self, is_rebuild: Bool = false) {
   claim @catalog == old @catalog
   claim before Device.save_snapshot(_, snapshot) { not snapshot.is_whole or Pool.sync returned _ }
 
   @sync()
+  if is_rebuild {
+    @start_generation()
+    @last_rebuild = Rebuild { generation: @generation, id: random_id() }
+  }
 
   // The step is random, since that drive may have the epoch of a command that was cut short.
   @epoch += 1 + (random_id() >> 32)
   @save_snapshots(encoding.encode(@catalog), @conditions)
+}
+
+fn Pool.start_generation(edit self) {
+  claim @catalog == old @catalog
+
+  @earlier.push(device.hash_of(@generation, encoding.encode(@catalog), @last_rebuild))
+  @generation += 1
 }
 
 // Gets the drives that aren't up to date set for a rebuild. Their records say so first, so that one
@@ -432,7 +478,7 @@ pub fn Pool.replace_drives(edit self) {
     for faulty in @marked { each.save_mark(faulty) }
   }
 
-  @start_epoch()
+  @start_epoch(is_rebuild: true)
   for index, state in @conditions {
     if state is :missing { @devices[index].format() }
     if state is not :unreliable { continue }
@@ -501,10 +547,7 @@ pub fn Pool.commit(edit self, take next: Catalog, to_mend: [Size] = []) {
 
   // Even a change that wrote no blocks records their length, which a killed run may have added to.
   @sync()
-  if next != @catalog {
-    @generation += 1
-    @earlier.push(xxh.xxh64(encoding.encode(@catalog)))
-  }
+  if next != @catalog { @start_generation() }
 
   var conditions = @devices.map(each => if each.is_retired() { DriveState.retired } else { :ready })
   for index in to_mend { conditions[index] = :stale }
@@ -548,5 +591,6 @@ fn Pool.save_snapshot(self, target: Device, catalog: [u8], is_whole: Bool) {
     catalog,
     epoch: @epoch,
     earlier: @earlier.last_items(device.hashes_that_fit(target.drive, catalog.size)),
+    last_rebuild: @last_rebuild,
   })
 }

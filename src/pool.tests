@@ -36,7 +36,7 @@ fn go_on(root: Str, changes: Int) -> List<Text> {
   names
 }
 
-test "drives are joined again just if that drops nothing that either side stored" with scenarios {
+test "drives are joined again just if one side has neither stored nor rebuilt" with scenarios {
   set_time_limit(120s)
   run_as_written()
   with_tool(() => {
@@ -44,7 +44,8 @@ test "drives are joined again just if that drops nothing that either side stored
 
     // Either the whole pool is copied, or a location is taken away and both sides replace the rest.
     location = each("home", "studio")
-    if each(true, false) {
+    is_copy = each(true, false)
+    if is_copy {
       set_files("away", files_in("pool"))
     } else {
       set_files("away/{location}", files_in("pool/{location}"))
@@ -56,7 +57,7 @@ test "drives are joined again just if that drops nothing that either side stored
     set_files("pool/{location}", files_in("away/{location}"))
     before = files_in("pool")
     outcome = parity("rebuild")
-    if here.is_empty() or there.is_empty() {
+    if is_copy and (here.is_empty() or there.is_empty()) {
       expect outcome.stderr == "" and listed_as("") == here + there
     } else {
       expect outcome.exit_code == 1 and outcome.stderr.contains("have different histories")

@@ -67,6 +67,46 @@ test "nor does a killed remove, or put --replace" with scenarios {
   })
 }
 
+test "nor does a killed replace, if a copy stood in for the drive that recorded it" with scenarios {
+  with_tool(() => {
+    store_ann()
+    spare = files_in("pool/studio")
+    kill_when("replace home flat/x 1MB", () => parity("status").stdout.contains("flat/x"))
+    studio = take_away("studio")
+    set_files("pool/studio", spare)
+    _ = ok("put bob")
+    expect_harmless_return("studio", studio)
+  })
+}
+
+test "two locations that recorded a killed replace are refused if both return" with scenarios {
+  with_tool(() => {
+    store_ann()
+    _ = ok("add aunt/c 1MB")
+    kill_when("replace home flat/x 1MB", () => drives_that_are("stale") == ["flat/x"])
+    away = ["studio", "aunt"].map(location => (location, take_away(location)))
+    for command in ["rebuild --allow-loss", "put bob"] { _ = ok(command) }
+    for (location, drives) in away { set_files("pool/{location}", drives) }
+    expect parity("rebuild").stderr.contains("have different histories")
+  })
+}
+
+test "a retired drive that recorded a killed command stays ignored" with scenarios {
+  with_tool(() => {
+    store_ann()
+    kill_when("remove ann", () => ok("list") == "")
+    home = take_away("home")
+    _ = ok("replace home flat/x 1MB")
+    set_files("pool/home", home)
+    for location in ["studio", "flat"] {
+      what_if(() => {
+        lose(location)
+        expect restored().keys() == ["ann/0.raw"]
+      })
+    }
+  })
+}
+
 // Calls `inspect` after each kill that leaves the drives' records in a new state, and then puts the
 // disk back.
 fn after_every_kill(command: Str, inspect: fn()) {
