@@ -24,9 +24,9 @@ fn rewrite<E>(
     has_stored_blocks returned false or not window.has_parity() or Device.save_journal returned _
   }
 
-  // Nor is new parity made from a block that couldn't be read.
-  claim before windows.write_back(_, _, _) {
-    every windows.load(_, _, _) returned damage { damage.unread.is_empty() }
+  // Nor is that journal saved if a block of its rows couldn't be read.
+  claim before Device.save_journal(_, _) {
+    last windows.load returned damage and damage.unread.is_empty()
   } except [add]
 
   windows.describe(edit stripe, window, stored)
