@@ -89,15 +89,16 @@ The proofs are about the layout, the catalog, blocks in memory and the order of 
 - *Groups.* No parity group has two members at one location, going by the locations' names. Each band lies inside its drive, and every row of every drive is in exactly one group. A drive that joins is given as many rows as it has blocks, and keeps that many until it's replaced, when it has none.
 - *Parity.* If a row has parity and holds part of a file, none of its blocks is written until the row XORs to zero. Working out parity leaves the files' good blocks alone. Finding which blocks belong to files, and which have changed and so have to be written, is only tested.
 - *Recovery.* If a row XORed to zero, and just one block has since changed and fails its checksum, that block comes back byte for byte. Recovery never changes a block that passes its checksum, and it reports each file that still has a bad one. That a block also comes back beside one that was already damaged is only tested. So is that recovery is given every block that can be read, even beside a bad sector.
-- *The journal.* A journal holds the XOR of the blocks that are already stored in a row. When new files go into a row that's found to hold others, its parity is overwritten only after a journal has been saved. Undoing a stopped write makes that XOR the row's parity, blanks its free blocks and leaves the stored ones alone, so recovery then works as in any other row. Outside a rebuild or a replace, no file is stored, moved or removed until every drive has been found ready and the step that undoes a stopped write has run.
+- *The journal.* A journal holds the XOR of the blocks that are already stored in a row. When new files go into a row that's found to hold others, its parity is overwritten only after a journal has been saved, and that's only if reading the row reported no error. Undoing a stopped write makes that XOR the row's parity, blanks its free blocks and leaves the stored ones alone, so recovery then works as in any other row. Outside a rebuild or a replace, no file is stored, moved or removed until every drive has been found ready and the step that undoes a stopped write has run.
 - *Protected files.* A file is judged protected exactly when it isn't marked as damaged, and each row that it's in has two or more drives, all ready. Losing any one location then takes at most one block of each such row, and leaves at least one. An empty file is judged by the bottom row. No blocks are read for this, so a protected file may have rot that `check` hasn't found yet.
 - *Ready drives.* A drive is judged ready only if it's there, its record says that it's whole and is as new as any that was found, its blocks aren't cut short, its journal isn't damaged, and no mark was found that calls it faulty. No block is written to a drive in the pool until the step that renews every drive's record has succeeded. Finding and reading the records and marks is only tested. It's also only tested that a healthy drive is ready, and that one isn't if it's an earlier copy, fails to open or is reached through a link.
-- *Faulty drives.* `check` never blames a drive that's away or behind. Take any file that isn't listed as damaged. If `check` sees a bad block of it on a drive that's up to date and readable, it blames that drive. If it sees that one of the file's rows doesn't match its parity, and all of the row's drives are up to date and readable, it blames at least one of them. It writes nothing but the marks that call a drive faulty, and they're cleared only after a rebuild's repairs and its new catalog have succeeded. Seeing what's in a row, that healthy parity isn't blamed, and that blame becomes a saved mark are only tested.
-- *Put.* Without `--allow-unprotected`, `put` reports success only if, for each file that it found, the pool has a protected file of that name. That the name is there is checked on every call. The proof goes by names, so it's only tested that the pool's file has your file's bytes, and that a different one isn't passed over as there already, or replaced without `--replace`. Finding the files, and that `put` succeeds when it should, are only tested too.
+- *Faulty drives.* `check` never blames a drive that's away or behind. Take any file that isn't listed as damaged. If `check` sees a bad block of it on a drive that's up to date and readable, it blames that drive. If it sees that one of the file's rows doesn't match its parity, and all of the row's drives are up to date and readable, it blames at least one of them. It writes nothing but the marks that call a drive faulty, and they're cleared only after a rebuild's repairs and its new catalog have succeeded. The step in which `replace` looks at the other drives' states goes by no mark. Seeing what's in a row, that healthy parity isn't blamed, that blame becomes a saved mark, and that a drive that can't be mended keeps its mark are only tested.
+- *Put.* Without `--allow-unprotected`, `put` reports success only if, for each file that it found, the pool has a protected file of that name. That the name is there is checked on every call. It passes over a file only after a comparison with the pool's copy in which every block was read without an error, and passed its checksum the first time. It's only tested that the comparison covers all of the bytes, that the pool's file has your file's, and that a different one isn't replaced without `--replace`. Finding the files, and that `put` succeeds when it should, are only tested too.
 - *Put into a folder.* With `--into`, `put` adds, changes and drops nothing in the catalog outside FOLDER. The step that weeds out spare copies keeps each name that it's given exactly once. The rest is only tested: that FOLDER keeps the files that it had, what each new one is called there, that `get` and `remove` find it, which FOLDERs are refused, and that two files count as one photo only if their bytes are the same.
+- *Rebuilding.* Without `--allow-loss`, `rebuild` writes nothing unless its search for the files that the missing drives would cost has found none. That it finds just those is only tested.
 - *Space.* Each block that can hold a file is counted once, as protected, at risk or unprotected, by the same rule as for a file in its row. Splitting those totals into used and free is only tested.
 - *Adding a drive.* Each row keeps its drives in their order, so data stays data and parity stays parity. Neither `add` nor `protect` moves a file that had parity for all of its blocks, and a planned move copies only blocks that have none. `add` starts no copy that isn't in its plan. That the printed list matches the plan, and that a copy writes nothing outside its own rows, are only tested.
-- *Replacing drives.* Until it switches to the new drives, `replace` writes blocks to no others, and changes no journal. It saves no record until the pass that fills them has succeeded. Without `--allow-loss`, it doesn't switch if that pass reported a lost file that wasn't listed as damaged. If the pass reported rot or a half-written row, it moves no file until the step that mends them has succeeded. Working out a new drive's block changes no other block, and never changes a file's good one. That the new drives get the old ones' places, and that the pass reads, copies and reports all that it should, are only tested.
+- *Replacing drives.* Until it switches to the new drives, `replace` writes blocks to no others, and changes no journal. It saves no record until the pass that fills them has succeeded. Without `--allow-loss`, it doesn't switch if that pass reported a lost file that wasn't listed as damaged. If the pass reported rot or a half-written row, it moves no file until the step that mends them has succeeded, and reported no drive that it couldn't mend. Working out a new drive's block changes no other block, and never changes a file's good one. That the new drives get the old ones' places, and that the pass reads, copies and reports all that it should, are only tested.
 - *Capacity.* A drive's blocks, and the room set aside for its catalog and journal, add up to no more than its capacity.
 - *Damage.* A read of stored blocks succeeds only if each has just passed the checksum for the file and the position that were asked for, and it hands over the bytes that were checked. That a checksum notices damage, and putting the blocks together into a file, are only tested.
 
@@ -113,7 +114,9 @@ The proofs are about the layout, the catalog, blocks in memory and the order of 
 - A `check` that's stopped at any step costs no file, and a stopped `rebuild` leaves a drive faulty until it's mended.
 - A half-written row is as safe as any other, even beside a damaged file or through a stopped `rebuild`.
 - A `replace` that's finished, refused or stopped costs no file. After one that exits with 0, what was protected or at risk survives any one location without the old drives, even if there was rot that nobody had seen.
-- A retired drive's folder is never changed or believed, as long as one of the pool's other drives is there.
+- With any mix of rot and bad sectors, `get` restores every file whose blocks can each be read or worked out, and `check` calls just the others lost. Running `check` first changes neither what `replace` saves nor whether it goes ahead. `put` and `get` speak of the bad blocks that they meet.
+- A location's old drives are stale or refused if they're put back after a `rebuild`, and cost no file. src/returns.tests tries that after killing `put`, `remove`, `add`, `replace` and `rebuild` at each state of the drives' records.
+- A retired drive's folder is never changed. Nor is it believed, as long as one of the pool's other drives is there.
 - Drives that each stored files while they were apart are refused, and not overwritten.
 - `get` writes nothing in the pool's folder, and a power cut leaves no half-written file under a photo's name.
 - The protected space is the total less the largest location.
