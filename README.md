@@ -48,7 +48,7 @@ If the drives that are missing would cost a file, even an unprotected one, `rebu
 
 What's inside each folder that you give goes under FOLDER, without that folder's own name. So `put card/DCIM --into 2027/ann` stores card/DCIM/100/IMG_1.CR3 as `2027/ann/100/IMG_1.CR3`. A file that you give by itself goes directly under FOLDER. FOLDER may be new, or hold files already. It's one or more names with single slashes between them, none of them `.` or `..`, and one slash at its end is ignored.
 
-Cards may overlap: a photo that comes up more than once under one name is stored and counted once. But if two *different* photos would get one name, as from two cameras, `put` names both and stores nothing. Give each camera its own folder, such as `2027/ann/second`. Do that too if the pool already has the other camera's photo, since `--replace` would overwrite it.
+Cards may overlap: a photo that comes up more than once under one name is stored and counted once. But if two *different* photos would get one name, as from two cameras, `put` names both and stores nothing. Give each camera its own folder, such as `2027/ann/second`.
 
 ## Replacing drives
 
@@ -64,9 +64,18 @@ If it's stopped, look at `status`. If that has the old drives, run it again. If 
 
 ## Limits
 
+- **One changed byte in the last surviving catalog loses every photo.** Each drive has one copy of the catalog, which says where the photos are, and no command works without a good one. After a loss, run `rebuild` or `replace` at once, so that there are several copies again. If that has to wait, copy the surviving drive's folder somewhere safe.
+- **A retired drive passes for the pool while the others are away.** Only the other drives know that it was replaced, so without them `get` restores just the older weddings, and exits with 0. Once `replace` has succeeded, move the old drives' folders out of the pool, or delete them.
+- **`replace` gives up a damaged file for good, though its lost drive may turn up.** It doesn't ask, and a drive that has been replaced is ignored when it returns. If you still hope to find the drive, store and replace nothing until you've put it back and run `rebuild`. If it's too late for that, put the drive in a pool folder of its own, and `get` what's whole on it.
+- **Piping a long `list` into `remove` hangs,** because `remove` waits for `list` to end. Save the list in a file first, and take the names from that.
+- **Only `check` remembers the rot that it finds.** Even after `get` has said that a photo can't be recovered, `list` calls it protected until you run `check`.
 - **Don't copy a drive while a command is changing the pool.** Such a copy can pass for ready when it isn't. Wait for the command to end, and then copy it. If you've already put such a copy in the pool, run `rebuild` before you trust `list` or `status`.
 - **A drive that returns may be refused.** If you rebuild without a drive and then put it back, it's usually just stale. But if it has a change that the others don't, as after a killed command, every command says that they "have different histories". Move the drives that you put back out of the pool again, and return the ones that they displaced, or `rebuild`.
-- **Two halves of a pool that each went on alone can't be merged.** Together, they're refused. Move one half's drives to a pool folder of their own, `get` its files from there, and `put` them in the other half, after a `rebuild` has replaced the drives that you moved.
+- **Two halves of a pool that each went on alone can't be merged.** Don't put them together: they're usually refused, but with a full catalog one half can overwrite the other. Keep one half's drives in a pool folder of their own, `get` its files from there, and `put` them in the other half, after a `rebuild` has replaced the drives that it lacks.
+- **A second camera's card can overwrite the first's photos.** If they have the same names in one FOLDER, `put` tells you to pass `--replace`. Don't, and give that card a folder of its own.
+- **`put` is slow after many small files have been removed,** since it fills each gap with a write and a sync of its own. Once 50,000 sidecar files had been removed, storing 200 MB took 24 s, where it had taken 0.9 s.
+
+NOTES.md has the exact rules, and the limits that few users meet.
 
 ## How it works
 
