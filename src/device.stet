@@ -8,57 +8,32 @@
 // Every write to a drive is in this module, and requires that it fits the room set aside for it.
 import bytes { Bytes }
 import io
-import xxh
 import ./block
 import ./drive { Drive }
+import ./history { History, Rebuild }
 import ./journal { Journal }
 import ./layout { Layout, Span }
 import ./messages { warn }
 import ./record
 
-// A rebuild counts as a change, though it may leave the catalog as it was, since it goes on without
-// whatever only the missing drives know. Its id is random, so no two rebuilds pass for one.
-pub data Rebuild { generation: Size, id: u64 }
-
-// What one drive knew of the pool when it last took part in a change.
+// What one drive knew of the pool when it last took part in a change. The fields of its `History`
+// are spelled out here, because that's how they've always been saved.
 pub data Snapshot {
   pool_id: u64,
-  generation: Size,         // how many changes the pool had been through
-  label: Text,              // which drive this is
-  blocks_size: Size,        // how long its `blocks` file was
-  is_whole: Bool,           // false if its blocks can't be relied on until it's rebuilt
-  catalog: List<u8>,        // left encoded, since only one drive's has to be decoded
-  epoch: u64 = 0,           // grows whenever blocks are about to be written
-  earlier: List<u64> = [],  // the hashes of the generations that led to this one, the latest last
+  generation: Size,
+  label: Text,        // which drive this is
+  blocks_size: Size,  // how long its `blocks` file was
+  is_whole: Bool,     // false if its blocks can't be relied on until it's rebuilt
+  catalog: List<u8>,  // left encoded, since only one drive's has to be decoded
+  epoch: u64 = 0,
+  earlier: List<u64> = [],
   last_rebuild: Rebuild? = none,
 }
 
 Snapshot is Bytes { is_saved = true }
 
-// Drives with one version agree on both the catalog and the parity. A later version is greater.
-pub fn Snapshot.version(self) -> (Size, u64) { (@generation, @epoch) }
-
-// A generation's hash is its catalog's, unless a rebuild began it.
-pub fn hash_of(generation: Size, catalog: [u8], last_rebuild: Rebuild?) -> u64 {
-  if last_rebuild is some(rebuild) and rebuild.generation == generation { return rebuild.id }
-  xxh.xxh64(catalog)
-}
-
-pub fn Snapshot.hash(self) -> u64 { hash_of(@generation, @catalog, @last_rebuild) }
-
-// Whether it didn't come through this generation, as far as it remembers.
-pub fn Snapshot.lacks(self, generation: Size, hash: u64) -> Bool {
-  if generation > @generation { return true }
-  if generation == @generation { return hash != @hash() }
-  @earlier.get(@earlier.size - (@generation - generation)) is some(own) and own != hash
-}
-
-// The same, for a rebuild. It always remembers its last one.
-pub fn Snapshot.lacks_rebuild(self, other: Rebuild?) -> Bool {
-  rebuild = other else return false
-  own = @last_rebuild else return true
-  if rebuild.generation >= own.generation { return rebuild != own }
-  @lacks(rebuild.generation, rebuild.id)
+pub fn Snapshot.history(self) -> History {
+  History { generation: @generation, epoch: @epoch, earlier: @earlier, last_rebuild: @last_rebuild }
 }
 
 // More than a framed Snapshot adds to its catalog, its label and its earlier hashes.
@@ -86,7 +61,7 @@ pub fn has_room_for_catalog(drive: Drive, size: Size) -> Bool {
 }
 
 // How many earlier hashes fit in the room that a catalog of this size leaves.
-pub fn hashes_that_fit(drive: Drive, size: Size) -> Size {
+fn hashes_that_fit(drive: Drive, size: Size) -> Size {
   room_beside_catalog(drive, size) / max_hash_bytes
 }
 
@@ -209,6 +184,30 @@ pub fn Device.write(self, row: Int, contents: [u8]) {
 
 pub fn Device.sync(self) {
   if @blocks is some(file) { file.sync() }
+}
+
+// Returns this drive's record, with as much of the history as it has room for.
+pub fn Device.snapshot(
+  self,
+  pool_id: u64,
+  history: History,
+  catalog: [u8],
+  is_whole: Bool,
+) -> Snapshot {
+  claim if succeeds { result.is_whole == is_whole }
+
+  History { generation, epoch, earlier, last_rebuild } = history
+  Snapshot {
+    pool_id,
+    generation,
+    label: @drive.label(),
+    blocks_size: @blocks_size(),
+    is_whole,
+    catalog,
+    epoch,
+    earlier: earlier.last_items(hashes_that_fit(@drive, catalog.size)),
+    last_rebuild,
+  }
 }
 
 pub fn Device.save_snapshot(self, snapshot: Snapshot) {

@@ -2,9 +2,10 @@
 // catalog, so any that survives is enough to say what there was.
 import io
 import ./catalog { Catalog }
-import ./device { Device, Rebuild, Snapshot }
+import ./device { Device, Snapshot }
 import ./drive { Drive, is_name }
 import ./encoding
+import ./history { History, Rebuild }
 import ./layout { Layout }
 import ./messages { Refusal, warn }
 import ./windows { Unread }
@@ -36,10 +37,7 @@ pub table Access | is_exclusive: Bool | writes: Bool | needs_every_drive: Bool {
 pub type Pool {
   root: Path,
   id: u64,
-  generation: Size,
-  epoch: u64 = 0,
-  earlier: List<u64> = [],
-  last_rebuild: Rebuild? = none,
+  history: History = History {},
   pub readonly catalog: Catalog,
   pub readonly devices: List<Device> = [],
   conditions: List<DriveState> = [],  // each drive's state, were it not for the marks
@@ -47,9 +45,10 @@ pub type Pool {
 }
   claim @conditions.size == @devices.size
 
-// The snapshots in a pool's folder. Only the newest keeps its catalog, which may be large.
+// The snapshots in a pool's folder.
 type Survey {
-  newest: Snapshot? = none,
+  newest: Sighting? = none,
+  catalog: List<u8> = [],  // the newest one's, still encoded
   by_folder: Map<Text, Sighting> = Map(),
   ignored: List<Sighting> = [],  // those of retired drives
   unrecorded: List<Text> = [],   // the folders that have blocks, but no snapshot
@@ -57,7 +56,51 @@ type Survey {
   failures: List<(Text, io.Error)> = [],  // each with the location or the label that gave it
 }
 
-data Sighting { snapshot: Snapshot, hash: u64, marks: List<Size>, retired: List<Text> }
+// What one drive's folder says. It leaves out the catalog, which may be large.
+data Sighting {
+  label: Text,
+  pool_id: u64,
+  history: History,
+  hash: u64,  // of its latest generation
+  is_whole: Bool,
+  blocks_size: Size,
+  marks: List<Size>,
+  retired: List<Text>,  // the drives that its catalog calls retired
+}
+
+fn Sighting.of(snapshot: Snapshot, take marks: List<Size>) -> Sighting {
+  claim result.history.version() == (snapshot.generation, snapshot.epoch)
+
+  history = snapshot.history()
+  Sighting {
+    label: snapshot.label,
+    pool_id: snapshot.pool_id,
+    hash: history.hash(snapshot.catalog),
+    history,
+    is_whole: snapshot.is_whole,
+    blocks_size: snapshot.blocks_size,
+    marks,
+    retired: encoding.layout_if_replaced(snapshot.catalog)?.retired_labels() else [],
+  }
+}
+
+fn Sighting.version(self) -> (Size, u64) { @history.version() }
+
+// Whether it didn't come through this generation, as far as it remembers.
+fn Sighting.lacks(self, generation: Size, hash: u64) -> Bool {
+  History { generation: latest, earlier, .. } = @history
+  if generation > latest { return true }
+  if generation == latest { return hash != @hash }
+  earlier.get(earlier.size - (latest - generation)) is some(own) and own != hash
+}
+
+// The same, for a rebuild. It always remembers its last one.
+fn Sighting.lacks_rebuild(self, other: Rebuild?) -> Bool {
+  rebuild = other else return false
+  own = @history.last_rebuild else return true
+  if rebuild.generation >= own.generation { return rebuild != own }
+  @lacks(rebuild.generation, rebuild.id)
+}
 
 pub fn random_id() -> u64 { Random.bytes(8).load_le64(0) }
 
@@ -77,16 +120,11 @@ fn Survey.of(root: Path, access: Access) -> Survey {
   var survey = Survey.without(root, [])
   retired = survey.retired()
   if not retired.is_empty() {
-    ignored = survey.in_place().filter(each => retired.has(each.snapshot.label))
+    ignored = survey.in_place().filter(each => retired.has(each.label))
     survey = Survey { ..Survey.without(root, retired), ignored }
   }
 
-  layout = if survey.newest is some(newest) {
-    encoding.layout_if_replaced(newest.catalog)
-  } else {
-    none
-  }
-
+  layout = encoding.layout_if_replaced(survey.catalog)
   for (place, failure) in survey.failures {
     if layout is some(known) and known.has_left(place) { continue }
     tolerate(access, failure)
@@ -117,7 +155,7 @@ fn Survey.without(root: Path, ignored: [Text]) -> Survey {
 
 // Returns the drives that are in their own folders.
 fn Survey.in_place(self) -> List<Sighting> {
-  @by_folder.filter((folder, each) => each.snapshot.label == folder).values()
+  @by_folder.filter((folder, each) => each.label == folder).values()
 }
 
 // Returns the labels of the retired drives. The newest snapshot can't be asked, since it may be on
@@ -125,7 +163,7 @@ fn Survey.in_place(self) -> List<Sighting> {
 fn Survey.retired(self) -> List<Text> {
   in_place = @in_place()
   doubted = in_place.flat_map(each => each.retired)
-  in_place.filter(each => not doubted.has(each.snapshot.label)).flat_map(each => each.retired)
+  in_place.filter(each => not doubted.has(each.label)).flat_map(each => each.retired)
 }
 
 fn Survey.visit(edit self, folder: Path, label: Str) {
@@ -133,7 +171,7 @@ fn Survey.visit(edit self, folder: Path, label: Str) {
   claim if old @newest is some(was) { @newest is some(now) and now.version() >= was.version() }
   claim every device.load_snapshot(_) returned found {
     if found is some(snapshot) and snapshot.label == label and snapshot.generation > 0 {
-      @newest is some(now) and now.version() >= snapshot.version()
+      @newest is some(now) and now.version() >= (snapshot.generation, snapshot.epoch)
     }
   }
 
@@ -145,65 +183,63 @@ fn Survey.visit(edit self, folder: Path, label: Str) {
   @has_drives = true
   marks = device.load_marks(folder)
   snapshot = device.load_snapshot(folder) else return
-  @by_folder[label] = Sighting {
-    snapshot: Snapshot { ..snapshot, catalog: [], earlier: [] },
-    hash: snapshot.hash(),
-    marks,
-    retired: encoding.layout_if_replaced(snapshot.catalog)?.retired_labels() else [],
-  }
+  found = Sighting.of(snapshot, marks)
 
   // A drive under another name, such as studio-old/a, has been set aside.
-  if snapshot.label != label { return }
-  if snapshot.version() > (@newest?.version() else (0, 0)) { @newest = snapshot }
+  if snapshot.label == label and found.version() > (@newest?.version() else (0, 0)) {
+    @newest = found
+    @catalog = take snapshot.catalog
+  }
+
+  @by_folder[label] = found
 }
 
 // Fails if the drives disagree in a way that a rebuild could only settle by destroying something.
-fn Survey.check_agreement(self, newest: Snapshot, layout: Layout) {
-  for folder, Sighting { snapshot, hash, .. } in @by_folder {
-    if snapshot.label != folder {
+fn Survey.check_agreement(self, newest: Sighting, layout: Layout) {
+  for folder, found in @by_folder {
+    if found.label != folder {
       if layout.find(folder) is none { continue }
-      fail Refusal("{folder} holds the drive {snapshot.label}: move it back, or out of the pool")
+      fail Refusal("{folder} holds the drive {found.label}: move it back, or out of the pool")
     }
 
     // A drive that's behind has to be at a generation that the newest one came through.
-    if snapshot.pool_id != newest.pool_id
-        or newest.lacks(snapshot.generation, hash)
-        or newest.lacks_rebuild(snapshot.last_rebuild) {
-      fail different_histories(newest, snapshot)
+    if found.pool_id != newest.pool_id
+        or newest.lacks(found.history.generation, found.hash)
+        or newest.lacks_rebuild(found.history.last_rebuild) {
+      fail different_histories(newest, found)
     }
   }
 
   for each in @ignored {
-    if @may_be_in_use(each, newest, layout) { fail different_histories(newest, each.snapshot) }
+    if @may_be_in_use(each, newest, layout) { fail different_histories(newest, each) }
   }
 }
 
 // Whether the pool may have gone on with this retired drive, while those that had recorded its
 // replace were away. Then it would be all that's left to say so, once they've been put back.
-fn Survey.may_be_in_use(self, retired: Sighting, newest: Snapshot, layout: Layout) -> Bool {
-  Sighting { snapshot, hash, .. } = retired
-  if snapshot.pool_id != newest.pool_id { return false }
+fn Survey.may_be_in_use(self, retired: Sighting, newest: Sighting, layout: Layout) -> Bool {
+  if retired.pool_id != newest.pool_id { return false }
 
   // The switch didn't reach a new drive.
   is_cut_short = @unrecorded.any(label => not layout.drives_in(label).is_empty())
-  if not newest.lacks_rebuild(snapshot.last_rebuild) {
-    return is_cut_short and newest.lacks(snapshot.generation, hash)
+  if not newest.lacks_rebuild(retired.history.last_rebuild) {
+    return is_cut_short and newest.lacks(retired.history.generation, retired.hash)
   }
 
-  witnesses = @in_place().filter(each => each.retired.has(snapshot.label))
-  is_cut_short or Set.of(witnesses.map(each => "{each.snapshot.label.cut('/').0}")).size < 2
+  witnesses = @in_place().filter(each => each.retired.has(retired.label))
+  is_cut_short or Set.of(witnesses.map(each => "{each.label.cut('/').0}")).size < 2
 }
 
-fn different_histories(one: Snapshot, other: Snapshot) -> Refusal {
+fn different_histories(one: Sighting, other: Sighting) -> Refusal {
   Refusal("{one.label} and {other.label} have different histories: move one out of the pool")
 }
 
 // Returns the drives that are marked. The marks on a drive that's behind don't count, since it may
 // have missed the rebuild that cleared them.
-fn Survey.marked(self, newest: Snapshot) -> Set<Size> {
+fn Survey.marked(self, newest: Sighting) -> Set<Size> {
   var marked = Set<Size>()
-  for folder, Sighting { snapshot, marks, .. } in @by_folder {
-    if snapshot.label == folder and snapshot.version() == newest.version() { marked.extend(marks) }
+  for folder, found in @by_folder {
+    if found.label == folder and found.version() == newest.version() { marked.extend(found.marks) }
   }
 
   marked
@@ -223,11 +259,11 @@ pub fn Pool.open(root: Path, access: Access) -> Pool {
   survey = Survey.of(root, access)
   newest = survey.newest else {
     if survey.has_drives { fail Refusal("no drive in the pool has a usable catalog") }
-    return Pool { root, id: random_id(), generation: 0, catalog: Catalog { layout: Layout.new() } }
+    return Pool { root, id: random_id(), catalog: Catalog { layout: Layout.new() } }
   }
 
   catalog =
-    encoding.decode(newest.catalog) else fail Refusal("the catalog on {newest.label} can't be read")
+    encoding.decode(survey.catalog) else fail Refusal("the catalog on {newest.label} can't be read")
   if not catalog.is_sound() {
     fail Refusal("the catalog on {newest.label} contradicts itself")
   }
@@ -237,10 +273,7 @@ pub fn Pool.open(root: Path, access: Access) -> Pool {
   var pool = Pool {
     root,
     id: newest.pool_id,
-    generation: newest.generation,
-    epoch: newest.epoch,
-    earlier: newest.earlier,
-    last_rebuild: newest.last_rebuild,
+    history: newest.history,
     catalog,
     marked: survey.marked(newest),
   }
@@ -274,25 +307,25 @@ pub fn Pool.open(root: Path, access: Access) -> Pool {
   pool
 }
 
-fn Survey.state_of(self, opened: Device, newest: Snapshot) -> DriveState {
+fn Survey.state_of(self, opened: Device, newest: Sighting) -> DriveState {
   // A drive is ready just if it's there, and says that it's whole and has had the latest change,
   // and nothing that it should hold is damaged or cut short.
   claim if succeeds {
     (result is :ready)
       == (not opened.is_missing()
         and not opened.has_damaged_journal
-        and @by_folder.get(opened.drive.label()) is some(Sighting { snapshot: own, .. })
+        and @by_folder.get(opened.drive.label()) is some(own)
         and own.is_whole
-        and own.generation == newest.generation
-        and own.epoch == newest.epoch
+        and own.history.generation == newest.history.generation
+        and own.history.epoch == newest.history.epoch
         and any Device.blocks_size(_) returned size { size >= own.blocks_size })
   }
 
   if opened.is_missing() { return :missing }
-  snapshot = @by_folder.get(opened.drive.label())?.snapshot else return :stale
-  if not snapshot.is_whole { return :unreliable }
-  is_current = snapshot.version() == newest.version() and not opened.has_damaged_journal
-  if is_current and opened.blocks_size() >= snapshot.blocks_size { :ready } else { :stale }
+  found = @by_folder.get(opened.drive.label()) else return :stale
+  if not found.is_whole { return :unreliable }
+  is_current = found.version() == newest.version() and not opened.has_damaged_journal
+  if is_current and opened.blocks_size() >= found.blocks_size { :ready } else { :stale }
 }
 
 // Whether the drive has had every change, so that it's ready unless it's faulty.
@@ -451,20 +484,13 @@ pub fn Pool.start_epoch(edit self, is_rebuild: Bool = false) {
 
   @sync()
   if is_rebuild {
-    @start_generation()
-    @last_rebuild = Rebuild { generation: @generation, id: random_id() }
+    @history.start_generation(encoding.encode(@catalog))
+    @history.last_rebuild = Rebuild { generation: @history.generation, id: random_id() }
   }
 
   // The step is random, since that drive may have the epoch of a command that was cut short.
-  @epoch += 1 + (random_id() >> 32)
+  @history.epoch += 1 + (random_id() >> 32)
   @save_snapshots(encoding.encode(@catalog), @conditions)
-}
-
-fn Pool.start_generation(edit self) {
-  claim @catalog == old @catalog
-
-  @earlier.push(device.hash_of(@generation, encoding.encode(@catalog), @last_rebuild))
-  @generation += 1
 }
 
 // Gets the drives that aren't up to date set for a rebuild. Their records say so first, so that one
@@ -547,7 +573,7 @@ pub fn Pool.commit(edit self, take next: Catalog, to_mend: [Size] = []) {
 
   // Even a change that wrote no blocks records their length, which a killed run may have added to.
   @sync()
-  if next != @catalog { @start_generation() }
+  if next != @catalog { @history.start_generation(encoding.encode(@catalog)) }
 
   var conditions = @devices.map(each => if each.is_retired() { DriveState.retired } else { :ready })
   for index in to_mend { conditions[index] = :stale }
@@ -582,15 +608,5 @@ fn Pool.save_snapshots(self, catalog: [u8], conditions: [DriveState]) {
 }
 
 fn Pool.save_snapshot(self, target: Device, catalog: [u8], is_whole: Bool) {
-  target.save_snapshot(Snapshot {
-    pool_id: @id,
-    generation: @generation,
-    label: target.drive.label(),
-    blocks_size: target.blocks_size(),
-    is_whole,
-    catalog,
-    epoch: @epoch,
-    earlier: @earlier.last_items(device.hashes_that_fit(target.drive, catalog.size)),
-    last_rebuild: @last_rebuild,
-  })
+  target.save_snapshot(target.snapshot(@id, @history, catalog, is_whole))
 }

@@ -10,8 +10,9 @@ import ./scene {
   refused, set_files, with_tool,
 }
 
-// `may_be_torn` is true from a stopped command until its half-written rows have been undone.
-data History { rng: Rng, model: Model = Model {}, may_be_torn: Bool = false }
+// Plays one history. `may_be_torn` is true from a stopped command until its half-written rows have
+// been undone.
+data Player { rng: Rng, model: Model = Model {}, may_be_torn: Bool = false }
 
 // With no rot, a check has nothing to mark, whatever is missing or half written.
 fn expect_check_writes_nothing() {
@@ -21,7 +22,7 @@ fn expect_check_writes_nothing() {
   expect is_same
 }
 
-fn History.run_stopped(edit self, command: Str) {
+fn Player.run_stopped(edit self, command: Str) {
   stop = [Stop.failing_call, :kill, :power_cut(0), :power_cut(@rng.below(1000))][@rng.below(4)]
   steps = if stop is :failing_call { 400 } else { 110 }
   _ = parity_stopped(command, stop, after: @rng.below(steps))
@@ -38,7 +39,7 @@ fn rebuild_if_asked() {
 type Ending = finished(CommandResult) | stopped_after_change | stopped_before_change
 
 // Runs a command, and sometimes stops it. It puts or removes the files with these names.
-fn History.run(edit self, command: Str, names: [Text] = []) -> Ending {
+fn Player.run(edit self, command: Str, names: [Text] = []) -> Ending {
   if @model.drives.is_empty() or @rng.below(3) > 0 {
     @may_be_torn = false
     return :finished(parity(command))
@@ -63,7 +64,7 @@ fn Ending.took_effect(self, is_well: Bool = true) -> Bool {
 
 // Expects each file's unprotected blocks to have moved just if that protected it, and no others to
 // have moved at all.
-fn History.expect_moves(edit self) {
+fn Player.expect_moves(edit self) {
   now = saved_places()
   for name in @model.files.keys().sorted() {
     was = @model.files[name]
@@ -127,7 +128,7 @@ fn expect_writes_only(copied: [Transfer], model: Model, before: Map<Text, List<u
   }
 }
 
-fn History.add_drive(edit self) {
+fn Player.add_drive(edit self) {
   location = locations[@rng.below(4)]
   label = "{location}/d{@model.drives.size}"
   capacity = 100_000 + @rng.below(150_000)
@@ -171,7 +172,7 @@ fn expect_lists_bands(plan: Str, before: Model, after: Model) {
 }
 
 // Returns one to three drives, which are sometimes at a new location if they may be.
-fn History.buy_drives(edit self, leaving: [Size]) -> List<Drive> {
+fn Player.buy_drives(edit self, leaving: [Size]) -> List<Drive> {
   own = @model.drives[leaving[0]].location
   other = locations[@rng.below(4)]
   may_move = @model.drives_in(own) == leaving and @model.height_of(other) == 0
@@ -188,7 +189,7 @@ fn History.buy_drives(edit self, leaving: [Size]) -> List<Drive> {
 }
 
 // Replaces a drive or a location, which is sometimes lost first.
-fn History.replace(edit self) {
+fn Player.replace(edit self) {
   chosen = @model.drives[@rng.choice(@model.serving()) else panic("a pool has a drive")]
   folder: Text = if @rng.below(2) == 0 { chosen.location } else { chosen.label }
   leaving = @model.drives_in(folder)
@@ -246,7 +247,7 @@ fn History.replace(edit self) {
   @model.expect_survives_any_loss()
 }
 
-fn History.protect(edit self) {
+fn Player.protect(edit self) {
   ending = @run("protect")
   if ending is :stopped_before_change { return }
   @expect_moves()
@@ -255,7 +256,7 @@ fn History.protect(edit self) {
 
 // Writes a photo or two for `put`, and sometimes one that the pool has. Their sizes are near the
 // ends of blocks, and of the free space.
-fn History.shoot(edit self) -> Map<Text, List<u8>> {
+fn Player.shoot(edit self) -> Map<Text, List<u8>> {
   (protected, bare) = @model.spaces()
   var photos = Map<Text, List<u8>>()
   if @rng.below(4) == 0 and @rng.choice(@model.files.keys()) is some(name) {
@@ -277,7 +278,7 @@ fn History.shoot(edit self) -> Map<Text, List<u8>> {
   photos
 }
 
-fn History.put(edit self) {
+fn Player.put(edit self) {
   photos = @shoot()
   names = photos.keys().sorted()
   may_be_bare = @rng.below(4) > 0
@@ -332,13 +333,13 @@ fn History.put(edit self) {
   }
 }
 
-fn History.remove(edit self, name: Str) {
+fn Player.remove(edit self, name: Str) {
   if @run("remove {name}", [name]).took_effect() { _ = @model.files.swap_remove(name) }
 }
 
 // Rebuilds, sometimes after a try that's stopped. `lost` are the files that missing drives now
 // cost.
-fn History.rebuild(edit self, lost: [Text] = []) {
+fn Player.rebuild(edit self, lost: [Text] = []) {
   if not lost.is_empty() {
     before = files_in("pool")
     refusal = parity("rebuild")
@@ -363,7 +364,7 @@ fn History.rebuild(edit self, lost: [Text] = []) {
 }
 
 // Loses a location or a drive. Sometimes it turns up again after the rebuild.
-fn History.lose(edit self, folder: Str) {
+fn Player.lose(edit self, folder: Str) {
   gone = @model.drives_in(folder)
   if gone == @model.serving() or gone.is_empty() { return }
 
@@ -392,7 +393,7 @@ fn History.lose(edit self, folder: Str) {
 }
 
 // Flips a bit in a row that's in use: in a file's block, in a free one or in the parity.
-fn History.rot(edit self) {
+fn Player.rot(edit self) {
   places =
     @model.files.values().flat_map(file => file.places.filter(place => not file.ruined.has(place)))
   row = @rng.choice(places)?.row else return
@@ -424,7 +425,7 @@ fn History.rot(edit self) {
   @rebuild()
 }
 
-fn History.take_step(edit self) {
+fn Player.take_step(edit self) {
   match @rng.below(15) {
     0 | 1 => @add_drive()
     2 | 3 => if @rng.choice(@model.files.keys()) is some(name) { @remove(name) }
@@ -439,21 +440,21 @@ fn History.take_step(edit self) {
 
 fn play(seed: u64, replaces: Bool = false) {
   with_tool(() => {
-    var history = History { rng: random.new(seed) }
-    history.add_drive()
+    var player = Player { rng: random.new(seed) }
+    player.add_drive()
     for _ in 0..40 {
-      if replaces and history.rng.below(5) == 0 { history.replace() } else { history.take_step() }
-      history.model.expect_agrees()
+      if replaces and player.rng.below(5) == 0 { player.replace() } else { player.take_step() }
+      player.model.expect_agrees()
     }
 
-    if not history.may_be_torn {
-      expect parity("check").exit_code == if history.model.has_damage() { 1 } else { 0 }
+    if not player.may_be_torn {
+      expect parity("check").exit_code == if player.model.has_damage() { 1 } else { 0 }
     }
 
-    history.model.expect_survives_any_loss()
+    player.model.expect_survives_any_loss()
     for location in locations {
-      history.lose(location)
-      history.model.expect_agrees()
+      player.lose(location)
+      player.model.expect_agrees()
     }
   })
 }
