@@ -2,12 +2,13 @@
 // catalog, so any that survives is enough to say what there was.
 import io
 import ./catalog { Catalog }
-import ./device { Device, Snapshot }
-import ./drive { Drive, is_name }
+import ./device { Device }
+import ./drive { Drive }
 import ./encoding
 import ./history { History, Rebuild }
 import ./layout { Layout }
 import ./messages { Refusal, warn }
+import ./survey { Sighting, Survey }
 import ./windows { Unread }
 
 // A drive that isn't ready is still read, since seals show which of its blocks are good, but
@@ -45,63 +46,6 @@ pub type Pool {
 }
   claim @conditions.size == @devices.size
 
-// The snapshots in a pool's folder.
-type Survey {
-  newest: Sighting? = none,
-  catalog: List<u8> = [],  // the newest one's, still encoded
-  by_folder: Map<Text, Sighting> = Map(),
-  ignored: List<Sighting> = [],  // those of retired drives
-  unrecorded: List<Text> = [],   // the folders that have blocks, but no snapshot
-  has_drives: Bool = false,
-  failures: List<(Text, io.Error)> = [],  // each with the location or the label that gave it
-}
-
-// What one drive's folder says. It leaves out the catalog, which may be large.
-data Sighting {
-  label: Text,
-  pool_id: u64,
-  history: History,
-  hash: u64,  // of its latest generation
-  is_whole: Bool,
-  blocks_size: Size,
-  marks: List<Size>,
-  retired: List<Text>,  // the drives that its catalog calls retired
-}
-
-fn Sighting.of(snapshot: Snapshot, take marks: List<Size>) -> Sighting {
-  claim result.history.version() == (snapshot.generation, snapshot.epoch)
-
-  history = snapshot.history()
-  Sighting {
-    label: snapshot.label,
-    pool_id: snapshot.pool_id,
-    hash: history.hash(snapshot.catalog),
-    history,
-    is_whole: snapshot.is_whole,
-    blocks_size: snapshot.blocks_size,
-    marks,
-    retired: encoding.layout_if_replaced(snapshot.catalog)?.retired_labels() else [],
-  }
-}
-
-fn Sighting.version(self) -> (Size, u64) { @history.version() }
-
-// Whether it didn't come through this generation, as far as it remembers.
-fn Sighting.lacks(self, generation: Size, hash: u64) -> Bool {
-  History { generation: latest, earlier, .. } = @history
-  if generation > latest { return true }
-  if generation == latest { return hash != @hash }
-  earlier.get(earlier.size - (latest - generation)) is some(own) and own != hash
-}
-
-// The same, for a rebuild. It always remembers its last one.
-fn Sighting.lacks_rebuild(self, other: Rebuild?) -> Bool {
-  rebuild = other else return false
-  own = @history.last_rebuild else return true
-  if rebuild.generation >= own.generation { return rebuild != own }
-  @lacks(rebuild.generation, rebuild.id)
-}
-
 pub fn random_id() -> u64 { Random.bytes(8).load_le64(0) }
 
 // A command that only reads does without a drive that fails. One that writes mustn't act on a
@@ -109,140 +53,6 @@ pub fn random_id() -> u64 { Random.bytes(8).load_le64(0) }
 fn tolerate(access: Access, failure: io.Error) {
   if access.writes { fail failure }
   warn(failure.unquoted())
-}
-
-fn names_in(folder: Path) -> List<Text> {
-  names = io.list_names(folder) catch io.Error { reason: :missing | :not_folder, .. } { return [] }
-  names.filter(name => is_name(name))
-}
-
-fn Survey.of(root: Path, access: Access) -> Survey {
-  var survey = Survey.without(root, [])
-  retired = survey.retired()
-  if not retired.is_empty() {
-    ignored = survey.in_place().filter(each => retired.has(each.label))
-    survey = Survey { ..Survey.without(root, retired), ignored }
-  }
-
-  layout = encoding.layout_if_replaced(survey.catalog)
-  for (place, failure) in survey.failures {
-    if layout is some(known) and known.has_left(place) { continue }
-    tolerate(access, failure)
-  }
-
-  survey
-}
-
-fn Survey.without(root: Path, ignored: [Text]) -> Survey {
-  var survey = Survey {}
-  for location in names_in(root) {
-    names = names_in("{root}/{location}") catch failure {
-      survey.failures.push((location, failure))
-      continue
-    }
-
-    for name in names {
-      label = "{location}/{name}"
-      if ignored.has(label) { continue }
-      survey.visit("{root}/{location}/{name}", label) catch failure {
-        survey.failures.push((label, failure))
-      }
-    }
-  }
-
-  survey
-}
-
-// Returns the drives that are in their own folders.
-fn Survey.in_place(self) -> List<Sighting> {
-  @by_folder.filter((folder, each) => each.label == folder).values()
-}
-
-// Returns the labels of the retired drives. The newest snapshot can't be asked, since it may be on
-// one of them, if that went on elsewhere. So each drive has a say, unless another calls it retired.
-fn Survey.retired(self) -> List<Text> {
-  in_place = @in_place()
-  doubted = in_place.flat_map(each => each.retired)
-  in_place.filter(each => not doubted.has(each.label)).flat_map(each => each.retired)
-}
-
-fn Survey.visit(edit self, folder: Path, label: Str) {
-  // The newest snapshot never gives way to an older one, and none from its own folder is newer.
-  claim if old @newest is some(was) { @newest is some(now) and now.version() >= was.version() }
-  claim every device.load_snapshot(_) returned found {
-    if found is some(snapshot) and snapshot.label == label and snapshot.generation > 0 {
-      @newest is some(now) and now.version() >= (snapshot.generation, snapshot.epoch)
-    }
-  }
-
-  if not device.has_snapshot(folder) {
-    if device.has_blocks(folder) { @unrecorded.push(label) }
-    return
-  }
-
-  @has_drives = true
-  marks = device.load_marks(folder)
-  snapshot = device.load_snapshot(folder) else return
-  found = Sighting.of(snapshot, marks)
-
-  // A drive under another name, such as studio-old/a, has been set aside.
-  if snapshot.label == label and found.version() > (@newest?.version() else (0, 0)) {
-    @newest = found
-    @catalog = take snapshot.catalog
-  }
-
-  @by_folder[label] = found
-}
-
-// Fails if the drives disagree in a way that a rebuild could only settle by destroying something.
-fn Survey.check_agreement(self, newest: Sighting, layout: Layout) {
-  for folder, found in @by_folder {
-    if found.label != folder {
-      if layout.find(folder) is none { continue }
-      fail Refusal("{folder} holds the drive {found.label}: move it back, or out of the pool")
-    }
-
-    // A drive that's behind has to be at a generation that the newest one came through.
-    if found.pool_id != newest.pool_id
-        or newest.lacks(found.history.generation, found.hash)
-        or newest.lacks_rebuild(found.history.last_rebuild) {
-      fail different_histories(newest, found)
-    }
-  }
-
-  for each in @ignored {
-    if @may_be_in_use(each, newest, layout) { fail different_histories(newest, each) }
-  }
-}
-
-// Whether the pool may have gone on with this retired drive, while those that had recorded its
-// replace were away. Then it would be all that's left to say so, once they've been put back.
-fn Survey.may_be_in_use(self, retired: Sighting, newest: Sighting, layout: Layout) -> Bool {
-  if retired.pool_id != newest.pool_id { return false }
-
-  // The switch didn't reach a new drive.
-  is_cut_short = @unrecorded.any(label => not layout.drives_in(label).is_empty())
-  if not newest.lacks_rebuild(retired.history.last_rebuild) {
-    return is_cut_short and newest.lacks(retired.history.generation, retired.hash)
-  }
-
-  witnesses = @in_place().filter(each => each.retired.has(retired.label))
-  is_cut_short or Set.of(witnesses.map(each => "{each.label.cut('/').0}")).size < 2
-}
-
-fn different_histories(one: Sighting, other: Sighting) -> Refusal {
-  Refusal("{one.label} and {other.label} have different histories: move one out of the pool")
-}
-
-// Returns the drives that are marked. The marks on a drive that's behind don't count, since it may
-// have missed the rebuild that cleared them.
-fn Survey.marked(self, newest: Sighting) -> Set<Size> {
-  var marked = Set<Size>()
-  for folder, found in @by_folder {
-    if found.label == folder and found.version() == newest.version() { marked.extend(found.marks) }
-  }
-
-  marked
 }
 
 // A link could put a drive in another location's folder, where it would be lost along with that.
@@ -256,7 +66,8 @@ fn check_no_link(root: Path, drive: Drive) {
 
 // Opens the pool, which the caller has locked. A folder with no drives in it is an empty pool.
 pub fn Pool.open(root: Path, access: Access) -> Pool {
-  survey = Survey.of(root, access)
+  survey = Survey.of(root)
+  for (_, failure) in survey.failures { tolerate(access, failure) }
   newest = survey.newest else {
     if survey.has_drives { fail Refusal("no drive in the pool has a usable catalog") }
     return Pool { root, id: random_id(), catalog: Catalog { layout: Layout.new() } }
@@ -274,8 +85,8 @@ pub fn Pool.open(root: Path, access: Access) -> Pool {
     root,
     id: newest.pool_id,
     history: newest.history,
+    marked: survey.marked(newest, catalog.layout),
     catalog,
-    marked: survey.marked(newest),
   }
 
   for index, drive in pool.catalog.layout.drives {
@@ -294,7 +105,7 @@ pub fn Pool.open(root: Path, access: Access) -> Pool {
       }
 
       check_no_link(root, drive)
-      survey.state_of(opened, newest)
+      state_of(opened, survey, newest)
     } catch failure {
       tolerate(access, failure)
       if opened.is_missing() { DriveState.missing } else { DriveState.stale }
@@ -307,14 +118,14 @@ pub fn Pool.open(root: Path, access: Access) -> Pool {
   pool
 }
 
-fn Survey.state_of(self, opened: Device, newest: Sighting) -> DriveState {
+fn state_of(opened: Device, survey: Survey, newest: Sighting) -> DriveState {
   // A drive is ready just if it's there, and says that it's whole and has had the latest change,
   // and nothing that it should hold is damaged or cut short.
   claim if succeeds {
     (result is :ready)
       == (not opened.is_missing()
         and not opened.has_damaged_journal
-        and @by_folder.get(opened.drive.label()) is some(own)
+        and survey.by_folder.get(opened.drive.label()) is some(own)
         and own.is_whole
         and own.history.generation == newest.history.generation
         and own.history.epoch == newest.history.epoch
@@ -322,9 +133,9 @@ fn Survey.state_of(self, opened: Device, newest: Sighting) -> DriveState {
   }
 
   if opened.is_missing() { return :missing }
-  found = @by_folder.get(opened.drive.label()) else return :stale
+  found = survey.by_folder.get(opened.drive.label()) else return :stale
   if not found.is_whole { return :unreliable }
-  is_current = found.version() == newest.version() and not opened.has_damaged_journal
+  is_current = found.is_level_with(newest) and not opened.has_damaged_journal
   if is_current and opened.blocks_size() >= found.blocks_size { :ready } else { :stale }
 }
 
