@@ -66,7 +66,7 @@ pub fn run(pool: Pool, names: [Text], to: Path) -> Bool {
     if is_restored { restored.push(files[index]) }
   }
 
-  for drive in pool.ready_drives() {
+  for drive in pool.health.ready_drives() {
     if reader.suspects.has(drive) {
       warn("{pool.devices[drive].drive.label()} has a bad block: run check")
     }

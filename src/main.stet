@@ -8,8 +8,9 @@ import ./add
 import ./device { Device }
 import ./drive { Capacity, Drive, Name, is_name }
 import ./get
+import ./health { Health, Unreadable }
 import ./messages { Refusal, warn }
-import ./pool { Access, Pool, Unreadable }
+import ./pool { Access, Pool }
 import ./protect
 import ./put
 import ./rebuild
@@ -35,13 +36,13 @@ claim before windows.write_back(_, _, _) { Pool.start_epoch returned _ }
 // Only a rebuild or a replace changes a pool while a drive isn't ready, or a write is still to be
 // undone.
 claim before writing.write_pieces(_, _, _) {
-  (Pool.check_all_ready returned _ and writing.roll_back returned _) or Pool.switch_to returned _
+  (Health.check_all_ready returned _ and writing.roll_back returned _) or Pool.switch_to returned _
 }
 
 claim before Pool.commit(_, _, _) {
-  (Pool.check_all_ready returned _ and writing.roll_back returned _)
+  (Health.check_all_ready returned _ and writing.roll_back returned _)
     or (Pool.replace_drives returned _ and rebuild.scan(repairs: true) returned _)
-    or (Pool.check_up_to_date returned _ and takeover.fill returned _)
+    or (Health.check_up_to_date returned _ and takeover.fill returned _)
 }
 
 // A drive stays faulty until a rebuild has mended it, and has recorded which files it couldn't.
@@ -129,7 +130,7 @@ fn with_pool<E>(root: Path, access: Access, work: fn(edit Pool) -> Bool fails E)
   var pool = Pool.open(root, access)
   if pool.devices.is_empty() and access is not :adding { fail Refusal("the pool has no drives") }
   if access.needs_every_drive {
-    pool.check_all_ready()
+    pool.health.check_all_ready()
     writing.roll_back(edit pool)
   }
 

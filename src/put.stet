@@ -157,7 +157,7 @@ pub fn run(edit pool: Pool, tops: [Path], into: Folder?, options: Options) -> Bo
     last sources.find returned given and every source in given.files {
       any file in pool.catalog.files {
         file.name == source.name
-          and safety.is_protected(pool.catalog.layout, file, pool.ready_drives())
+          and safety.is_protected(pool.catalog.layout, file, pool.health.ready_drives())
       }
     }
   }

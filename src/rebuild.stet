@@ -52,7 +52,7 @@ pub fn scan(
       return
     }
 
-    if on_error is :stop { pool.check_all_read(damage.unread) }
+    if on_error is :stop { pool.health.stop_at_read_error(damage.unread) }
     for drive, _ in damage.unread {
       if not findings.faulty.has(drive) { pool.mark_faulty(drive) }
       findings.faulty.add(drive)
@@ -73,7 +73,7 @@ fn scan_all(pool: Pool, repairs: Bool, on_error: OnError = :stop) -> Findings {
 }
 
 fn print_findings(pool: Pool, findings: Findings, verb: Str) {
-  states = pool.states()
+  states = pool.health.states()
   for index, count in findings.wrong_blocks {
     label = pool.devices[index].drive.label()
     if states[index].needs_rebuild() { say("{label} is {states[index].name}.") }
@@ -97,7 +97,7 @@ pub fn check(pool: Pool) -> Bool {
   findings = scan_all(pool, repairs: false)
   for drive in findings.faulty { pool.mark_faulty(drive) }
   print_findings(pool, findings, "to rebuild")
-  not pool.states().any(state => state.needs_rebuild())
+  not pool.health.needs_rebuild()
     and findings.faulty.is_empty()
     and findings.wrong_blocks.sum() == 0
     and findings.lost.is_empty()
@@ -162,7 +162,7 @@ pub fn run(edit pool: Pool, allow_loss: Bool) -> Bool {
     allow_loss or (last lost_without returned lost and lost.is_empty())
   }
 
-  missing = pool.missing_drives()
+  missing = pool.health.missing_drives()
   lost: List<Size> = if allow_loss { [] } else { lost_without(pool, missing) }
   if not lost.is_empty() {
     for index in lost { say("Lost: {pool.catalog.files[index].name}") }

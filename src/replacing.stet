@@ -5,9 +5,10 @@ import ./add { print_plan }
 import ./catalog { Catalog }
 import ./device { Device }
 import ./drive { Drive }
+import ./health { Unreadable }
 import ./messages { say, warn }
 import ./plan { Plan }
-import ./pool { Pool, Unreadable, encode_to_fit }
+import ./pool { Pool, encode_to_fit }
 import ./protect
 import ./rebuild
 import ./report
@@ -80,7 +81,7 @@ pub fn run(edit pool: Pool, place: Str, new: [Drive], allow_loss: Bool) -> Bool 
 
   plan = plan_to_fit(pool.catalog, place, new)
   first_new = pool.devices.size
-  pool.check_up_to_date(leaving: pool.catalog.layout.drives_in(place))
+  pool.health.check_up_to_date(leaving: pool.catalog.layout.drives_in(place))
   for at in 0..new.size { pool.check_can_attach(plan.catalog.layout, first_new + at) }
   print_plan(pool.catalog.layout, plan)
 

@@ -113,7 +113,7 @@ proof fn group_adds_room(group: Group, wanted: Safety, layout: Layout, ready: [S
 
 fn print_drives(pool: Pool) {
   var rows: List<List<Text>> = [["Drive", "Capacity", "State"]]
-  states = pool.states()
+  states = pool.health.states()
   for index, drive in pool.catalog.layout.drives {
     if states[index] is :retired { continue }
     rows.push([drive.label(), size_text(drive.capacity), states[index].name])
@@ -150,7 +150,7 @@ fn total_text(spaces: [GroupSpace], wanted: Safety) -> Text {
 pub fn status(pool: Pool) -> Bool {
   layout = pool.catalog.layout
   usage = Usage.of(pool.catalog.files, layout.drives.size)
-  ready = pool.ready_drives()
+  ready = pool.health.ready_drives()
   spaces = spaces_of(layout, usage, ready)
 
   print_drives(pool)
@@ -160,7 +160,7 @@ pub fn status(pool: Pool) -> Bool {
   Console.print("Protected:   {total_text(spaces, :protected)}")
   Console.print("Unprotected: {total_text(spaces, :unprotected)}")
 
-  is_ready = not pool.states().any(state => state.needs_rebuild())
+  is_ready = not pool.health.needs_rebuild()
   if not is_ready {
     Console.print("At risk:     {total_text(spaces, :at_risk)}, until the pool is rebuilt")
   }
@@ -173,11 +173,11 @@ pub fn status(pool: Pool) -> Bool {
 pub fn safety_of(files: [File], pool: Pool) -> List<Safety> {
   claim result.size == files.size and every at, file in files {
     (result[at] is :protected)
-      == safety.is_protected(pool.catalog.layout, file, pool.ready_drives())
+      == safety.is_protected(pool.catalog.layout, file, pool.health.ready_drives())
   }
 
   groups = pool.catalog.layout.groups()
-  ready = pool.ready_drives()
+  ready = pool.health.ready_drives()
   files.map(file => safety.of_file(file, groups, ready))
 }
 
@@ -196,7 +196,7 @@ pub fn list(pool: Pool) -> Bool {
 pub fn name_unsafe_files(pool: Pool, files: [File]) -> Int {
   claim result >= 0
     and (result == 0) == every file in files {
-      safety.is_protected(pool.catalog.layout, file, pool.ready_drives())
+      safety.is_protected(pool.catalog.layout, file, pool.health.ready_drives())
     }
 
   var count = 0

@@ -89,7 +89,7 @@ pub fn fill(pool: Pool, next: Layout, extents: [Extent]) -> Findings {
 
   // A journal can't be left to `writing.roll_back`, since a new drive may end in its rows, and
   // undoing the first part would overwrite the journal of the rest.
-  for index, state in pool.states() {
+  for index, state in pool.health.states() {
     is_due = state is :faulty or pool.devices[index].journal is not none
     if is_due and not next.is_retired(index) { pass.findings.to_mend.add(index) }
   }

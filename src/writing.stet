@@ -35,7 +35,7 @@ fn rewrite<E>(
   // Loading mends damage, which would otherwise become part of the new parity. A block that can't
   // be mended goes on failing its seal, and `check` reports it.
   if is_shared {
-    pool.check_all_read(windows.load(edit stripe, window, pool.devices).unread)
+    pool.health.stop_at_read_error(windows.load(edit stripe, window, pool.devices).unread)
   }
 
   if is_shared and window.parity_drive() is some(drive) {
