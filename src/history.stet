@@ -26,3 +26,11 @@ pub fn History.start_generation(edit self, catalog: [u8]) {
   @earlier.push(@hash(catalog))
   @generation += 1
 }
+
+// Returns the history in which a rebuild with this id has begun a generation.
+pub fn History.with_rebuild(self, catalog: [u8], id: u64) -> History {
+  var next = self
+  next.start_generation(catalog)
+  next.last_rebuild = Rebuild { generation: next.generation, id }
+  next
+}

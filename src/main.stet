@@ -31,7 +31,7 @@ claim never uses windows.write_newcomer except [takeover.fill]
 
 // No block of the pool's is written until every drive's record says that the parity may have
 // changed.
-claim before windows.write_back(_, _, _) { Pool.start_epoch returned _ }
+claim before windows.write_back(_, _, _) { Pool.renew_records returned _ }
 
 // Only a rebuild or a replace changes a pool while a drive isn't ready, or a write is still to be
 // undone.
@@ -41,7 +41,7 @@ claim before writing.write_pieces(_, _, _) {
 
 claim before Pool.commit(_, _, _) {
   (Health.check_all_ready returned _ and writing.roll_back returned _)
-    or (Pool.replace_drives returned _ and rebuild.scan(repairs: true) returned _)
+    or (Pool.prepare_rebuild returned _ and rebuild.scan(repairs: true) returned _)
     or (Health.check_up_to_date returned _ and takeover.fill returned _)
 }
 
@@ -49,7 +49,7 @@ claim before Pool.commit(_, _, _) {
 claim never uses Device.remove_marks except [Pool.clear_marks]
 
 claim before Pool.clear_marks(_, _) {
-  Pool.replace_drives returned _
+  Pool.prepare_rebuild returned _
     and rebuild.scan(repairs: true) returned _
     and Pool.commit returned _
 }

@@ -9,7 +9,7 @@ import ./device { Device }
 import ./drive { Drive }
 import ./encoding
 import ./health { Condition, Health }
-import ./history { History, Rebuild }
+import ./history { History }
 import ./layout { Layout }
 import ./messages { Refusal, warn }
 import ./survey { Sighting, Survey }
@@ -176,19 +176,23 @@ fn Pool.mark_unreliable(self, target: Device) {
 }
 
 // This comes before any block is written. The parity is about to change, so a drive that has been
-// replaced, or a copy of one, mustn't pass for ready if it turns up. If this is cut short, the
-// drives that it didn't reach are stale.
-pub fn Pool.start_epoch(edit self, is_rebuild: Bool = false) {
+// replaced, or a copy of one, mustn't pass for ready if it turns up.
+pub fn Pool.start_epoch(edit self) {
+  claim @catalog == old @catalog
+
+  @renew_records(@history)
+}
+
+// Saves this history on every drive, in a new epoch. If this is cut short, the drives that it
+// didn't reach are stale.
+fn Pool.renew_records(edit self, take history: History) {
   claim @catalog == old @catalog
   claim before Device.save_snapshot(_, snapshot) { not snapshot.is_whole or Pool.sync returned _ }
 
   @sync()
-  if is_rebuild {
-    @history.start_generation(encoding.encode(@catalog))
-    @history.last_rebuild = Rebuild { generation: @history.generation, id: random_id() }
-  }
+  @history = history
 
-  // The step is random, since that drive may have the epoch of a command that was cut short.
+  // The step is random, since one that turns up may have the epoch of a command that was cut short.
   @history.epoch += 1 + (random_id() >> 32)
   encoded = encoding.encode(@catalog)
   for index, each in @devices {
@@ -198,9 +202,9 @@ pub fn Pool.start_epoch(edit self, is_rebuild: Bool = false) {
   }
 }
 
-// Gets the drives that aren't up to date set for a rebuild. Their records say so first, so that one
-// that's half rebuilt never passes for ready.
-pub fn Pool.replace_drives(edit self) {
+// Records that a rebuild has begun, and gets the drives that aren't up to date set for it. Their
+// records say so first, so that one that's half rebuilt never passes for ready.
+pub fn Pool.prepare_rebuild(edit self) {
   for each in @devices {
     if each.is_retired() { continue }
     each.make_folder()
@@ -209,7 +213,7 @@ pub fn Pool.replace_drives(edit self) {
     for faulty in @health.marked { each.save_mark(faulty) }
   }
 
-  @start_epoch(is_rebuild: true)
+  @renew_records(@history.with_rebuild(encoding.encode(@catalog), random_id()))
   for index, condition in @health.conditions {
     if condition is :missing { @devices[index].format() }
     if condition is not :unreliable { continue }

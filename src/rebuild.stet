@@ -106,7 +106,7 @@ pub fn check(pool: Pool) -> Bool {
 // Makes every drive ready, but for those that give errors, or are known to have: `failing`. Files
 // that can't be recovered stay in the catalog, marked as damaged, in case a lost drive turns up.
 pub fn mend(edit pool: Pool, on_error: OnError, failing: [Size] = []) -> Findings {
-  pool.replace_drives()
+  pool.prepare_rebuild()
   var findings = scan_all(pool, repairs: true, on_error: on_error)
   findings.faulty.extend(failing)
 
