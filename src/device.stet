@@ -145,15 +145,17 @@ fn Device.offset_of(self, row: Int, size: Size) -> Int {
   (@spans[..at].sum(span => span.rows) + (row - @spans[at].first_row)) * block.size
 }
 
+// After an error, each block gets a second try. `bad_rows` are those that failed that too, if any.
+pub type ReadOutcome = clean | gave_error(bad_rows: List<Int>)
+
 // Reads whole blocks. A missing drive reads as zeros, which fail their seals. So does a bad sector.
-// Returns none if it gave no error, and otherwise the rows that couldn't be read.
-pub fn Device.read(self, row: Int, edit into: [u8]) -> List<Int>? {
+pub fn Device.read(self, row: Int, edit into: [u8]) -> ReadOutcome {
   @read_once(row, edit into) catch failure {
     warn(failure.unquoted())
-    return @salvage(row, edit into)
+    return :gave_error(@salvage(row, edit into))
   }
 
-  none
+  :clean
 }
 
 fn Device.read_once(self, row: Int, edit into: [u8]) {

@@ -73,8 +73,8 @@ fn Row.of(pool: Pool, window: Window, stripe: Stripe, damage: Damage, row: Int) 
   var found = Row { blocks: [], is_unbalanced: false }
   for index, drive in window.members {
     column = stripe.columns[index]
-    is_unread = damage.unread.get(drive) is some(rows) and rows.has(window.first_row + row)
-    is_trusted = pool.health.is_up_to_date(drive) and not is_unread
+    is_bad_sector = damage.unreadable.get(drive) is some(rows) and rows.has(window.first_row + row)
+    is_trusted = pool.health.is_up_to_date(drive) and not is_bad_sector
     var block = Block { contents: :free, seal: :passed, is_trusted }
 
     if column.owners[row] is some(owner) {
@@ -102,7 +102,7 @@ fn Row.of(pool: Pool, window: Window, stripe: Stripe, damage: Damage, row: Int) 
 // Returns the drives that are up to date, but have a bad block in this window. The stripe has been
 // loaded. Unless it has been balanced too, parity is judged only where recovery needed it.
 pub fn find(pool: Pool, window: Window, stripe: Stripe, damage: Damage) -> Set<Size> {
-  var faulty = Set.of(damage.unread.keys().filter(drive => pool.health.is_up_to_date(drive)))
+  var faulty = Set.of(damage.unreadable.keys().filter(drive => pool.health.is_up_to_date(drive)))
   for at in 0..stripe.rows {
     row = Row.of(pool, window, stripe, damage, at)
     for index, block in row.blocks {

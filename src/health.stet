@@ -5,7 +5,7 @@
 import ./device { Device }
 import ./messages { Refusal }
 import ./survey { Sighting, Survey }
-import ./windows { Unread }
+import ./windows { ReadErrors }
 
 // What the user is shown. A drive that isn't ready is still read, since seals show which of its
 // blocks are good, but nothing is called safe on the strength of it.
@@ -161,14 +161,14 @@ fn Health.refusal_for(self, index: Int, state: DriveState) -> Refusal {
 }
 
 // Stops a command that would otherwise make parity from what a drive didn't say.
-pub fn Health.stop_at_read_error(self, unread: Unread) {
-  claim succeeds == unread.is_empty()
+pub fn Health.stop_at_read_error(self, unreadable: ReadErrors) {
+  claim succeeds == unreadable.is_empty()
 
-  if unread.keys().first() is some(drive) { fail @unreadable(drive) }
+  if unreadable.keys().first() is some(drive) { fail @failure_for(drive) }
 }
 
 // Any drive that would stop this one's replace has to be replaced first.
-pub fn Health.unreadable(self, drive: Size) -> Unreadable {
+pub fn Health.failure_for(self, drive: Size) -> Unreadable {
   var steps = List<Text>()
   for index, condition in @conditions {
     if condition.holds_up_replace() and index != drive { steps.push(@labels[index]) }

@@ -220,7 +220,7 @@ pub fn Pool.prepare_rebuild(edit self) {
     @devices[index].replace_with_copy("{@root}/.replacement") catch failure {
       if failure.reason is not :other { fail failure }
       warn(failure.unquoted())
-      fail @health.unreadable(index)
+      fail @health.failure_for(index)
     }
   }
 }

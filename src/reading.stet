@@ -62,15 +62,15 @@ pub fn Reader.read_piece(edit self, pool: Pool, piece: Piece, edit payload: [u8]
   claim if succeeds { has_unsealed(piece.extent.rows, piece, @blocks, payload) }
   claim if succeeds and result { unseal never returned false }
   claim if succeeds and result {
-    every Device.read(_, _, _) returned bad_rows { bad_rows is none }
+    every Device.read(_, _, _) returned outcome { outcome is :clean }
   }
 
   extent = piece.extent
   @blocks.grow_to(extent.rows * block.size, 0)
-  bad_rows =
+  outcome =
     pool.devices[extent.drive].read(extent.first_row, edit @blocks[..extent.rows * block.size])
-  if bad_rows is not none { @suspects.add(extent.drive) }
-  if unseal(piece, @blocks, edit payload) { return bad_rows is none }
+  if outcome is :gave_error(_) { @suspects.add(extent.drive) }
+  if unseal(piece, @blocks, edit payload) { return outcome is :clean }
 
   @recover(pool, piece)
   if not unseal(piece, @blocks, edit payload) { fail Unrecoverable {} }

@@ -52,13 +52,13 @@ pub fn scan(
       return
     }
 
-    if on_error is :stop { pool.health.stop_at_read_error(damage.unread) }
-    for drive, _ in damage.unread {
+    if on_error is :stop { pool.health.stop_at_read_error(damage.unreadable) }
+    for drive, _ in damage.unreadable {
       if not findings.faulty.has(drive) { pool.mark_faulty(drive) }
       findings.faulty.add(drive)
     }
 
-    windows.leave_unread(edit stripe, window, damage.unread)
+    windows.skip_bad_sectors(edit stripe, window, damage.unreadable)
     windows.write_back(stripe, window, pool.devices)
   })
 
@@ -103,12 +103,12 @@ pub fn check(pool: Pool) -> Bool {
     and findings.lost.is_empty()
 }
 
-// Makes every drive ready, but for those that give errors, or are known to have: `failing`. Files
+// Makes every drive ready, but for those that give errors, or are known to have: `unreadable`. Files
 // that can't be recovered stay in the catalog, marked as damaged, in case a lost drive turns up.
-pub fn mend(edit pool: Pool, on_error: OnError, failing: [Size] = []) -> Findings {
+pub fn mend(edit pool: Pool, on_error: OnError, unreadable: [Size] = []) -> Findings {
   pool.prepare_rebuild()
   var findings = scan_all(pool, repairs: true, on_error: on_error)
-  findings.faulty.extend(failing)
+  findings.faulty.extend(unreadable)
 
   // A file on a drive that stays faulty isn't given up here, so that drive's replace will ask
   // first.

@@ -104,27 +104,27 @@ pub fn run(edit pool: Pool, place: Str, new: [Drive], allow_loss: Bool) -> Bool 
   pool.switch_to(next, found.to_mend.keys())
   Console.print("Replaced {place} with {new.map(drive => drive.label()).join(", ")}.")
 
-  var failing = Set<Size>()
+  var unreadable = Set<Size>()
   if not found.to_mend.is_empty() {
-    failing = rebuild.mend(edit pool, :leave_faulty, found.failing.keys()).faulty
+    unreadable = rebuild.mend(edit pool, :leave_faulty, found.unreadable.keys()).faulty
   }
 
   moves = plan.moves.filter(move => not found.lost.has(move.file))
-  if failing.is_empty() {
+  if unreadable.is_empty() {
     // A move may read rows that no file is in, and so be the first to meet a bad sector.
     protect.carry_out(edit pool, moves) catch Unreadable(failure) {
       pool.mark_faulty(failure.drive)
-      failing.add(failure.drive)
+      unreadable.add(failure.drive)
     }
   }
 
   _ = report.name_unsafe_files(pool, pool.catalog.files)
   then = if moves.is_empty() { "" } else { ", and then run protect" }
-  for drive in failing {
+  for drive in unreadable {
     warn("{pool.devices[drive].drive.label()} can't be read in full: replace it next{then}")
   }
 
-  failing.is_empty() and every index, file in pool.catalog.files {
+  unreadable.is_empty() and every index, file in pool.catalog.files {
     not file.is_damaged or plan.catalog.files[index].is_damaged
   }
 }

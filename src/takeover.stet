@@ -11,17 +11,17 @@ import ./stripe { Column, Stripe }
 import ./usage { Usage }
 import ./windows { Window }
 
-pub data Findings {
+pub data Outcome {
   lost: Set<Size> = Set(),     // the files that can't be recovered
   to_mend: Set<Size> = Set(),  // the drives that stay, and have a bad block or a write to undo
-  failing: Set<Size> = Set(),  // those of them that gave read errors
+  unreadable: Set<Size> = Set(),  // those of them that gave a read error
 }
 
 type Pass {
   old_groups: List<Group>,
   usage: Usage,
   stripe: Stripe = Stripe.new(),
-  findings: Findings = Findings {},
+  outcome: Outcome = Outcome {},
 }
 
 // Reads a window of the new layout, from the drives that have its blocks so far.
@@ -30,15 +30,15 @@ fn Pass.load(edit self, pool: Pool, window: Window) {
     else panic("a file's rows are in the pool")
   source = Group { ..window, members: was.members + window.members[was.members.size..] }
   windows.describe(edit @stripe, source, @usage)
-  unread = windows.fetch(edit @stripe, source, pool.devices)
-  for drive, _ in unread {
+  unreadable = windows.fetch(edit @stripe, source, pool.devices)
+  for drive, _ in unreadable {
     if drive >= pool.catalog.layout.drives.size {
       fail Refusal("{pool.devices[drive].drive.label()} can't be read, so nothing was replaced")
     }
 
     if window.members.has(drive) {
-      @findings.to_mend.add(drive)
-      @findings.failing.add(drive)
+      @outcome.to_mend.add(drive)
+      @outcome.unreadable.add(drive)
     }
   }
 
@@ -48,7 +48,7 @@ fn Pass.load(edit self, pool: Pool, window: Window) {
     and not window.members.has(holder)
     and pool.devices[holder].journal is not none
   as_read: List<Column> = if loses_journal { @stripe.columns } else { [] }
-  @findings.lost.add_all(windows.mend(edit @stripe, source, pool.devices))
+  @outcome.lost.add_all(windows.recover(edit @stripe, source, pool.devices))
   for index, column in as_read { @stripe.columns[index].restore_free(column) }
 }
 
@@ -65,13 +65,13 @@ fn Pass.store(edit self, pool: Pool, window: Window) {
     if newcomer == index {
       windows.write_newcomer(@stripe, window, index, pool.devices)
     } else if @stripe.columns[index].is_changed.has(true) {
-      @findings.to_mend.add(drive)
+      @outcome.to_mend.add(drive)
     }
   }
 }
 
 // Goes through each row that has any of these extents. The new drives of `next` are attached.
-pub fn fill(pool: Pool, next: Layout, extents: [Extent]) -> Findings {
+pub fn fill(pool: Pool, next: Layout, extents: [Extent]) -> Outcome {
   claim never uses files except [files.read, windows.write_newcomer]
   claim before windows.write_newcomer(_, window, index, _) {
     window.members.get(index) is some(drive) and drive >= pool.catalog.layout.drives.size
@@ -91,8 +91,8 @@ pub fn fill(pool: Pool, next: Layout, extents: [Extent]) -> Findings {
   // undoing the first part would overwrite the journal of the rest.
   for index, state in pool.health.states() {
     is_due = state is :faulty or pool.devices[index].journal is not none
-    if is_due and not next.is_retired(index) { pass.findings.to_mend.add(index) }
+    if is_due and not next.is_retired(index) { pass.outcome.to_mend.add(index) }
   }
 
-  pass.findings
+  pass.outcome
 }

@@ -52,32 +52,32 @@ pub fn describe(edit stripe: Stripe, window: Window, usage: Usage) {
   }
 }
 
-// The drives that gave errors, each with the rows that it couldn't read on a second try.
-pub type Unread = Map<Size, List<Int>>
+// A drive is *unreadable* if it has given this command a read error, even just once. These are such
+// drives, each with the rows that it couldn't read on a second try.
+pub type ReadErrors = Map<Size, List<Int>>
 
-// `lost` has the files with a block that can't be mended.
-pub data Damage { lost: Set<Size>, unread: Unread }
+// `lost` has the files with a block that can't be recovered.
+pub data Damage { lost: Set<Size>, unreadable: ReadErrors }
 
-// Reads a stripe that has been described, and mends it in memory.
+// Reads a stripe that has been described, and recovers its bad blocks in memory.
 pub fn load(edit stripe: Stripe, window: Window, devices: [Device]) -> Damage {
-  unread = fetch(edit stripe, window, devices)
-  Damage { lost: mend(edit stripe, window, devices), unread }
+  unreadable = fetch(edit stripe, window, devices)
+  Damage { lost: recover(edit stripe, window, devices), unreadable }
 }
 
 // The first half of `load`.
-pub fn fetch(edit stripe: Stripe, window: Window, devices: [Device]) -> Unread {
-  var unread: Unread = Map()
+pub fn fetch(edit stripe: Stripe, window: Window, devices: [Device]) -> ReadErrors {
+  var unreadable: ReadErrors = Map()
   for column, drive in window.members {
-    bad_rows =
-      devices[drive].read(window.first_row, edit stripe.columns[column].bytes) else continue
-    unread[drive] = bad_rows
+    outcome = devices[drive].read(window.first_row, edit stripe.columns[column].bytes)
+    if outcome is :gave_error(bad_rows) { unreadable[drive] = bad_rows }
   }
 
-  unread
+  unreadable
 }
 
 // The second half. Returns the files that are lost.
-pub fn mend(edit stripe: Stripe, window: Window, devices: [Device]) -> Set<Size> {
+pub fn recover(edit stripe: Stripe, window: Window, devices: [Device]) -> Set<Size> {
   if window.parity_drive() is some(drive) and devices[drive].journal is some(journal) {
     stripe.undo_write(journal, window.first_row)
   }
@@ -86,11 +86,11 @@ pub fn mend(edit stripe: Stripe, window: Window, devices: [Device]) -> Set<Size>
 }
 
 // Keeps the blocks that couldn't be read from being written. What's there may yet be the only copy.
-pub fn leave_unread(edit stripe: Stripe, window: Window, unread: Unread) {
+pub fn skip_bad_sectors(edit stripe: Stripe, window: Window, unreadable: ReadErrors) {
   claim if (old stripe).is_fit_to_write() { stripe.is_fit_to_write() }
 
   for column, drive in window.members {
-    rows = unread.get(drive) else continue
+    rows = unreadable.get(drive) else continue
     for row in rows {
       stripe.columns[column].is_changed[row - window.first_row] = false
     }

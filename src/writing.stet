@@ -26,16 +26,16 @@ fn rewrite<E>(
 
   // Nor is that journal saved if a block of its rows couldn't be read.
   claim before Device.save_journal(_, _) {
-    last windows.load returned damage and damage.unread.is_empty()
+    last windows.load returned damage and damage.unreadable.is_empty()
   } except [add]
 
   windows.describe(edit stripe, window, stored)
   is_shared = has_stored_blocks(window, stored)
 
   // Loading mends damage, which would otherwise become part of the new parity. A block that can't
-  // be mended goes on failing its seal, and `check` reports it.
+  // be mended goes on unreadable its seal, and `check` reports it.
   if is_shared {
-    pool.health.stop_at_read_error(windows.load(edit stripe, window, pool.devices).unread)
+    pool.health.stop_at_read_error(windows.load(edit stripe, window, pool.devices).unreadable)
   }
 
   if is_shared and window.parity_drive() is some(drive) {
