@@ -5,7 +5,7 @@ import ./layout { Layout }
 import ./plan { Origin, Plan, check_is_new }
 import ./pool { Pool, encode_to_fit }
 import ./protect
-import ./rebuild
+import ./repair
 import ./report { group_cells, print_table, room_text }
 import ./windows
 
@@ -98,8 +98,8 @@ pub fn run(edit pool: Pool, new: Drive) -> Bool {
   claim pool.catalog.keeps_protected_files_of(old pool.catalog)
 
   // It writes blocks only to carry out the plan that it has shown.
-  claim never uses windows.write_back except [rebuild.scan, protect.carry_out]
-  claim before rebuild.scan(_, _, extents, _, _) {
+  claim never uses windows.write_back except [repair.mend_rows, protect.carry_out]
+  claim before repair.mend_rows(_, _, extents, _) {
     last show_plan returned shown and extents == shown.mirrored.map(piece => piece.extent)
   }
 
@@ -114,8 +114,8 @@ pub fn run(edit pool: Pool, new: Drive) -> Bool {
 
   // The new drive's parity is filled in just as a lost drive's would be.
   var next = plan.catalog
-  lost =
-    rebuild.scan(pool, next.layout, plan.mirrored.map(piece => piece.extent), repairs: true).lost
+  mirrored = plan.mirrored.map(piece => piece.extent)
+  lost = repair.mend_rows(pool, next.layout, mirrored, on_error: :stop).findings.lost
   for index in lost { next.files[index].is_damaged = true }
   pool.commit(next)
   Console.print("Added {drive.label()}.")

@@ -48,6 +48,8 @@ pub spec fn Catalog.keeps_protected_files_of(self, before: Catalog) -> Bool {
   }
 }
 
+pub fn Catalog.extents(self) -> List<Extent> { @files.flat_map(file => file.extents) }
+
 // Returns the index of the first file whose name isn't before this one.
 fn Catalog.position(self, name: Str) -> Size { @files.partition_point(file => file.name < name) }
 
@@ -110,7 +112,7 @@ pub fn Catalog.is_sound(self) -> Bool {
     if file.extents.sum(extent => extent.rows) != file.blocks() { return false }
   }
 
-  var used = @files.flat_map(file => file.extents)
+  var used = @extents()
   used.sort_by(extent => (extent.drive, extent.first_row))
   every at in 1..used.size {
     used[at - 1].drive != used[at].drive or used[at - 1].end_row() <= used[at].first_row

@@ -5,6 +5,7 @@ import cli
 import io
 import settings
 import ./add
+import ./check
 import ./device { Device }
 import ./drive { Capacity, Drive, Name, is_name }
 import ./get
@@ -15,6 +16,7 @@ import ./protect
 import ./put
 import ./rebuild
 import ./remove
+import ./repair
 import ./replacing
 import ./report
 import ./sources { Folder }
@@ -41,7 +43,7 @@ claim before writing.write_pieces(_, _, _) {
 
 claim before Pool.commit(_, _, _) {
   (Health.check_all_ready returned _ and writing.roll_back returned _)
-    or (Pool.prepare_rebuild returned _ and rebuild.scan(repairs: true) returned _)
+    or (Pool.prepare_rebuild returned _ and repair.mend_rows returned _)
     or (Health.check_up_to_date returned _ and takeover.fill returned _)
 }
 
@@ -50,7 +52,7 @@ claim never uses Device.remove_marks except [Pool.clear_marks]
 
 claim before Pool.clear_marks(_, _) {
   Pool.prepare_rebuild returned _
-    and rebuild.scan(repairs: true) returned _
+    and repair.mend_rows returned _
     and Pool.commit returned _
 }
 
@@ -162,7 +164,7 @@ fn run(root: Path, command: Command) -> Bool {
       with_pool(root, :reading, (edit pool) => get.run(pool, names, options.to.path()))
     :remove(names) => with_pool(root, :changing, (edit pool) => remove.run(edit pool, names))
     :protect => with_pool(root, :changing, (edit pool) => protect.run(edit pool))
-    :check => with_pool(root, :reading, (edit pool) => rebuild.check(pool))
+    :check => with_pool(root, :reading, (edit pool) => check.run(pool))
     :rebuild(options) =>
       with_pool(root, :rebuilding, (edit pool) => rebuild.run(edit pool, options.allow_loss))
     :replace(place, pairs, options) => {

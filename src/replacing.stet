@@ -10,7 +10,7 @@ import ./messages { say, warn }
 import ./plan { Plan }
 import ./pool { Pool, encode_to_fit }
 import ./protect
-import ./rebuild
+import ./repair
 import ./report
 import ./takeover
 import ./windows
@@ -76,7 +76,7 @@ pub fn run(edit pool: Pool, place: Str, new: [Drive], allow_loss: Bool) -> Bool 
   claim before protect.carry_out(_, _) {
     last takeover.fill returned filled
       and (filled.to_mend.is_empty()
-        or last rebuild.mend returned mended and mended.faulty.is_empty())
+        or last repair.mend_pool returned mended and mended.unreadable.is_empty())
   }
 
   plan = plan_to_fit(pool.catalog, place, new)
@@ -106,7 +106,7 @@ pub fn run(edit pool: Pool, place: Str, new: [Drive], allow_loss: Bool) -> Bool 
 
   var unreadable = Set<Size>()
   if not found.to_mend.is_empty() {
-    unreadable = rebuild.mend(edit pool, :leave_faulty, found.unreadable.keys()).faulty
+    unreadable = repair.mend_pool(edit pool, :leave_faulty, found.unreadable.keys()).unreadable
   }
 
   moves = plan.moves.filter(move => not found.lost.has(move.file))
