@@ -1,85 +1,13 @@
 // The `plan` and `add` commands.
 import ./catalog { Catalog }
 import ./drive { Drive }
-import ./layout { Layout }
-import ./plan { Origin, Plan, check_is_new }
+import ./moving
+import ./plan { Plan, check_is_new }
 import ./pool { Pool, encode_to_fit }
-import ./protect
+import ./preview { print_plan }
 import ./repair
-import ./report { group_cells, print_table, room_text }
+import ./report
 import ./windows
-
-fn origin_text(origin: Origin) -> Text {
-  match origin {
-    :kept(was) => "from group {was + 1}, unchanged"
-    :widened(was) => "from group {was + 1}, with a blank data band"
-    :given_parity(was) => "from group {was + 1}, now with parity"
-    :taken_over(was) => "from group {was + 1}, on a new drive"
-    :new => "new"
-  }
-}
-
-fn space_text(layout: Layout, has_parity: Bool) -> Text {
-  groups = layout.groups().filter(group => group.has_parity() == has_parity)
-  room_text(groups.sum(group => group.rows() * group.data_drives().size))
-}
-
-// How many blocks to copy, by the file, the drive that they come from and the one that they go to.
-// A drive's bands have no one file.
-type Transfers = Map<(Size?, Size, Size), Int>
-
-fn print_transfers(catalog: Catalog, transfers: Transfers) {
-  if transfers.is_empty() {
-    Console.print("Nothing has to be copied.")
-    return
-  }
-
-  drives = catalog.layout.drives
-  var rows: List<List<Text>> = [["Copy", "From", "To", "File"]]
-  for (file, from, to), blocks in transfers {
-    rows.push([
-      room_text(blocks),
-      drives[from].label(),
-      drives[to].label(),
-      if file is some(index) { catalog.files[index].name } else { "(bands)" },
-    ])
-  }
-
-  print_table(rows, [:right])
-  Console.print("{room_text(transfers.values().sum())} has to be copied.")
-}
-
-pub fn print_plan(current: Layout, plan: Plan) {
-  layout = plan.catalog.layout
-  groups = layout.groups()
-  var rows: List<List<Text>> = [["Group", "Band", "Data", "Parity", "Origin"]]
-  for index, group in groups {
-    rows.push(group_cells(layout, index, group) + [origin_text(plan.origins[index])])
-  }
-
-  print_table(rows, [:left, :right])
-  Console.print("")
-  Console.print("With parity: {space_text(layout, true)}, was {space_text(current, true)}")
-  Console.print("Unprotected: {space_text(layout, false)}, was {space_text(current, false)}")
-  Console.print("")
-
-  var transfers: Transfers = Map()
-  for (from, to), blocks in plan.bands { transfers[(none, from, to)] = blocks }
-  for piece in plan.mirrored {
-    to = groups.first_where(group => group.has_row(piece.extent.first_row))?.parity_drive()
-      else panic("a mirrored piece has parity")
-    transfers.get_or_insert((piece.file, piece.extent.drive, to), 0) += piece.extent.rows
-  }
-
-  for step in plan.moves.flat_map(move => move.steps) {
-    transfers.get_or_insert(
-      (step.from.file, step.from.extent.drive, step.to.drive),
-      0,
-    ) += step.to.rows
-  }
-
-  print_transfers(plan.catalog, transfers)
-}
 
 // Makes the plan and prints it.
 pub fn show_plan(current: Catalog, new: Drive) -> Plan {
@@ -98,12 +26,12 @@ pub fn run(edit pool: Pool, new: Drive) -> Bool {
   claim pool.catalog.keeps_protected_files_of(old pool.catalog)
 
   // It writes blocks only to carry out the plan that it has shown.
-  claim never uses windows.write_back except [repair.mend_rows, protect.carry_out]
+  claim never uses windows.write_back except [repair.mend_rows, moving.carry_out]
   claim before repair.mend_rows(_, _, extents, _) {
     last show_plan returned shown and extents == shown.mirrored.map(piece => piece.extent)
   }
 
-  claim before protect.carry_out(_, planned) {
+  claim before moving.carry_out(_, planned) {
     last show_plan returned shown and every move in planned { shown.moves.has(move) }
   }
 
@@ -122,7 +50,7 @@ pub fn run(edit pool: Pool, new: Drive) -> Bool {
 
   // The moves are a change of their own, since they make old groups' parity depend on the new
   // drive.
-  protect.carry_out(edit pool, plan.moves.filter(move => not lost.has(move.file)))
+  moving.carry_out(edit pool, plan.moves.filter(move => not lost.has(move.file)))
   _ = report.name_unsafe_files(pool, pool.catalog.files)
   lost.is_empty()
 }

@@ -1,22 +1,11 @@
 // The `get` command. It works with drives missing, and carries on past a file that it can't
 // restore.
 import io
-import ./catalog { Catalog, File }
-import ./messages { Refusal, files_text, warn }
+import ./catalog { File }
+import ./messages { files_text, warn }
 import ./pool { Pool }
 import ./reading { Reader, Unrecoverable }
-
-// Returns the indexes of the files that have these names, or are in these folders.
-pub fn select(catalog: Catalog, names: [Text]) -> Set<Size> {
-  var chosen = Set<Size>()
-  for name in names {
-    (start, end) = catalog.range_of(name.trim_suffix("/"))
-    if start == end { fail Refusal("the pool has nothing called {name}") }
-    for index in start..end { chosen.add(index) }
-  }
-
-  chosen
-}
+import ./selection { select }
 
 // Returns whether `folder`, which is at `to`, now has the file. It never replaces one that's there.
 fn restore(pool: Pool, edit reader: Reader, index: Size, to: Path, folder: io.Folder) -> Bool {

@@ -1,15 +1,15 @@
 // The `replace` command. It fills the new drives while the pool stays as it is, switches to them in
 // one commit, and only then mends or moves anything.
 import cli
-import ./add { print_plan }
 import ./catalog { Catalog }
 import ./device { Device }
 import ./drive { Drive }
 import ./health { Unreadable }
 import ./messages { say, warn }
+import ./moving
 import ./plan { Plan }
 import ./pool { Pool, encode_to_fit }
-import ./protect
+import ./preview { print_plan }
 import ./repair
 import ./report
 import ./takeover
@@ -73,7 +73,7 @@ pub fn run(edit pool: Pool, place: Str, new: [Drive], allow_loss: Bool) -> Bool 
   }
 
   // No file is moved while there's rot to mend, or a write to undo.
-  claim before protect.carry_out(_, _) {
+  claim before moving.carry_out(_, _) {
     last takeover.fill returned filled
       and (filled.to_mend.is_empty()
         or last repair.mend_pool returned mended and mended.unreadable.is_empty())
@@ -112,7 +112,7 @@ pub fn run(edit pool: Pool, place: Str, new: [Drive], allow_loss: Bool) -> Bool 
   moves = plan.moves.filter(move => not found.lost.has(move.file))
   if unreadable.is_empty() {
     // A move may read rows that no file is in, and so be the first to meet a bad sector.
-    protect.carry_out(edit pool, moves) catch Unreadable(failure) {
+    moving.carry_out(edit pool, moves) catch Unreadable(failure) {
       pool.mark_faulty(failure.drive)
       unreadable.add(failure.drive)
     }
