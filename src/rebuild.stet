@@ -2,7 +2,7 @@
 // that would cost a file, and then repairs the pool.
 import cli
 import ./catalog { Extent, band }
-import ./messages { say, warn }
+import ./losses
 import ./pool { Pool }
 import ./repair
 import ./stripe { Stripe }
@@ -43,7 +43,7 @@ fn lost_without(pool: Pool, missing: [Size]) -> List<Size> {
     }
   })
 
-  lost.keys().filter(index => not pool.catalog.files[index].is_damaged).sorted()
+  losses.newly_lost(pool.catalog, lost)
 }
 
 // Returns whether every file is whole.
@@ -56,14 +56,9 @@ pub fn run(edit pool: Pool, allow_loss: Bool) -> Bool {
 
   missing = pool.health.missing_drives()
   lost: List<Size> = if allow_loss { [] } else { lost_without(pool, missing) }
-  if not lost.is_empty() {
-    for index in lost { say("Lost: {pool.catalog.files[index].name}") }
-    count = lost.size.with_noun("file", "files")
-    labels = missing.map(drive => pool.devices[drive].drive.label()).join(", ")
-    advice = "put the missing drives back, or run rebuild --allow-loss"
-    warn("{count} can't be recovered without {labels}: {advice}")
-    return false
-  }
+  labels = missing.map(drive => pool.devices[drive].drive.label()).join(", ")
+  ending = " without {labels}: put the missing drives back, or run rebuild --allow-loss"
+  if not losses.may_give_up(pool.catalog, lost, allow_loss, ending) { return false }
 
   findings = repair.mend_pool(edit pool, on_error: :stop).findings
   findings.print(pool, "rebuilt")

@@ -5,7 +5,9 @@ import ./catalog { Catalog }
 import ./device { Device }
 import ./drive { Drive }
 import ./health { Unreadable }
-import ./messages { say, warn }
+import ./losses
+import ./messages { warn }
+import ./moves { Move }
 import ./moving
 import ./plan { Plan }
 import ./pool { Pool, encode_to_fit }
@@ -41,20 +43,6 @@ pub fn show_plan(current: Catalog, place: Str, new: [Drive]) -> Bool {
   true
 }
 
-// Returns the files that the new drives will hold, and those that will depend on parity. Even one
-// in other groups has to be read, since rot there would leave it unable to survive a lost location.
-fn files_to_read(plan: Plan, first_new: Size) -> Set<Size> {
-  bare_row = plan.catalog.layout.groups().last_where(group => group.has_parity())?.end_row else 0
-  var chosen = Set.of(plan.moves.map(move => move.file))
-  for index, file in plan.catalog.files {
-    if file.extents.any(extent => extent.drive >= first_new or extent.first_row < bare_row) {
-      chosen.add(index)
-    }
-  }
-
-  chosen
-}
-
 // Returns whether the drives were replaced, no file was lost and no drive is left faulty.
 pub fn run(edit pool: Pool, place: Str, new: [Drive], allow_loss: Bool) -> Bool {
   // No record is saved until the new drives are filled, and the pool's own journals and blocks are
@@ -80,51 +68,86 @@ pub fn run(edit pool: Pool, place: Str, new: [Drive], allow_loss: Bool) -> Bool 
   }
 
   plan = plan_to_fit(pool.catalog, place, new)
-  first_new = pool.devices.size
-  pool.health.check_up_to_date(leaving: pool.catalog.layout.drives_in(place))
-  for at in 0..new.size { pool.check_can_attach(plan.catalog.layout, first_new + at) }
+  check_can_start(pool, plan, place)
   print_plan(pool.catalog.layout, plan)
 
-  for _ in new { pool.attach(plan.catalog.layout) }
-  chosen = files_to_read(plan, first_new).keys()
-  extents = chosen.flat_map(index => plan.catalog.files[index].extents)
-  found = takeover.fill(pool, plan.catalog.layout, extents)
-
-  lost = found.lost.keys().filter(index => not pool.catalog.files[index].is_damaged).sorted()
-  for index in lost { say("Lost: {pool.catalog.files[index].name}") }
-  if not lost.is_empty() and not allow_loss {
-    count = lost.size.with_noun("file", "files")
-    warn("{count} can't be recovered, so {place} was kept: to replace it anyway, pass --allow-loss")
+  chosen = files_to_read(plan, first_new: pool.devices.size)
+  filled = fill_new_drives(edit pool, plan, chosen)
+  lost = losses.newly_lost(pool.catalog, filled.lost)
+  ending = ", so {place} was kept: to replace it anyway, pass --allow-loss"
+  if not losses.may_give_up(pool.catalog, lost, allow_loss, ending) {
     pool.discard_attached()
     return false
   }
 
-  var next = plan.catalog
-  for index in chosen { next.files[index].is_damaged = found.lost.has(index) }
-  pool.switch_to(next, found.to_mend.keys())
+  pool.switch_to(catalog_after(plan, chosen, filled.lost), filled.to_mend.keys())
   Console.print("Replaced {place} with {new.map(drive => drive.label()).join(", ")}.")
 
-  var unreadable = Set<Size>()
-  if not found.to_mend.is_empty() {
-    unreadable = repair.mend_pool(edit pool, :leave_faulty, found.unreadable.keys()).unreadable
-  }
+  planned = plan.moves.filter(move => not filled.lost.has(move.file))
+  unreadable = mend_and_move(edit pool, filled, planned)
+  advise(pool, unreadable, has_moves: not planned.is_empty())
+  unreadable.is_empty() and not has_new_damage(pool.catalog, plan.catalog)
+}
 
-  moves = plan.moves.filter(move => not found.lost.has(move.file))
-  if unreadable.is_empty() {
-    // A move may read rows that no file is in, and so be the first to meet a bad sector.
-    moving.carry_out(edit pool, moves) catch Unreadable(failure) {
-      pool.mark_faulty(failure.drive)
-      unreadable.add(failure.drive)
+fn check_can_start(pool: Pool, plan: Plan, place: Str) {
+  pool.health.check_up_to_date(leaving: pool.catalog.layout.drives_in(place))
+  next = plan.catalog.layout
+  for index in pool.devices.size..next.drives.size { pool.check_can_attach(next, index) }
+}
+
+// Returns the files that the new drives will hold, and those that will depend on parity. Even one
+// in other groups has to be read, since rot there would leave it unable to survive a lost location.
+fn files_to_read(plan: Plan, first_new: Size) -> List<Size> {
+  bare_row = plan.catalog.layout.groups().last_where(group => group.has_parity())?.end_row else 0
+  var chosen = Set.of(plan.moves.map(move => move.file))
+  for index, file in plan.catalog.files {
+    if file.extents.any(extent => extent.drive >= first_new or extent.first_row < bare_row) {
+      chosen.add(index)
     }
   }
 
+  chosen.keys()
+}
+
+// Attaches the new drives, and fills them in the rows that the chosen files are in.
+fn fill_new_drives(edit pool: Pool, plan: Plan, chosen: [Size]) -> takeover.Outcome {
+  next = plan.catalog.layout
+  for _ in pool.devices.size..next.drives.size { pool.attach(next) }
+  takeover.fill(pool, next, chosen.flat_map(index => plan.catalog.files[index].extents))
+}
+
+// Returns the plan's catalog, in which each file that was read is damaged just if it was lost.
+fn catalog_after(plan: Plan, chosen: [Size], lost: Set<Size>) -> Catalog {
+  var next = plan.catalog
+  for index in chosen { next.files[index].is_damaged = lost.has(index) }
+  next
+}
+
+// Returns the drives that stay, and are unreadable. If there are any, no file has been moved.
+fn mend_and_move(edit pool: Pool, filled: takeover.Outcome, planned: [Move]) -> List<Size> {
+  if not filled.to_mend.is_empty() {
+    mended = repair.mend_pool(edit pool, :leave_faulty, filled.unreadable.keys())
+    if not mended.unreadable.is_empty() { return mended.unreadable.keys() }
+  }
+
+  // A move may read rows that no file is in, and so be the first to meet a bad sector.
+  moving.carry_out(edit pool, planned) catch Unreadable(failure) {
+    pool.mark_faulty(failure.drive)
+    return [failure.drive]
+  }
+
+  []
+}
+
+// Says what's still left to do.
+fn advise(pool: Pool, unreadable: [Size], has_moves: Bool) {
   _ = report.name_unsafe_files(pool, pool.catalog.files)
-  then = if moves.is_empty() { "" } else { ", and then run protect" }
+  then = if has_moves { ", and then run protect" } else { "" }
   for drive in unreadable {
     warn("{pool.devices[drive].drive.label()} can't be read in full: replace it next{then}")
   }
+}
 
-  unreadable.is_empty() and every index, file in pool.catalog.files {
-    not file.is_damaged or plan.catalog.files[index].is_damaged
-  }
+fn has_new_damage(now: Catalog, before: Catalog) -> Bool {
+  any index, file in now.files { file.is_damaged and not before.files[index].is_damaged }
 }
