@@ -11,7 +11,7 @@ pub data File {
   size: Size,
   stamp: u64,  // a random number, which its seals are made from (see block.stet)
   extents: List<Extent>,
-  is_damaged: Bool = false,  // the last rebuild couldn't recover it
+  is_damaged: Bool = false,  // a `rebuild`, a `replace` or an `add` couldn't recover it
 }
 
 pub File is Bytes

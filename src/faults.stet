@@ -1,4 +1,4 @@
-// Decides which drives are to blame for what `check` finds.
+// Decides which drives are to blame for a bad block. `check` marks them, and `get` names them.
 //
 // A file's block has a seal, but parity doesn't. It's known to be bad only when the rest of its row
 // is known, and doesn't agree with it.
@@ -49,7 +49,8 @@ fn Row.blames(self, block: Block) -> Bool {
     :parity => @has_bad_parity()
     :free => false
 
-    // It has rotted since the rebuild, and the whole file beside it couldn't be recovered from it.
+    // It has rotted since the last repair, and the whole file beside it couldn't be recovered from
+    // it.
     :damaged_file =>
       block.seal is :mended and @has_whole_file() and @blocks.all(each => each.is_trusted)
   }

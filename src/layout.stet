@@ -351,6 +351,21 @@ pub fn Layout.groups(self) -> List<Group> {
   groups
 }
 
+// Returns the lowest row that has no parity, or none if they all have it.
+pub fn Layout.first_bare_row(self) -> Int? {
+  // Only one location reaches such rows, so they're all at the top.
+  claim if result is some(first) {
+    every row: Int {
+      if row >= first { @is_bare(row) }
+    }
+  }
+
+  groups = @groups()
+  first = try groups.first_where(group => not group.has_parity())?.first_row
+  proof @is_bare_above(first)
+  first
+}
+
 // The drives that were there keep their rows and their order.
 pub spec fn Layout.adds_one_to(self, before: Layout) -> Bool {
   @drives.size == before.drives.size + 1

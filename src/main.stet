@@ -51,9 +51,7 @@ claim before Pool.commit(_, _, _) {
 claim never uses Device.remove_marks except [Pool.clear_marks]
 
 claim before Pool.clear_marks(_, _) {
-  Pool.prepare_rebuild returned _
-    and repair.mend_rows returned _
-    and Pool.commit returned _
+  Pool.prepare_rebuild returned _ and repair.mend_rows returned _ and Pool.commit returned _
 }
 
 // Lays parity over drives of any sizes, so that a whole location can be lost.

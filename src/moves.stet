@@ -45,11 +45,7 @@ pub fn to_protect(catalog: Catalog) -> List<Move> {
     }
   }
 
-  // Only one location reaches these rows, so they're all at the top.
-  groups = catalog.layout.groups()
-  bare_row = groups.first_where(group => not group.has_parity())?.first_row else return []
-  proof catalog.layout.is_bare_above(bare_row)
-
+  bare_row = catalog.layout.first_bare_row() else return []
   var free = FreeSpace.of(catalog).protected, moves = List<Move>()
   for index, file in catalog.files {
     bare = file.extents.sum(extent => max(extent.end_row() - max(extent.first_row, bare_row), 0))

@@ -98,11 +98,12 @@ fn check_can_start(pool: Pool, plan: Plan, place: Str) {
 // Returns the files that the new drives will hold, and those that will depend on parity. Even one
 // in other groups has to be read, since rot there would leave it unable to survive a lost location.
 fn files_to_read(plan: Plan, first_new: Size) -> List<Size> {
-  bare_row = plan.catalog.layout.groups().last_where(group => group.has_parity())?.end_row else 0
+  bare_row = plan.catalog.layout.first_bare_row()
   var chosen = Set.of(plan.moves.map(move => move.file))
   for index, file in plan.catalog.files {
-    if file.extents.any(extent => extent.drive >= first_new or extent.first_row < bare_row) {
-      chosen.add(index)
+    for extent in file.extents {
+      has_parity = bare_row is not some(row) or extent.first_row < row
+      if has_parity or extent.drive >= first_new { chosen.add(index) }
     }
   }
 

@@ -1,5 +1,5 @@
-// Describes a pool from its catalog, without reading any blocks. That's all that `status` and `list`
-// do, and other commands report in the same terms.
+// Describes a pool from its catalog, without reading any blocks. That's all that `status` and
+// `list` do, and other commands report in the same terms.
 import unicode
 import ./block
 import ./catalog { File, band }

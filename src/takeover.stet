@@ -12,8 +12,8 @@ import ./usage { Usage }
 import ./windows { Window }
 
 pub data Outcome {
-  lost: Set<Size> = Set(),     // the files that can't be recovered
-  to_mend: Set<Size> = Set(),  // the drives that stay, and have a bad block or a write to undo
+  lost: Set<Size> = Set(),        // the files that can't be recovered
+  to_mend: Set<Size> = Set(),     // the drives that stay, and have a bad block or a write to undo
   unreadable: Set<Size> = Set(),  // those of them that gave a read error
 }
 
