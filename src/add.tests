@@ -1,7 +1,7 @@
 import server/scenarios
 import ./scene {
-  add_three_drives, expect_survives_any_loss, files_in, flip_bit, ok, overfull, parity, shoot,
-  two_weddings, with_tool,
+  expect_survives_any_loss, files_in, flip_bit, ok, overfull, parity, shoot, two_weddings,
+  with_tool,
 }
 
 test "a drive joins full groups without any block being written" with scenarios {

@@ -1,8 +1,9 @@
 import server/scenarios { CommandResult, main_host }
 import ./scene {
   add_three_drives, expect_survives_any_loss, files_in, flip_bit, lose, make_link, ok, parity,
-  parity_stopped, refused, shoot, two_weddings, with_tool,
+  refused, shoot, two_weddings, with_tool,
 }
+import ./stopping { parity_stopped }
 
 test "every wedding comes back without any one location" with scenarios {
   with_tool(() => {

@@ -6,6 +6,7 @@ import ./scene {
   drives_that_are, expect_restores, expect_survives_any_loss, files_in, flip_bit, listed_as, lose,
   ok, parity, refused, restored, set_files, shoot, two_weddings, what_if, with_tool,
 }
+import ./stopping { stop_at_each_step }
 
 // home/a has two files, of a block each, and studio/b has their parity.
 fn two_small_files() {
@@ -148,20 +149,14 @@ test "a drive that gives an error is the only one that a check may mark" with sc
     two_weddings()
     _ = ok("remove bob")  // The parity beside Ann now depends on free blocks.
 
-    var step = 0, marked = Set<Text>(), was_reached = true
-    while was_reached {
-      what_if(() => {
-        main_host().edit_disk(disk => disk.failing_calls = [step])
-        outcome = parity("check")
-        was_reached = main_host().edit_disk(disk => replace(edit disk.failing_calls, []).is_empty())
-        for drive in drives_that_are("faulty") {
-          expect outcome.exit_code == 1 and outcome.stderr.contains("pool/{drive}/blocks")
-          marked.add(drive)
-        }
-      })
-
-      step += 1
-    }
+    var marked = Set<Text>()
+    _ = stop_at_each_step("check", :failing_call, attempt => {
+      outcome = attempt.outcome
+      for drive in drives_that_are("faulty") {
+        expect outcome.exit_code == 1 and outcome.stderr.contains("pool/{drive}/blocks")
+        marked.add(drive)
+      }
+    })
 
     expect marked.size == 3
   })

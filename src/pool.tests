@@ -3,9 +3,10 @@ import io
 import system
 import server/scenarios { main_host, run_command }
 import ./scene {
-  add_three_drives, files_in, kill_when, listed_as, lose, make_link, ok, parity, restored,
-  set_files, shoot, two_weddings, with_tool,
+  add_three_drives, files_in, listed_as, lose, make_link, ok, parity, restored, set_files, shoot,
+  two_weddings, with_tool,
 }
+import ./stopping { kill_when, stop_at_each_step }
 
 test "a drive that went on in another place doesn't wipe out what was stored here" with scenarios {
   with_tool(() => {
@@ -86,20 +87,15 @@ test "whichever call on a drive fails, it isn't ready, and the others are read" 
     shoot("cat", [4088])
     kill_when("put cat", () => files_in("pool/studio/b").has("journal"))
 
-    var step = 0, failures = 0, was_reached = true
-    while was_reached {
-      main_host().edit_disk(disk => disk.failing_calls = [step])
-      outcome = parity("status")
-      was_reached = main_host().edit_disk(disk => disk.failing_calls.is_empty())
-      step += 1
-
+    var failures = 0
+    _ = stop_at_each_step("status", :failing_call, attempt => {
       for drive in ["home/a", "studio/b", "aunt/c"] {
-        if not outcome.stderr.contains("pool/{drive}") { continue }
+        if not attempt.outcome.stderr.contains("pool/{drive}") { continue }
         failures += 1
-        ready = outcome.stdout.lines().filter(line => line.ends_with("ready"))
+        ready = attempt.outcome.stdout.lines().filter(line => line.ends_with("ready"))
         expect ready.size == 2 and not ready.any(line => line.starts_with(drive))
       }
-    }
+    })
 
     expect failures > 10
   })

@@ -1,8 +1,9 @@
 import server/scenarios { CommandResult }
 import ./scene {
-  add_three_drives, expect_survives_any_loss, files_in, flip_bit, kill_when, listed_as, lose, ok,
-  parity, refused, set_files, shoot, two_weddings, with_tool,
+  add_three_drives, expect_survives_any_loss, files_in, flip_bit, listed_as, lose, ok, parity,
+  refused, set_files, shoot, two_weddings, with_tool,
 }
+import ./stopping { kill_when }
 
 const all_whole = "6 files (178.2 kB) can be restored, and 0 can't.\n"
 

@@ -1,11 +1,11 @@
 import random
-import server/scenarios { CommandResult, main_host }
-import ./rows { Role, any_stop, arrange, stop_a_put }
+import server/scenarios { CommandResult }
+import ./rows { Role, arrange, stop_a_put }
 import ./scene {
-  drives_that_are, expect_survives_any_loss, files_in, flip_bit, kill_when, listed_as, lose,
-  make_link, ok, overfull, parity, parity_stopped, refused, set_files, restored, shoot, what_if,
-  two_weddings, with_tool,
+  drives_that_are, expect_survives_any_loss, files_in, flip_bit, listed_as, lose, make_link, ok,
+  overfull, parity, refused, restored, set_files, shoot, two_weddings, what_if, with_tool,
 }
+import ./stopping { any_stop, kill_when, parity_stopped, stop_at_each_step }
 
 test "a drive, and then its whole location, is replaced by drives of other sizes" with scenarios {
   with_tool(() => {
@@ -309,24 +309,18 @@ test "a call that fails costs no file, even with --allow-loss" with scenarios {
     _ = ok("put ann --allow-unprotected")
     files = restored()
 
-    var step = 0, was_reached = true, errors_on_old = 0
-    while was_reached {
-      what_if(() => {
-        main_host().edit_disk(disk => disk.failing_calls = [step])
-        outcome = parity("replace home bank/x 110kB --allow-loss")
-        was_reached = main_host().edit_disk(disk => replace(edit disk.failing_calls, []).is_empty())
-        is_same = restored() == files
-        expect is_same
+    var errors_on_old = 0
+    _ = stop_at_each_step("replace home bank/x 110kB --allow-loss", :failing_call, attempt => {
+      is_same = restored() == files
+      expect is_same
 
-        if outcome.stderr.contains("studio/b") { expect outcome.exit_code == 1 }
-        if outcome.stderr.contains("pool/home") {
-          expect outcome.exit_code == 0
-          errors_on_old += 1
-        }
-      })
-
-      step += 1
-    }
+      outcome = attempt.outcome
+      if outcome.stderr.contains("studio/b") { expect outcome.exit_code == 1 }
+      if outcome.stderr.contains("pool/home") {
+        expect outcome.exit_code == 0
+        errors_on_old += 1
+      }
+    })
 
     expect errors_on_old > 0
   })

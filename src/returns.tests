@@ -1,9 +1,10 @@
 // Drives that turn up again, after the pool has gone on without them.
 import server/scenarios
 import ./scene {
-  drives_that_are, files_in, kill_when, listed_as, lose, ok, parity, parity_stopped, restored,
-  set_files, shoot, what_if, with_tool,
+  drives_that_are, files_in, listed_as, lose, ok, parity, restored, set_files, shoot, what_if,
+  with_tool,
 }
+import ./stopping { kill_when, stop_at_each_step }
 
 type Files = Map<Text, List<u8>>
 
@@ -109,20 +110,15 @@ test "a retired drive that recorded a killed command stays ignored" with scenari
 
 // Calls `inspect` after each kill that leaves the drives' records in a new state, and then puts the
 // disk back.
-fn after_every_kill(command: Str, inspect: fn()) {
-  var step = 0, was_killed = true, seen = List<(Text, List<Text>)>()
-  while was_killed {
-    what_if(() => {
-      was_killed = parity_stopped(command, :kill, after: step) is not none
-      records = files_in("pool").keys().filter(path => not path.contains("."))
-      state = (parity("status").stdout + ok("list"), records)
-      if seen.last() == state { return }
-      seen.push(state)
-      inspect()
-    })
-
-    step += 1
-  }
+fn after_each_new_state(command: Str, inspect: fn()) {
+  var seen = List<(Text, List<Text>)>()
+  _ = stop_at_each_step(command, :kill, _ => {
+    records = files_in("pool").keys().filter(path => not path.contains("."))
+    state = (parity("status").stdout + ok("list"), records)
+    if seen.last() == state { return }
+    seen.push(state)
+    inspect()
+  })
 
   expect seen.size > 2
 }
@@ -167,7 +163,7 @@ test "whichever command was killed, no location's return costs a file" with scen
       "rebuild",
     )
 
-    after_every_kill(
+    after_each_new_state(
       command,
       () => for location in locations {
         // A location whose drives have all been retired is no longer the pool's.

@@ -1,7 +1,8 @@
 // Sets up a row of four drives with anything in it, for the tests that go through every kind of
 // row.
 import random { Rng }
-import ./scene { Stop, files_in, flip_bit, locations, ok, parity, parity_stopped, shoot, what_if }
+import ./scene { files_in, flip_bit, locations, ok, parity, shoot, what_if }
+import ./stopping { any_stop, parity_stopped }
 
 // What a data drive has in row 0.
 pub type Role = kept | damaged | free
@@ -27,10 +28,6 @@ pub fn arrange(roles: [Role]) -> List<Text> {
   }
 
   kept
-}
-
-pub fn any_stop(edit rng: Rng) -> Stop {
-  if rng.below(3) == 0 { :kill } else { :power_cut(rng.below(1000)) }
 }
 
 // Stops a put somewhere between its saving the journal and its removing it.

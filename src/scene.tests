@@ -138,55 +138,6 @@ pub fn two_weddings() {
   for folder in ["bob", "ann"] { _ = ok("put {folder}") }
 }
 
-pub fn fail_disk_after(changes: Int) {
-  main_host().edit_disk(disk => disk.failing_changes = [changes])
-}
-
-pub fn mend_disk() { main_host().edit_disk(disk => disk.failing_changes = []) }
-
-// A power cut's seed says which writes that weren't synced are lost or torn. With 0, all are lost.
-pub type Stop = failing_call | kill | power_cut(seed: Int)
-
-// Runs a command that's stopped after this many of its changes to the disk, or for `failing_call`,
-// its calls of any kind. Returns its exit code, or none if it finished before it got that far.
-pub fn parity_stopped(command: Str, stop: Stop, after: Int) -> Int? {
-  main_host().edit_disk(disk => match stop {
-    :failing_call => disk.failing_calls = [after]
-    :kill => disk.snapshot_at = after
-    :power_cut(_) => disk.power_loss_after = after
-  })
-
-  exit_code = parity(command).exit_code
-  was_stopped = main_host().edit_disk(disk => {
-    was_reached = match stop {
-      :failing_call => disk.failing_calls.is_empty()
-      :kill => disk.has_snapshot()
-      :power_cut(_) => disk.power_loss_after == 0
-    }
-
-    disk = disk.at_snapshot()
-    if stop is :power_cut(seed) { disk.restart(seed) }
-    (disk.failing_calls, disk.snapshot_at, disk.power_loss_after) = ([], -1, -1)
-    was_reached
-  })
-
-  if not was_stopped { none } else if stop is :kill { 137 } else { exit_code }
-}
-
-// Runs a command, and kills it at the first step after which `has_happened` is true.
-pub fn kill_when(command: Str, has_happened: fn() -> Bool) {
-  var step = 0, is_time = false
-  while not is_time {
-    step += 1
-    what_if(() => {
-      expect parity_stopped(command, :kill, after: step) is not none
-      is_time = has_happened()
-    })
-  }
-
-  _ = parity_stopped(command, :kill, after: step)
-}
-
 // Ann fills the protected space, so Bob is unprotected, from row 38 of home/a.
 pub fn overfull() {
   add_three_drives()

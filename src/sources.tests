@@ -1,9 +1,10 @@
 // What `put --into` finds, and what it calls each file.
 import server/scenarios { CommandResult }
 import ./scene {
-  add_three_drives, files_in, flip_bit, listed_as, make_link, ok, parity, parity_stopped, photo,
-  refused, restored, set_files, shoot, what_if, with_tool,
+  add_three_drives, files_in, flip_bit, listed_as, make_link, ok, parity, refused, restored,
+  set_files, shoot, with_tool,
 }
+import ./stopping { stop_at_each_step }
 
 test "what's inside a folder goes under FOLDER, where get and remove find it" with scenarios {
   with_tool(() => {
@@ -171,18 +172,11 @@ test "a failing read never lets different photos pass for one" with scenarios {
   with_tool(() => {
     add_three_drives()
     for card in ["card", "spare"] { shoot(card, [5]) }
-    var step = 0, exit_code: Int? = 1
-    while exit_code is some(code) {
-      expect code == 1
-      what_if(() => {
-        exit_code = parity_stopped("put card spare --into ann", :failing_call, after: step)
-        expect ok("list") == ""
-      })
+    steps = stop_at_each_step("put card spare --into ann", :failing_call, attempt => {
+      expect attempt.outcome.exit_code == 1 and ok("list") == ""
+    })
 
-      step += 1
-    }
-
-    expect step > 10
+    expect steps > 10
   })
 }
 

@@ -2,10 +2,11 @@
 // has time for a sample of these, and a rule such as the journal's matters at just a few of them.
 import server/scenarios
 import ./scene {
-  Stop, drives_that_are, files_in, flip_bit, kill_when, listed_as, locations, lose, ok, parity,
-  parity_stopped, restored, set_files, shoot, what_if, with_tool,
+  drives_that_are, files_in, flip_bit, listed_as, locations, lose, ok, parity, restored, set_files,
+  shoot, what_if, with_tool,
 }
 import ./sectors { break_sector, with_bad_sectors }
+import ./stopping { Stop, kill_when, parity_stopped, stop_at_each_step }
 
 type Files = Map<Text, List<u8>>
 
@@ -84,24 +85,14 @@ fn expect_copies_are_stale(earlier: Files, stop: Stop) {
   }
 }
 
-// Calls `inspect` after each stop, with the exit code, and then puts the disk back.
+// Calls `inspect` after each stop of each kind, with the exit code, and then puts the disk back.
 fn after_every_stop(command: Str, inspect: fn(Stop, Int)) {
-  way = each(0..4)
-  var step = 0
-  loop {
-    stop = [Stop.failing_call, :kill, :power_cut(0), :power_cut(step + 1)][way]
-    var was_stopped = false
-    what_if(() => {
-      exit_code = parity_stopped(command, stop, after: step) else return
-      was_stopped = true
-      inspect(stop, exit_code)
-    })
+  way = each(Stop.failing_call, :kill, :power_cut(0), :power_cut(1))
+  steps = stop_at_each_step(command, way, attempt => {
+    if attempt.was_stopped { inspect(attempt.stop, attempt.outcome.exit_code) }
+  })
 
-    if not was_stopped { break }
-    step += 1
-  }
-
-  expect step > 10  // Even saving the catalog takes more steps than this.
+  expect steps > 10  // Even saving the catalog takes more steps than this.
 }
 
 // `finish` does what the user would then do to get the job done, after any rebuild.
