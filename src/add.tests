@@ -1,7 +1,7 @@
 import server/scenarios
 import ./scene {
-  expect_survives_any_loss, files_in, flip_bit, ok, overfull, parity, shoot, two_weddings,
-  with_tool,
+  differences, expect_survives_any_loss, files_in, flip_bit, ok, overfull, parity, shoot,
+  two_weddings, with_tool,
 }
 
 test "a drive joins full groups without any block being written" with scenarios {
@@ -40,7 +40,7 @@ test "plan lists what has to be copied, and add copies it" with scenarios {
       81.8 kB has to be copied.
 
       """
-    expect files_in("pool") == before
+    expect differences(files_in("pool"), before) == []
 
     expect ok("add studio/d 200kB") == "{shown}Added studio/d.\n"
     expect_survives_any_loss(["ann", "bob"])

@@ -1,14 +1,12 @@
 // Draws any mix of rot and bad sectors, and works out from the rules what can still be restored.
 import random { Rng }
 import server/scenarios
-import ./rows { Role, arrange, data_drives }
+import ./rows { Role, all_drives, arrange, data_drives }
 import ./scene {
-  ok, expect_survives_any_loss, listed_as, drives_that_are, files_in, flip_bit, lose, parity,
-  restored, what_if,
+  differences, drives_that_are, expect_survives_any_loss, files_in, flip_bit, listed_as, lose, ok,
+  parity, restored, what_if,
 }
 import ./sectors { break_sector, with_bad_sectors }
-
-const all_drives: List<Text> = ["home/d", "studio/d", "aunt/d", "bank/d"]
 
 // A bad block in `arrange`'s pool.
 data Flaw { drive: Text, row: Int, is_sector: Bool }
@@ -167,8 +165,7 @@ test "put passes over a photo just if none of its blocks is bad" with scenarios 
         expect (outcome.exit_code, outcome.stdout) == (1, "") and outcome.stderr.contains(name)
         expect outcome.stderr.contains("rebuild") == not is_lost
         expect outcome.stderr.contains("can't be recovered: to replace it") == is_lost
-        is_same = files_in("pool") == before
-        expect is_same
+        expect differences(files_in("pool"), before) == []
       })
     }
   })
@@ -181,8 +178,8 @@ test "get suggests check for a photo's bad block, and only if that would mark a 
   for_each_trial(trial => {
     before = files_in("pool")
     outcome = parity("get --to out")
-    is_same = files_in("pool") == before
-    expect is_same and (outcome.exit_code == 0) == trial.files(are_lost: true).is_empty()
+    expect differences(files_in("pool"), before) == []
+      and (outcome.exit_code == 0) == trial.files(are_lost: true).is_empty()
 
     named =
       all_drives.filter(drive => outcome.stderr.contains("{drive} has a bad block: run check"))
@@ -212,7 +209,6 @@ test "rebuild refuses just if the missing drives alone cost a file, rot or no ro
     if lost.is_empty() { return }
 
     expect (outcome.exit_code, outcome.stdout) == (1, lost.map(name => "Lost: {name}\n").join(""))
-    is_same = files_in("pool") == before
-    expect is_same
+    expect differences(files_in("pool"), before) == []
   })
 }

@@ -1,7 +1,7 @@
 import server/scenarios { CommandResult, main_host }
 import ./scene {
-  add_three_drives, expect_survives_any_loss, files_in, flip_bit, lose, make_link, ok, parity,
-  refused, shoot, two_weddings, with_tool,
+  add_three_drives, differences, expect_survives_any_loss, files_in, flip_bit, lose, make_link, ok,
+  parity, refused, shoot, two_weddings, with_tool,
 }
 import ./stopping { parity_stopped }
 
@@ -78,20 +78,23 @@ test "names have to be whole, and the folder has to be outside the pool" with sc
   })
 }
 
+// Returns the folder's files that aren't whole in out/. A stopped get may leave others there too.
+fn unrestored(folder: Str) -> List<Text> {
+  shot = files_in(folder)
+  differences(shot, files_in("out/{folder}")).filter(name => shot.has(name))
+}
+
 test "a power cut in a get leaves no torn file, and the next get finishes the job" with scenarios {
   set_time_limit(120s)
   run_as_written()
   with_tool(() => {
     two_weddings()
     _ = parity_stopped("get bob --to out", :power_cut(each(0..4)), after: each(0..24))
-    for name, contents in files_in("bob") {
-      is_absent_or_whole = (files_in("out/bob").get(name) else contents) == contents
-      expect is_absent_or_whole
-    }
+    left = files_in("out/bob")
+    expect unrestored("bob").filter(name => left.has(name)) == []
 
     _ = ok("get bob --to out")
-    is_restored = files_in("bob").all((name, contents) => files_in("out/bob").get(name) == contents)
-    expect is_restored
+    expect unrestored("bob") == []
   })
 }
 
@@ -155,8 +158,7 @@ test "wherever it's told to restore to, get leaves the pool's folder as it was" 
 
     before = files_in("pool")
     outcome = parity("get --to {to}")
-    is_same = files_in("pool") == before
-    expect is_same
+    expect differences(files_in("pool"), before) == []
     expect (outcome.exit_code, outcome.stdout) == (1, "Restored 1 file (1 B).\n")
   })
 }

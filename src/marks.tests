@@ -1,10 +1,11 @@
 // What `check` finds is remembered until the pool is rebuilt.
 import random
 import server/scenarios { CommandResult, main_host }
-import ./rows { Role, arrange, data_drives, stop_a_put }
+import ./rows { Role, all_drives, arrange, data_drives, stop_a_put }
 import ./scene {
-  drives_that_are, expect_restores, expect_survives_any_loss, files_in, flip_bit, listed_as, lose,
-  ok, parity, refused, restored, set_files, shoot, two_weddings, what_if, with_tool,
+  differences, drives_that_are, expect_restores, expect_survives_any_loss, files_in, flip_bit,
+  listed_as, lose, ok, parity, refused, restored, set_files, shoot, two_weddings, what_if,
+  with_tool,
 }
 import ./stopping { stop_at_each_step }
 
@@ -70,8 +71,7 @@ test "a faulty drive puts just its own groups at risk, and holds up every change
     expect parity(each("add bank/d 100kB", "put ann", "remove bob", "protect"))
       == refused("aunt/c is faulty: rebuild the pool first")
     expect parity("check").exit_code == 1
-    is_same = files_in("pool") == before
-    expect is_same
+    expect differences(files_in("pool"), before) == []
   })
 }
 
@@ -162,21 +162,19 @@ test "a drive that gives an error is the only one that a check may mark" with sc
   })
 }
 
-const all_drives: List<Text> = ["home/d", "studio/d", "aunt/d", "bank/d"]
-
 // Some drives have rotted in one row of `arrange`'s pool, and one may be away for the check.
-data Trial { roles: [Role; 3], row: Int, is_torn: Bool, rotten: List<Text>, away: Text? }
+data RottenRow { roles: [Role; 3], row: Int, is_torn: Bool, rotten: List<Text>, away: Text? }
 
 // Returns none for the parity drive.
-fn Trial.role_of(self, drive: Text) -> Role? { @roles[try data_drives.find(drive)] }
+fn RottenRow.role_of(self, drive: Text) -> Role? { @roles[try data_drives.find(drive)] }
 
 // A journal stands in for a half-written row's parity and free blocks.
-fn Trial.is_read(self, drive: Text) -> Bool {
+fn RottenRow.is_read(self, drive: Text) -> Bool {
   drive != @away and not (@is_torn and @role_of(drive) is none | some(:free))
 }
 
 // Expects the drives that are known to be bad to be faulty, and those that are good not to be.
-fn Trial.expect_blames(self, faulty: [Text]) {
+fn RottenRow.expect_blames(self, faulty: [Text]) {
   seen = @rotten.filter(drive => @is_read(drive))
   for drive in data_drives {
     match @role_of(drive) {
@@ -194,7 +192,7 @@ fn Trial.expect_blames(self, faulty: [Text]) {
   }
 }
 
-fn Trial.run(self, kept: [Text]) {
+fn RottenRow.run(self, kept: [Text]) {
   for at, drive in @rotten { flip_bit("pool/{drive}/blocks", @row * 4096 + 100 + at) }
   (before, restorable) = (files_in("pool"), restored())
 
@@ -210,8 +208,7 @@ fn Trial.run(self, kept: [Text]) {
   @expect_blames(faulty)
   expect drives_that_are("ready").size + faulty.size == 4
   expect (files_in("pool") == before) == faulty.is_empty()
-  is_same = restored() == restorable
-  expect is_same
+  expect differences(restored(), restorable) == []
 
   // What's still called protected is, as far as this check could see.
   protected = listed_as("protected")
@@ -247,8 +244,8 @@ test "whatever has rotted and whoever is away, check marks just what it has seen
 
     for rotten in choices {
       for away in 0..=4 {
-        trial = Trial { roles, row, is_torn, rotten, away: all_drives.get(away) }
-        what_if(() => trial.run(kept))
+        rotten_row = RottenRow { roles, row, is_torn, rotten, away: all_drives.get(away) }
+        what_if(() => rotten_row.run(kept))
       }
     }
   })

@@ -5,7 +5,7 @@ import printf
 import server/scenarios { main_host }
 import ./catalog { Catalog }
 import ./pool { Pool }
-import ./scene { files_in, listed_as, locations, lose, parity, restored, what_if }
+import ./scene { Files, files_in, listed_as, locations, lose, parity, restored, what_if }
 
 const payload = 4088
 
@@ -57,7 +57,7 @@ pub fn saved_places() -> Map<Text, List<Place>> {
 }
 
 // What the drive reads as, among the files of a pool. Blank blocks at its end needn't be stored.
-pub fn Drive.blocks_in(self, pool_files: Map<Text, List<u8>>) -> List<u8> {
+pub fn Drive.blocks_in(self, pool_files: Files) -> List<u8> {
   var blocks = copy pool_files.get("{@label}/blocks") else []
   blocks.grow_to(@blocks.size * 4096, 0)
   blocks

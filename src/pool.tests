@@ -3,8 +3,8 @@ import io
 import system
 import server/scenarios { main_host, run_command }
 import ./scene {
-  add_three_drives, files_in, listed_as, lose, make_link, ok, parity, restored, set_files, shoot,
-  two_weddings, with_tool,
+  add_three_drives, differences, files_in, listed_as, lose, make_link, ok, parity, restored,
+  set_files, shoot, two_weddings, with_tool,
 }
 import ./stopping { kill_when, stop_at_each_step }
 
@@ -62,7 +62,7 @@ test "drives are joined again just if one side has neither stored nor rebuilt" w
       expect outcome.stderr == "" and listed_as("") == here + there
     } else {
       expect outcome.exit_code == 1 and outcome.stderr.contains("have different histories")
-      expect files_in("pool") == before
+      expect differences(files_in("pool"), before) == []
     }
   })
 }
@@ -130,8 +130,7 @@ test "nothing that's kept at another location is counted as safe, or written to"
     before = files_in("pool")
     expect not parity("list").stdout.contains("protected")
     expect parity(each("rebuild", "remove ann")).exit_code == 1
-    is_same = files_in("pool") == before
-    expect is_same
+    expect differences(files_in("pool"), before) == []
     expect restored().size == 6
   })
 }

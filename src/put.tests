@@ -1,8 +1,7 @@
-import file_details
-import server/scenarios { CommandResult, main_host }
+import server/scenarios { CommandResult }
 import ./scene {
-  add_three_drives, expect_restores, expect_survives_any_loss, files_in, flip_bit, listed_as, ok,
-  overfull, parity, refused, shoot, with_tool,
+  add_three_drives, differences, expect_restores, expect_survives_any_loss, files_in, flip_bit,
+  listed_as, make_link, ok, overfull, parity, refused, shoot, with_tool,
 }
 
 test "a folder is stored under its own name" with scenarios {
@@ -26,7 +25,7 @@ test "the protected space fills to its last byte, and no further" with scenarios
     shoot("ann", [52 * 4088 + 1])
     expect parity("put ann")
       == refused("the files need 216.7 kB, but 212.6 kB of protected space is free")
-    expect files_in("pool") == before
+    expect differences(files_in("pool"), before) == []
 
     shoot("ann", [52 * 4088])
     _ = ok("put ann")
@@ -59,10 +58,7 @@ test "a link is reported, and the rest is stored" with scenarios {
   with_tool(() => {
     add_three_drives()
     shoot("ann", [5])
-    main_host().run_function(() => file_details.make_symlink("0.raw", "ann/best") catch _ {
-      panic("the link couldn't be made")
-    })
-
+    make_link("ann/best", to: "0.raw")
     expect parity("put ann") == CommandResult {
       exit_code: 1,
       stdout: "Stored 1 file (5 B).\n",
@@ -139,7 +135,7 @@ test "with one location, an empty file is stored only on request" with scenarios
     before = files_in("pool")
     expect parity("put empty.xmp")
       == refused("the files need protected space, but the pool's drives are all at one location")
-    expect files_in("pool") == before
+    expect differences(files_in("pool"), before) == []
 
     expect ok("put empty.xmp --allow-unprotected")
       == "Stored 1 file (0 B).\nempty.xmp is unprotected.\n"

@@ -6,8 +6,8 @@ import ./model {
   Drive, File, Model, Place, blocks_for, is_half_written, room_text, saved_catalog, saved_places,
 }
 import ./scene {
-  drives_that_are, files_in, listed_as, locations, lose, ok, parity, photo, refused, set_files,
-  with_tool,
+  Files, differences, drives_that_are, files_in, listed_as, locations, lose, ok, parity, photo,
+  refused, set_files, with_tool,
 }
 import ./stopping { Stop, parity_stopped }
 
@@ -19,8 +19,7 @@ data Player { rng: Rng, model: Model = Model {}, may_be_torn: Bool = false }
 fn expect_check_writes_nothing() {
   before = files_in("pool")
   _ = parity("check")
-  is_same = files_in("pool") == before
-  expect is_same
+  expect differences(files_in("pool"), before) == []
 }
 
 fn Player.run_stopped(edit self, command: Str) {
@@ -118,7 +117,7 @@ fn expect_lists(plan: Str, model: Model, copied: [Transfer]) {
 }
 
 // Expects the drives to be as they were, byte for byte, outside the rows that were copied to.
-fn expect_writes_only(copied: [Transfer], model: Model, before: Map<Text, List<u8>>) {
+fn expect_writes_only(copied: [Transfer], model: Model, before: Files) {
   after = files_in("pool")
   for drive in model.drives {
     (was, now) = (drive.blocks_in(before), drive.blocks_in(after))
@@ -257,9 +256,9 @@ fn Player.protect(edit self) {
 
 // Writes a photo or two for `put`, and sometimes one that the pool has. Their sizes are near the
 // ends of blocks, and of the free space.
-fn Player.shoot(edit self) -> Map<Text, List<u8>> {
+fn Player.shoot(edit self) -> Files {
   (protected, bare) = @model.spaces()
-  var photos = Map<Text, List<u8>>()
+  var photos: Files = Map()
   if @rng.below(4) == 0 and @rng.choice(@model.files.keys()) is some(name) {
     photos[name] = @model.files[name].contents
   }
@@ -345,8 +344,7 @@ fn Player.rebuild(edit self, lost: [Text] = []) {
     before = files_in("pool")
     refusal = parity("rebuild")
     expect (refusal.exit_code, refusal.stdout) == (1, lost.map(name => "Lost: {name}\n").join(""))
-    is_same = files_in("pool") == before
-    expect is_same
+    expect differences(files_in("pool"), before) == []
   }
 
   command = if lost.is_empty() { "rebuild" } else { "rebuild --allow-loss" }

@@ -1,7 +1,7 @@
 import server/scenarios { CommandResult }
 import ./scene {
-  add_three_drives, expect_survives_any_loss, files_in, flip_bit, listed_as, lose, ok, parity,
-  refused, set_files, shoot, two_weddings, with_tool,
+  add_three_drives, differences, expect_survives_any_loss, files_in, flip_bit, listed_as, lose, ok,
+  parity, refused, set_files, shoot, two_weddings, with_tool,
 }
 import ./stopping { kill_when }
 
@@ -17,7 +17,7 @@ test "check reports a loss and changes nothing, and rebuild mends it" with scena
       stdout: "aunt/c is missing.\naunt/c: 8 blocks to rebuild.\n{all_whole}",
     }
 
-    expect files_in("pool") == before
+    expect differences(files_in("pool"), before) == []
     expect ok("rebuild") == "aunt/c: 8 blocks rebuilt.\n{all_whole}"
     expect ok("check") == all_whole
   })
@@ -127,7 +127,7 @@ test "a rebuild doesn't give up the photos on drives that are only unplugged" wi
       stderr: "parity: 1 file can't be recovered without home/a, studio/b: put the missing drives back, or run rebuild --allow-loss\n",
     }
 
-    expect files_in("pool") == before and parity("put bob").exit_code == 1
+    expect differences(files_in("pool"), before) == [] and parity("put bob").exit_code == 1
     set_files("pool", plugged_in)
     _ = ok("put bob")
     expect_survives_any_loss(["ann", "bob"])

@@ -2,8 +2,9 @@ import random
 import server/scenarios { CommandResult }
 import ./rows { Role, arrange, stop_a_put }
 import ./scene {
-  drives_that_are, expect_survives_any_loss, files_in, flip_bit, listed_as, lose, make_link, ok,
-  overfull, parity, refused, restored, set_files, shoot, two_weddings, what_if, with_tool,
+  differences, drives_that_are, expect_survives_any_loss, files_in, flip_bit, listed_as, lose,
+  make_link, ok, overfull, parity, refused, restored, set_files, shoot, two_weddings, what_if,
+  with_tool,
 }
 import ./stopping { any_stop, kill_when, parity_stopped, stop_at_each_step }
 
@@ -84,7 +85,7 @@ test "a plan lists bands, mirrors and moves, needs no drive to be ready and writ
       139.0 kB has to be copied.
 
       """)
-    expect files_in("pool") == before
+    expect differences(files_in("pool"), before) == []
   })
 }
 
@@ -129,7 +130,7 @@ test "a replace that breaks a rule says why, and changes nothing" with scenarios
       expect parity("replace {arguments}") == refused(reason)
     }
 
-    expect files_in("pool") == before
+    expect differences(files_in("pool"), before) == []
   })
 }
 
@@ -249,7 +250,7 @@ test "a drive is kept if a file can't be recovered, and is ready if it turns up"
     expect outcome.exit_code == 1 and outcome.stderr.contains("--allow-loss")
     expect outcome.stdout
       == "{ok("replace home bank/x 300kB --plan")}Lost: bob/0.raw\nLost: bob/1.raw\n"
-    expect files_in("pool") == before
+    expect differences(files_in("pool"), before) == []
 
     set_files("pool/home", home)
     _ = ok("status")
@@ -311,8 +312,7 @@ test "a call that fails costs no file, even with --allow-loss" with scenarios {
 
     var errors_on_old = 0
     _ = stop_at_each_step("replace home bank/x 110kB --allow-loss", :failing_call, attempt => {
-      is_same = restored() == files
-      expect is_same
+      expect differences(restored(), files) == []
 
       outcome = attempt.outcome
       if outcome.stderr.contains("studio/b") { expect outcome.exit_code == 1 }

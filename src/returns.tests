@@ -1,12 +1,10 @@
 // Drives that turn up again, after the pool has gone on without them.
 import server/scenarios
 import ./scene {
-  drives_that_are, files_in, listed_as, lose, ok, parity, restored, set_files, shoot, what_if,
-  with_tool,
+  Files, differences, drives_that_are, files_in, listed_as, lose, ok, parity, restored, set_files,
+  shoot, what_if, with_tool,
 }
 import ./stopping { kill_when, stop_at_each_step }
-
-type Files = Map<Text, List<u8>>
 
 fn take_away(location: Str) -> Files {
   drives = files_in("pool/{location}")
@@ -26,17 +24,16 @@ fn expect_harmless_return(location: Str, drives: Files) {
   before = files_in("pool")
   outcome = parity("rebuild")
   if outcome.exit_code != 0 {
-    is_untouched = files_in("pool") == before
-    expect is_untouched and outcome.stderr.contains("have different histories")
+    expect differences(files_in("pool"), before) == []
+      and outcome.stderr.contains("have different histories")
     lose(location)
     _ = ok("rebuild")
   }
 
-  is_same = restored() == files
-  expect is_same and listed_as("protected") == files.keys().sorted()
+  expect differences(restored(), files) == [] and listed_as("protected") == files.keys().sorted()
 }
 
-fn store_ann() {
+fn store_ann_on_two_drives() {
   for drive in ["home/a", "studio/b"] { _ = ok("add {drive} 1MB") }
   for folder in ["ann", "bob"] { shoot(folder, [5000]) }
   _ = ok("put ann")
@@ -45,7 +42,7 @@ fn store_ann() {
 test "a killed replace that only a returning drive recorded doesn't drop a photo" with scenarios {
   run_as_written()
   with_tool(() => {
-    store_ann()
+    store_ann_on_two_drives()
     kill_when("replace home flat/x 1MB", () => parity("status").stdout.contains("flat/x"))
     studio = take_away("studio")
     if each(true, false) { lose("flat") }
@@ -58,7 +55,7 @@ test "a killed replace that only a returning drive recorded doesn't drop a photo
 test "nor does a killed remove, or put --replace" with scenarios {
   run_as_written()
   with_tool(() => {
-    store_ann()
+    store_ann_on_two_drives()
     files = restored()
     shoot("ann", [6000])
     kill_when(each("remove ann", "put ann --replace"), () => restored() != files)
@@ -70,7 +67,7 @@ test "nor does a killed remove, or put --replace" with scenarios {
 
 test "nor does a killed replace, if a copy stood in for the drive that recorded it" with scenarios {
   with_tool(() => {
-    store_ann()
+    store_ann_on_two_drives()
     spare = files_in("pool/studio")
     kill_when("replace home flat/x 1MB", () => parity("status").stdout.contains("flat/x"))
     studio = take_away("studio")
@@ -82,7 +79,7 @@ test "nor does a killed replace, if a copy stood in for the drive that recorded 
 
 test "two locations that recorded a killed replace are refused if both return" with scenarios {
   with_tool(() => {
-    store_ann()
+    store_ann_on_two_drives()
     _ = ok("add aunt/c 1MB")
     kill_when("replace home flat/x 1MB", () => drives_that_are("stale") == ["flat/x"])
     away = ["studio", "aunt"].map(location => (location, take_away(location)))
@@ -94,7 +91,7 @@ test "two locations that recorded a killed replace are refused if both return" w
 
 test "a retired drive that recorded a killed command stays ignored" with scenarios {
   with_tool(() => {
-    store_ann()
+    store_ann_on_two_drives()
     kill_when("remove ann", () => ok("list") == "")
     home = take_away("home")
     _ = ok("replace home flat/x 1MB")

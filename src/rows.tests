@@ -7,6 +7,7 @@ import ./stopping { any_stop, parity_stopped }
 // What a data drive has in row 0.
 pub type Role = kept | damaged | free
 
+pub const all_drives: List<Text> = ["home/d", "studio/d", "aunt/d", "bank/d"]
 pub const data_drives: List<Text> = ["home/d", "aunt/d", "bank/d"]
 
 // Gives each data drive its role, and returns the folders that are kept.

@@ -25,10 +25,26 @@ pub fn add_three_drives() {
   for drive in ["home/a 300kB", "studio/b 200kB", "aunt/c 100kB"] { _ = ok("add {drive}") }
 }
 
+// The contents of some files, by their paths.
+pub type Files = Map<Text, List<u8>>
+
+// Returns the paths that only one side has, or whose contents differ. Tests expect this to be empty
+// instead of comparing the two, so that a failure prints those paths, and not every byte.
+pub fn differences(one: Files, other: Files) -> List<Text> {
+  one.keys().filter(path => other.get(path) != one[path])
+    + other.keys().filter(path => not one.has(path))
+}
+
+test "a file that's changed, or is on only one side, is a difference" {
+  one: Files = Map.of_pairs([("same", [1]), ("changed", [1]), ("dropped", [])])
+  other: Files = Map.of_pairs([("added", []), ("changed", [2]), ("same", [1])])
+  expect differences(one, other) == ["changed", "dropped", "added"]
+}
+
 // Returns the files below a folder, by their paths from it.
-pub fn files_in(folder: Str) -> Map<Text, List<u8>> {
+pub fn files_in(folder: Str) -> Files {
   main_host().edit_disk(disk => {
-    var found = Map<Text, List<u8>>()
+    var found: Files = Map()
     for path, contents in disk.files {
       if path.strip_prefix("{folder}/") is some(name) { found[name] = contents }
     }
@@ -38,7 +54,7 @@ pub fn files_in(folder: Str) -> Map<Text, List<u8>> {
 }
 
 // Leaves just these files below a folder.
-pub fn set_files(folder: Str, files: Map<Text, List<u8>>) {
+pub fn set_files(folder: Str, files: Files) {
   for name, _ in files_in(folder) { scenarios.remove_file("{folder}/{name}") }
   for name, contents in files { scenarios.write_file("{folder}/{name}", contents) }
 }
@@ -84,8 +100,7 @@ pub fn expect_restores(folders: [Str]) {
   for folder in folders {
     set_files("out", Map())
     _ = ok("get {folder} --to out")
-    is_same = files_in("out/{folder}") == files_in(folder)
-    expect is_same
+    expect differences(files_in("out/{folder}"), files_in(folder)) == []
   }
 }
 
@@ -104,7 +119,7 @@ pub fn drives_that_are(state: Str) -> List<Text> {
 }
 
 // Returns all that `get` can restore.
-pub fn restored() -> Map<Text, List<u8>> {
+pub fn restored() -> Files {
   set_files("out", Map())
   _ = parity("get --to out")
   files_in("out")

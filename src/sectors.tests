@@ -6,8 +6,8 @@ import server/scenarios
 import ./main
 import ./rows { arrange, stop_a_put }
 import ./scene {
-  expect_survives_any_loss, overfull, refused, set_files, two_weddings, drives_that_are, listed_as,
-  files_in, flip_bit, lose, ok, parity, restored, shoot,
+  differences, drives_that_are, expect_survives_any_loss, files_in, flip_bit, listed_as, lose, ok,
+  overfull, parity, refused, restored, set_files, shoot, two_weddings,
 }
 
 const scar = "this sector is bad"
@@ -87,8 +87,7 @@ fn eight_photos() {
 
 fn expect_all_eight() {
   _ = restored()
-  is_same = files_in("out/w") == files_in("w")
-  expect is_same
+  expect differences(files_in("out/w"), files_in("w")) == []
 }
 
 test "a bad sector doesn't hide the block that makes up for rot elsewhere" with scenarios {
@@ -183,11 +182,10 @@ test "an unprotected file isn't given up before its own drive is replaced" with 
     overfull()
     break_sector("home/a", 38)
     _ = parity("check")
-    before = files_in("pool/home/a")["blocks"]
+    before = files_in("pool/home/a")
     expect parity("replace aunt aunt/x 100kB").exit_code == 1
     expect (drives_that_are("faulty"), listed_as("damaged")) == (["home/a"], [])
-    is_same = files_in("pool/home/a")["blocks"] == before
-    expect is_same
+    expect not differences(files_in("pool/home/a"), before).has("blocks")
     expect parity("replace home home/x 300kB").stdout.ends_with("Lost: bob/0.raw\n")
   })
 }

@@ -1,8 +1,8 @@
 // What `put --into` finds, and what it calls each file.
 import server/scenarios { CommandResult }
 import ./scene {
-  add_three_drives, files_in, flip_bit, listed_as, make_link, ok, parity, refused, restored,
-  set_files, shoot, with_tool,
+  Files, add_three_drives, differences, files_in, flip_bit, listed_as, make_link, ok, parity,
+  refused, restored, set_files, shoot, with_tool,
 }
 import ./stopping { stop_at_each_step }
 
@@ -74,7 +74,7 @@ test "no name in FOLDER or under it may be both a file and a folder" with scenar
     )
     expect parity("put {arguments} --replace")
       == refused("{name} would be both a file and a folder")
-    expect files_in("pool") == before
+    expect differences(files_in("pool"), before) == []
   })
 }
 
@@ -163,8 +163,7 @@ test "different photos with one name are refused, even if the pool has one of th
     before = files_in("pool")
     expect parity("put card spare --into ann") == cards_differ()
     expect parity("put card card spare --into ann --replace") == cards_differ()
-    is_same = files_in("pool") == before
-    expect is_same
+    expect differences(files_in("pool"), before) == []
   })
 }
 
@@ -195,9 +194,9 @@ data Shot { card: Pick, name: Pick, contents: Pick }
 data Shoot { shots: List<Shot>, folder: Pick, replaces: Bool } where shots.size <= 4
 
 // Runs a put, and expects what a plain model says. `stored` is the model's pool.
-fn Shoot.put(self, edit stored: Map<Text, List<u8>>) {
+fn Shoot.put(self, edit stored: Files) {
   folder = ["ann", "ann/100", "ann 2"][@folder]
-  var cards = Map<Text, List<u8>>()
+  var cards: Files = Map()
   for card in 0..3 { cards["{card}/index"] = [] }
   for shot in @shots {
     name = ["1.raw", "2.raw", "100/1.raw"][shot.name]
@@ -231,7 +230,7 @@ test "any cards are stored whole under FOLDER, or not at all" (shoots: [Shoot; 4
   set_time_limit(120s)
   with_tool(() => {
     add_three_drives()
-    var stored = Map<Text, List<u8>>()
+    var stored: Files = Map()
     for next in shoots {
       next.put(edit stored)
       expect restored() == stored

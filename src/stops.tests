@@ -2,13 +2,11 @@
 // has time for a sample of these, and a rule such as the journal's matters at just a few of them.
 import server/scenarios
 import ./scene {
-  drives_that_are, files_in, flip_bit, listed_as, locations, lose, ok, parity, restored, set_files,
-  shoot, what_if, with_tool,
+  Files, differences, drives_that_are, files_in, flip_bit, listed_as, locations, lose, ok, parity,
+  restored, set_files, shoot, what_if, with_tool,
 }
 import ./sectors { break_sector, with_bad_sectors }
 import ./stopping { Stop, kill_when, parity_stopped, stop_at_each_step }
-
-type Files = Map<Text, List<u8>>
 
 // A command, and the files that the pool should have before and after it.
 data Job {
@@ -33,8 +31,7 @@ fn expect_protected(files: Files) {
   for location in locations {
     what_if(() => {
       lose(location)
-      is_same = restored() == files
-      expect is_same
+      expect differences(restored(), files) == []
     })
   }
 }
@@ -42,8 +39,7 @@ fn expect_protected(files: Files) {
 // The command happened wholly or not at all, and nothing that's owed depends on one location.
 fn Job.expect_no_harm(self, exit_code: Int) {
   now = restored()
-  is_whole = now == @after or (now == @before and exit_code != 0)
-  expect is_whole
+  expect differences(now, @after) == [] or (differences(now, @before) == [] and exit_code != 0)
 
   protected = listed_as("protected")
   for location in locations {
@@ -121,7 +117,7 @@ fn put_new(folder: Str, sizes: [Size]) {
 }
 
 // Ann fills the protected rows of home/a, so what comes next goes beside her, on aunt/c.
-fn store_ann() {
+fn fill_home_with_ann() {
   add_small_drives()
   put_new("ann", [14 * 4088])
 }
@@ -130,7 +126,7 @@ test "a put can be stopped at any step" with scenarios {
   set_time_limit(300s)
   run_as_written()
   with_tool(() => {
-    store_ann()
+    fill_home_with_ann()
     put_new("bob", [1])
     before = shot(["ann", "bob"])
 
@@ -150,7 +146,7 @@ test "an add can be stopped at any step" with scenarios {
   set_time_limit(300s)
   run_as_written()
   with_tool(() => {
-    store_ann()
+    fill_home_with_ann()
     put_new("bob", [14 * 4088])
     put_new("cat", [3 * 4088, 1])
 
@@ -173,7 +169,7 @@ test "a protect can be stopped at any step" with scenarios {
   set_time_limit(300s)
   run_as_written()
   with_tool(() => {
-    store_ann()
+    fill_home_with_ann()
     put_new("bob", [14 * 4088])
     put_new("cat", [2 * 4088, 1])
     _ = ok("remove bob")
@@ -199,7 +195,7 @@ test "a remove can be stopped at any step, even as it undoes an earlier put" wit
   set_time_limit(300s)
   run_as_written()
   with_tool(() => {
-    store_ann()
+    fill_home_with_ann()
     put_new("bob", [1, 1])
     tear_a_put()
 
@@ -218,7 +214,7 @@ test "a rebuild can be stopped at any step, even when it needs the journal" with
   set_time_limit(300s)
   run_as_written()
   with_tool(() => {
-    store_ann()
+    fill_home_with_ann()
     tear_a_put()
     is_home_lost = each(true, false)
     if is_home_lost { lose("home") }
@@ -278,7 +274,7 @@ test "a replace can be stopped at any step" with scenarios {
   set_time_limit(300s)
   run_as_written()
   with_tool(() => {
-    store_ann()
+    fill_home_with_ann()
     put_new("bob", [12 * 4088])
     put_new("dan", [2 * 4088])
     put_new("cat", [3 * 4088, 1])
@@ -293,7 +289,7 @@ test "so can a replace of a location that's lost" with scenarios {
   set_time_limit(300s)
   run_as_written()
   with_tool(() => {
-    store_ann()
+    fill_home_with_ann()
     lose("home")
     stop_replacing("home", "bank/x 100kB bank/y 100kB", shot(["ann"]))
   })
@@ -303,7 +299,7 @@ test "so can a replace of a faulty drive, that has to mend another" with scenari
   set_time_limit(300s)
   run_as_written()
   with_tool(() => {
-    store_ann()
+    fill_home_with_ann()
     flip_bit("pool/home/a/blocks", 7)
     _ = parity("check")
     flip_bit("pool/studio/b/blocks", 4096)
@@ -315,7 +311,7 @@ test "so can a replace of the drive that has the journal" with scenarios {
   set_time_limit(300s)
   run_as_written()
   with_tool(() => {
-    store_ann()
+    fill_home_with_ann()
     tear_a_put()
     stop_replacing("studio", "bank/x 100kB", shot(["ann"]))
   })
@@ -325,7 +321,7 @@ test "so can a replace that needs another drive's journal" with scenarios {
   set_time_limit(300s)
   run_as_written()
   with_tool(() => {
-    store_ann()
+    fill_home_with_ann()
     tear_a_put()
     lose("home")
     stop_replacing("home", "bank/x 100kB", shot(["ann"]))
@@ -340,8 +336,7 @@ test "so can a replace of the only location" with scenarios {
     put_new("ann", [15 * 4088])
     command = "replace home bank/x 100kB bank/y 100kB"
     after_every_stop(command, (_, _) => {
-      is_same = restored() == shot(["ann"])
-      expect is_same
+      expect differences(restored(), shot(["ann"])) == []
 
       _ = ok(if drives_shown() == ["home/a"] { command } else { "rebuild" })
       scenarios.power_loss()
@@ -369,7 +364,7 @@ test "a replace beside a bad sector can be stopped at any step, and costs no fil
   set_time_limit(300s)
   run_as_written()
   with_bad_sectors(() => {
-    store_ann()
+    fill_home_with_ann()
     put_new("bob", [4 * 4088])
     break_sector("home/a", 0)
     flip_bit("pool/studio/b/blocks", 2 * 4096)
@@ -377,8 +372,9 @@ test "a replace beside a bad sector can be stopped at any step, and costs no fil
 
     files = shot(["ann", "bob"])
     after_every_stop("replace aunt bank/x 100kB", (_, exit_code) => {
-      is_same = restored() == files
-      expect is_same and exit_code != 0 and listed_as("protected") == []
+      expect differences(restored(), files) == []
+        and exit_code != 0
+        and listed_as("protected") == []
     })
   })
 }
@@ -387,7 +383,7 @@ test "a check can be stopped at any step, and costs no file" with scenarios {
   set_time_limit(300s)
   run_as_written()
   with_tool(() => {
-    store_ann()
+    fill_home_with_ann()
     put_new("bob", [1])
     tear_a_put()
 
@@ -399,8 +395,7 @@ test "a check can be stopped at any step, and costs no file" with scenarios {
     before = restorable()
     after_every_stop("check", (stop, exit_code) => {
       expect exit_code != 0 and drives_that_are("stale") == []
-      is_same = restorable() == before
-      expect is_same
+      for at, files in restorable() { expect differences(files, before[at]) == [] }
 
       // Unless a drive refused its own mark, it doesn't depend on another to stay faulty.
       if stop is not :failing_call and drives_that_are("faulty").has("studio/b") {
@@ -422,7 +417,7 @@ test "a drive stays faulty until a rebuild has done all of its work" with scenar
   set_time_limit(300s)
   run_as_written()
   with_tool(() => {
-    store_ann()
+    fill_home_with_ann()
     put_new("bob", [1, 1])
 
     // One of Bob's files can't be mended, and the first drive to be renewed misses the check.
@@ -450,7 +445,7 @@ test "commands that are killed again and again don't overfill a drive" with scen
   set_time_limit(120s)
   run_as_written()
   with_tool(() => {
-    store_ann()
+    fill_home_with_ann()
     put_new("x".repeat(200), List.filled(30, 0))  // The catalog now takes most of its room.
     shoot("bob", [2 * 4088])
 
