@@ -1,8 +1,11 @@
 import server/scenarios { CommandResult, main_host }
+import ./flaws { for_each_trial }
+import ./rows { all_drives }
 import ./scene {
-  add_three_drives, differences, expect_survives_any_loss, files_in, flip_bit, lose, make_link, ok,
-  parity, refused, shoot, two_weddings, with_tool,
+  add_three_drives, differences, drives_that_are, expect_survives_any_loss, files_in, flip_bit,
+  lose, make_link, ok, parity, refused, shoot, two_weddings, with_tool,
 }
+import ./sectors { eight_photos, expect_all_eight, with_bad_sectors }
 import ./stopping { parity_stopped }
 
 test "every wedding comes back without any one location" with scenarios {
@@ -160,5 +163,35 @@ test "wherever it's told to restore to, get leaves the pool's folder as it was" 
     outcome = parity("get --to {to}")
     expect differences(files_in("pool"), before) == []
     expect (outcome.exit_code, outcome.stdout) == (1, "Restored 1 file (1 B).\n")
+  })
+}
+
+test "a bad sector doesn't hide the block that makes up for rot elsewhere" with scenarios {
+  with_bad_sectors(() => {
+    eight_photos()
+    flip_bit("pool/studio/b/blocks", 409_600)
+    expect_all_eight()
+  })
+}
+
+test "get suggests check for a photo's bad block, and only if that would mark a drive"
+    with scenarios {
+  set_time_limit(300s)
+  run_as_written()
+  for_each_trial(trial => {
+    before = files_in("pool")
+    outcome = parity("get --to out")
+    expect differences(files_in("pool"), before) == []
+      and (outcome.exit_code == 0) == trial.files(are_lost: true).is_empty()
+
+    named =
+      all_drives.filter(drive => outcome.stderr.contains("{drive} has a bad block: run check"))
+    for index, role in trial.roles {
+      if role is :kept and trial.is_flawed(index) { expect not named.is_empty() }
+    }
+
+    _ = parity("check")
+    expect named.filter(drive => not drives_that_are("faulty").has(drive)) == []
+    expect not parity("get --to again").stderr.contains("check")
   })
 }

@@ -125,70 +125,6 @@ test "two commands at once act as if one ran after the other" (
   })
 }
 
-test "photos are called safe only once they are, and only until rot is found" with scenarios {
-  with_tool(() => {
-    _ = ok("add home/a 1MB")
-    scenarios.write_file("ann/vows.cr3", "vows\n")
-    expect ok("put ann --allow-unprotected")
-      == "Stored 1 file (5 B).\nann/vows.cr3 is unprotected.\n"
-    expect parity("put ann") == CommandResult {
-      exit_code: 1,
-      stdout: "Stored 0 files (0 B).\nann/vows.cr3 is unprotected.\n1 file was there already.\n",
-      stderr: "parity: 1 file isn't protected: run protect, or add another drive\n",
-    }
-
-    expect ok("add studio/b 1MB").ends_with("4.1 kB has to be copied.\nAdded studio/b.\n")
-    _ = ok("put ann")
-
-    scenarios.write_file("pool/home/a/blocks", "x".repeat(4096))
-    found = "home/a: 1 block to rebuild.\n1 file (5 B) can be restored, and 0 can't.\n"
-    expect parity("check") == CommandResult { exit_code: 1, stdout: found }
-    expect ok("list") == "at risk  5 B  ann/vows.cr3\n"
-    expect parity("check") == CommandResult { exit_code: 1, stdout: "home/a is faulty.\n{found}" }
-  })
-}
-
-test "put and get speak up about rot, and replace mends it" with scenarios {
-  with_tool(() => {
-    for drive in ["home/a", "studio/b"] { _ = ok("add {drive} 1MB") }
-    scenarios.write_file("ann/vows.cr3", "vows\n")
-    expect ok("put ann") == "Stored 1 file (5 B).\n"
-
-    scenarios.write_file("pool/home/a/blocks", "x".repeat(4096))
-    expect parity("put ann")
-      == refused("the pool's copy of ann/vows.cr3 has a bad block: rebuild the pool first")
-    expect parity("get --to out") == CommandResult {
-      stdout: "Restored 1 file (5 B).\n",
-      stderr: "parity: home/a has a bad block: run check\n",
-    }
-
-    found = "home/a: 1 block to rebuild.\n1 file (5 B) can be restored, and 0 can't.\n"
-    expect parity("check") == CommandResult { exit_code: 1, stdout: found }
-    expect ok("replace studio/b studio/n 1MB") == """
-      Group      Band  Data    Parity    Origin
-      1      940.2 kB  home/a  studio/n  from group 1, on a new drive
-
-      With parity: 940.2 kB, was 940.2 kB
-      Unprotected: 0 B, was 0 B
-
-        Copy  From      To        File
-      4.1 kB  studio/b  studio/n  (bands)
-      4.1 kB has to be copied.
-      Replaced studio/b with studio/n.
-
-      """
-
-    for drive in ["home/a", "studio/n"] {
-      scenarios.write_file("pool/{drive}/blocks", "x".repeat(4096))
-    }
-
-    expect parity("put ann") == refused(
-      "the pool's copy of ann/vows.cr3 can't be recovered: to replace it, pass --replace"
-    )
-    expect ok("put ann --replace") == "Stored 1 file (5 B).\n"
-  })
-}
-
 test "a photo is stored unprotected, moved to safety, and rebuilt after a loss" with scenarios {
   with_tool(() => {
     expect ok("add home/a 200kB") == """

@@ -1,7 +1,9 @@
 import server/scenarios { CommandResult }
+import ./flaws { for_each_trial }
 import ./scene {
   add_three_drives, differences, expect_restores, expect_survives_any_loss, files_in, flip_bit,
-  listed_as, make_link, ok, overfull, parity, refused, shoot, with_tool,
+  listed_as, make_link, ok, one_photo, overfull, parity, refused, rot_only_block, shoot, what_if,
+  with_tool,
 }
 
 test "a folder is stored under its own name" with scenarios {
@@ -115,6 +117,23 @@ test "putting an unprotected file again fails, unless that's allowed" with scena
   })
 }
 
+test "a photo that's there already is called safe only once a drive protects it" with scenarios {
+  with_tool(() => {
+    _ = ok("add home/a 1MB")
+    scenarios.write_file("ann/vows.cr3", "vows\n")
+    expect ok("put ann --allow-unprotected")
+      == "Stored 1 file (5 B).\nann/vows.cr3 is unprotected.\n"
+    expect parity("put ann") == CommandResult {
+      exit_code: 1,
+      stdout: "Stored 0 files (0 B).\nann/vows.cr3 is unprotected.\n1 file was there already.\n",
+      stderr: "parity: 1 file isn't protected: run protect, or add another drive\n",
+    }
+
+    expect ok("add studio/b 1MB").ends_with("4.1 kB has to be copied.\nAdded studio/b.\n")
+    _ = ok("put ann")
+  })
+}
+
 test "the files beside one that's there already, unprotected, are still stored" with scenarios {
   with_tool(() => {
     overfull()
@@ -167,5 +186,50 @@ test "rot in a photo that's there already stops the new ones too, until a rebuil
     _ = ok("rebuild")
     expect ok("put ann") == "Stored 1 file (500 B).\n1 file was there already.\n"
     expect_survives_any_loss(["ann"])
+  })
+}
+
+test "put refuses a photo that has rotted, and replaces one that's lost on request" with scenarios {
+  with_tool(() => {
+    one_photo()
+    rot_only_block("home/a")
+    expect parity("put ann")
+      == refused("the pool's copy of ann/vows.cr3 has a bad block: rebuild the pool first")
+
+    rot_only_block("studio/b")
+    expect parity("put ann") == refused(
+      "the pool's copy of ann/vows.cr3 can't be recovered: to replace it, pass --replace"
+    )
+    expect ok("put ann --replace") == "Stored 1 file (5 B).\n"
+  })
+}
+
+test "put passes over a photo just if none of its blocks is bad" with scenarios {
+  set_time_limit(300s)
+  run_as_written()
+  option = each("", " --replace")
+  for_each_trial(trial => {
+    if not trial.away.is_empty() { return }
+    before = files_in("pool")
+    for index, role in trial.roles {
+      if role is not :kept { continue }
+      name = "w{index}/0.raw"
+      is_lost = trial.files(are_lost: true).has(name)
+      if is_lost and option != "" { continue }
+
+      what_if(() => {
+        command = "put w{index}{option}"
+        if not trial.is_flawed(index) {
+          expect ok(command) == "Stored 0 files (0 B).\n1 file was there already.\n"
+          return
+        }
+
+        outcome = parity(command)
+        expect (outcome.exit_code, outcome.stdout) == (1, "") and outcome.stderr.contains(name)
+        expect outcome.stderr.contains("rebuild") == not is_lost
+        expect outcome.stderr.contains("can't be recovered: to replace it") == is_lost
+        expect differences(files_in("pool"), before) == []
+      })
+    }
   })
 }

@@ -1,8 +1,12 @@
+import random
 import server/scenarios { CommandResult }
+import ./flaws { Trial, for_each_trial }
+import ./rows { all_drives }
 import ./scene {
   add_three_drives, differences, expect_survives_any_loss, files_in, flip_bit, listed_as, lose, ok,
   parity, refused, set_files, shoot, two_weddings, with_tool,
 }
+import ./sectors { break_sector, with_bad_sectors }
 import ./stopping { kill_when }
 
 const all_whole = "6 files (178.2 kB) can be restored, and 0 can't.\n"
@@ -174,5 +178,47 @@ test "a copy of a drive from before a stopped put is stale" with scenarios {
     expect listed_as("protected") == []
     _ = ok("rebuild")
     expect_survives_any_loss(["ann"])
+  })
+}
+
+test "a rebuild that stops at a bad sector says which drives to replace" with scenarios {
+  with_bad_sectors(() => {
+    two_weddings()
+    break_sector("home/a", 20)
+    earlier = files_in("pool")
+    lose("aunt")
+    advice = "parity: home/a can't be read in full: use replace on aunt/c, and then on it\n"
+    expect parity("rebuild").stderr.ends_with(advice)
+    expect parity("replace home/a home/n 300kB").stderr.contains("aunt/c is unreliable")
+    expect parity("replace aunt/c aunt/n 100kB").exit_code == 1
+    expect parity("replace home/a home/n 300kB").exit_code == 0
+    expect_survives_any_loss(["ann", "bob"])
+
+    // A drive that was stale is copied by the second rebuild, which meets the sector sooner.
+    set_files("pool", earlier)
+    flip_bit("pool/home/a/catalog", 30)
+    for _ in 0..2 {
+      expect parity("rebuild").stderr.ends_with("use replace on it\n")
+    }
+  })
+}
+
+test "rebuild refuses just if the missing drives alone cost a file, rot or no rot" with scenarios {
+  set_time_limit(300s)
+  run_as_written()
+  var rng = random.new(3)
+  for_each_trial(drawn => {
+    away = Set.of(drawn.away + [all_drives[rng.below(4)], all_drives[rng.below(4)]]).keys()
+    if away.size == 4 { return }
+    for drive in away { lose(drive) }
+
+    before = files_in("pool")
+    outcome = parity("rebuild")
+    lost = Trial { ..drawn, flaws: [], away }.files(are_lost: true)
+    expect outcome.stderr.contains("rebuild --allow-loss") == not lost.is_empty()
+    if lost.is_empty() { return }
+
+    expect (outcome.exit_code, outcome.stdout) == (1, lost.map(name => "Lost: {name}\n").join(""))
+    expect differences(files_in("pool"), before) == []
   })
 }

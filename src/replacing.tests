@@ -1,11 +1,13 @@
 import random
 import server/scenarios { CommandResult }
-import ./rows { Role, arrange, stop_a_put }
+import ./flaws { Trial, expect_restores_just, for_each_trial }
+import ./rows { Role, all_drives, arrange, stop_a_put }
 import ./scene {
   differences, drives_that_are, expect_survives_any_loss, files_in, flip_bit, listed_as, lose,
-  make_link, ok, overfull, parity, refused, restored, set_files, shoot, two_weddings, what_if,
-  with_tool,
+  make_link, ok, one_photo, overfull, parity, refused, restored, rot_only_block, set_files, shoot,
+  two_weddings, what_if, with_tool,
 }
+import ./sectors { break_sector, eight_photos, expect_all_eight, with_bad_sectors }
 import ./stopping { any_stop, kill_when, parity_stopped, stop_at_each_step }
 
 test "a drive, and then its whole location, is replaced by drives of other sizes" with scenarios {
@@ -229,17 +231,6 @@ test "room that's left over protects files, and those that it can't are named" w
   })
 }
 
-test "rot that nobody had seen is mended, even outside the old drive's groups" with scenarios {
-  run_as_written()
-  with_tool(() => {
-    two_weddings()
-    flip_bit("pool/{each("home/a", "studio/b")}/blocks", each(2, 20) * 4096)
-    _ = ok("replace aunt bank/x 100kB")
-    _ = ok("check")
-    expect_survives_any_loss(["ann", "bob"])
-  })
-}
-
 test "a drive is kept if a file can't be recovered, and is ready if it turns up" with scenarios {
   with_tool(() => {
     overfull()
@@ -271,20 +262,6 @@ test "with --allow-loss, what's lost is listed as damaged, and isn't lost twice"
       .ends_with("copied.\nReplaced bank with bank/y.\n{damaged}")
     _ = ok("replace aunt aunt/z 100kB --allow-loss")
     expect_survives_any_loss(["ann"])
-  })
-}
-
-test "a rotten file that would be mirrored or moved is lost, but no other is read" with scenarios {
-  with_tool(() => {
-    overfull()
-    flip_bit("pool/home/a/blocks", 38 * 4096)
-    _ = ok("replace aunt aunt/x 100kB")
-
-    command = each("replace studio bank/y 300kB", "replace aunt bank/y 200kB")
-    expect parity(command).stdout.ends_with("copied.\nLost: bob/0.raw\n")
-    expect parity("{command} --allow-loss").exit_code == 1
-    expect listed_as("damaged") == ["bob/0.raw"]
-    expect listed_as("protected") == ["ann/0.raw", "bob/1.raw"]
   })
 }
 
@@ -378,5 +355,193 @@ test "drives that have slid down can be filled, whatever was on them" with scena
     }
 
     expect_survives_any_loss(["ann", "cat"])
+  })
+}
+
+// The rest of these tests have rot or bad sectors.
+
+test "a faulty drive that stays is mended without a word" with scenarios {
+  with_tool(() => {
+    one_photo()
+    rot_only_block("home/a")
+    expect parity("check").exit_code == 1
+    expect ok("replace studio/b studio/n 1MB") == """
+      Group      Band  Data    Parity    Origin
+      1      940.2 kB  home/a  studio/n  from group 1, on a new drive
+
+      With parity: 940.2 kB, was 940.2 kB
+      Unprotected: 0 B, was 0 B
+
+        Copy  From      To        File
+      4.1 kB  studio/b  studio/n  (bands)
+      4.1 kB has to be copied.
+      Replaced studio/b with studio/n.
+
+      """
+    _ = ok("check")
+  })
+}
+
+test "rot that nobody had seen is mended, even outside the old drive's groups" with scenarios {
+  run_as_written()
+  with_tool(() => {
+    two_weddings()
+    flip_bit("pool/{each("home/a", "studio/b")}/blocks", each(2, 20) * 4096)
+    _ = ok("replace aunt bank/x 100kB")
+    _ = ok("check")
+    expect_survives_any_loss(["ann", "bob"])
+  })
+}
+
+test "a rotten file that would be mirrored or moved is lost, but no other is read" with scenarios {
+  with_tool(() => {
+    overfull()
+    flip_bit("pool/home/a/blocks", 38 * 4096)
+    _ = ok("replace aunt aunt/x 100kB")
+
+    command = each("replace studio bank/y 300kB", "replace aunt bank/y 200kB")
+    expect parity(command).stdout.ends_with("copied.\nLost: bob/0.raw\n")
+    expect parity("{command} --allow-loss").exit_code == 1
+    expect listed_as("damaged") == ["bob/0.raw"]
+    expect listed_as("protected") == ["ann/0.raw", "bob/1.raw"]
+  })
+}
+
+test "a check, or a rebuild that stops, doesn't hold up the replace that saves all" with scenarios {
+  with_bad_sectors(() => {
+    eight_photos()
+    flip_bit("pool/studio/b/blocks", 409_600)
+    _ = parity("check")
+    expect drives_that_are("faulty") == ["home/a", "studio/b"]
+
+    stopped = parity("rebuild")
+    expect stopped.exit_code == 1
+    expect stopped.stderr.ends_with("parity: home/a can't be read in full: use replace on it\n")
+
+    expect parity("replace home/a home/n 1GB").exit_code == 0
+    _ = ok("check")
+    expect listed_as("protected").size == 8
+    expect_all_eight()
+  })
+}
+
+test "a lost location is replaced beside a bad sector, whose drive is next" with scenarios {
+  with_bad_sectors(() => {
+    eight_photos()
+    lose("studio")
+    kept = parity("replace studio flat/x 1GB")
+    expect kept.exit_code == 1 and kept.stdout.ends_with("copied.\nLost: w/0.raw\n")
+
+    outcome = parity("replace studio flat/x 1GB --allow-loss")
+    expect outcome.exit_code == 1 and outcome.stdout.contains("Replaced studio with flat/x.\n")
+    expect outcome.stderr.ends_with("parity: home/a can't be read in full: replace it next\n")
+    expect (drives_that_are("faulty"), drives_that_are("ready")) == (["home/a"], ["flat/x"])
+
+    expect parity("replace home/a home/n 1GB").exit_code == 0
+    expect (listed_as("damaged"), listed_as("protected").size) == (["w/0.raw"], 7)
+    lose("home")
+    expect restored().size == 7
+  })
+}
+
+test "a stale drive stops a replace, even if it's faulty too" with scenarios {
+  with_bad_sectors(() => {
+    two_weddings()
+    break_sector("home/a", 20)
+    _ = parity("check")
+    flip_bit("pool/home/a/catalog", 30)
+    expect parity("replace aunt aunt/x 100kB") == refused("home/a is stale: rebuild the pool first")
+  })
+}
+
+test "an unprotected file isn't given up before its own drive is replaced" with scenarios {
+  with_bad_sectors(() => {
+    overfull()
+    break_sector("home/a", 38)
+    _ = parity("check")
+    before = files_in("pool/home/a")
+    expect parity("replace aunt aunt/x 100kB").exit_code == 1
+    expect (drives_that_are("faulty"), listed_as("damaged")) == (["home/a"], [])
+    expect not differences(files_in("pool/home/a"), before).has("blocks")
+    expect parity("replace home home/x 300kB").stdout.ends_with("Lost: bob/0.raw\n")
+  })
+}
+
+test "no file is moved beside a bad sector, even one in a row that's free" with scenarios {
+  with_bad_sectors(() => {
+    // Cat's second file will move to rows 0 to 3 of home/a, and Bob's first is in row 0 of aunt/c.
+    for drive in ["home/a 300kB", "studio/b 100kB", "aunt/c 100kB"] { _ = ok("add {drive}") }
+    shoot("ann", [14 * 4088])
+    shoot("bob", [1, 13 * 4088])
+    shoot("cat", [40 * 4088, 4 * 4088])
+    _ = ok("put ann bob cat --allow-unprotected")
+    _ = ok("remove ann bob/1.raw cat/0.raw")
+    break_sector("studio/b", each(0, 1))
+
+    outcome = parity("replace aunt aunt/x 110kB")
+    expect outcome.exit_code == 1
+    expect outcome.stderr.ends_with("replace it next, and then run protect\n")
+    expect (drives_that_are("faulty"), listed_as("unprotected")) == (["studio/b"], ["cat/1.raw"])
+
+    expect parity("replace studio studio/x 100kB").exit_code == 0
+    _ = ok("protect")
+    expect listed_as("protected") == ["bob/0.raw", "cat/1.raw"]
+    _ = ok("check")
+  })
+}
+
+test "a journal is kept while it stands in for parity that can't be read" with scenarios {
+  with_bad_sectors(() => {
+    kept = arrange([:kept, :kept, :free])
+    var rng = random.new(1)
+    stop_a_put(edit rng)
+    for drive in ["home/d", "studio/d"] { break_sector(drive, 0) }
+
+    for (location, exit_code) in [("aunt", 1), ("studio", 1), ("home", 0)] {
+      expect parity("replace {location} {location}/x 100kB").exit_code == exit_code
+      expect restored().size == 2
+    }
+
+    expect_survives_any_loss(kept.map(name => name[..]))
+  })
+}
+
+// Replaces a drive with one at its own location, and returns the exit code.
+fn replace_one(drive: Str, allows_loss: Bool = false) -> Int {
+  location = drive.cut('/').0
+  outcome =
+    parity("replace {drive} {location}/x 100kB{if allows_loss { " --allow-loss" } else { "" }}")
+  expect outcome.stdout.contains("Replaced {drive} with")
+  outcome.exit_code
+}
+
+// Replaces a drive, and then each one that's left faulty.
+fn replace_in_turn(trial: Trial, first: Str) {
+  (whole, lost) = (trial.files(are_lost: false), trial.files(are_lost: true))
+  var unreadable = all_drives.filter(drive => {
+    drive != first and trial.flaws.any(flaw => flaw.is_sector and flaw.drive == drive)
+  })
+
+  exit_code = replace_one(first, allows_loss: not lost.is_empty())
+  expect (exit_code == 0) == (unreadable.is_empty() and lost.is_empty())
+  loop {
+    expect drives_that_are("faulty") == unreadable and listed_as("damaged") == lost
+    expect_restores_just(whole)
+    next = unreadable.pop() else break
+    expect (replace_one(next) == 0) == unreadable.is_empty()
+  }
+
+  expect listed_as("protected") == whole
+  expect_survives_any_loss(whole.map(name => name.cut('/').0))
+}
+
+test "replace saves all that can be saved, whether or not check has run" with scenarios {
+  set_time_limit(300s)
+  run_as_written()
+  is_checked = each(false, true)
+  var rng = random.new(2)
+  for_each_trial(trial => {
+    if is_checked { _ = parity("check") }
+    replace_in_turn(trial, trial.away.first() else all_drives[rng.below(4)])
   })
 }

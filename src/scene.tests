@@ -160,3 +160,15 @@ pub fn overfull() {
   shoot("bob", [10 * 4088, 10 * 4088])
   _ = ok("put ann bob --allow-unprotected")
 }
+
+// Ann has one photo, whose block is on home/a. Its parity is on studio/b.
+pub fn one_photo() {
+  for drive in ["home/a", "studio/b"] { _ = ok("add {drive} 1MB") }
+  scenarios.write_file("ann/vows.cr3", "vows\n")
+  expect ok("put ann") == "Stored 1 file (5 B).\n"
+}
+
+// Leaves the drive with one block, which is bad.
+pub fn rot_only_block(drive: Str) {
+  scenarios.write_file("pool/{drive}/blocks", "x".repeat(4096))
+}

@@ -1,12 +1,14 @@
-// What `check` finds is remembered until the pool is rebuilt.
+// What `check` finds, which drives it blames, and how that is remembered until a rebuild.
 import random
 import server/scenarios { CommandResult, main_host }
+import ./flaws { Flaw, expect_restores_just, for_each_trial }
 import ./rows { Role, all_drives, arrange, data_drives, stop_a_put }
 import ./scene {
   differences, drives_that_are, expect_restores, expect_survives_any_loss, files_in, flip_bit,
-  listed_as, lose, ok, parity, refused, restored, set_files, shoot, two_weddings, what_if,
-  with_tool,
+  listed_as, lose, ok, one_photo, parity, refused, restored, rot_only_block, set_files, shoot,
+  two_weddings, what_if, with_tool,
 }
+import ./sectors { eight_photos, with_bad_sectors }
 import ./stopping { stop_at_each_step }
 
 // home/a has two files, of a block each, and studio/b has their parity.
@@ -50,6 +52,23 @@ test "a drive that has rotted is faulty, though it can be mended" with scenarios
     expect ok("rebuild") == "{drive}: 1 block rebuilt.\n{whole}"
     expect ok("check") == whole
     expect listed_as("protected") == ["ann/0.raw", "ann/1.raw"]
+  })
+}
+
+test "put and get speak up about rot, but only check marks the drive" with scenarios {
+  with_tool(() => {
+    one_photo()
+    rot_only_block("home/a")
+    expect parity("put ann").exit_code == 1
+    expect parity("get --to out") == CommandResult {
+      stdout: "Restored 1 file (5 B).\n",
+      stderr: "parity: home/a has a bad block: run check\n",
+    }
+
+    found = "home/a: 1 block to rebuild.\n1 file (5 B) can be restored, and 0 can't.\n"
+    expect parity("check") == CommandResult { exit_code: 1, stdout: found }
+    expect ok("list") == "at risk  5 B  ann/vows.cr3\n"
+    expect parity("check") == CommandResult { exit_code: 1, stdout: "home/a is faulty.\n{found}" }
   })
 }
 
@@ -270,5 +289,36 @@ test "checks that run at the same time all record what they find" with scenarios
     checks = List.filled_by(3, _ => scenarios.start_command("pool check"))
     for each in checks { expect (each.wait_for_exit(10s), each.stderr()) == (1, "") }
     expect drives_that_are("faulty") == ["home/a", "studio/b"]
+  })
+}
+
+test "without parity, a bad sector costs just its own photo" with scenarios {
+  with_bad_sectors(() => {
+    eight_photos()
+    lose("studio")
+    expect parity("check").stdout
+      .ends_with("rebuild.\nLost: w/0.raw\n7 files (3.5 MB) can be restored, and 1 can't.\n")
+    expect restored().size == 7
+  })
+}
+
+fn named_as_lost(report: Str) -> List<Text> {
+  report.lines().filter_map(line => line.strip_prefix("Lost: ").map(name => "{name}"))
+}
+
+test "a bad sector counts as one bad block, to get and to check" with scenarios {
+  set_time_limit(300s)
+  run_as_written()
+  for_each_trial(trial => {
+    expect_restores_just(trial.files(are_lost: false))
+    expect named_as_lost(parity("check").stdout) == trial.files(are_lost: true)
+    expect_restores_just(trial.files(are_lost: false))
+
+    // A flaw that's alone in its row is always noticed, and so is any bad sector.
+    faulty = drives_that_are("faulty")
+    for Flaw { drive, row, is_sector } in trial.flaws {
+      is_free = data_drives.find(drive) is some(index) and trial.roles[index] is :free
+      if is_sector or (trial.bad_in(row).size == 1 and not is_free) { expect faulty.has(drive) }
+    }
   })
 }
