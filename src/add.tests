@@ -1,5 +1,5 @@
 import server/scenarios
-import ./scene {
+import ./helpers/scene {
   differences, expect_survives_any_loss, files_in, flip_bit, ok, overfull, parity, shoot,
   two_weddings, with_tool,
 }

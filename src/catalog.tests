@@ -1,5 +1,5 @@
 import ./encoding
-import ./samples { extent, file_at, three_drives }
+import ./helpers/samples { extent, file_at, three_drives }
 
 test "files may touch, cross groups or be empty" {
   catalog = three_drives([

@@ -1,15 +1,15 @@
 // What `check` finds, which drives it blames, and how that is remembered until a rebuild.
 import random
 import server/scenarios { CommandResult, main_host }
-import ./flaws { Flaw, expect_restores_just, for_each_trial }
-import ./rows { Role, all_drives, arrange, data_drives, stop_a_put }
-import ./scene {
+import ./helpers/flaws { Flaw, expect_restores_just, for_each_trial }
+import ./helpers/rows { Role, all_drives, arrange, data_drives, stop_a_put }
+import ./helpers/scene {
   differences, drives_that_are, expect_restores, expect_survives_any_loss, files_in, flip_bit,
   listed_as, lose, ok, one_photo, parity, refused, restored, rot_only_block, set_files, shoot,
   two_weddings, what_if, with_tool,
 }
-import ./sectors { eight_photos, with_bad_sectors }
-import ./stopping { stop_at_each_step }
+import ./helpers/sectors { eight_photos, with_bad_sectors }
+import ./helpers/stopping { stop_at_each_step }
 
 // home/a has two files, of a block each, and studio/b has their parity.
 fn two_small_files() {

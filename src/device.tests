@@ -1,7 +1,7 @@
 import codec
 import server/scenarios
 import ./encoding
-import ./scene { lose, ok, restored, with_tool }
+import ./helpers/scene { lose, ok, restored, with_tool }
 
 test "a catalog that's said to fit does, whatever else is in its snapshot" {
   drive = Drive { location: "home", name: "a", capacity: 1_000_000 }

@@ -1,5 +1,5 @@
 import ./drive { Drive }
-import ./samples { extent, file_at, three_drives }
+import ./helpers/samples { extent, file_at, three_drives }
 
 test "a plain catalog is refused if a stack has a gap or an overlap" {
   below = PlainDrive { location: "home", name: "a", capacity: 100_000, first_row: 0 }

@@ -1,12 +1,12 @@
 import server/scenarios { CommandResult, main_host }
-import ./flaws { for_each_trial }
-import ./rows { all_drives }
-import ./scene {
+import ./helpers/flaws { for_each_trial }
+import ./helpers/rows { all_drives }
+import ./helpers/scene {
   add_three_drives, differences, drives_that_are, expect_survives_any_loss, files_in, flip_bit,
   lose, make_link, ok, parity, refused, shoot, two_weddings, with_tool,
 }
-import ./sectors { eight_photos, expect_all_eight, with_bad_sectors }
-import ./stopping { parity_stopped }
+import ./helpers/sectors { eight_photos, expect_all_eight, with_bad_sectors }
+import ./helpers/stopping { parity_stopped }
 
 test "every wedding comes back without any one location" with scenarios {
   with_tool(() => {

@@ -1,12 +1,12 @@
 // A half-written row has to be as safe as any other, whatever is in it and whatever comes next.
 import random
 import server/scenarios
-import ./rows { Role, arrange, data_drives, stop_a_put }
-import ./scene {
+import ./helpers/rows { Role, arrange, data_drives, stop_a_put }
+import ./helpers/scene {
   expect_restores, expect_survives_any_loss, files_in, lose, ok, parity, set_files, what_if,
   with_tool,
 }
-import ./stopping { any_stop, parity_stopped }
+import ./helpers/stopping { any_stop, parity_stopped }
 
 test "after a stopped put, files outlive a location and a stopped rebuild" with scenarios {
   set_time_limit(300s)

@@ -1,5 +1,5 @@
 import server/scenarios { CommandResult }
-import ./scene {
+import ./helpers/scene {
   add_three_drives, files_in, flip_bit, lose, ok, parity, refused, set_files, shoot, with_tool,
 }
 

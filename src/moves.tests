@@ -1,4 +1,4 @@
-import ./samples { extent, file_at, three_drives }
+import ./helpers/samples { extent, file_at, three_drives }
 
 test "only unprotected blocks move, and only if the whole file is then protected" {
   moves = to_protect(three_drives([

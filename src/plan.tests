@@ -1,4 +1,4 @@
-import ./samples { extent, file_at, three_drives }
+import ./helpers/samples { extent, file_at, three_drives }
 
 test "a drive at a new location joins the groups, and splits the one that it ends in" {
   current = three_drives([file_at("a", [extent(0, 0, 38)]), file_at("b", [extent(0, 38, 25)])])

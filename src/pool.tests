@@ -2,11 +2,11 @@
 import io
 import system
 import server/scenarios { main_host, run_command }
-import ./scene {
+import ./helpers/scene {
   add_three_drives, differences, files_in, listed_as, lose, make_link, ok, parity, restored,
   set_files, shoot, two_weddings, with_tool,
 }
-import ./stopping { kill_when, stop_at_each_step }
+import ./helpers/stopping { kill_when, stop_at_each_step }
 
 test "a drive that went on in another place doesn't wipe out what was stored here" with scenarios {
   with_tool(() => {

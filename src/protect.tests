@@ -1,5 +1,7 @@
 import server/scenarios { CommandResult }
-import ./scene { expect_survives_any_loss, flip_bit, ok, overfull, parity, refused, with_tool }
+import ./helpers/scene {
+  expect_survives_any_loss, flip_bit, ok, overfull, parity, refused, with_tool,
+}
 
 test "space that a removal frees can protect other files" with scenarios {
   with_tool(() => {

@@ -1,6 +1,6 @@
 import server/scenarios { CommandResult }
-import ./flaws { for_each_trial }
-import ./scene {
+import ./helpers/flaws { for_each_trial }
+import ./helpers/scene {
   add_three_drives, differences, expect_restores, expect_survives_any_loss, files_in, flip_bit,
   listed_as, make_link, ok, one_photo, overfull, parity, refused, rot_only_block, shoot, what_if,
   with_tool,

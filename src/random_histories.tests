@@ -2,14 +2,14 @@
 // rules in NOTES.md after each step.
 import random { Rng }
 import server/scenarios { CommandResult }
-import ./model {
+import ./helpers/model {
   Drive, File, Model, Place, blocks_for, is_half_written, room_text, saved_catalog, saved_places,
 }
-import ./scene {
+import ./helpers/scene {
   Files, differences, drives_that_are, files_in, listed_as, locations, lose, ok, parity, photo,
   refused, set_files, with_tool,
 }
-import ./stopping { Stop, parity_stopped }
+import ./helpers/stopping { Stop, parity_stopped }
 
 // Plays one history. `may_be_torn` is true from a stopped command until its half-written rows have
 // been undone.

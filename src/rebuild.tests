@@ -1,13 +1,13 @@
 import random
 import server/scenarios { CommandResult }
-import ./flaws { Trial, for_each_trial }
-import ./rows { all_drives }
-import ./scene {
+import ./helpers/flaws { Trial, for_each_trial }
+import ./helpers/rows { all_drives }
+import ./helpers/scene {
   add_three_drives, differences, expect_survives_any_loss, files_in, flip_bit, listed_as, lose, ok,
   parity, refused, set_files, shoot, two_weddings, with_tool,
 }
-import ./sectors { break_sector, with_bad_sectors }
-import ./stopping { kill_when }
+import ./helpers/sectors { break_sector, with_bad_sectors }
+import ./helpers/stopping { kill_when }
 
 const all_whole = "6 files (178.2 kB) can be restored, and 0 can't.\n"
 

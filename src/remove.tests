@@ -1,9 +1,9 @@
 import server/scenarios
-import ./scene {
+import ./helpers/scene {
   add_three_drives, expect_survives_any_loss, files_in, ok, parity, refused, shoot, two_weddings,
   with_tool,
 }
-import ./stopping { kill_when }
+import ./helpers/stopping { kill_when }
 
 test "a removed wedding's space is used again, and its neighbors stay protected" with scenarios {
   with_tool(() => {

@@ -1,14 +1,14 @@
 import random
 import server/scenarios { CommandResult }
-import ./flaws { Trial, expect_restores_just, for_each_trial }
-import ./rows { Role, all_drives, arrange, stop_a_put }
-import ./scene {
+import ./helpers/flaws { Trial, expect_restores_just, for_each_trial }
+import ./helpers/rows { Role, all_drives, arrange, stop_a_put }
+import ./helpers/scene {
   differences, drives_that_are, expect_survives_any_loss, files_in, flip_bit, listed_as, lose,
   make_link, ok, one_photo, overfull, parity, refused, restored, rot_only_block, set_files, shoot,
   two_weddings, what_if, with_tool,
 }
-import ./sectors { break_sector, eight_photos, expect_all_eight, with_bad_sectors }
-import ./stopping { any_stop, kill_when, parity_stopped, stop_at_each_step }
+import ./helpers/sectors { break_sector, eight_photos, expect_all_eight, with_bad_sectors }
+import ./helpers/stopping { any_stop, kill_when, parity_stopped, stop_at_each_step }
 
 test "a drive, and then its whole location, is replaced by drives of other sizes" with scenarios {
   with_tool(() => {

@@ -1,10 +1,10 @@
 // Drives that turn up again, after the pool has gone on without them.
 import server/scenarios
-import ./scene {
+import ./helpers/scene {
   Files, differences, drives_that_are, files_in, listed_as, lose, ok, parity, restored, set_files,
   shoot, what_if, with_tool,
 }
-import ./stopping { kill_when, stop_at_each_step }
+import ./helpers/stopping { kill_when, stop_at_each_step }
 
 fn take_away(location: Str) -> Files {
   drives = files_in("pool/{location}")

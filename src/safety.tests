@@ -1,4 +1,4 @@
-import ./samples { extent, file_at, three_drives }
+import ./helpers/samples { extent, file_at, three_drives }
 
 test "a file is as safe as its least safe block" {
   groups = three_drives([]).layout.groups()

@@ -1,10 +1,10 @@
 // What `put --into` finds, and what it calls each file.
 import server/scenarios { CommandResult }
-import ./scene {
+import ./helpers/scene {
   Files, add_three_drives, differences, files_in, flip_bit, listed_as, make_link, ok, parity,
   refused, restored, set_files, shoot, with_tool,
 }
-import ./stopping { stop_at_each_step }
+import ./helpers/stopping { stop_at_each_step }
 
 test "what's inside a folder goes under FOLDER, where get and remove find it" with scenarios {
   with_tool(() => {

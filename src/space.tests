@@ -1,4 +1,4 @@
-import ./samples { extent, file_at, three_drives }
+import ./helpers/samples { extent, file_at, three_drives }
 
 test "a tier is filled across the drives before the next is begun" {
   var free = FreeSpace.of(three_drives([]), tier_rows: 4)

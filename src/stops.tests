@@ -1,12 +1,12 @@
 // Stops each command that changes a pool at every one of its steps, in each way. `simulate` only
 // has time for a sample of these, and a rule such as the journal's matters at just a few of them.
 import server/scenarios
-import ./scene {
+import ./helpers/scene {
   Files, differences, drives_that_are, files_in, flip_bit, listed_as, locations, lose, ok, parity,
   restored, set_files, shoot, what_if, with_tool,
 }
-import ./sectors { break_sector, with_bad_sectors }
-import ./stopping { Stop, kill_when, parity_stopped, stop_at_each_step }
+import ./helpers/sectors { break_sector, with_bad_sectors }
+import ./helpers/stopping { Stop, kill_when, parity_stopped, stop_at_each_step }
 
 // A command, and the files that the pool should have before and after it.
 data Job {

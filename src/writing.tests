@@ -1,9 +1,9 @@
 import server/scenarios
-import ./scene {
+import ./helpers/scene {
   add_three_drives, expect_survives_any_loss, flip_bit, listed_as, lose, ok, parity, shoot,
   with_tool,
 }
-import ./stopping { fail_disk_after, mend_disk, parity_stopped }
+import ./helpers/stopping { fail_disk_after, mend_disk, parity_stopped }
 
 // Ann has all of the protected rows of home/a, so Bob will go beside her on aunt/c.
 fn ann_stored_and_bob_shot() {

@@ -1,7 +1,7 @@
 // Values that several modules' tests share.
-import ./block
-import ./catalog { Catalog, Extent, File }
-import ./layout { Layout }
+import ../block
+import ../catalog { Catalog, Extent, File }
+import ../layout { Layout }
 
 // Drives 0, 1 and 2, with 63, 38 and 14 rows. Drive 1 is all parity, and rows 38 and up have none.
 pub fn three_drives(take files: List<File>) -> Catalog {

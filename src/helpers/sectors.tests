@@ -2,7 +2,7 @@
 // it goes wherever its file is moved, and comes back with the disk after `what_if`.
 import system
 import server/scenarios
-import ./main
+import ../main
 import ./scene { differences, files_in, ok, restored, shoot }
 
 const scar = "this sector is bad"

@@ -3,8 +3,8 @@
 // put, which the rules leave open, and which rows a stopped command had reached.
 import printf
 import server/scenarios { main_host }
-import ./catalog { Catalog }
-import ./pool { Pool }
+import ../catalog { Catalog }
+import ../pool { Pool }
 import ./scene { Files, files_in, listed_as, locations, lose, parity, restored, what_if }
 
 const payload = 4088

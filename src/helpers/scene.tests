@@ -5,7 +5,7 @@ import random
 import system
 import xxh
 import server/scenarios { CommandResult, main_host, run_command }
-import ./main
+import ../main
 
 pub fn parity(command: Str) -> CommandResult { run_command("pool {command}") }
 
