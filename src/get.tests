@@ -32,7 +32,7 @@ test "a flipped bit is read around" with scenarios {
   })
 }
 
-test "so is a drive that can't be opened" with scenarios {
+test "a drive that can't be opened is read around" with scenarios {
   with_tool(() => {
     two_weddings()
     main_host().edit_disk(disk => disk.denied = ["pool/home/a/blocks", "pool/home/a/catalog"])

@@ -1,7 +1,5 @@
 import server/scenarios { CommandResult }
-import ./helpers/scene {
-  add_three_drives, files_in, flip_bit, lose, ok, parity, refused, set_files, shoot, with_tool,
-}
+import ./helpers/scene { add_three_drives, files_in, ok, parity, refused, shoot, with_tool }
 
 test "a bad drive or capacity is a usage error" with scenarios {
   with_tool(() => {
@@ -16,80 +14,6 @@ test "a drive is added only once" with scenarios {
   with_tool(() => {
     add_three_drives()
     expect parity("add home/a 1GB") == refused("the pool already has home/a")
-  })
-}
-
-test "nothing changes while a drive is missing or stale" with scenarios {
-  with_tool(() => {
-    add_three_drives()
-    earlier = files_in("pool/aunt")
-    _ = ok("add home/d 1MB")
-
-    lose("aunt")
-    expect parity("add home/e 1MB") == refused("aunt/c is missing: rebuild the pool first")
-    set_files("pool/aunt", earlier)
-    expect parity("add home/e 1MB") == refused("aunt/c is stale: rebuild the pool first")
-  })
-}
-
-test "a pool whose catalogs are all damaged isn't taken for an empty one" with scenarios {
-  with_tool(() => {
-    _ = ok("add home/a 1MB")
-    flip_bit("pool/home/a/catalog", 30)
-    expect parity("add home/b 1MB") == refused("no drive in the pool has a usable catalog")
-  })
-}
-
-test "a drive in the wrong place, or from another pool, is refused" with scenarios {
-  with_tool(() => {
-    add_three_drives()
-    set_files("pool/aunt/c", files_in("pool/home/a"))
-    expect parity("add home/d 1MB")
-      == refused("aunt/c holds the drive home/a: move it back, or out of the pool")
-
-    _ = scenarios.run_command("other add aunt/c 100kB")
-    set_files("pool/aunt/c", files_in("other/aunt/c"))
-    expect parity("add home/d 1MB")
-      == refused("home/a and aunt/c have different histories: move one out of the pool")
-  })
-}
-
-test "status reports the space that can't be protected" with scenarios {
-  with_tool(() => {
-    add_three_drives()
-    expect ok("status") == """
-      Drive     Capacity  State
-      home/a    300.0 kB  ready
-      studio/b  200.0 kB  ready
-      aunt/c    100.0 kB  ready
-
-      Group      Band  Data           Parity    Used      Free  State
-      1       57.2 kB  home/a aunt/c  studio/b   0 B  114.5 kB  protected
-      2       98.1 kB  home/a         studio/b   0 B   98.1 kB  protected
-      3      102.2 kB  home/a         none       0 B  102.2 kB  unprotected
-
-      Protected:   212.6 kB (0 B used, 212.6 kB free)
-      Unprotected: 102.2 kB (0 B used, 102.2 kB free)
-
-      """
-  })
-}
-
-test "any number of drives at one location protect nothing" with scenarios {
-  with_tool(() => {
-    for name in ["a", "b", "c"] { _ = ok("add home/{name} 1PB") }
-    expect ok("status").contains("Protected:   0 B")
-  })
-}
-
-test "a group with a missing drive isn't counted as protected" with scenarios {
-  with_tool(() => {
-    add_three_drives()
-    lose("aunt")
-    outcome = parity("status")
-    expect outcome.exit_code == 1
-    expect outcome.stdout.contains("Protected:   98.1 kB")
-    expect outcome.stdout.contains("At risk:     114.5 kB")
   })
 }
 

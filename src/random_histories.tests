@@ -463,20 +463,20 @@ test "any history keeps the rules" with scenarios {
   play(u64(each(0..40)))
 }
 
-test "so does one in which a half-written row's free block rots" with scenarios {
+test "a history in which a half-written row's free block rots keeps the rules" with scenarios {
   set_time_limit(120s)
   run_as_written()
   play(14605145429585521735)
 }
 
-test "so does one in which drives are replaced" with scenarios {
+test "a history in which drives are replaced keeps the rules" with scenarios {
   set_time_limit(120s)
   run_as_written()
   play(u64(each(0..40)), replaces: true)
 }
 
 // `stet test --for` gives this one new seeds.
-test "so does a generated one" (seed: u64, replaces: Bool) with scenarios {
+test "a history from a generated seed keeps the rules" (seed: u64, replaces: Bool) with scenarios {
   set_time_limit(300s)
   run_as_written()
   play(seed, replaces)

@@ -52,7 +52,7 @@ test "a killed replace that only a returning drive recorded doesn't drop a photo
   })
 }
 
-test "nor does a killed remove, or put --replace" with scenarios {
+test "a killed remove or put --replace on a returning drive doesn't drop a photo" with scenarios {
   run_as_written()
   with_tool(() => {
     store_ann_on_two_drives()
@@ -65,7 +65,8 @@ test "nor does a killed remove, or put --replace" with scenarios {
   })
 }
 
-test "nor does a killed replace, if a copy stood in for the drive that recorded it" with scenarios {
+test "a killed replace drops no photo if a copy stood in for the drive that recorded it"
+    with scenarios {
   with_tool(() => {
     store_ann_on_two_drives()
     spare = files_in("pool/studio")

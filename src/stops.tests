@@ -285,7 +285,7 @@ test "a replace can be stopped at any step" with scenarios {
   })
 }
 
-test "so can a replace of a location that's lost" with scenarios {
+test "a replace of a location that's lost can be stopped at any step" with scenarios {
   set_time_limit(300s)
   run_as_written()
   with_tool(() => {
@@ -295,7 +295,8 @@ test "so can a replace of a location that's lost" with scenarios {
   })
 }
 
-test "so can a replace of a faulty drive, that has to mend another" with scenarios {
+test "a replace of a faulty drive, that has to mend another, can be stopped at any step"
+    with scenarios {
   set_time_limit(300s)
   run_as_written()
   with_tool(() => {
@@ -307,7 +308,7 @@ test "so can a replace of a faulty drive, that has to mend another" with scenari
   })
 }
 
-test "so can a replace of the drive that has the journal" with scenarios {
+test "a replace of the drive that has the journal can be stopped at any step" with scenarios {
   set_time_limit(300s)
   run_as_written()
   with_tool(() => {
@@ -317,7 +318,7 @@ test "so can a replace of the drive that has the journal" with scenarios {
   })
 }
 
-test "so can a replace that needs another drive's journal" with scenarios {
+test "a replace that needs another drive's journal can be stopped at any step" with scenarios {
   set_time_limit(300s)
   run_as_written()
   with_tool(() => {
@@ -328,7 +329,7 @@ test "so can a replace that needs another drive's journal" with scenarios {
   })
 }
 
-test "so can a replace of the only location" with scenarios {
+test "a replace of the only location can be stopped at any step" with scenarios {
   set_time_limit(300s)
   run_as_written()
   with_tool(() => {
