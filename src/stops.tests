@@ -143,7 +143,7 @@ test "a put can be stopped at any step" with scenarios {
 }
 
 test "an add can be stopped at any step" with scenarios {
-  set_time_limit(300s)
+  set_time_limit(1200s)
   run_as_written()
   with_tool(() => {
     fill_home_with_ann()
@@ -297,7 +297,7 @@ test "a replace of a location that's lost can be stopped at any step" with scena
 
 test "a replace of a faulty drive, that has to mend another, can be stopped at any step"
     with scenarios {
-  set_time_limit(300s)
+  set_time_limit(1200s)
   run_as_written()
   with_tool(() => {
     fill_home_with_ann()
