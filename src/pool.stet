@@ -157,8 +157,8 @@ pub fn Pool.check_outside(self, path: Path) {
   if @holds(path) { fail Refusal("{path} is inside the pool's own folder") }
 }
 
-// After a failed sync, a drive may read back blocks that it never saved. So it's marked, if it will
-// still take a mark.
+// After a failed sync, a drive may read back blocks that it never saved. So its record is made to
+// say that it's unreliable, if that can still be saved.
 pub fn Pool.sync(self) {
   for index, each in @devices {
     each.sync() catch failure {
