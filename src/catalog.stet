@@ -112,7 +112,7 @@ pub fn Catalog.is_sound(self) -> Bool {
     if file.extents.sum(extent => extent.rows) != file.blocks() { return false }
   }
 
-  var used = @extents()
+  var used = @files.flat_map(file => file.extents)
   used.sort_by(extent => (extent.drive, extent.first_row))
   every at in 1..used.size {
     used[at - 1].drive != used[at].drive or used[at - 1].end_row() <= used[at].first_row
