@@ -25,6 +25,7 @@ Rule 14 is known to fall short in one case. Kill a `replace` of home when only s
 - A capacity is from 100 kB to 1 PB. Units are decimal, as on a drive's box, unless written as GiB and the like.
 - A drive sets aside two 64ths of itself for the catalog and two 128ths for the journal, up to about 2 GiB in all. Drives of under 1 MB give more. So the smallest drive limits the number of files, at about 50 bytes and a name each.
 - `add`, `put`, `remove` and `protect` need every drive to be ready. A crash during a `rebuild`, or while the drives' records are being saved, can leave one that isn't. If `add` is stopped after the drive has joined, `protect` finishes its copying.
+- Commands that run at the same time take turns, except that `check` and those that only read can run side by side.
 
 ### Drives that return
 - A drive, or a copy of one that was made between commands, is stale if an `add`, `put` or `rebuild` has begun its work without it, or any other command has changed a block or the catalog. Every `rebuild` counts as a change, and so does the mending in a `replace`.
